@@ -1,0 +1,122 @@
+// Sets of seconds, kept as sorted spans. A second is in a set or it isn't, so nothing that's built
+// from these can count one twice.
+
+// Seconds since 1970 in UTC, from the start of year 0 to the end of year 9999, as in RFC 3339.
+pub type Second = Int where first_second <= it <= last_second
+
+const first_second = -62_167_219_200
+const last_second = 253_402_300_800
+
+// The seconds from `start` up to, but not including, `end`.
+pub data Span { start: Second, end: Second } where start <= end
+
+pub fn Span.seconds(self) -> Int { @end - @start }
+
+pub spec fn Span.has(self, second: Int) -> Bool { @start <= second < @end }
+
+pub spec fn covers(spans: [Span], second: Int) -> Bool {
+  any span in spans { span.has(second) }
+}
+
+// No span is empty, and there's a gap between each one and all later ones.
+spec fn is_tidy(spans: [Span]) -> Bool {
+  (every span in spans { span.start < span.end }) and every j in 0..spans.size {
+    every i in 0..j { spans[i].end < spans[j].start }
+  }
+}
+
+pub type SpanSet { pub readonly spans: List<Span> }
+  claim is_tidy(@spans)
+
+pub spec fn SpanSet.has(self, second: Int) -> Bool { covers(@spans, second) }
+
+// The spans may be in any order, and may overlap or be empty.
+pub fn SpanSet.of(spans: [Span]) -> SpanSet {
+  claim every second: Int { result.has(second) == covers(spans, second) }
+
+  var merged = List<Span>()
+  for span in spans.sorted_by(span => span.start) { add_last(edit merged, span) }
+  SpanSet { spans: merged }
+}
+
+// Adds a span that starts no earlier than any that's there.
+fn add_last(edit spans: List<Span>, span: Span) {
+  proved require is_tidy(spans), every earlier in spans { earlier.start <= span.start }
+  claim is_tidy(spans), every earlier in spans { earlier.start <= span.start }
+  claim every second: Int {
+    covers(spans, second) == (covers(old spans, second) or span.has(second))
+  }
+
+  if span.start == span.end { return }
+  if spans.last() is some(last) and span.start <= last.end {
+    spans[spans.size - 1] = Span { start: last.start, end: max(last.end, span.end) }
+  } else {
+    spans.push(span)
+  }
+}
+
+pub fn SpanSet.union(self, other: SpanSet) -> SpanSet {
+  claim every second: Int { result.has(second) == (@has(second) or other.has(second)) }
+
+  SpanSet.of(@spans + other.spans)
+}
+
+// This searches `other` for each of self's spans, so it's quickest if self is the smaller set.
+pub fn SpanSet.intersection(self, other: SpanSet) -> SpanSet {
+  claim every second: Int { result.has(second) == (@has(second) and other.has(second)) }
+
+  var shared = List<Span>()
+  for at, span in @spans {
+    invariant every second: Int {
+      covers(shared, second) == (covers(@spans[..at], second) and other.has(second))
+    }
+
+    shared.append(other.parts_inside(span))
+  }
+
+  SpanSet.of(shared)
+}
+
+fn SpanSet.parts_inside(self, window: Span) -> List<Span> {
+  claim every second: Int {
+    covers(result, second) == (@has(second) and window.has(second))
+  }
+
+  from = @spans.partition_point(span => span.end <= window.start)
+  to = @spans.partition_point(span => span.start < window.end)
+  var parts = List<Span>()
+  for at in from..to {
+    span = @spans[at]
+    parts.push(Span { start: max(span.start, window.start), end: min(span.end, window.end) })
+  }
+
+  parts
+}
+
+pub fn SpanSet.without(self, other: SpanSet) -> SpanSet {
+  claim every second: Int {
+    result.has(second) == (@has(second) and not other.has(second))
+  }
+
+  @intersection(other.complement())
+}
+
+fn SpanSet.complement(self) -> SpanSet {
+  claim every second: Int {
+    result.has(second) == (first_second <= second < last_second and not @has(second))
+  }
+
+  var gaps = List<Span>(), start: Second = first_second
+  for at, span in @spans {
+    invariant start == if at == 0 { first_second } else { @spans[at - 1].end }
+    invariant every second: Int {
+      covers(gaps, second) == (first_second <= second < start and not @has(second))
+    }
+
+    gaps.push(Span { start, end: span.start })
+    start = span.end
+  }
+
+  gaps.push(Span { start, end: last_second })
+  SpanSet.of(gaps)
+}

@@ -1,0 +1,36 @@
+type Tick = Int where 0 <= it <= 20
+
+fn between(a: Second, b: Second) -> Span { Span { start: min(a, b), end: max(a, b) } }
+
+fn set_of(pairs: [(Tick, Tick)]) -> SpanSet { SpanSet.of(pairs.map(((a, b)) => between(a, b))) }
+
+fn is_listed(pairs: [(Tick, Tick)], second: Int) -> Bool {
+  pairs.any(((a, b)) => min(a, b) <= second < max(a, b))
+}
+
+fn SpanSet.times_held(self, second: Int) -> Int {
+  @spans.count(span => span.start <= second < span.end)
+}
+
+test "spans that overlap or touch are merged, and empty ones are dropped" {
+  expect set_of([(8, 9), (0, 4), (6, 6), (1, 2), (4, 5)]).spans == [between(0, 5), between(8, 9)]
+}
+
+test "each operation agrees with looking at every second" (
+  a: List<(Tick, Tick)>,
+  b: List<(Tick, Tick)>,
+) {
+  for second in -1..=21 {
+    (in_a, in_b) = (is_listed(a, second), is_listed(b, second))
+    expect set_of(a).union(set_of(b)).times_held(second) == Int(in_a or in_b)
+    expect set_of(a).intersection(set_of(b)).times_held(second) == Int(in_a and in_b)
+    expect set_of(a).without(set_of(b)).times_held(second) == Int(in_a and not in_b)
+  }
+}
+
+test "a set can reach both ends of time" {
+  all_time = SpanSet.of([between(first_second, last_second)])
+  expect all_time.without(all_time).spans.is_empty()
+  expect all_time.without(set_of([(0, 1)])).spans
+    == [between(first_second, 0), between(1, last_second)]
+}
