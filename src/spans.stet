@@ -120,3 +120,73 @@ fn SpanSet.complement(self) -> SpanSet {
   gaps.push(Span { start, end: last_second })
   SpanSet.of(gaps)
 }
+
+pub spec fn total_seconds(spans: [Span]) -> Int { spans.sum(span => span.end - span.start) }
+
+pub fn SpanSet.seconds(self) -> Int {
+  claim result == total_seconds(@spans)
+
+  @spans.sum(span => span.seconds())
+}
+
+// The earliest `limit` seconds of the set, or all of it if it has no more than that.
+pub fn SpanSet.earliest(self, limit: Int) -> SpanSet {
+  require limit >= 0
+  claim total_seconds(result.spans) == min(limit, total_seconds(@spans))
+  claim every second: Int {
+    if result.has(second) { @has(second) }
+  }
+
+  claim every second: Int {
+    every earlier: Int {
+      if result.has(second) and earlier < second and @has(earlier) { result.has(earlier) }
+    }
+  }
+
+  var left = limit
+  for at, span in @spans {
+    invariant left >= 0 and left == limit - total_seconds(@spans[..at])
+
+    if left < span.seconds() {
+      var kept = copy @spans[..at]
+      if left > 0 {
+        kept.push(Span { start: span.start, end: span.start + left })
+      }
+
+      return SpanSet { spans: kept }
+    }
+
+    left -= span.seconds()
+  }
+
+  self
+}
+
+// Adding up a set's spans gives what you'd get by going through the period second by second.
+pub proof fn each_second_counts_once(set: SpanSet, period: Span) {
+  require every second: Int {
+    if set.has(second) { period.has(second) }
+  }
+
+  claim total_seconds(set.spans) == range_list(period.start, period.end).count(t => set.has(t))
+
+  prove every span in set.spans { set.has(span.start) and set.has(span.end - 1) }
+
+  total_is_count(set.spans, period.start, period.end)
+}
+
+proof fn total_is_count(spans: [Span], from: Int, to: Int) {
+  require is_tidy(spans), from <= to, every span in spans { from <= span.start and span.end <= to }
+  claim total_seconds(spans) == range_list(from, to).count(t => covers(spans, t))
+  decreases spans.size
+
+  if spans.last() is some(last) {
+    rest = spans[..spans.size - 1]
+    total_is_count(rest, from, last.start)
+    count_same(range_list(from, last.start), t => covers(spans, t), t => covers(rest, t))
+    prove range_list(last.start, last.end).count(t => covers(spans, t)) == last.end - last.start
+    prove range_list(last.end, to).count(t => covers(spans, t)) == 0
+    range_list_join(from, last.start, last.end)
+    range_list_join(from, last.end, to)
+  }
+}

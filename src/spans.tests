@@ -34,3 +34,12 @@ test "a set can reach both ends of time" {
   expect all_time.without(set_of([(0, 1)])).spans
     == [between(first_second, 0), between(1, last_second)]
 }
+
+test "the earliest seconds are taken in order, and may end inside a span" {
+  set = set_of([(10, 14), (0, 3), (1, 2)])
+  expect set.seconds() == 7
+  expect set.earliest(0).spans.is_empty()
+  expect set.earliest(3).spans == [between(0, 3)]
+  expect set.earliest(4).spans == [between(0, 3), between(10, 11)]
+  expect set.earliest(each(7, 8, Int.max_value())).spans == set.spans
+}
