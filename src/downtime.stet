@@ -1,5 +1,5 @@
 // Works out when one customer was down in one period.
-import ./spans { Second, Span, SpanSet }
+import ./spans { Second, Span, SpanSet, total_seconds }
 
 pub data Outage { incident: Text, span: Span }
 pub data Notice { sent: Second, window: Span }
@@ -64,6 +64,17 @@ pub spec fn has_failure(groups: [Group], terms: Terms, second: Int) -> Bool {
 // The customer is down, and announced maintenance is the only reason.
 pub spec fn is_maintenance(groups: [Group], terms: Terms, second: Int) -> Bool {
   is_down(groups, second) and not has_failure(groups, terms, second)
+}
+
+pub spec fn excused_seconds(groups: [Group], period: Span, terms: Terms) -> Int {
+  seconds = range_list(period.start, period.end)
+  min(terms.allowance, seconds.count(second => is_maintenance(groups, terms, second)))
+}
+
+// The whole rule, second by second.
+pub spec fn downtime_seconds(groups: [Group], period: Span, terms: Terms) -> Int {
+  range_list(period.start, period.end).count(second => is_down(groups, second))
+    - excused_seconds(groups, period, terms)
 }
 
 fn Component.announced(self, terms: Terms) -> SpanSet {
@@ -156,8 +167,11 @@ pub fn assess(groups: [Group], period: Span, terms: Terms) -> Downtime {
       == Int(period.has(second) and is_maintenance(groups, terms, second))
   }
 
-  // The allowance is never exceeded, and it's spent on the earliest maintenance.
-  claim spans.total_seconds(result.excused.spans) <= terms.allowance
+  claim total_seconds(result.excused.spans) == excused_seconds(groups, period, terms)
+  claim total_seconds(result.unplanned.spans) + total_seconds(result.over_allowance.spans)
+    == downtime_seconds(groups, period, terms)
+
+  // The allowance is spent on the earliest maintenance.
   claim every second: Int {
     every later: Int {
       if result.over_allowance.has(second) and second < later { not result.excused.has(later) }
@@ -167,5 +181,34 @@ pub fn assess(groups: [Group], period: Span, terms: Terms) -> Downtime {
   unplanned = failed_in(groups, period, terms)
   maintenance = down_in(groups, period).without(unplanned)
   excused = maintenance.earliest(terms.allowance)
-  Downtime { unplanned, excused, over_allowance: maintenance.without(excused) }
+  over_allowance = maintenance.without(excused)
+
+  spec seconds = range_list(period.start, period.end)
+  proof spans.each_second_counts_once(unplanned, period)
+  proof spans.each_second_counts_once(maintenance, period)
+  proof spans.each_second_counts_once(excused, period)
+  proof spans.each_second_counts_once(over_allowance, period)
+  proof count_same(seconds, t => maintenance.has(t), t => is_maintenance(groups, terms, t))
+  proof counts_add(
+    seconds,
+    t => maintenance.has(t),
+    t => excused.has(t),
+    t => over_allowance.has(t),
+  )
+  proof counts_add(seconds, t => is_down(groups, t), t => unplanned.has(t), t => maintenance.has(t))
+
+  Downtime { unplanned, excused, over_allowance }
 }
+
+proof fn counts_add(
+  seconds: [Int],
+  whole: fn(Int) -> Bool,
+  a: fn(Int) -> Bool,
+  b: fn(Int) -> Bool,
+) {
+  require every second in seconds { Int(whole(second)) == Int(a(second)) + Int(b(second)) }
+  claim seconds.count(whole) == seconds.count(a) + seconds.count(b)
+}
+
+// The downtime that counts against the provider.
+pub fn Downtime.seconds(self) -> Int { @unplanned.seconds() + @over_allowance.seconds() }

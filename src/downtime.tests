@@ -78,3 +78,9 @@ test "a failure that redundancy covers doesn't spoil maintenance elsewhere" {
   groups = [group([out([(10, 20)], [notice(0, 10, 20)])]), group([out([(0, 50)]), out([])])]
   expect assess(groups, period, terms).excused.spans == [span(10, 20)]
 }
+
+test "the total is failures, overruns and maintenance beyond the allowance" {
+  groups = [group([out([(10, 45)], [notice(0, 10, 40)])]), group([out([(42, 50)])])]
+  expect assess(groups, period, terms).seconds() == 20
+  expect assess(groups, period, Terms { ..terms, allowance: 0 }).seconds() == 40
+}
