@@ -1,0 +1,77 @@
+// Turns downtime into availability, a tier and an amount. Nothing here uses floats.
+import json { Json }
+
+type Amount = Decimal(2)
+pub type Money = Amount where it >= 0, "can't be negative"
+
+// Five places are enough for one second of a month to show.
+type Figure = Decimal(5)
+pub type Percent = Figure where 0 <= it <= 100, "must be a percentage from 0 to 100"
+
+const whole: Figure = 100
+
+// Availability below `below` earns `percent_of_fee`.
+pub data Tier { below: Percent, percent_of_fee: Percent }
+
+pub Tier is Json
+
+// Rounding down means that a missed promise never looks as if it was kept.
+pub fn availability(down_seconds: Int, period_seconds: Int) -> Percent {
+  require 0 <= down_seconds <= period_seconds and period_seconds > 0
+  claim result.units == (period_seconds - down_seconds) * 10_000_000 / period_seconds
+  claim every promise: Percent {
+    (result < promise) == is_missed(promise, down_seconds, period_seconds)
+  }
+
+  whole.mul_div(period_seconds - down_seconds, period_seconds, :down)
+    else panic("a share of 100 fits")
+}
+
+// The exact fraction of the time that was up is less than the promise.
+pub spec fn is_missed(promise: Percent, down_seconds: Int, period_seconds: Int) -> Bool {
+  (period_seconds - down_seconds) * 10_000_000 < promise.units * period_seconds
+}
+
+// Of the tiers that apply, returns the one that pays most, and of those the lowest.
+pub fn best_tier(tiers: [Tier], achieved: Percent) -> Tier? {
+  claim (result is none) == every tier in tiers { achieved >= tier.below }
+  claim if result is some(best) {
+    tiers.has(best) and achieved < best.below and every tier in tiers {
+      if achieved < tier.below { tier.percent_of_fee <= best.percent_of_fee }
+    }
+  }
+
+  tiers.filter(tier => achieved < tier.below).max_by(tier => (tier.percent_of_fee, -tier.below))
+}
+
+// Half a cent goes to the customer.
+pub fn owed(fee: Money, tier: Tier?) -> Money {
+  claim result.units
+    == if tier is some(earned) {
+      (fee.units * earned.percent_of_fee.units + 5_000_000) / 10_000_000
+    } else {
+      0
+    }
+
+  claim result <= fee
+
+  earned = tier else return 0
+  fee.mul_div_decimal(earned.percent_of_fee, whole, :half_up) else panic("a share of the fee fits")
+}
+
+pub proof fn more_downtime_never_pays_less(
+  tiers: [Tier],
+  fee: Money,
+  less: Int,
+  more: Int,
+  period: Int,
+) {
+  require 0 <= less <= more <= period and period > 0
+  claim owed(fee, best_tier(tiers, availability(less, period)))
+    <= owed(fee, best_tier(tiers, availability(more, period)))
+}
+
+pub proof fn no_downtime_pays_nothing(tiers: [Tier], period: Int) {
+  require period > 0
+  claim best_tier(tiers, availability(0, period)) is none
+}
