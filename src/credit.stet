@@ -1,11 +1,11 @@
 // Turns downtime into availability, a tier and an amount. Nothing here uses floats.
 import json { Json }
 
-type Amount = Decimal(2)
+pub type Amount = Decimal(2)
 pub type Money = Amount where it >= 0, "can't be negative"
 
 // Five places are enough for one second of a month to show.
-type Figure = Decimal(5)
+pub type Figure = Decimal(5)
 pub type Percent = Figure where 0 <= it <= 100, "must be a percentage from 0 to 100"
 
 const whole: Figure = 100

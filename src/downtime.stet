@@ -84,7 +84,7 @@ fn Component.announced(self, terms: Terms) -> SpanSet {
   SpanSet.of(timely.map(notice => notice.window))
 }
 
-fn Group.down_in(self, period: Span) -> SpanSet {
+pub fn Group.down_in(self, period: Span) -> SpanSet {
   claim every second: Int {
     result.has(second) == (period.has(second) and @is_down(second))
   }
@@ -119,7 +119,7 @@ fn down_in(groups: [Group], period: Span) -> SpanSet {
   SpanSet.of(down)
 }
 
-fn Group.failed_in(self, period: Span, terms: Terms) -> SpanSet {
+pub fn Group.failed_in(self, period: Span, terms: Terms) -> SpanSet {
   claim every second: Int {
     result.has(second) == (period.has(second) and @has_failed(terms, second))
   }

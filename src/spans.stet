@@ -77,11 +77,14 @@ pub fn SpanSet.intersection(self, other: SpanSet) -> SpanSet {
   SpanSet.of(shared)
 }
 
-fn SpanSet.parts_inside(self, window: Span) -> List<Span> {
+pub fn SpanSet.parts_inside(self, window: Span) -> List<Span> {
   claim every second: Int {
     covers(result, second) == (@has(second) and window.has(second))
   }
 
+  claim every part in result { part.start < part.end }
+
+  if window.start == window.end { return [] }
   from = @spans.partition_point(span => span.end <= window.start)
   to = @spans.partition_point(span => span.start < window.end)
   var parts = List<Span>()

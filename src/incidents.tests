@@ -1,0 +1,48 @@
+import ./downtime { Component, Notice, Outage }
+import ./spans { Second }
+
+const period = Span { start: 0, end: 100 }
+const terms = Terms { min_notice: 10, allowance: 20 }
+const announced = [Notice { sent: 0, window: Span { start: 10, end: 60 } }]
+
+fn out(outages: [(Str, Second, Second)], notices: [Notice] = []) -> Frozen<Component> {
+  list = outages.map(((incident, start, end)) => Outage { incident, span: Span { start, end } })
+  Frozen.of(Component(list, notices))
+}
+
+fn group(members: [Frozen<Component>]) -> Group { Group { members } }
+
+fn blamed(groups: [Group]) -> Text {
+  found = causes(groups, period, terms, downtime.assess(groups, period, terms))
+  found.map(cause => "{cause.incident}={cause.seconds}").join(" ")
+}
+
+test "overlapping incidents each answer for their seconds, longest first and then by name" {
+  expect blamed([group([out([("b", 0, 10), ("c", 5, 25)])]), group([out([("a", 0, 10)])])])
+    == "c=20 a=10 b=10"
+}
+
+test "an incident on several components counts each second once" {
+  expect blamed([group([out([("a", 0, 10)])]), group([out([("a", 5, 15)])])]) == "a=15"
+}
+
+test "both members of a pair are named, but only for the time that both were down" {
+  pair = group([out([("a", 0, 50), ("alone", 70, 80)]), out([("b", 40, 60)])])
+  expect blamed([pair]) == "a=10 b=10"
+}
+
+test "an incident that redundancy covered isn't blamed for another's downtime" {
+  expect blamed([group([out([("covered", 0, 50)]), out([])]), group([out([("a", 0, 9)])])]) == "a=9"
+}
+
+test "maintenance is named only for overrunning its window or the allowance" {
+  expect blamed([group([out([("work", 10, 30)], announced)])]) == ""
+  expect blamed([group([out([("work", 10, 35)], announced)])]) == "work=5"
+  expect blamed([group([out([("work", 55, 63)], announced)])]) == "work=3"
+  expect blamed([group([out([("work", 10, 30)], announced)]), group([out([("a", 15, 20)])])])
+    == "a=5"
+}
+
+test "an outage of no length is never named" {
+  expect blamed([group([out([("a", 0, 10), ("blip", 5, 5)])])]) == "a=10"
+}

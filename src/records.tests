@@ -1,0 +1,52 @@
+const june: [u8] = embed "../examples/june.json"
+
+// What's said about the example once `from` has been changed to `to`.
+fn refusal(from: Str, to: Str) -> Text {
+  _ = from_json(june.replace(from, to)) catch e { return "{e}" }
+  "accepted"
+}
+
+test "the example is read" {
+  records = from_json(june)
+  expect records.plans.get("business")?.min_notice == Length { seconds: 72 * 3600 }
+  expect records.customers.map(customer => "{customer.monthly_fee}") == ["1200.00", "450.00"]
+  expect records.outages.size == 5 and records.notices.size == 2
+}
+
+test "a time may have an offset, or a fraction that's zero" {
+  other = june.replace("2026-06-03T09:00:00Z", "2026-06-03T11:00:00.000+02:00")
+  expect from_json(other).outages == from_json(june).outages
+}
+
+test "a length is a whole number of seconds, and not negative" {
+  expect Length.read("1h30m") == Length { seconds: 5400 }
+  expect Length.read("7d") == Length { seconds: 604_800 }
+  expect Length.read("0s") == Length { seconds: 0 }
+  expect Length.read(each("-1s", "1.5s", "72", "", "soon")) is none
+}
+
+test "a bad time is refused, with its place" {
+  expect refusal("09:00:00Z", "12:00:00Z") == `"outages[0]": ends before it starts`
+  expect refusal("03:30:00Z", "01:00:00Z") == `"notices[0]": ends before it starts`
+  expect refusal("09:00:00Z", "09:00:00.5Z") == `"outages[0].start": must be a whole second`
+  expect refusal("09:00:00Z", "09:00:00")
+    == `"outages[0].start": must be a date and time, such as 2026-01-02T03:04:05Z`
+  expect refusal(`"72h"`, `"72"`).starts_with(`"plans.*.min_notice, line 6": must be a length`)
+}
+
+test "a bad number is refused, with its place" {
+  expect refusal("1200.00", "-1") == `"customers[0].monthly_fee": can't be negative`
+  expect refusal("1200.00", "0.001")
+    == `"customers[0].monthly_fee": must have at most 2 digits after the point`
+  expect refusal("99.9", "100.1")
+    == `"plans.*.tiers[0].below, line 9": must be a percentage from 0 to 100`
+}
+
+test "an empty group, an empty name, and a misspelled or repeated field are refused" {
+  expect refusal(`["db-east", "db-west"]`, "[]")
+    == `"redundant_groups.*, line 3": needs at least one component`
+  expect refusal(`"INC-1"`, `""`) == `"outages[0].incident": can't be empty`
+  expect refusal(`"notices"`, `"notice"`)
+    == "line 26: notice isn't allowed here. Did you mean notices?"
+  expect refusal(`{"db":`, `{"db": ["api"], "db":`) == `"redundant_groups.*, line 3": appears twice`
+}
