@@ -1,0 +1,66 @@
+// One customer's contract and dependencies, and their statement for a period.
+import ./credit { Money, Percent, Tier }
+import ./downtime { Downtime, Group, Terms }
+import ./incidents { Cause }
+import ./spans { Span }
+
+pub data Account {
+  customer: Text,
+  fee: Money,
+  tiers: List<Tier>,
+  terms: Terms,
+  groups: List<Group>,
+}
+
+pub data Statement {
+  customer: Text,
+  fee: Money,
+  downtime_seconds: Int,
+  excused_seconds: Int,
+  availability: Percent,
+  tier: Tier?,
+  credit: Money,
+  incidents: List<Cause>,
+  timeline: Downtime,
+}
+
+// The whole allowance applies to `period`, which is meant to be one billing month.
+pub fn Account.statement(self, period: Span) -> Statement {
+  require period.start < period.end
+
+  spec length = period.end - period.start
+  spec down = downtime.downtime_seconds(@groups, period, @terms)
+  claim result.downtime_seconds == down and 0 <= down <= length
+  claim result.excused_seconds == downtime.excused_seconds(@groups, period, @terms)
+  claim result.availability.units == (length - down) * 10_000_000 / length
+  claim (result.tier is not none)
+    == any tier in @tiers { credit.is_missed(tier.below, down, length) }
+  claim if result.tier is some(earned) {
+    @tiers.has(earned) and credit.is_missed(earned.below, down, length) and every tier in @tiers {
+      if credit.is_missed(tier.below, down, length) { tier.percent_of_fee <= earned.percent_of_fee }
+    }
+  }
+
+  claim result.credit == credit.owed(@fee, result.tier)
+
+  // Whatever the rules above say, neither side can be harmed in these ways.
+  claim result.credit <= @fee
+  claim result.excused_seconds <= @terms.allowance
+  claim if every second: Int { not downtime.is_down(@groups, second) } { result.credit == 0 }
+
+  timeline = downtime.assess(@groups, period, @terms)
+  downtime_seconds = timeline.seconds()
+  availability = credit.availability(downtime_seconds, period.seconds())
+  tier = credit.best_tier(@tiers, availability)
+  Statement {
+    customer: @customer,
+    fee: @fee,
+    downtime_seconds,
+    excused_seconds: timeline.excused.seconds(),
+    availability,
+    tier,
+    credit: credit.owed(@fee, tier),
+    incidents: incidents.causes(@groups, period, @terms, timeline),
+    timeline,
+  }
+}
