@@ -1,0 +1,58 @@
+const example: [u8] = embed "../examples/june.json"
+
+fn month(year: time.Year, number: time.Month) -> time.YearMonth {
+  time.YearMonth { year, month: number }
+}
+
+// What's said about the example once `from` has been changed to `to`.
+fn refusal(from: Str, to: Str) -> Text {
+  supplied = records.from_json(example.replace(from, to))
+  _ = statements(supplied, month(2026, 6)) catch e { return "{e}" }
+  "accepted"
+}
+
+test "the example's statements" {
+  [acme, birch] = statements(records.from_json(example), month(2026, 6)) else panic("two customers")
+
+  // 30 minutes of failures, 30 beyond the allowance, and 10 beyond the window.
+  expect (acme.downtime_seconds, acme.excused_seconds) == (70 * 60, 60 * 60)
+  expect acme.availability == 99.83796 and acme.credit == 120
+  expect acme.incidents.map(cause => "{cause.incident}={cause.seconds / 60}")
+    == ["MNT-1=40", "INC-1=20", "INC-2=20", "INC-3=15"]
+
+  // The notice was late, but the promise was still kept.
+  expect (birch.downtime_seconds, birch.excused_seconds) == (20 * 60, 0)
+  expect birch.tier is none and birch.credit == 0
+}
+
+test "other months aren't affected" {
+  found = statements(records.from_json(example), month(2026, each(5, 7)))
+  expect found.map(one => one.downtime_seconds + one.excused_seconds) == [0, 0]
+}
+
+test "a month has its real length, and ends where the next begins" {
+  expect period_of(month(1970, 1)) == Span { start: 0, end: 31 * 86_400 }
+  expect period_of(month(2028, 2)).seconds() == 29 * 86_400
+  expect period_of(month(2100, 2)).seconds() == 28 * 86_400
+  expect period_of(month(2026, 12)).end == period_of(month(2027, 1)).start
+  expect period_of(month(0, 1)).start == -62_167_219_200
+  expect period_of(month(9999, 12)).end == 253_402_300_800
+}
+
+test "a name that refers to nothing is refused" {
+  expect refusal(`"component": "search"`, `"component": "db"`)
+    == `outages[4]: there's no component "db"`
+  expect refusal(`["api"], "sent"`, `["api", "apj"], "sent"`)
+    == `notices[0]: there's no component "apj"`
+  expect refusal(`"db": ["db-east"`, `"db": ["db"`) == `group db: there's no component "db"`
+  expect refusal(`["api", "db"]`, `["api", "DB"]`)
+    == `customer acme: there's no component or group "DB"`
+  expect refusal(`"business":`, `"gold":`) == `customer acme: there's no plan "business"`
+}
+
+test "a name that's used twice is refused" {
+  expect refusal(`"birch"`, `"acme"`) == `more than one customer is called "acme"`
+  expect refusal(`["api", "search"`, `["api", "api"`)
+    == `more than one component or group is called "api"`
+  expect refusal(`"db": [`, `"api": [`) == `more than one component or group is called "api"`
+}
