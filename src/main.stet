@@ -1,4 +1,4 @@
-// uptime-credit MONTH [FILE]
+// uptime-credit MONTH [FILE] [--json]
 //
 // Exits with 0 if it printed every statement, with 1 if the records are refused, and with 2 for a
 // wrong command line or a file that can't be read.
@@ -15,6 +15,7 @@ import ./uptime
 data Options {
   month: time.YearMonth,  // the calendar month in UTC, such as 2026-06
   file: cli.FileOrDash?,  // the provider's records as JSON, or else standard input
+  json: Bool,             // print one line of JSON for each customer
 }
 
 Options is cli.Cli { month as "MONTH", file as "FILE" }
@@ -28,8 +29,13 @@ fn print_statements(accounts: [Account], options: Options) {
   period = uptime.period_of(options.month)
   io.with_stdout(
     add => for at, customer in accounts {
-      if at > 0 { add("\n") }
-      add(report.as_text(customer.statement(period), options.month))
+      statement = customer.statement(period)
+      if options.json {
+        add(report.as_json(statement, options.month) + "\n")
+      } else {
+        if at > 0 { add("\n") }
+        add(report.as_text(statement, options.month))
+      }
     }
   )
 }

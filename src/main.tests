@@ -20,6 +20,25 @@ test "the example's report, from a file or standard input" with scenarios {
   })
 }
 
+test "--json prints a line for each customer" with scenarios {
+  acme = `{"customer":"acme","month":"2026-06","availability":99.83796,`
+    + `"downtime_seconds":4200,"excused_seconds":3600,`
+    + `"tier":{"below":99.90000,"percent_of_fee":10.00000},"monthly_fee":1200.00,"credit":120.00,`
+    + `"incidents":[{"incident":"MNT-1","seconds":2400},{"incident":"INC-1","seconds":1200},`
+    + `{"incident":"INC-2","seconds":1200},{"incident":"INC-3","seconds":900}],`
+    + `"timeline":[{"start":"2026-06-03T10:30:00Z","seconds":1800,"kind":"unplanned"},`
+    + `{"start":"2026-06-14T02:00:00Z","seconds":3600,"kind":"excused"},`
+    + `{"start":"2026-06-14T03:00:00Z","seconds":1800,"kind":"over_allowance"},`
+    + `{"start":"2026-06-14T03:30:00Z","seconds":600,"kind":"unplanned"}]}`
+  birch = `{"customer":"birch","month":"2026-06","availability":99.95370,`
+    + `"downtime_seconds":1200,"excused_seconds":0,"tier":null,"monthly_fee":450.00,"credit":0.00,`
+    + `"incidents":[{"incident":"MNT-2","seconds":1200}],`
+    + `"timeline":[{"start":"2026-06-20T02:00:00Z","seconds":1200,"kind":"unplanned"}]}`
+  with_tool(() => {
+    expect run_command("2026-06 june.json --json") == CommandResult { stdout: "{acme}\n{birch}\n" }
+  })
+}
+
 test "refused records print no statement, even for the customers before the fault" with scenarios {
   with_tool(() => {
     expect run_command("2026-06", input: example.replace(`["search"]}`, `["serch"]}`))

@@ -1,10 +1,12 @@
-// Writes a statement for people to read.
+// Writes a statement, as text for people or as JSON for a billing system.
+import json { Json }
 import printf
 import time
 import unicode
 import ./account { Statement }
-import ./credit { Percent }
+import ./credit { Money, Percent, Tier }
 import ./downtime { Downtime }
+import ./incidents { Cause }
 import ./spans { Second, Span }
 
 table Kind       | label: Str {
@@ -56,6 +58,43 @@ fn section(title: Str, rows: [List<Text>]) -> Text {
   var text = "{title}\n"
   for line in unicode.format_table(rows, []).lines() { text.add("  {line}\n") }
   text
+}
+
+data Record {
+  customer: Text,
+  month: time.YearMonth,
+  availability: Percent,
+  downtime_seconds: Int,
+  excused_seconds: Int,
+  tier: Tier?,
+  monthly_fee: Money,
+  credit: Money,
+  incidents: List<Cause>,
+  timeline: List<TimelineRecord>,
+}
+
+data TimelineRecord { start: time.Timestamp, seconds: Int, kind: Kind }
+
+Record is Json { writes_null = true }
+
+// The result is one line, with no line break after it.
+pub fn as_json(statement: Statement, month: time.YearMonth) -> Text {
+  json.encode(Record {
+    customer: statement.customer,
+    month,
+    availability: statement.availability,
+    downtime_seconds: statement.downtime_seconds,
+    excused_seconds: statement.excused_seconds,
+    tier: statement.tier,
+    monthly_fee: statement.fee,
+    credit: statement.credit,
+    incidents: statement.incidents,
+    timeline: entries(statement.timeline).map(entry => TimelineRecord {
+      start: timestamp(entry.span.start),
+      seconds: entry.span.seconds(),
+      kind: entry.kind,
+    }),
+  })
 }
 
 fn percent(figure: Percent) -> Text { "{figure.text().without_trailing_zeros()}%" }
