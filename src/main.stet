@@ -2,6 +2,8 @@
 //
 // Exits with 0 if it printed every statement, with 1 if the records are refused, and with 2 for a
 // wrong command line or a file that can't be read.
+must only panic explicitly
+
 import cli
 import io
 import system

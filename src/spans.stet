@@ -128,8 +128,18 @@ pub spec fn total_seconds(spans: [Span]) -> Int { spans.sum(span => span.end - s
 
 pub fn SpanSet.seconds(self) -> Int {
   claim result == total_seconds(@spans)
+  claim 0 <= result <= last_second - first_second
 
-  @spans.sum(span => span.seconds())
+  var total = 0
+  for at, span in @spans {
+    // What's been counted fits before this span starts, so the total can't overflow.
+    invariant total == total_seconds(@spans[..at])
+    invariant 0 <= total <= if at == 0 { 0 } else { @spans[at - 1].end - first_second }
+
+    total += span.seconds()
+  }
+
+  total
 }
 
 // The earliest `limit` seconds of the set, or all of it if it has no more than that.

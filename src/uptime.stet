@@ -118,6 +118,10 @@ fn components_by_name(supplied: Records) -> Map<Text, Frozen<Component>> {
   components
 }
 
-fn span(start: Time, end: Time) -> Span { Span { start: second(start), end: second(end) } }
+fn span(start: Time, end: Time) -> Span {
+  require start <= end
+
+  Span { start: second(start), end: second(end) }
+}
 
 fn second(at: Time) -> Second { at.to_parts().0 }
