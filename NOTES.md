@@ -21,3 +21,21 @@
 5. I get the best credit that my exact availability earns. More downtime never earns me less, and
    the credit is never more than my fee.
 6. The incidents named are the ones that caused my counted downtime, and all of it has one named.
+
+## Other rules
+
+- A notice that's sent exactly the notice period before its window is in time. A notice covers only
+  the components that it names, and any outage of theirs inside the window is taken as maintenance.
+- Each customer has their own allowance. Only seconds that are excused use it, so an unused part of
+  a window doesn't, and nor does maintenance during a failure. What's left doesn't carry over.
+- An outage or a window that crosses the end of a month is split there.
+- Availability that exactly equals a tier's `below` doesn't earn it. Tiers don't add up, and of two
+  that pay the same, the lower is named. Half a cent rounds up.
+- An incident answers for each counted second in which it had down a component, or a member of a
+  wholly down group, that the customer needs. Maintenance alongside a failure elsewhere isn't
+  blamed. Overlapping incidents each answer for shared seconds, so theirs can exceed the downtime.
+- Customers are reported in the order given, and incidents longest first, then by name.
+- The records are refused as a whole for an unknown field or name, a component, group or customer
+  that's declared twice, a group or notice with no components, a span that ends before it starts, or
+  a time with a fraction of a second. Names are compared exactly, and a group can't contain a group.
+- An outage needs an end, so give one that's still going on the time that it's known to have reached.
