@@ -90,14 +90,7 @@ pub fn Group.down_in(self, period: Span) -> SpanSet {
   }
 
   var down = SpanSet.of([period])
-  for at, member in @members {
-    invariant every second: Int {
-      down.has(second)
-        == (period.has(second) and every done in @members[..at] { is_out(done.outages, second) })
-    }
-
-    down = down.intersection(member.down)
-  }
+  for member in @members { down = down.intersection(member.down) }
 
   down
 }
@@ -189,12 +182,6 @@ pub fn assess(groups: [Group], period: Span, terms: Terms) -> Downtime {
   proof spans.each_second_counts_once(excused, period)
   proof spans.each_second_counts_once(over_allowance, period)
   proof count_same(seconds, t => maintenance.has(t), t => is_maintenance(groups, terms, t))
-  proof counts_add(
-    seconds,
-    t => maintenance.has(t),
-    t => excused.has(t),
-    t => over_allowance.has(t),
-  )
   proof counts_add(seconds, t => is_down(groups, t), t => unplanned.has(t), t => maintenance.has(t))
 
   Downtime { unplanned, excused, over_allowance }

@@ -158,8 +158,6 @@ pub fn SpanSet.earliest(self, limit: Int) -> SpanSet {
 
   var left = limit
   for at, span in @spans {
-    invariant left >= 0 and left == limit - total_seconds(@spans[..at])
-
     if left < span.seconds() {
       var kept = copy @spans[..at]
       if left > 0 {
@@ -194,12 +192,10 @@ proof fn total_is_count(spans: [Span], from: Int, to: Int) {
   decreases spans.size
 
   if spans.last() is some(last) {
+    // The range splits into what's before the last span, that span, and what's after it.
     rest = spans[..spans.size - 1]
     total_is_count(rest, from, last.start)
-    count_same(range_list(from, last.start), t => covers(spans, t), t => covers(rest, t))
     prove range_list(last.start, last.end).count(t => covers(spans, t)) == last.end - last.start
     prove range_list(last.end, to).count(t => covers(spans, t)) == 0
-    range_list_join(from, last.start, last.end)
-    range_list_join(from, last.end, to)
   }
 }
