@@ -30,6 +30,8 @@ pub fn Account.statement(self, period: Span) -> Statement {
 
   spec length = period.end - period.start
   spec down = downtime.downtime_seconds(@groups, period, @terms)
+  claim result.customer == @customer and result.fee == @fee
+  claim identical(result.timeline, downtime.assess(@groups, period, @terms))
   claim result.downtime_seconds == down and 0 <= down <= length
   claim result.excused_seconds == downtime.excused_seconds(@groups, period, @terms)
   claim result.availability.units == (length - down) * 10_000_000 / length
