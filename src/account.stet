@@ -44,11 +44,29 @@ pub fn Account.statement(self, period: Span) -> Statement {
   }
 
   claim result.credit == credit.owed(@fee, result.tier)
+  claim result.incidents == incidents.causes(@groups, period, @terms, result.timeline)
 
   // Whatever the rules above say, neither side can be harmed in these ways.
   claim result.credit <= @fee
   claim result.excused_seconds <= @terms.allowance
   claim if every second: Int { not downtime.is_down(@groups, second) } { result.credit == 0 }
+
+  // No downtime goes unexplained, and no incident is blamed for more than there was.
+  claim every second: Int {
+    if result.timeline.counts(second) {
+      any cause in result.incidents {
+        any group in @groups {
+          group.is_down(second) and incidents.hits(group, cause.incident, second)
+        }
+      }
+    }
+  } by {
+    incidents.some_incident_answers(@groups, @terms, result.timeline, second)
+  }
+
+  claim every cause in result.incidents { 0 < cause.seconds <= result.downtime_seconds } by {
+    incidents.only_downtime_is_blamed(cause.incident, @groups, period, @terms, result.timeline)
+  }
 
   timeline = downtime.assess(@groups, period, @terms)
   downtime_seconds = timeline.seconds()

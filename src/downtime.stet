@@ -198,4 +198,8 @@ proof fn counts_add(
 }
 
 // The downtime that counts against the provider.
+pub spec fn Downtime.counts(self, second: Int) -> Bool {
+  @unplanned.has(second) or @over_allowance.has(second)
+}
+
 pub fn Downtime.seconds(self) -> Int { @unplanned.seconds() + @over_allowance.seconds() }

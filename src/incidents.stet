@@ -1,33 +1,253 @@
 // Finds the incidents that are responsible for a customer's downtime.
-import ./downtime { Downtime, Group, Terms }
+import ./downtime { Downtime, Group, Outage, Terms }
 import ./spans { Span, SpanSet }
 
 // Incidents that overlap each answer for the seconds that they share, so their seconds can add up
 // to more than the downtime.
 pub data Cause { incident: Text, seconds: Int }
 
-// The seconds of counted downtime that a group answers for. Maintenance that ran alongside a
-// failure elsewhere isn't among them, since the failure is why those seconds count.
+spec fn has_down(outages: [Outage], incident: Str, second: Int) -> Bool {
+  any outage in outages { outage.incident == incident and outage.span.has(second) }
+}
+
+// The incident has one of the group's members down.
+pub spec fn hits(group: Group, incident: Str, second: Int) -> Bool {
+  any member in group.members { has_down(member.outages, incident, second) }
+}
+
+// The group is a reason why this second counts. Maintenance that ran alongside a failure elsewhere
+// isn't, since that second would have counted without it.
+spec fn is_charged(group: Group, terms: Terms, lost: Downtime, second: Int) -> Bool {
+  group.has_failed(terms, second) or (group.is_down(second) and lost.over_allowance.has(second))
+}
+
+pub spec fn answers_for(
+  incident: Str,
+  groups: [Group],
+  terms: Terms,
+  lost: Downtime,
+  second: Int,
+) -> Bool {
+  any group in groups {
+    is_charged(group, terms, lost, second) and hits(group, incident, second)
+  }
+}
+
+spec fn is_blamed(by_incident: Map<Text, List<Span>>, incident: Str, second: Int) -> Bool {
+  by_incident.get(incident) is some(parts) and spans.covers(parts, second)
+}
+
+// No incident is listed with nothing against it.
+spec fn has_no_blanks(by_incident: Map<Text, List<Span>>) -> Bool {
+  every _, parts in by_incident { parts.size > 0 and parts[0].start < parts[0].end }
+}
+
+// The seconds of counted downtime that a group answers for.
 fn charged_to(group: Group, period: Span, terms: Terms, lost: Downtime) -> SpanSet {
+  claim every second: Int {
+    result.has(second) == (period.has(second) and is_charged(group, terms, lost, second))
+  }
+
   over_allowance = group.down_in(period).intersection(lost.over_allowance)
   group.failed_in(period, terms).union(over_allowance)
 }
 
-// `lost` is what `downtime.assess` found for the other arguments. The longest cause comes first.
-pub fn causes(groups: [Group], period: Span, terms: Terms, lost: Downtime) -> List<Cause> {
+// Gives each outage's incident the seconds of that outage that are in `charged`.
+fn blame(edit by_incident: Map<Text, List<Span>>, outages: [Outage], charged: SpanSet) {
+  proved require has_no_blanks(by_incident)
+  claim has_no_blanks(by_incident)
+  claim every incident: Text, second: Int {
+    is_blamed(by_incident, incident, second)
+      == (is_blamed(old by_incident, incident, second)
+        or (charged.has(second) and has_down(outages, incident, second)))
+  }
+
+  for at, outage in outages {
+    invariant has_no_blanks(by_incident)
+    invariant every incident: Text, second: Int {
+      is_blamed(by_incident, incident, second)
+        == (is_blamed(old by_incident, incident, second)
+          or (charged.has(second) and has_down(outages[..at], incident, second)))
+    }
+
+    parts = charged.parts_inside(outage.span)
+    if not parts.is_empty() { by_incident.get_or_insert(outage.incident, []).append(parts) }
+  }
+}
+
+fn spans_by_incident(
+  groups: [Group],
+  period: Span,
+  terms: Terms,
+  lost: Downtime,
+) -> Map<Text, List<Span>> {
+  claim has_no_blanks(result)
+  claim every incident: Text, second: Int {
+    is_blamed(result, incident, second)
+      == (period.has(second) and answers_for(incident, groups, terms, lost, second))
+  }
+
   var by_incident = Map<Text, List<Span>>()
-  for group in groups {
+  for at, group in groups {
+    invariant has_no_blanks(by_incident)
+    invariant every incident: Text, second: Int {
+      is_blamed(by_incident, incident, second)
+        == (period.has(second) and answers_for(incident, groups[..at], terms, lost, second))
+    }
+
     charged = charged_to(group, period, terms, lost)
-    for member in group.members {
-      for outage in member.outages {
-        parts = charged.parts_inside(outage.span)
-        if not parts.is_empty() { by_incident.get_or_insert(outage.incident, []).append(parts) }
+    spec before = by_incident
+    for done, member in group.members {
+      invariant has_no_blanks(by_incident)
+      invariant every incident: Text, second: Int {
+        is_blamed(by_incident, incident, second)
+          == (is_blamed(before, incident, second)
+            or (charged.has(second)
+              and any one in group.members[..done] { has_down(one.outages, incident, second) }))
       }
+
+      blame(edit by_incident, member.outages, charged)
     }
   }
 
-  var found =
-    by_incident.map((incident, parts) => Cause { incident, seconds: SpanSet.of(parts).seconds() })
+  by_incident
+}
+
+// An incident's parts overlap if it had several components down at once.
+fn seconds_in(parts: [Span]) -> Int {
+  claim every period: Span {
+    if every second: Int {
+      if spans.covers(parts, second) { period.has(second) }
+    } {
+      result == range_list(period.start, period.end).count(second => spans.covers(parts, second))
+    }
+  } by {
+    spans.each_second_counts_once(SpanSet.of(parts), period)
+  }
+
+  SpanSet.of(parts).seconds()
+}
+
+// `lost` is what `downtime.assess` found for the other arguments.
+pub fn causes(groups: [Group], period: Span, terms: Terms, lost: Downtime) -> List<Cause> {
+  spec seconds = range_list(period.start, period.end)
+  claim every cause in result {
+    cause.seconds
+      == seconds.count(second => answers_for(cause.incident, groups, terms, lost, second))
+  }
+
+  claim every cause in result { cause.seconds > 0 }
+  claim every incident: Text, second: Int {
+    if period.has(second) and answers_for(incident, groups, terms, lost, second) {
+      any cause in result { cause.incident == incident }
+    }
+  }
+
+  // Each is named once, longest first and then by name.
+  claim every j in 0..result.size {
+    every i in 0..j { result[i].incident != result[j].incident }
+  }
+
+  claim every j in 0..result.size {
+    every i in 0..j {
+      result[i].seconds > result[j].seconds
+        or (result[i].seconds == result[j].seconds and result[i].incident <= result[j].incident)
+    }
+  }
+
+  by_incident = spans_by_incident(groups, period, terms, lost)
+  var found = by_incident.map((incident, parts) => Cause { incident, seconds: seconds_in(parts) })
+  prove every incident, parts in by_incident {
+    covered = seconds.count(second => spans.covers(parts, second))
+    covered > 0
+      and covered == seconds.count(second => answers_for(incident, groups, terms, lost, second))
+  } by {
+    prove every second: Int {
+      is_blamed(by_incident, incident, second) == spans.covers(parts, second)
+    }
+
+    count_parts(parts, period, second => answers_for(incident, groups, terms, lost, second))
+  }
+
   found.sort_by(cause => (-cause.seconds, cause.incident[..]))
   found
+}
+
+proof fn count_parts(parts: [Span], period: Span, test: fn(Int) -> Bool) {
+  require parts.size > 0 and parts[0].start < parts[0].end
+  require every second: Int {
+    spans.covers(parts, second) == (period.has(second) and test(second))
+  }
+
+  spec seconds = range_list(period.start, period.end)
+  claim seconds.count(second => spans.covers(parts, second)) == seconds.count(test)
+    and seconds.count(test) > 0
+
+  count_same(seconds, second => spans.covers(parts, second), test)
+  prove spans.covers(parts, parts[0].start)
+  prove seconds[parts[0].start - period.start] == parts[0].start
+  count_range(seconds, second => spans.covers(parts, second))
+}
+
+// A group is only down if some outage has its first member down, and that one's incident answers.
+pub proof fn some_incident_answers(groups: [Group], terms: Terms, lost: Downtime, second: Int) {
+  require downtime.has_failure(groups, terms, second)
+    or (downtime.is_down(groups, second) and lost.over_allowance.has(second))
+  claim any incident: Text { answers_for(incident, groups, terms, lost, second) }
+
+  if groups.first_where(group => is_charged(group, terms, lost, second)) is some(group) {
+    prove group.is_down(second)
+    if group.members[0].outages.first_where(outage => outage.span.has(second)) is some(outage) {
+      prove hits(group, outage.incident, second)
+      prove answers_for(outage.incident, groups, terms, lost, second)
+    }
+  }
+}
+
+// An incident answers only for counted downtime, so never for more than there was.
+pub proof fn only_downtime_is_blamed(
+  incident: Str,
+  groups: [Group],
+  period: Span,
+  terms: Terms,
+  lost: Downtime,
+) {
+  require every second: Int {
+    lost.unplanned.has(second)
+      == (period.has(second) and downtime.has_failure(groups, terms, second))
+  }
+
+  require every second: Int {
+    if lost.over_allowance.has(second) { period.has(second) }
+  }
+
+  spec seconds = range_list(period.start, period.end)
+  claim seconds.count(second => answers_for(incident, groups, terms, lost, second))
+    <= spans.total_seconds(lost.unplanned.spans) + spans.total_seconds(lost.over_allowance.spans)
+
+  spans.each_second_counts_once(lost.unplanned, period)
+  spans.each_second_counts_once(lost.over_allowance, period)
+  prove every second in seconds {
+    if answers_for(incident, groups, terms, lost, second) { lost.counts(second) }
+  }
+
+  count_within(
+    seconds,
+    t => answers_for(incident, groups, terms, lost, t),
+    t => lost.unplanned.has(t),
+    t => lost.over_allowance.has(t),
+  )
+}
+
+proof fn count_within(
+  seconds: [Int],
+  part: fn(Int) -> Bool,
+  a: fn(Int) -> Bool,
+  b: fn(Int) -> Bool,
+) {
+  require every second in seconds {
+    if part(second) { a(second) or b(second) }
+  }
+
+  claim seconds.count(part) <= seconds.count(a) + seconds.count(b)
 }
