@@ -1,4 +1,4 @@
-// What the provider supplies. Each value checks itself here, and provider.stet checks the names
+// What the provider supplies. Each value checks itself here, and uptime.stet checks the names
 // by which they refer to each other.
 import json { Json }
 import time
@@ -52,3 +52,46 @@ pub Records is Json
 
 // An unknown field is refused, since a misspelled "notices" would silently excuse nothing.
 pub fn from_json(source: [u8]) -> Records { json.decode_strict<Records>(source) }
+
+// Unlike `has`, this takes any text, even one that's no Name.
+pub spec fn lists(names: [Name], name: Str) -> Bool {
+  any listed in names { listed == name }
+}
+
+// The components that stand behind a name in `depends_on`.
+pub spec fn Records.members_of(self, name: Text) -> [Text] {
+  if @redundant_groups.get(name) is some(members) { members } else { [name] }
+}
+
+// No component is declared twice, and outages and notices name only those that are declared.
+pub spec fn Records.components_fit(self) -> Bool {
+  (every j in 0..@components.size { not @components[..j].has(@components[j]) })
+    and (every outage in @outages { @components.has(outage.component) })
+    and every notice in @notices {
+      every name in notice.components { lists(@components, name) }
+    }
+}
+
+pub spec fn Records.groups_fit(self) -> Bool {
+  every name, members in @redundant_groups {
+    not lists(@components, name) and every member in members { @components.has(member) }
+  }
+}
+
+pub spec fn Records.knows(self, name: Str) -> Bool {
+  lists(@components, name) or @redundant_groups.has(name)
+}
+
+pub spec fn Records.can_serve(self, customer: Customer) -> Bool {
+  @plans.has(customer.plan) and every name in customer.depends_on { @knows(name) }
+}
+
+// Every name is declared once, and everything that's referred to exists.
+pub spec fn Records.names_fit(self) -> Bool {
+  @components_fit()
+    and @groups_fit()
+    and (every customer in @customers { @can_serve(customer) })
+    and every j in 0..@customers.size {
+      every i in 0..j { @customers[i].id != @customers[j].id }
+    }
+}

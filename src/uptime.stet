@@ -2,7 +2,10 @@
 import time
 import ./account { Account, Statement }
 import ./downtime { Component, Group, Notice, Outage, Terms }
-import ./records { Customer, Records, Time }
+import ./linked {
+  are_groups_of, are_notices_of, are_outages_of, is_account_of, is_component, is_group,
+}
+import ./records { Customer, Name, Names, Records, Time, lists }
 import ./spans { Second, Span }
 
 // Names that don't fit together. They're refused, since a misspelled one would hide downtime.
@@ -39,9 +42,27 @@ pub fn period_of(month: time.YearMonth) -> Span {
 
 // Checks all the names, and links each customer to the components that they depend on.
 pub fn accounts(supplied: Records) -> List<Account> {
+  claim succeeds == supplied.names_fit()
+  claim if succeeds {
+    result.size == supplied.customers.size
+      and every at, customer in supplied.customers { is_account_of(result[at], customer, supplied) }
+  }
+
   groups = groups_by_name(supplied)
   var seen = Set<Text>(), found = List<Account>()
-  for customer in supplied.customers {
+  for at, customer in supplied.customers {
+    invariant found.size == at
+    invariant every id: Text {
+      seen.has(id) == any done in supplied.customers[..at] { done.id == id }
+    }
+
+    invariant every j in 0..at {
+      every i in 0..j { supplied.customers[i].id != supplied.customers[j].id }
+    }
+
+    invariant every i in 0..at { supplied.can_serve(supplied.customers[i]) }
+    invariant every i in 0..at { is_account_of(found[i], supplied.customers[i], supplied) }
+
     if seen.has(customer.id) { fail Problem.repeated_customer(customer.id) }
     seen.add(customer.id)
     found.push(account_of(customer, supplied, groups))
@@ -51,6 +72,10 @@ pub fn accounts(supplied: Records) -> List<Account> {
 }
 
 fn account_of(customer: Customer, supplied: Records, groups: Map<Text, Group>) -> Account {
+  proved require are_groups_of(groups, supplied)
+  claim succeeds == supplied.can_serve(customer)
+  claim if succeeds { is_account_of(result, customer, supplied) }
+
   plan =
     supplied.plans.get(customer.plan) else fail Problem.unknown_plan(customer.plan, customer.id)
   var needed = List<Group>()
@@ -69,53 +94,162 @@ fn account_of(customer: Customer, supplied: Records, groups: Map<Text, Group>) -
 
 // All that a customer can depend on: each component alone, and each redundant group.
 fn groups_by_name(supplied: Records) -> Map<Text, Group> {
+  claim succeeds == (supplied.components_fit() and supplied.groups_fit())
+  claim if succeeds { are_groups_of(result, supplied) }
+
   components = components_by_name(supplied)
   var groups = Map<Text, Group>()
-  for name, component in components { groups[name] = Group { members: [component] } }
-  for name, member_names in supplied.redundant_groups {
-    if groups.has(name) { fail Problem.repeated_name(name) }
-    var members = List<Frozen<Component>>()
-    for member in member_names {
-      members.push(
-        components.get(member) else fail Problem.unknown_component(member, "group {name}")
-      )
+  for name, component in components {
+    invariant every key: Text {
+      groups.has(key) == (components.has(key) and not _rest.has(key))
     }
 
-    groups[name] = Group { members }
+    invariant every key, group in groups {
+      group.members.size == 1 and is_component(group.members[0], key, supplied)
+    }
+
+    groups[name] = Group { members: [component] }
+  }
+
+  for name, member_names in supplied.redundant_groups {
+    invariant every key: Text {
+      groups.has(key)
+        == (components.has(key) or (supplied.redundant_groups.has(key) and not _rest.has(key)))
+    }
+
+    invariant every key, members in supplied.redundant_groups {
+      _rest.has(key)
+        or (not components.has(key) and every member in members { components.has(member) })
+    }
+
+    invariant every key, group in groups {
+      if components.has(key) {
+        group.members.size == 1 and is_component(group.members[0], key, supplied)
+      } else {
+        is_group(group, supplied.members_of(key), supplied)
+      }
+    }
+
+    if groups.has(name) { fail Problem.repeated_name(name) }
+    groups[name] = group_of(name, member_names, components)
   }
 
   groups
 }
 
-data History { outages: List<Outage> = [], notices: List<Notice> = [] }
-
-fn components_by_name(supplied: Records) -> Map<Text, Frozen<Component>> {
-  var histories = Map<Text, History>()
-  for name in supplied.components {
-    if histories.has(name) { fail Problem.repeated_name(name) }
-    histories[name] = History {}
-  }
-
-  for at, outage in supplied.outages {
-    edit history = histories.get(outage.component)
-      else fail Problem.unknown_component(outage.component, "outages[{at}]")
-    history.outages.push(Outage { incident: outage.incident, span: span(outage.start, outage.end) })
-  }
-
-  for at, notice in supplied.notices {
-    window = span(notice.start, notice.end)
-    for name in notice.components {
-      edit history = histories.get(name) else fail Problem.unknown_component(name, "notices[{at}]")
-      history.notices.push(Notice { sent: second(notice.sent), window })
+fn group_of(name: Str, member_names: Names, components: Map<Text, Frozen<Component>>) -> Group {
+  claim succeeds == every member in member_names { components.has(member) }
+  claim if succeeds {
+    result.members.size == member_names.size and every at, member in member_names {
+      identical(components.get(member), some(result.members[at]))
     }
   }
 
+  var members = List<Frozen<Component>>()
+  for member in member_names {
+    members.push(components.get(member) else fail Problem.unknown_component(member, "group {name}"))
+  }
+
+  Group { members }
+}
+
+fn components_by_name(supplied: Records) -> Map<Text, Frozen<Component>> {
+  claim succeeds == supplied.components_fit()
+  claim if succeeds {
+    every name: Text { result.has(name) == lists(supplied.components, name) }
+  }
+
+  claim if succeeds {
+    every name, component in result { is_component(component, name, supplied) }
+  }
+
+  declared = declared_names(supplied.components)
+  outages = outages_by_component(supplied.outages, declared)
+  notices = notices_by_component(supplied.notices, declared)
   var components = Map<Text, Frozen<Component>>()
-  for name, history in histories {
-    components[name] = Frozen.of(Component(history.outages, history.notices))
+  for name in supplied.components {
+    components[name] = Frozen.of(Component(outages[name], notices[name]))
   }
 
   components
+}
+
+fn declared_names(names: [Name]) -> Set<Text> {
+  claim succeeds == every j in 0..names.size { not names[..j].has(names[j]) }
+  claim if succeeds {
+    every name: Text { result.has(name) == lists(names, name) }
+  }
+
+  var declared = Set<Text>()
+  for name in names {
+    if declared.has(name) { fail Problem.repeated_name(name) }
+    declared.add(name)
+  }
+
+  declared
+}
+
+fn outages_by_component(all: [records.Outage], declared: Set<Text>) -> Map<Text, List<Outage>> {
+  claim succeeds == every listed in all { declared.has(listed.component) }
+  claim if succeeds {
+    every name: Text { result.has(name) == declared.has(name) }
+  }
+
+  claim if succeeds {
+    every name, outages in result { are_outages_of(outages, name, all) }
+  }
+
+  var found = Map<Text, List<Outage>>()
+  for name in declared { found[name] = [] }
+  for at, listed in all {
+    invariant every name: Text { found.has(name) == declared.has(name) }
+    invariant every name, outages in found { are_outages_of(outages, name, all[..at]) }
+
+    edit outages = found.get(listed.component)
+      else fail Problem.unknown_component(listed.component, "outages[{at}]")
+    outages.push(Outage { incident: listed.incident, span: span(listed.start, listed.end) })
+  }
+
+  found
+}
+
+fn notices_by_component(all: [records.Notice], declared: Set<Text>) -> Map<Text, List<Notice>> {
+  claim succeeds == every listed in all {
+    every name in listed.components { declared.has(name) }
+  }
+
+  claim if succeeds {
+    every name: Text { result.has(name) == declared.has(name) }
+  }
+
+  claim if succeeds {
+    every name, notices in result { are_notices_of(notices, name, all) }
+  }
+
+  var found = Map<Text, List<Notice>>()
+  for name in declared { found[name] = [] }
+  for at, listed in all {
+    invariant every name: Text { found.has(name) == declared.has(name) }
+    invariant every name, notices in found { are_notices_of(notices, name, all[..at]) }
+
+    notice = Notice { sent: second(listed.sent), window: span(listed.start, listed.end) }
+    spec before = found
+    for done, name in listed.components {
+      invariant every key: Text { found.has(key) == declared.has(key) }
+      invariant every key in listed.components[..done] { declared.has(key) }
+      invariant every key, notices in found {
+        every one: Notice {
+          notices.has(one)
+            == (before[key].has(one) or (one == notice and lists(listed.components[..done], key)))
+        }
+      }
+
+      edit notices = found.get(name) else fail Problem.unknown_component(name, "notices[{at}]")
+      notices.push(notice)
+    }
+  }
+
+  found
 }
 
 fn span(start: Time, end: Time) -> Span {
