@@ -1,8 +1,9 @@
 // What it means for an account to hold what the records say. Only claims use this module, and it
 // calls none of the code that does the linking.
 import ./account { Account }
-import ./downtime { Component, Group, Notice, Outage }
+import ./downtime { Component, Downtime, Group, Notice, Outage, Terms }
 import ./records { Customer, Records, lists }
+import ./spans { Span }
 
 spec fn is_same_outage(outage: Outage, listed: records.Outage) -> Bool {
   outage.incident == listed.incident
@@ -69,4 +70,129 @@ pub spec fn is_account_of(one: Account, customer: Customer, supplied: Records) -
 pub spec fn are_groups_of(groups: Map<Text, Group>, supplied: Records) -> Bool {
   (every name: Text { groups.has(name) == supplied.knows(name) })
     and every name, group in groups { is_group(group, supplied.members_of(name), supplied) }
+}
+
+spec fn is_out(name: Str, supplied: Records, second: Int) -> Bool {
+  any listed in supplied.outages {
+    listed.component == name and listed.start.to_parts().0 <= second < listed.end.to_parts().0
+  }
+}
+
+spec fn is_announced(name: Str, min_notice: Int, supplied: Records, second: Int) -> Bool {
+  any listed in supplied.notices {
+    lists(listed.components, name)
+      and listed.sent.to_parts().0 + min_notice
+        <= listed.start.to_parts().0
+        <= second
+        < listed.end.to_parts().0
+  }
+}
+
+spec fn are_all_out(names: [Text], supplied: Records, second: Int) -> Bool {
+  every name in names { is_out(name, supplied, second) }
+}
+
+spec fn are_all_announced(names: [Text], min_notice: Int, supplied: Records, second: Int) -> Bool {
+  every name in names { is_announced(name, min_notice, supplied, second) }
+}
+
+spec fn is_down(customer: Customer, supplied: Records, second: Int) -> Bool {
+  any need in customer.depends_on { are_all_out(supplied.members_of(need), supplied, second) }
+}
+
+// Whatever has the customer down was announced as early as their plan requires.
+spec fn was_warned(customer: Customer, supplied: Records, second: Int) -> Bool {
+  supplied.plans.get(customer.plan) is some(plan) and every need in customer.depends_on {
+    if are_all_out(supplied.members_of(need), supplied, second) {
+      are_all_announced(supplied.members_of(need), plan.min_notice.seconds, supplied, second)
+    }
+  }
+}
+
+// This reads the records themselves, so it holds however they're linked.
+pub spec fn is_fair(
+  timeline: Downtime,
+  period: Span,
+  customer: Customer,
+  supplied: Records,
+) -> Bool {
+  opaque
+  every second: Int {
+    (timeline.counts(second) or timeline.excused.has(second))
+        == (period.has(second) and is_down(customer, supplied, second))
+      and if timeline.excused.has(second) { was_warned(customer, supplied, second) }
+  }
+}
+
+pub proof fn timeline_is_fair(
+  timeline: Downtime,
+  period: Span,
+  one: Account,
+  customer: Customer,
+  supplied: Records,
+) {
+  require is_account_of(one, customer, supplied)
+  require every second: Int {
+    (timeline.counts(second) or timeline.excused.has(second))
+      == (period.has(second) and downtime.is_down(one.groups, second))
+  }
+
+  require every second: Int {
+    if timeline.excused.has(second) { not downtime.has_failure(one.groups, one.terms, second) }
+  }
+
+  claim is_fair(timeline, period, customer, supplied)
+
+  prove every second: Int {
+    downtime.is_down(one.groups, second) == is_down(customer, supplied, second)
+      and downtime.has_failure(one.groups, one.terms, second)
+        != was_warned(customer, supplied, second)
+  } by {
+    account_agrees(one, customer, supplied, second)
+  }
+}
+
+proof fn account_agrees(one: Account, customer: Customer, supplied: Records, second: Int) {
+  require is_account_of(one, customer, supplied)
+  claim downtime.is_down(one.groups, second) == is_down(customer, supplied, second)
+  claim downtime.has_failure(one.groups, one.terms, second)
+    != was_warned(customer, supplied, second)
+
+  prove every at, need in customer.depends_on {
+    names = supplied.members_of(need)
+    one.groups[at].is_down(second) == are_all_out(names, supplied, second)
+      and one.groups[at].has_failed(one.terms, second)
+        == (are_all_out(names, supplied, second)
+          and not are_all_announced(names, one.terms.min_notice, supplied, second))
+  } by {
+    group_agrees(one.groups[at], supplied.members_of(need), one.terms, supplied, second)
+  }
+}
+
+proof fn group_agrees(group: Group, names: [Text], terms: Terms, supplied: Records, second: Int) {
+  require is_group(group, names, supplied)
+  claim group.is_down(second) == are_all_out(names, supplied, second)
+  claim group.has_failed(terms, second)
+    == (group.is_down(second) and not are_all_announced(names, terms.min_notice, supplied, second))
+
+  prove every at, name in names {
+    downtime.is_out(group.members[at].outages, second) == is_out(name, supplied, second)
+      and downtime.is_announced(group.members[at].notices, terms, second)
+        == is_announced(name, terms.min_notice, supplied, second)
+  } by {
+    component_agrees(group.members[at], name, terms, supplied, second)
+  }
+}
+
+proof fn component_agrees(
+  component: Component,
+  name: Str,
+  terms: Terms,
+  supplied: Records,
+  second: Int,
+) {
+  require is_component(component, name, supplied)
+  claim downtime.is_out(component.outages, second) == is_out(name, supplied, second)
+  claim downtime.is_announced(component.notices, terms, second)
+    == is_announced(name, terms.min_notice, supplied, second)
 }

@@ -30,14 +30,45 @@ pub Problem is Shown {
 
 // One statement for each customer, in the order that they're listed.
 pub fn statements(supplied: Records, month: time.YearMonth) -> List<Statement> {
+  claim succeeds == supplied.names_fit()
+  claim if succeeds {
+    accounts(supplied) returns found
+      and result.size == found.size
+      and every at, one in found { identical(result[at], one.statement(period_of(month))) }
+  }
+
+  // In the records' own terms, no downtime is lost or made up, and only announced work is excused.
+  claim if succeeds {
+    every at, customer in supplied.customers {
+      linked.is_fair(result[at].timeline, period_of(month), customer, supplied)
+    }
+  }
+
   period = period_of(month)
-  accounts(supplied).map(one => one.statement(period))
+  found = accounts(supplied)
+  all = found.map(one => one.statement(period))
+  prove every at, customer in supplied.customers {
+    linked.is_fair(all[at].timeline, period, customer, supplied)
+  } by {
+    linked.timeline_is_fair(all[at].timeline, period, found[at], customer, supplied)
+  }
+
+  all
 }
 
 // The calendar month in UTC.
 pub fn period_of(month: time.YearMonth) -> Span {
+  claim result.start == month.first_day().day_number() * 86_400
+  claim result.end == (month.last_day().day_number() + 1) * 86_400
+
   start = month.first_day().start_of_day().seconds()
   Span { start, end: start + time.days_in_month(month.year, month.month) * 24 * 3600 }
+}
+
+// No second falls between two months, or is billed in both.
+pub proof fn months_meet(month: time.YearMonth, next: time.YearMonth) {
+  require next.year * 12 + next.month == month.year * 12 + month.month + 1
+  claim period_of(month).end == period_of(next).start
 }
 
 // Checks all the names, and links each customer to the components that they depend on.
