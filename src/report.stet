@@ -17,7 +17,29 @@ table Kind       | label: Str {
 
 data Entry { span: Span, kind: Kind }
 
+spec fn spans_of(timeline: Downtime, kind: Kind) -> [Span] {
+  match kind {
+    :unplanned => timeline.unplanned.spans
+    :excused => timeline.excused.spans
+    :over_allowance => timeline.over_allowance.spans
+  }
+}
+
+spec fn span_count(timeline: Downtime) -> Int {
+  timeline.unplanned.spans.size + timeline.excused.spans.size + timeline.over_allowance.spans.size
+}
+
 fn entries(timeline: Downtime) -> List<Entry> {
+  claim result.size == span_count(timeline)
+  claim every entry in result { spans_of(timeline, entry.kind).has(entry.span) }
+  claim every kind: Kind {
+    every span in spans_of(timeline, kind) { result.has(Entry { span, kind }) }
+  }
+
+  claim every j in 0..result.size {
+    every i in 0..j { result[i].span.start <= result[j].span.start }
+  }
+
   var all = timeline.unplanned.spans.map(span => Entry { span, kind: :unplanned })
   for span in timeline.excused.spans { all.push(Entry { span, kind: :excused }) }
   for span in timeline.over_allowance.spans { all.push(Entry { span, kind: :over_allowance }) }
@@ -77,8 +99,33 @@ data TimelineRecord { start: time.Timestamp, seconds: Int, kind: Kind }
 
 Record is Json { writes_null = true }
 
+spec fn says(record: Record, statement: Statement, month: time.YearMonth) -> Bool {
+  record.customer == statement.customer
+    and record.month == month
+    and record.availability == statement.availability
+    and record.downtime_seconds == statement.downtime_seconds
+    and record.excused_seconds == statement.excused_seconds
+    and record.tier == statement.tier
+    and record.monthly_fee == statement.fee
+    and record.credit == statement.credit
+    and record.incidents == statement.incidents
+}
+
+spec fn shows(printed: [TimelineRecord], timeline: [Entry]) -> Bool {
+  printed.size == timeline.size and every at, entry in timeline {
+    printed[at].start.to_parts() == (entry.span.start, 0)
+      and printed[at].seconds == entry.span.end - entry.span.start
+      and printed[at].kind == entry.kind
+  }
+}
+
 // The result is one line, with no line break after it.
 pub fn as_json(statement: Statement, month: time.YearMonth) -> Text {
+  // Whoever reads it gets the statement's own figures.
+  claim json.try_decode<Record>(result) is some(record)
+    and says(record, statement, month)
+    and shows(record.timeline, entries(statement.timeline))
+
   json.encode(Record {
     customer: statement.customer,
     month,
