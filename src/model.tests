@@ -1,4 +1,4 @@
-// Compares whole statements with a slow model that looks at each second in turn. The model is
+// Compares whole statements with a slow model that looks at each tick of time in turn. The model is
 // written from the spec's words, and calls nothing of the library's.
 import json
 import time
@@ -6,17 +6,91 @@ import ./records
 import ./spans { SpanSet }
 import ./uptime
 
-// Seconds since the start of June 2026. There are few, so that things often overlap.
+// Time is counted in ticks from an origin near one end of the month. There are few, so that things
+// often overlap, but a tick may be as long as a day.
 type Tick = Int where -3 <= it <= 16
 type Few = Int where 0 <= it <= 8
 type Part = a | b | c | d
 type Incident = i | j | k
+type Edge = start | end
+
+table Unit | seconds: Int {
+  second   | 1
+  minute   | 60
+  hour     | 3600
+  day      | 86_400
+}
+
+// The first and last years are left out, since ticks before or after them can't be written.
+type Year = Int where 1 <= it <= 9998
+type Cents = Int where it >= 0
+
+// Percentages are in units of 0.00001.
+type Share = Int where 0 <= it <= 10_000_000
 
 data Outage { incident: Incident, part: Part, start: Tick, length: Few }
-data Notice { part: Part, other_part: Part, lead: Tick, start: Tick, length: Few }
+data Notice { part: Part, other_parts: List<Part>, lead: Tick, start: Tick, length: Few }
 data Need { part: Part, stand_ins: List<Part> }
-data Customer { needs: List<Need>, min_notice: Few, allowance: Few }
-data World { outages: List<Outage>, notices: List<Notice>, customers: (Customer, Customer) }
+
+// The promise is the availability that `ticks` of downtime would leave, or just above that.
+data Tier { ticks: Few, is_raised: Bool, pays: Share }
+
+data Customer { needs: List<Need>, min_notice: Few, allowance: Few, fee: Cents, tiers: List<Tier> }
+
+data World {
+  year: Year,
+  month: time.Month,
+  unit: Unit,
+  edge: Edge,
+  outages: List<Outage>,
+  notices: List<Notice>,
+  first_customers: (Customer, Customer),
+  other_customer: Customer?,
+}
+
+fn World.customers(self) -> List<Customer> {
+  var all: List<Customer> = [@first_customers.0, @first_customers.1]
+  if @other_customer is some(customer) { all.push(customer) }
+  all
+}
+
+fn month_lengths(year: Int) -> [Int; 12] {
+  is_leap = year % 4 == 0 and (year % 100 != 0 or year % 400 == 0)
+  [31, 28 + Int(is_leap), 31, 30, 31, 30, 31, 31, 30, 31, 30, 31]
+}
+
+fn days_before(year: Int) -> Int {
+  past = year - 1
+  past * 365 + past / 4 - past / 100 + past / 400
+}
+
+fn World.month_start(self) -> Int {
+  (days_before(@year) - days_before(1970) + month_lengths(@year)[..@month - 1].sum()) * 86_400
+}
+
+fn World.month_seconds(self) -> Int { month_lengths(@year)[@month - 1] * 86_400 }
+
+// The second since 1970 at which a tick begins.
+fn World.second_of(self, tick: Int) -> Int {
+  match @edge {
+    :start => @month_start() + tick * @unit.seconds
+    :end => @month_start() + @month_seconds() + (tick - 12) * @unit.seconds
+  }
+}
+
+fn World.is_in_month(self, tick: Int) -> Bool {
+  0 <= @second_of(tick) - @month_start() < @month_seconds()
+}
+
+fn World.availability(self, ticks_down: Int) -> Int {
+  (@month_seconds() - ticks_down * @unit.seconds) * 10_000_000 / @month_seconds()
+}
+
+fn World.promise(self, tier: Tier) -> Int {
+  min(@availability(tier.ticks) + Int(tier.is_raised), 10_000_000)
+}
+
+fn Notice.parts(self) -> List<Part> { [@part] + @other_parts }
 
 fn Need.parts(self) -> List<Part> { [@part] + @stand_ins }
 
@@ -28,7 +102,7 @@ fn World.is_out(self, part: Part, tick: Int) -> Bool {
 
 fn World.is_announced(self, part: Part, tick: Int, min_notice: Int) -> Bool {
   @notices.any(notice => {
-    is_named = notice.part == part or notice.other_part == part
+    is_named = notice.parts().has(part)
     is_named and notice.lead >= min_notice and notice.start <= tick < notice.start + notice.length
   })
 }
@@ -37,12 +111,18 @@ data Expected {
   unplanned: List<Int> = [],
   excused: List<Int> = [],
   over_allowance: List<Int> = [],
-  blamed: Map<Text, Int> = Map(),
+  blamed: Map<Text, Int> = Map(),  // in seconds
+  downtime_seconds: Int = 0,
+  excused_seconds: Int = 0,
+  availability: Int = 0,
+  tier: (Int, Int)? = none,  // what was promised, and what it pays
+  credit: Int = 0,
 }
 
 fn World.expected(self, customer: Customer) -> Expected {
   var found = Expected {}
-  for tick in 0..30 {
+  for tick in -3..30 {
+    if not @is_in_month(tick) { continue }
     down = customer.needs.filter(need => need.parts().all(part => @is_out(part, tick)))
     if down.is_empty() { continue }
     failed = down.filter(need => {
@@ -58,51 +138,69 @@ fn World.expected(self, customer: Customer) -> Expected {
     culprits = (if failed.is_empty() { down } else { failed }).flat_map(need => need.parts())
     for incident in Incident.all {
       if @outages.any(o => o.incident == incident and culprits.has(o.part) and o.covers(tick)) {
-        found.blamed.increment(incident.name)
+        found.blamed.get_or_insert(incident.name, 0) += @unit.seconds
       }
     }
+  }
+
+  ticks_down = found.unplanned.size + found.over_allowance.size
+  found.downtime_seconds = ticks_down * @unit.seconds
+  found.excused_seconds = found.excused.size * @unit.seconds
+  found.availability = @availability(ticks_down)
+  for tier in customer.tiers {
+    promise = @promise(tier)
+    up = @month_seconds() - found.downtime_seconds
+    if up * 10_000_000 >= promise * @month_seconds() { continue }
+    if found.tier is some((lowest, most)) and (most, promise) >= (tier.pays, lowest) { continue }
+    found.tier = (promise, tier.pays)
+    found.credit = Int((i128(customer.fee) * i128(tier.pays) + 5_000_000) / 10_000_000)
   }
 
   found
 }
 
-const june_first = 1_780_272_000
+fn money(cents: Int) -> Text { "{cents / 100}.{(cents % 100).zero_pad(2)}" }
 
-fn stamp(tick: Int) -> Text { json.quote("{Moment.from_seconds(june_first + tick)}") }
+fn share(units: Int) -> Text { "{units / 100_000}.{(units % 100_000).zero_pad(5)}" }
 
-fn times(start: Int, length: Int) -> Text {
-  "\"start\": {stamp(start)}, \"end\": {stamp(start + length)}"
+fn tier_json(below: Int, pays: Int) -> Text {
+  "\{\"below\":{share(below)},\"percent_of_fee\":{share(pays)}}"
+}
+
+fn World.stamp(self, tick: Int) -> Text { json.quote("{Moment.from_seconds(@second_of(tick))}") }
+
+fn World.times(self, start: Int, length: Int) -> Text {
+  "\"start\": {@stamp(start)}, \"end\": {@stamp(start + length)}"
 }
 
 fn names(parts: [Part]) -> Text { json.encode(parts.map(part => Text(part.name))) }
 
-// In 30 days, 99.9999% allows 2 seconds down, and 99.9997% allows 7.
-const tiers = `[{"below": 99.9999, "percent_of_fee": 10}, {"below": 99.9997, "percent_of_fee": 50}]`
-
 fn World.to_json(self) -> Text {
   var groups = List<Text>(), plans = List<Text>(), customers = List<Text>()
-  for id, customer in [@customers.0, @customers.1] {
+  for id, customer in @customers() {
     var needs = List<Text>()
     for at, need in customer.needs {
       needs.push(if need.stand_ins.is_empty() { Text(need.part.name) } else { "g{id}-{at}" })
       groups.push("\"g{id}-{at}\": {names(need.parts())}")
     }
 
+    tiers = customer.tiers.map(tier => tier_json(@promise(tier), tier.pays))
     plans.push("""
-      "p{id}": \{"min_notice": "{customer.min_notice}s",
-        "monthly_allowance": "{customer.allowance}s", "tiers": {tiers}}
+      "p{id}": \{"min_notice": "{customer.min_notice * @unit.seconds}s",
+        "monthly_allowance": "{customer.allowance * @unit.seconds}s", "tiers": [{tiers.join(",")}]}
       """)
     customers.push("""
-      \{"id": "{id}", "plan": "p{id}", "monthly_fee": 30, "depends_on": {json.encode(needs)}}
+      \{"id": "{id}", "plan": "p{id}", "monthly_fee": {money(customer.fee)},
+        "depends_on": {json.encode(needs)}}
       """)
   }
 
   outages = @outages.map(o => """
-    \{"incident": "{o.incident.name}", "component": "{o.part.name}", {times(o.start, o.length)}}
+    \{"incident": "{o.incident.name}", "component": "{o.part.name}", {@times(o.start, o.length)}}
     """)
   notices = @notices.map(n => """
-    \{"components": {names([n.part, n.other_part])}, "sent": {stamp(n.start - n.lead)},
-      {times(n.start, n.length)}}
+    \{"components": {names(n.parts())}, "sent": {@stamp(n.start - n.lead)},
+      {@times(n.start, n.length)}}
     """)
   """
     \{"components": {names(Part.all)}, "redundant_groups": \{{groups.join(",")}},
@@ -111,25 +209,35 @@ fn World.to_json(self) -> Text {
     """
 }
 
-fn ticks(set: SpanSet) -> List<Int> {
-  set.spans.flat_map(span => List.filled_by(span.seconds(), at => span.start + at - june_first))
+// Where each run of ticks starts and ends, in seconds since 1970.
+fn World.runs(self, ticks: [Int]) -> List<(Int, Int)> {
+  firsts = ticks.filter(tick => not ticks.has(tick - 1))
+  lasts = ticks.filter(tick => not ticks.has(tick + 1))
+  List.filled_by(firsts.size, at => (@second_of(firsts[at]), @second_of(lasts[at] + 1)))
 }
 
-test "statements agree with a model that looks at every second" (world: World) {
-  supplied = records.from_json(world.to_json())
-  statements = uptime.statements(supplied, time.YearMonth { year: 2026, month: 6 })
-  expect statements.map(statement => statement.customer) == ["0", "1"]
+fn bounds(set: SpanSet) -> List<(Int, Int)> {
+  set.spans.map(span => (Int(span.start), Int(span.end)))
+}
 
-  for at, customer in [world.customers.0, world.customers.1] {
+test "statements agree with a model that looks at every tick" (world: World) {
+  supplied = records.from_json(world.to_json())
+  statements = uptime.statements(supplied, time.YearMonth { year: world.year, month: world.month })
+  expect statements.size == world.customers().size
+
+  for at, customer in world.customers() {
     (actual, expected) = (statements[at], world.expected(customer))
-    expect ticks(actual.timeline.unplanned) == expected.unplanned
-    expect ticks(actual.timeline.excused) == expected.excused
-    expect ticks(actual.timeline.over_allowance) == expected.over_allowance
+    expect actual.customer == "{at}"
+    expect bounds(actual.timeline.unplanned) == world.runs(expected.unplanned)
+    expect bounds(actual.timeline.excused) == world.runs(expected.excused)
+    expect bounds(actual.timeline.over_allowance) == world.runs(expected.over_allowance)
     expect Map.of(actual.incidents, cause => (cause.incident, cause.seconds)) == expected.blamed
 
-    down = expected.unplanned.size + expected.over_allowance.size
-    expect (actual.downtime_seconds, actual.excused_seconds) == (down, expected.excused.size)
-    expect "{actual.credit}" == if down > 7 { "15.00" } else if down > 2 { "3.00" } else { "0.00" }
+    down = expected.downtime_seconds
+    expect (actual.downtime_seconds, actual.excused_seconds) == (down, expected.excused_seconds)
+    expect actual.availability.units == expected.availability
+    expect actual.tier.map(tier => (tier.below.units, tier.percent_of_fee.units)) == expected.tier
+    expect "{actual.credit}" == money(expected.credit)
 
     // All downtime has a cause, and no incident answers for more than there was.
     expect actual.incidents.sum(cause => cause.seconds) >= down
