@@ -1,5 +1,6 @@
 // These tests run the real main on a simulated machine.
 import server/scenarios { CommandResult, run_command, start_command }
+import ./model { World }
 
 const example: Str = embed "../examples/june.json"
 const example_report: Str = embed "../examples/june.txt"
@@ -36,6 +37,15 @@ test "--json prints a line for each customer" with scenarios {
     + `"timeline":[{"start":"2026-06-20T02:00:00Z","seconds":1200,"kind":"unplanned"}]}`
   with_tool(() => {
     expect run_command("2026-06 june.json --json") == CommandResult { stdout: "{acme}\n{birch}\n" }
+  })
+}
+
+test "both kinds of output agree with the model, in any month" (world: World) with scenarios {
+  with_tool(() => {
+    expect run_command(world.month_name(), input: world.to_json())
+      == CommandResult { stdout: world.printed_text() }
+    expect run_command("{world.month_name()} --json", input: world.to_json())
+      == CommandResult { stdout: world.printed_json() }
   })
 }
 

@@ -1,5 +1,6 @@
 // Compares whole statements with a slow model that looks at each tick of time in turn. The model is
-// written from the spec's words, and calls nothing of the library's.
+// written from the spec's words, and calls nothing of the library's. main.tests compares what the
+// command prints with it too.
 import json
 import time
 import ./records
@@ -37,7 +38,7 @@ data Tier { ticks: Few, is_raised: Bool, pays: Share }
 
 data Customer { needs: List<Need>, min_notice: Few, allowance: Few, fee: Cents, tiers: List<Tier> }
 
-data World {
+pub data World {
   year: Year,
   month: time.Month,
   unit: Unit,
@@ -175,7 +176,7 @@ fn World.times(self, start: Int, length: Int) -> Text {
 
 fn names(parts: [Part]) -> Text { json.encode(parts.map(part => Text(part.name))) }
 
-fn World.to_json(self) -> Text {
+pub fn World.to_json(self) -> Text {
   var groups = List<Text>(), plans = List<Text>(), customers = List<Text>()
   for id, customer in @customers() {
     var needs = List<Text>()
@@ -214,6 +215,109 @@ fn World.runs(self, ticks: [Int]) -> List<(Int, Int)> {
   firsts = ticks.filter(tick => not ticks.has(tick - 1))
   lasts = ticks.filter(tick => not ticks.has(tick + 1))
   List.filled_by(firsts.size, at => (@second_of(firsts[at]), @second_of(lasts[at] + 1)))
+}
+
+pub fn World.month_name(self) -> Text { "{@year.zero_pad(4)}-{@month.zero_pad(2)}" }
+
+data Stretch { start: Int, seconds: Int, kind: Text, label: Text }
+
+fn World.timeline(self, expected: Expected) -> List<Stretch> {
+  var all = List<Stretch>()
+  for (ticks, kind, label) in [
+    (expected.unplanned, "unplanned", "down"),
+    (expected.excused, "excused", "maintenance, excused"),
+    (expected.over_allowance, "over_allowance", "maintenance, over the allowance"),
+  ] {
+    for (start, end) in @runs(ticks) {
+      all.push(Stretch { start, seconds: end - start, kind, label })
+    }
+  }
+
+  all.sorted_by(stretch => stretch.start)
+}
+
+fn Expected.causes(self) -> List<(Text, Int)> {
+  @blamed.map((name, seconds) => (Text(name), seconds)).sorted_by(cause => (-cause.1, cause.0[..]))
+}
+
+// All that the command should print with --json.
+pub fn World.printed_json(self) -> Text {
+  var lines = ""
+  for id, customer in @customers() {
+    expected = @expected(customer)
+    tier = if expected.tier is some((below, pays)) { tier_json(below, pays) } else { "null" }
+    incidents =
+      expected.causes().map(((name, seconds)) => "\{\"incident\":\"{name}\",\"seconds\":{seconds}}")
+    timeline = @timeline(expected).map(one => {
+      "\{\"start\":\"{utc(one.start)}\",\"seconds\":{one.seconds},\"kind\":\"{one.kind}\"}"
+    })
+
+    fields: List<(Str, Text)> = [
+      ("customer", "\"{id}\""),
+      ("month", "\"{@month_name()}\""),
+      ("availability", share(expected.availability)),
+      ("downtime_seconds", "{expected.downtime_seconds}"),
+      ("excused_seconds", "{expected.excused_seconds}"),
+      ("tier", tier),
+      ("monthly_fee", money(customer.fee)),
+      ("credit", money(expected.credit)),
+      ("incidents", "[{incidents.join(",")}]"),
+      ("timeline", "[{timeline.join(",")}]"),
+    ]
+    lines.add("\{" + fields.map(((name, value)) => "\"{name}\":{value}").join(",") + "}\n")
+  }
+
+  lines
+}
+
+fn utc(second: Int) -> Text { "{Moment.from_seconds(second)}".replace(".000Z", "Z") }
+
+fn percent(units: Int) -> Text {
+  var digits = share(units)
+  while digits.ends_with("0") { _ = digits.pop() }
+  digits.trim_suffix(".") + "%"
+}
+
+fn clock(seconds: Int) -> Text {
+  hours = if seconds >= 3600 { "{seconds / 3600}h" } else { "" }
+  minutes = if seconds >= 60 { "{seconds / 60 % 60}m" } else { "" }
+  "{hours}{minutes}{seconds % 60}s"
+}
+
+fn World.page(self, id: Int, customer: Customer) -> Text {
+  expected = @expected(customer)
+  tier = if expected.tier is some((below, pays)) {
+    "below {percent(below)}, which pays {percent(pays)} of {money(customer.fee)}"
+  } else {
+    "none"
+  }
+
+  var text = """
+    {id}, {@month_name()}
+      Availability  {percent(expected.availability)}
+      Downtime      {clock(expected.downtime_seconds)}
+      Excused       {clock(expected.excused_seconds)}
+      Tier          {tier}
+      Credit        {money(expected.credit)}
+
+    """
+  if not expected.blamed.is_empty() { text.add("Incidents responsible\n") }
+  for (name, seconds) in expected.causes() { text.add("  {name}  {clock(seconds)}\n") }
+
+  timeline = @timeline(expected)
+  width = timeline.map(one => clock(one.seconds).size).max() else return text
+  text.add("Timeline\n")
+  for one in timeline {
+    text.add("  {utc(one.start)}  {clock(one.seconds).pad_end(width)}  {one.label}\n")
+  }
+
+  text
+}
+
+// All that the command should print for people.
+pub fn World.printed_text(self) -> Text {
+  customers = @customers()
+  List.filled_by(customers.size, id => @page(id, customers[id])).join("\n")
 }
 
 fn bounds(set: SpanSet) -> List<(Int, Int)> {
