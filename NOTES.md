@@ -38,4 +38,5 @@
 - The records are refused as a whole for an unknown field or name, a component, group or customer
   that's declared twice, a group or notice with no components, a span that ends before it starts, or
   a time with a fraction of a second. Names are compared exactly, and a group can't contain a group.
+- Leap seconds aren't counted. A time of 23:59:60 is read as the midnight that follows it.
 - An outage needs an end, so give one that's still going on the time that it's known to have reached.

@@ -41,6 +41,14 @@ pub fn best_tier(tiers: [Tier], achieved: Percent) -> Tier? {
     }
   }
 
+  claim if result is some(best) {
+    every tier in tiers {
+      if achieved < tier.below and tier.percent_of_fee == best.percent_of_fee {
+        best.below <= tier.below
+      }
+    }
+  }
+
   tiers.filter(tier => achieved < tier.below).max_by(tier => (tier.percent_of_fee, -tier.below))
 }
 

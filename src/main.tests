@@ -49,6 +49,42 @@ test "both kinds of output agree with the model, in any month" (world: World) wi
   })
 }
 
+// One customer with the largest fee, whose one component was down for all of time.
+const endless = """
+  \{"components": ["a"],
+    "plans": \{"p": \{"min_notice": "0s", "monthly_allowance": "0s",
+      "tiers": [\{"below": 100, "percent_of_fee": 100}]}},
+    "customers": [
+      \{"id": "x", "plan": "p", "monthly_fee": 92233720368547758.07, "depends_on": ["a"]}],
+    "outages": [\{"incident": "i", "component": "a",
+      "start": "0000-01-01T00:00:00Z", "end": "9999-12-31T23:59:59Z"}]}
+  """
+
+test "an outage of millennia refunds the largest fee, from the first month to the last"
+    with scenarios {
+  (month, seconds, length) = each(
+    ("0000-01", 2_678_400, "744h0m0s"),
+    ("2028-02", 2_505_600, "696h0m0s"),
+    ("9999-12", 2_678_399, "743h59m59s"),
+  )
+  with_tool(() => {
+    line = run_command("{month} --json", input: endless).stdout
+    expect line.contains("\"downtime_seconds\":{seconds},")
+    expect line.contains(`"credit":92233720368547758.07,`)
+
+    text = run_command(month, input: endless).stdout
+    expect text.contains("  Credit        92233720368547758.07\n")
+    expect text.ends_with("  {month}-01T00:00:00Z  {length}  down\n")
+  })
+}
+
+test "with no customers, nothing is printed" with scenarios {
+  empty = `{"components": [], "plans": {}, "customers": [], "outages": []}`
+  with_tool(() => {
+    expect run_command(each("2026-06", "2026-06 --json"), input: empty) == CommandResult {}
+  })
+}
+
 test "refused records print no statement, even for the customers before the fault" with scenarios {
   with_tool(() => {
     expect run_command("2026-06", input: example.replace(`["search"]}`, `["serch"]}`))

@@ -348,3 +348,14 @@ test "statements agree with a model that looks at every tick" (world: World) {
     expect actual.incidents.all(cause => 0 < cause.seconds <= down)
   }
 }
+
+// This doesn't use the model's answers, so it would notice a rule that's wrong in both.
+test "reporting one more outage never lowers a credit" (world: World, outage: Outage) {
+  month = time.YearMonth { year: world.year, month: world.month }
+  worse = World { ..world, outages: world.outages + [outage] }
+  before = uptime.statements(records.from_json(world.to_json()), month)
+  for at, after in uptime.statements(records.from_json(worse.to_json()), month) {
+    expect after.downtime_seconds >= before[at].downtime_seconds
+    expect after.credit >= before[at].credit
+  }
+}

@@ -18,6 +18,12 @@ test "a time may have an offset, or a fraction that's zero" {
   expect from_json(other).outages == from_json(june).outages
 }
 
+test "a leap second is read as the midnight that follows it" {
+  leap = june.replace("2026-06-20T02:20:00Z", "2026-06-30T23:59:60Z")
+  midnight = june.replace("2026-06-20T02:20:00Z", "2026-07-01T00:00:00Z")
+  expect from_json(leap).outages == from_json(midnight).outages
+}
+
 test "a length is a whole number of seconds, and not negative" {
   expect Length.read("1h30m") == Length { seconds: 5400 }
   expect Length.read("7d") == Length { seconds: 604_800 }
