@@ -18,6 +18,7 @@ pub Tier is Json
 // Rounding down means that a missed promise never looks as if it was kept.
 pub fn availability(down_seconds: Int, period_seconds: Int) -> Percent {
   require 0 <= down_seconds <= period_seconds and period_seconds > 0
+  claim never panics
   claim result.units == (period_seconds - down_seconds) * 10_000_000 / period_seconds
   claim every promise: Percent {
     (result < promise) == is_missed(promise, down_seconds, period_seconds)
@@ -62,6 +63,7 @@ pub fn owed(fee: Money, tier: Tier?) -> Money {
     }
 
   claim result <= fee
+  claim never panics
 
   earned = tier else return 0
   fee.mul_div_decimal(earned.percent_of_fee, whole, :half_up) else panic("a share of the fee fits")
