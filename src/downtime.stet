@@ -32,7 +32,7 @@ pub data Downtime {
   over_allowance: SpanSet,  // announced maintenance, once the allowance was used up
 }
 
-pub spec fn is_out(outages: [Outage], second: Int) -> Bool {
+spec fn is_out(outages: [Outage], second: Int) -> Bool {
   any outage in outages { outage.span.has(second) }
 }
 
@@ -46,7 +46,7 @@ pub spec fn is_down(groups: [Group], second: Int) -> Bool {
   any group in groups { group.is_down(second) }
 }
 
-pub spec fn is_announced(notices: [Notice], terms: Terms, second: Int) -> Bool {
+spec fn is_announced(notices: [Notice], terms: Terms, second: Int) -> Bool {
   any notice in notices {
     notice.sent + terms.min_notice <= notice.window.start and notice.window.has(second)
   }

@@ -63,7 +63,6 @@ fn blame(edit by_incident: Map<Text, List<Span>>, outages: [Outage], charged: Sp
   }
 
   for at, outage in outages {
-    invariant has_no_blanks(by_incident)
     invariant every incident: Text, second: Int {
       is_blamed(by_incident, incident, second)
         == (is_blamed(old by_incident, incident, second)
@@ -89,7 +88,6 @@ fn spans_by_incident(
 
   var by_incident = Map<Text, List<Span>>()
   for at, group in groups {
-    invariant has_no_blanks(by_incident)
     invariant every incident: Text, second: Int {
       is_blamed(by_incident, incident, second)
         == (period.has(second) and answers_for(incident, groups[..at], terms, lost, second))
@@ -98,7 +96,6 @@ fn spans_by_incident(
     charged = charged_to(group, period, terms, lost)
     spec before = by_incident
     for done, member in group.members {
-      invariant has_no_blanks(by_incident)
       invariant every incident: Text, second: Int {
         is_blamed(by_incident, incident, second)
           == (is_blamed(before, incident, second)
@@ -183,10 +180,8 @@ proof fn count_parts(parts: [Span], period: Span, test: fn(Int) -> Bool) {
   claim seconds.count(second => spans.covers(parts, second)) == seconds.count(test)
     and seconds.count(test) > 0
 
-  count_same(seconds, second => spans.covers(parts, second), test)
   prove spans.covers(parts, parts[0].start)
   prove seconds[parts[0].start - period.start] == parts[0].start
-  count_range(seconds, second => spans.covers(parts, second))
 }
 
 // A group is only down if some outage has its first member down, and that one's incident answers.
@@ -196,10 +191,8 @@ pub proof fn some_incident_answers(groups: [Group], terms: Terms, lost: Downtime
   claim any incident: Text { answers_for(incident, groups, terms, lost, second) }
 
   if groups.first_where(group => is_charged(group, terms, lost, second)) is some(group) {
-    prove group.is_down(second)
     if group.members[0].outages.first_where(outage => outage.span.has(second)) is some(outage) {
       prove hits(group, outage.incident, second)
-      prove answers_for(outage.incident, groups, terms, lost, second)
     }
   }
 }
@@ -230,24 +223,4 @@ pub proof fn only_downtime_is_blamed(
   prove every second in seconds {
     if answers_for(incident, groups, terms, lost, second) { lost.counts(second) }
   }
-
-  count_within(
-    seconds,
-    t => answers_for(incident, groups, terms, lost, t),
-    t => lost.unplanned.has(t),
-    t => lost.over_allowance.has(t),
-  )
-}
-
-proof fn count_within(
-  seconds: [Int],
-  part: fn(Int) -> Bool,
-  a: fn(Int) -> Bool,
-  b: fn(Int) -> Bool,
-) {
-  require every second in seconds {
-    if part(second) { a(second) or b(second) }
-  }
-
-  claim seconds.count(part) <= seconds.count(a) + seconds.count(b)
 }

@@ -174,25 +174,4 @@ proof fn group_agrees(group: Group, names: [Text], terms: Terms, supplied: Recor
   claim group.is_down(second) == are_all_out(names, supplied, second)
   claim group.has_failed(terms, second)
     == (group.is_down(second) and not are_all_announced(names, terms.min_notice, supplied, second))
-
-  prove every at, name in names {
-    downtime.is_out(group.members[at].outages, second) == is_out(name, supplied, second)
-      and downtime.is_announced(group.members[at].notices, terms, second)
-        == is_announced(name, terms.min_notice, supplied, second)
-  } by {
-    component_agrees(group.members[at], name, terms, supplied, second)
-  }
-}
-
-proof fn component_agrees(
-  component: Component,
-  name: Str,
-  terms: Terms,
-  supplied: Records,
-  second: Int,
-) {
-  require is_component(component, name, supplied)
-  claim downtime.is_out(component.outages, second) == is_out(name, supplied, second)
-  claim downtime.is_announced(component.notices, terms, second)
-    == is_announced(name, terms.min_notice, supplied, second)
 }

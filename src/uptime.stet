@@ -92,6 +92,8 @@ pub fn accounts(supplied: Records) -> List<Account> {
     }
 
     invariant every i in 0..at { supplied.can_serve(supplied.customers[i]) }
+
+    // Each account stands at its customer's position.
     invariant every i in 0..at { is_account_of(found[i], supplied.customers[i], supplied) }
 
     if seen.has(customer.id) { fail Problem.repeated_customer(customer.id) }
