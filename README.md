@@ -53,7 +53,19 @@ each account's `statement` a span of your own.
 
 ## What's proved
 
-Given a period, a customer's plan, and the outages and notices of the components that they need:
+The proofs start from the `Records`, once they've been read, and end at the JSON that's printed. They
+take it that Stet's own libraries do what they say.
+
+From the records to an account:
+
+- Records are accepted exactly when each component, group and customer is declared once, and every
+  name refers to something that exists.
+- A customer's account has their id, fee and plan, and just the components and groups that they
+  depend on. Each component has all the outages and notices that name it, and no others.
+- A month runs from midnight UTC on its first day to midnight after its last, so no second falls
+  between two months or into both.
+
+From an account to a statement:
 
 - Their downtime is the number of seconds in which something that they need was down, less what's
   excused. Each second counts once, and a redundant group is down only while all its members are.
@@ -63,11 +75,34 @@ Given a period, a customer's plan, and the outages and notices of the components
   that pays most, of those that the exact share is below.
 - The credit is that tier's share of the fee, to the nearest cent. It's never more than the fee, it's
   nothing for a customer who was never down, and more downtime never makes it smaller.
-- No sum overflows, and no index is out of range.
+- An incident is named exactly if it answers for some counted downtime, as NOTES.md defines that,
+  and with the number of seconds that it answers for. Each is named once, longest first and then by
+  name. All counted downtime has a named incident, and none is blamed for more than there was.
+
+From a statement to the output:
+
+- If the command exits with 0, it has printed each customer's statement once, in order, for the
+  month and in the format that were asked for. It exits with 1 only for records that the library
+  refuses, and has then printed no statement.
+- A line of JSON reads back as the statement's own figures, tier, incidents and timeline. What the
+  text report makes of a statement is only tested.
+- In the command, no sum overflows and no index is out of range.
+
+## What's checked at run time
+
+Each value is checked against its type when it's read, or when a caller builds it: a span doesn't end
+before it starts, a time is a whole second, a fee or a length isn't negative, a percentage is from 0
+to 100, and a name, a group or a notice isn't empty. `from_json` then fails, and a caller's code
+panics, as it does if it gives `statement` an empty period.
 
 ## What's only tested
 
-Reading the records and refusing bad ones, linking them by name, finding a month's bounds, naming
-the incidents responsible, and printing are only tested. src/model.tests compares statements, from
-JSON to credit and incidents, with a model that looks at each second in turn. test/large.sh runs
-20,000 customers and 86,000 outages through the built command.
+These are only tested: reading the command line and the file that it names, turning JSON into
+`Records`, the text report, the names of the JSON's fields, the wording of refusals, and which exit
+code a failure gets.
+
+src/model.tests has a model that looks at each tick of time in turn. A tick is from a second to a day
+long, at either end of a month in the years 1 to 9998, and fees and tiers are generated too. The
+library's statements are compared with it, and src/main.tests compares all that the command prints,
+as text and as JSON. The model has four components, three incidents and up to three customers, so
+test/large.sh runs 20,000 customers and 86,000 outages through the built command.
