@@ -58,8 +58,8 @@ take it that Stet's own libraries do what they say.
 
 From the records to an account:
 
-- Records are accepted exactly when each component, group and customer is declared once, and every
-  name refers to something that exists.
+- Records are accepted exactly when no component or customer is declared twice, no group has a
+  component's name, and every name refers to something of the right kind.
 - A customer's account has their id, fee and plan, and just the components and groups that they
   depend on. Each component has all the outages and notices that name it, and no others.
 - A month runs from midnight UTC on its first day to midnight after its last, so no second falls
@@ -81,9 +81,9 @@ From an account to a statement:
 
 From a statement to the output:
 
-- If the command exits with 0, it has printed each customer's statement once, in order, for the
-  month and in the format that were asked for. It exits with 1 only for records that the library
-  refuses, and has then printed no statement.
+- Apart from `--help`, if the command exits with 0, it has printed each customer's statement once,
+  in order, for the month and in the format that were asked for. It exits with 1 only for records
+  that the library refuses, and has then printed no statement.
 - A line of JSON reads back as the statement's own figures, tier, incidents and timeline. What the
   text report makes of a statement is only tested.
 - In the command, no sum overflows and no index is out of range.
@@ -98,8 +98,8 @@ panics, as it does if it gives `statement` an empty period.
 ## What's only tested
 
 These are only tested: reading the command line and the file that it names, turning JSON into
-`Records`, the text report, the names of the JSON's fields, the wording of refusals, and which exit
-code a failure gets.
+`Records` (which refuses a repeated group or field), the text report, the names of the JSON's fields,
+the wording of refusals, and which exit code a failure gets.
 
 src/model.tests has a model that looks at each tick of time in turn. A tick is from a second to a day
 long, at either end of a month in the years 1 to 9998, and fees and tiers are generated too. The
