@@ -10,3 +10,53 @@ cd "$scratch"
 stet new billing tool empty > /dev/null
 cd billing
 stet add "$library" provider/uptime
+
+# This does all that README.md offers a caller, and names each type that it's handed.
+cat > src/main.stet <<'END'
+import time
+import provider/uptime
+import provider/uptime/account { Account, Statement }
+import provider/uptime/credit { Money, Tier }
+import provider/uptime/downtime { Downtime }
+import provider/uptime/incidents { Cause }
+import provider/uptime/records { Customer, Length, Outage, Plan, Records }
+import provider/uptime/report
+import provider/uptime/spans { Span }
+
+const example: [u8] = embed "june.json"
+const june = time.YearMonth { year: 2026, month: 6 }
+
+fn at(second: Int) -> time.Timestamp { time.Timestamp.of(Moment.from_seconds(second)) }
+
+fn built_by_hand(plan: Text) -> Records {
+  nothing = Length { seconds: 0 }
+  tiers: List<Tier> = [Tier { below: 99, percent_of_fee: 25 }]
+  Records {
+    components: ["api"],
+    plans: Map.of_pairs([("basic", Plan { min_notice: nothing, monthly_allowance: nothing, tiers })]),
+    customers: [Customer { id: "cedar", plan, monthly_fee: 80, depends_on: ["api"] }],
+    outages: [Outage { incident: "INC-9", component: "api", start: at(10), end: at(30) }],
+  }
+}
+
+fn main() {
+  pages = uptime.statements(records.from_json(example), june).map(one => report.as_text(one, june))
+  Console.print(pages.join("\n"))
+
+  cedar: Account = uptime.accounts(built_by_hand("basic"))[0]
+  statement: Statement = cedar.statement(Span { start: 0, end: 1000 })
+  owed: Money = statement.credit
+  cause: Cause = statement.incidents[0]
+  timeline: Downtime = statement.timeline
+  Console.print("{owed} for {cause.incident}, from {timeline.unplanned.spans[0].start}")
+
+  _ = uptime.accounts(built_by_hand("gold")) catch uptime.Problem(problem) {
+    if problem is :unknown_plan(name, _) { Console.print("no plan {name}") }
+    return
+  }
+}
+END
+cp "$library/examples/june.json" src/
+stet build --dev -o billing
+./billing > out
+printf '\n20.00 for INC-9, from 10\nno plan gold\n' | cat "$library/examples/june.txt" - | diff - out
