@@ -5,9 +5,9 @@ customer's monthly downtime, availability and service credit, with the incidents
 
 ## The command
 
-    stet build
-    tmp/main 2026-06 examples/june.json
-    tmp/main 2026-06 --json < examples/june.json
+    stet build src/uptime-credit/main.stet -o tmp/uptime-credit
+    tmp/uptime-credit 2026-06 examples/june.json
+    tmp/uptime-credit 2026-06 --json < examples/june.json
 
 The first prints [examples/june.txt](examples/june.txt), which begins:
 
@@ -41,6 +41,10 @@ written as `90s`, `30m`, `72h` or `7d`. Money has up to two decimal places, and 
 [NOTES.md](NOTES.md) has what was decided where the spec is silent.
 
 ## The library
+
+Add it to your own project with `stet add DIR provider/uptime`, where DIR is this folder and
+`provider` is a scope of your choice. Then write `import provider/uptime`, and for its other modules,
+`import provider/uptime/records`.
 
 `uptime.statements(records, month)` returns a `Statement` for each customer. Build the `Records`
 yourself, or read them with `records.from_json`. [examples/credits.stet](examples/credits.stet) is a
@@ -101,8 +105,8 @@ These are only tested: reading the command line and the file that it names, turn
 `Records` (which refuses a repeated group or field), the text report, the names of the JSON's fields,
 the wording of refusals, and which exit code a failure gets.
 
-src/model.tests has a model that looks at each tick of time in turn. A tick is from a second to a day
+model.tests has a model that looks at each tick of time in turn. A tick is from a second to a day
 long, at either end of a month in the years 1 to 9998, and fees and tiers are generated too. The
-library's statements are compared with it, and src/main.tests compares all that the command prints,
-as text and as JSON. The model has four components, three incidents and up to three customers, so
-test/large.sh runs 20,000 customers and 86,000 outages through the built command.
+library's statements are compared with it, and so is all that the command prints, as text and as
+JSON. The model has four components, three incidents and up to three customers, so test/large.sh
+runs 20,000 customers and 86,000 outages through the built command.

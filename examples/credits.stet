@@ -1,7 +1,7 @@
 // Uses the library to list the credits owed for the example's month.
 import time
-import /src/records
-import /src/uptime
+import uptime
+import uptime/records
 
 const source: [u8] = embed "june.json"
 

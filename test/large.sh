@@ -2,6 +2,10 @@
 # Runs large records, whose answers are known, through the built program, $PROGRAM.
 set -eu
 
+scratch=$(mktemp -d)
+trap 'rm -rf "$scratch"' EXIT
+cd "$scratch"
+
 # In each minute of June, east is down for seconds 0 to 20 and west for 10 to 30, so the pair is
 # down for 10. All of it is announced. The outages are listed latest first. Customer "pair" depends
 # on the pair, and 20,000 others on a component that was down for one hour.

@@ -1,4 +1,4 @@
-const june: [u8] = embed "../examples/june.json"
+const june: [u8] = embed "examples/june.json"
 
 // What's said about the example once `from` has been changed to `to`.
 fn refusal(from: Str, to: Str) -> Text {

@@ -1,4 +1,7 @@
 // Works out when one customer was down in one period.
+
+pub module
+
 import ./spans { Second, Span, SpanSet, total_seconds }
 
 pub data Outage { incident: Text, span: Span }

@@ -1,9 +1,9 @@
 // These tests run the real main on a simulated machine.
 import server/scenarios { CommandResult, run_command, start_command }
-import ./model { World }
+import /model { World }
 
-const example: Str = embed "../examples/june.json"
-const example_report: Str = embed "../examples/june.txt"
+const example: Str = embed "../../examples/june.json"
+const example_report: Str = embed "../../examples/june.txt"
 
 fn with_tool(scene: fn()) {
   scenarios.run(main, autostart: false, files: [("june.json", example)], scene)

@@ -1,4 +1,7 @@
 // The library's entry point: from a provider's records to each customer's statement for a month.
+
+pub module
+
 import time
 import ./account { Account, Statement }
 import ./downtime { Component, Group, Notice, Outage, Terms }
@@ -29,7 +32,7 @@ pub Problem is Shown {
 }
 
 // One statement for each customer, in the order that they're listed.
-pub fn statements(supplied: Records, month: time.YearMonth) -> List<Statement> {
+pub fn statements(supplied: Records, month: time.YearMonth) -> List<Statement> fails Problem {
   claim succeeds == supplied.names_fit()
   claim if succeeds {
     accounts(supplied) returns found
@@ -72,7 +75,7 @@ pub proof fn months_meet(month: time.YearMonth, next: time.YearMonth) {
 }
 
 // Checks all the names, and links each customer to the components that they depend on.
-pub fn accounts(supplied: Records) -> List<Account> {
+pub fn accounts(supplied: Records) -> List<Account> fails Problem {
   claim succeeds == supplied.names_fit()
   claim if succeeds {
     result.size == supplied.customers.size

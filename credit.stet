@@ -1,4 +1,7 @@
 // Turns downtime into availability, a tier and an amount. Nothing here uses floats.
+
+pub module
+
 import json { Json }
 
 pub type Amount = Decimal(2)

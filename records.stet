@@ -1,5 +1,8 @@
 // What the provider supplies. Each value checks itself here, and uptime.stet checks the names
 // by which they refer to each other.
+
+pub module
+
 import json { Json }
 import time
 import ./credit { Money, Tier }
@@ -51,7 +54,7 @@ pub Length is FromText {
 pub Records is Json
 
 // An unknown field is refused, since a misspelled "notices" would silently excuse nothing.
-pub fn from_json(source: [u8]) -> Records { json.decode_strict<Records>(source) }
+pub fn from_json(source: [u8]) -> Records fails json.Error { json.decode_strict<Records>(source) }
 
 // Unlike `has`, this takes any text, even one that's no Name.
 pub spec fn lists(names: [Name], name: Str) -> Bool {

@@ -1,4 +1,7 @@
 // Finds the incidents that are responsible for a customer's downtime.
+
+pub module
+
 import ./downtime { Downtime, Group, Outage, Terms }
 import ./spans { Span, SpanSet }
 

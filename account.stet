@@ -1,4 +1,7 @@
 // One customer's contract and dependencies, and their statement for a period.
+
+pub module
+
 import ./credit { Money, Percent, Tier }
 import ./downtime { Downtime, Group, Terms }
 import ./incidents { Cause }

@@ -1,4 +1,7 @@
 // Writes a statement, as text for people or as JSON for a billing system.
+
+pub module
+
 import json { Json }
 import printf
 import time

@@ -1,4 +1,4 @@
-const example: [u8] = embed "../examples/june.json"
+const example: [u8] = embed "examples/june.json"
 
 fn month(year: time.Year, number: time.Month) -> time.YearMonth {
   time.YearMonth { year, month: number }

@@ -1,6 +1,8 @@
 // Sets of seconds, kept as sorted spans. A second is in a set or it isn't, so nothing that's built
 // from these can count one twice.
 
+pub module
+
 // Seconds since 1970 in UTC, from the start of year 0 to the end of year 9999, as in RFC 3339.
 pub type Second = Int where first_second <= it <= last_second
 

@@ -8,10 +8,10 @@ import cli
 import io
 import system
 import time
-import ./account { Account }
-import ./records
-import ./report
-import ./uptime
+import uptime
+import uptime/account { Account }
+import uptime/records
+import uptime/report
 
 // Prints each customer's downtime, availability and service credit for one month.
 data Options {
