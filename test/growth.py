@@ -1,0 +1,106 @@
+#!/usr/bin/env python3
+"""Records that don't show in a statement are paid for once, and not once for each customer.
+
+Each kind of such records is added to a quiet month. The statements must stay the same, and many
+customers with the extra records must take about as long as the customers and the records do apart.
+"""
+import json
+import os
+import resource
+import subprocess
+import sys
+from datetime import datetime, timedelta
+
+HOUR, DAY = 3600, 86_400
+CUSTOMERS, EXTRA = 10_000, 40_000
+POOL = [f"node{n}" for n in range(1_000)]
+
+
+def at(second):
+    return (datetime(2026, 6, 1) + timedelta(seconds=second)).isoformat() + "Z"
+
+
+def outage(incident, component, start, length):
+    return {"incident": incident, "component": component, "start": at(start), "end": at(start + length)}
+
+
+def notice(components, start, length):
+    return {"components": components, "sent": at(start - 9 * DAY), "start": at(start), "end": at(start + length)}
+
+
+def plan(min_notice):
+    return {"min_notice": min_notice, "monthly_allowance": "1h", "tiers": [{"below": 99.9, "percent_of_fee": 10}]}
+
+
+def records(customers, outages=(), notices=(), pool=POOL[:2]):
+    """No two customers need the same things, and all that they share is down on June 1."""
+    own = [f"own{n}" for n in range(customers)]
+    shared = ["api", "east", "west"] + pool
+    return {
+        "components": shared + own,
+        "redundant_groups": {"pair": ["east", "west"], "pool": pool},
+        "plans": {"p0": plan("1d"), "p1": plan("7d")},
+        "customers": [
+            {"id": name, "plan": f"p{n % 2}", "monthly_fee": 100, "depends_on": [name, "api", "pair", "pool"]}
+            for n, name in enumerate(own)
+        ],
+        "outages": [outage("storm", name, 0, 12 * HOUR) for name in shared] + list(outages),
+        "notices": list(notices),
+    }
+
+
+many = range(EXTRA)
+hours_outside = [-(n + 1) * HOUR if n % 2 else 30 * DAY + n * HOUR for n in many]
+KINDS = {
+    "outages in other months": {"outages": [outage(f"i{t}", "api", t, 60) for t in hours_outside]},
+    "maintenance in other months": {
+        "outages": [outage(f"i{t}", "api", t, 60) for t in hours_outside],
+        "notices": [notice(["api"], t, 30) for t in hours_outside],
+    },
+    "outages that a partner covered": {
+        "outages": [outage(f"i{n}", ["east", "west"][n % 2], DAY + n * 60, 20) for n in many]
+    },
+    "outages that a large group covered": {
+        "pool": POOL,
+        "outages": [outage(f"i{n}", POOL[n % len(POOL)], DAY + n * 60, 20) for n in many],
+    },
+    "windows that weren't used": {"notices": [notice(["api"], DAY + n * 60, 20) for n in many]},
+}
+
+
+def processor_seconds():
+    usage = resource.getrusage(resource.RUSAGE_CHILDREN)
+    return usage.ru_utime + usage.ru_stime
+
+
+def run(supplied, limit=120):
+    """Returns what's printed and the processor time that it took, or None and the limit."""
+    whole_limit = int(limit) + 1
+    before = processor_seconds()
+    done = subprocess.run(
+        [os.environ["PROGRAM"], "2026-06", "--json"],
+        input=json.dumps(supplied).encode(),
+        stdout=subprocess.PIPE,
+        preexec_fn=lambda: resource.setrlimit(resource.RLIMIT_CPU, (whole_limit, whole_limit)),
+    )
+    return done.stdout if done.returncode == 0 else None, processor_seconds() - before
+
+
+def is_cheap(kind, supplied, expected, seconds_apart):
+    # Paying for each customer takes many times as long, so this leaves room for noise.
+    limit = 3 * seconds_apart + 0.5
+    printed, seconds = run(supplied, limit)
+    if seconds > limit:
+        print(f"{kind}: over {limit:.1f} s, where the parts take {seconds_apart:.1f} s")
+    elif printed != expected:
+        print(f"{kind}: the statements changed")
+    return seconds <= limit and printed == expected
+
+
+quiet, quiet_seconds = run(records(CUSTOMERS))
+assert quiet.count(b'"credit":10.00,"incidents":[{"incident":"storm","seconds":43200}]') == CUSTOMERS
+results = [
+    is_cheap(kind, records(CUSTOMERS, **extra), quiet, quiet_seconds + run(records(2, **extra))[1])
+    for kind, extra in KINDS.items()
+]
+sys.exit(0 if all(results) else 1)
