@@ -3,7 +3,7 @@
 pub module
 
 import ./credit { Money, Percent, Tier }
-import ./downtime { Downtime, Group, Terms }
+import ./downtime { Downtime, Group, SecondCount }
 import ./incidents { Cause }
 import ./spans { Span }
 
@@ -11,8 +11,8 @@ pub data Account {
   customer: Text,
   fee: Money,
   tiers: List<Tier>,
-  terms: Terms,
-  groups: List<Group>,
+  allowance: SecondCount,
+  groups: List<Frozen<Group>>,
 }
 
 pub data Statement {
@@ -32,11 +32,11 @@ pub fn Account.statement(self, period: Span) -> Statement {
   require period.start < period.end
 
   spec length = period.end - period.start
-  spec down = downtime.downtime_seconds(@groups, period, @terms)
+  spec down = downtime.downtime_seconds(@groups, period, @allowance)
   claim result.customer == @customer and result.fee == @fee
-  claim identical(result.timeline, downtime.assess(@groups, period, @terms))
+  claim identical(result.timeline, downtime.assess(@groups, period, @allowance))
   claim result.downtime_seconds == down and 0 <= down <= length
-  claim result.excused_seconds == downtime.excused_seconds(@groups, period, @terms)
+  claim result.excused_seconds == downtime.excused_seconds(@groups, period, @allowance)
   claim result.availability.units == (length - down) * 10_000_000 / length
   claim (result.tier is not none)
     == any tier in @tiers { credit.is_missed(tier.below, down, length) }
@@ -47,11 +47,11 @@ pub fn Account.statement(self, period: Span) -> Statement {
   }
 
   claim result.credit == credit.owed(@fee, result.tier)
-  claim result.incidents == incidents.causes(@groups, period, @terms, result.timeline)
+  claim result.incidents == incidents.causes(@groups, period, result.timeline)
 
   // Whatever the rules above say, neither side can be harmed in these ways.
   claim result.credit <= @fee
-  claim result.excused_seconds <= @terms.allowance
+  claim result.excused_seconds <= @allowance
   claim if every second: Int { not downtime.is_down(@groups, second) } { result.credit == 0 }
 
   // No downtime goes unexplained, and no incident is blamed for more than there was.
@@ -64,14 +64,14 @@ pub fn Account.statement(self, period: Span) -> Statement {
       }
     }
   } by {
-    incidents.some_incident_answers(@groups, @terms, result.timeline, second)
+    incidents.some_incident_answers(@groups, result.timeline, second)
   }
 
   claim every cause in result.incidents { 0 < cause.seconds <= result.downtime_seconds } by {
-    incidents.only_downtime_is_blamed(cause.incident, @groups, period, @terms, result.timeline)
+    incidents.only_downtime_is_blamed(cause.incident, @groups, period, result.timeline)
   }
 
-  timeline = downtime.assess(@groups, period, @terms)
+  timeline = downtime.assess(@groups, period, @allowance)
   downtime_seconds = timeline.seconds()
   availability = credit.availability(downtime_seconds, period.seconds())
   tier = credit.best_tier(@tiers, availability)
@@ -83,7 +83,7 @@ pub fn Account.statement(self, period: Span) -> Statement {
     availability,
     tier,
     credit: credit.owed(@fee, tier),
-    incidents: incidents.causes(@groups, period, @terms, timeline),
+    incidents: incidents.causes(@groups, period, timeline),
     timeline,
   }
 }

@@ -7,8 +7,8 @@ test "the allowance decides whether announced maintenance earns a credit" {
     customer: "acme",
     fee: 80,
     tiers: [Tier { below: 99, percent_of_fee: 25 }],
-    terms: Terms { min_notice: 100, allowance: 20 },
-    groups: [Group { members: [Frozen.of(api)] }],
+    allowance: 20,
+    groups: [Frozen.of(Group([Frozen.of(api)], min_notice: 100))],
   }
 
   period = Span { start: 0, end: 1000 }
@@ -17,7 +17,7 @@ test "the allowance decides whether announced maintenance earns a credit" {
   expect (kept.downtime_seconds, kept.excused_seconds) == (10, 20)
   expect kept.availability == 99 and kept.tier is none and kept.credit == 0
 
-  account.terms = Terms { min_notice: 100, allowance: 19 }
+  account.allowance = 19
   missed = account.statement(period)
   expect missed.availability == 98.9 and missed.credit == 20
   expect missed.incidents == [Cause { incident: "work", seconds: 11 }]

@@ -7,6 +7,8 @@ import ./spans { Second, Span, SpanSet, total_seconds }
 pub data Outage { incident: Text, span: Span }
 pub data Notice { sent: Second, window: Span }
 
+pub type SecondCount = Int where it >= 0
+
 // What happened to one component. `down` is worked out once, for all who depend on it.
 pub type Component {
   pub readonly outages: List<Outage>,
@@ -22,11 +24,29 @@ pub fn Component.new(take outages: List<Outage>, take notices: List<Notice>) -> 
   Component { outages, notices, down }
 }
 
-// Components that stand in for each other. One with no stand-in is a group of one.
-pub data Group { members: List<Frozen<Component>> } where members.size > 0
+pub type Members = List<Frozen<Component>> where it.size > 0
 
-// What a contract says about maintenance, in seconds.
-pub data Terms { min_notice: Int, allowance: Int } where min_notice >= 0 and allowance >= 0
+// Components that stand in for each other, on plans that ask for `min_notice` seconds of notice.
+// One with no stand-in is a group of one. When it was down is worked out once, for all who need it.
+pub type Group {
+  pub readonly members: Members,
+  pub readonly min_notice: SecondCount,
+  down: SpanSet,
+  failed: SpanSet,
+}
+  claim every second: Int { @down.has(second) == are_all_out(@members, second) }
+  claim every second: Int {
+    @failed.has(second)
+      == (are_all_out(@members, second) and is_any_unannounced(@members, @min_notice, second))
+  }
+
+pub fn Group.new(take members: Members, min_notice: SecondCount) -> Group {
+  claim identical(result.members, old members) and result.min_notice == min_notice
+
+  down = all_out(members)
+  failed = unannounced(down, members, min_notice)
+  Group { members, min_notice, down, failed }
+}
 
 // Each second in which the customer was down is in just one of these.
 pub data Downtime {
@@ -39,52 +59,89 @@ spec fn is_out(outages: [Outage], second: Int) -> Bool {
   any outage in outages { outage.span.has(second) }
 }
 
-// A redundant group is down only while all its members are down.
-pub spec fn Group.is_down(self, second: Int) -> Bool {
-  every member in @members { is_out(member.outages, second) }
+spec fn are_all_out(members: [Frozen<Component>], second: Int) -> Bool {
+  every member in members { is_out(member.outages, second) }
 }
 
+// A redundant group is down only while all its members are down.
+pub spec fn Group.is_down(self, second: Int) -> Bool { are_all_out(@members, second) }
+
 // A customer is down while any group that they depend on is.
-pub spec fn is_down(groups: [Group], second: Int) -> Bool {
+pub spec fn is_down(groups: [Frozen<Group>], second: Int) -> Bool {
   any group in groups { group.is_down(second) }
 }
 
-spec fn is_announced(notices: [Notice], terms: Terms, second: Int) -> Bool {
+spec fn is_announced(notices: [Notice], min_notice: Int, second: Int) -> Bool {
   any notice in notices {
-    notice.sent + terms.min_notice <= notice.window.start and notice.window.has(second)
+    notice.sent + min_notice <= notice.window.start and notice.window.has(second)
   }
 }
 
-// If one member is in maintenance and another fails, it's the failure that takes the group down.
-pub spec fn Group.has_failed(self, terms: Terms, second: Int) -> Bool {
-  @is_down(second) and any member in @members { not is_announced(member.notices, terms, second) }
+spec fn is_any_unannounced(members: [Frozen<Component>], min_notice: Int, second: Int) -> Bool {
+  any member in members { not is_announced(member.notices, min_notice, second) }
 }
 
-pub spec fn has_failure(groups: [Group], terms: Terms, second: Int) -> Bool {
-  any group in groups { group.has_failed(terms, second) }
+// If one member is in maintenance and another fails, it's the failure that takes the group down.
+pub spec fn Group.has_failed(self, second: Int) -> Bool {
+  @is_down(second) and is_any_unannounced(@members, @min_notice, second)
+}
+
+pub spec fn has_failure(groups: [Frozen<Group>], second: Int) -> Bool {
+  any group in groups { group.has_failed(second) }
 }
 
 // The customer is down, and announced maintenance is the only reason.
-pub spec fn is_maintenance(groups: [Group], terms: Terms, second: Int) -> Bool {
-  is_down(groups, second) and not has_failure(groups, terms, second)
+pub spec fn is_maintenance(groups: [Frozen<Group>], second: Int) -> Bool {
+  is_down(groups, second) and not has_failure(groups, second)
 }
 
-pub spec fn excused_seconds(groups: [Group], period: Span, terms: Terms) -> Int {
+pub spec fn excused_seconds(groups: [Frozen<Group>], period: Span, allowance: SecondCount) -> Int {
   seconds = range_list(period.start, period.end)
-  min(terms.allowance, seconds.count(second => is_maintenance(groups, terms, second)))
+  min(allowance, seconds.count(second => is_maintenance(groups, second)))
 }
 
 // The whole rule, second by second.
-pub spec fn downtime_seconds(groups: [Group], period: Span, terms: Terms) -> Int {
+pub spec fn downtime_seconds(groups: [Frozen<Group>], period: Span, allowance: SecondCount) -> Int {
   range_list(period.start, period.end).count(second => is_down(groups, second))
-    - excused_seconds(groups, period, terms)
+    - excused_seconds(groups, period, allowance)
 }
 
-fn Component.announced(self, terms: Terms) -> SpanSet {
-  claim every second: Int { result.has(second) == is_announced(@notices, terms, second) }
+fn Component.announced(self, min_notice: Int) -> SpanSet {
+  claim every second: Int {
+    result.has(second) == is_announced(@notices, min_notice, second)
+  }
 
-  timely = @notices.filter(notice => notice.window.start - notice.sent >= terms.min_notice)
+  timely = @notices.filter(notice => notice.window.start - notice.sent >= min_notice)
   SpanSet.of(timely.map(notice => notice.window))
+}
+
+fn all_out(members: Members) -> SpanSet {
+  claim every second: Int { result.has(second) == are_all_out(members, second) }
+
+  // An intersection is quickest from the smaller set.
+  steadiest = members.min_by(member => member.down.spans.size) else panic("there's a member")
+  var down = steadiest.down
+  for member in members { down = down.intersection(member.down) }
+
+  down
+}
+
+fn unannounced(down: SpanSet, members: [Frozen<Component>], min_notice: Int) -> SpanSet {
+  claim every second: Int {
+    result.has(second) == (down.has(second) and is_any_unannounced(members, min_notice, second))
+  }
+
+  var failed = List<Span>()
+  for at, member in members {
+    invariant every second: Int {
+      spans.covers(failed, second)
+        == (down.has(second) and is_any_unannounced(members[..at], min_notice, second))
+    }
+
+    failed.extend(down.without(member.announced(min_notice)).spans)
+  }
+
+  SpanSet.of(failed)
 }
 
 pub fn Group.down_in(self, period: Span) -> SpanSet {
@@ -92,13 +149,10 @@ pub fn Group.down_in(self, period: Span) -> SpanSet {
     result.has(second) == (period.has(second) and @is_down(second))
   }
 
-  var down = SpanSet.of([period])
-  for member in @members { down = down.intersection(member.down) }
-
-  down
+  SpanSet.of(@down.parts_inside(period))
 }
 
-fn down_in(groups: [Group], period: Span) -> SpanSet {
+fn down_in(groups: [Frozen<Group>], period: Span) -> SpanSet {
   claim every second: Int {
     result.has(second) == (period.has(second) and is_down(groups, second))
   }
@@ -115,57 +169,44 @@ fn down_in(groups: [Group], period: Span) -> SpanSet {
   SpanSet.of(down)
 }
 
-pub fn Group.failed_in(self, period: Span, terms: Terms) -> SpanSet {
+pub fn Group.failed_in(self, period: Span) -> SpanSet {
   claim every second: Int {
-    result.has(second) == (period.has(second) and @has_failed(terms, second))
+    result.has(second) == (period.has(second) and @has_failed(second))
   }
 
-  down = @down_in(period)
-  var failed = List<Span>()
-  for at, member in @members {
-    invariant every second: Int {
-      spans.covers(failed, second)
-        == (down.has(second)
-          and any done in @members[..at] { not is_announced(done.notices, terms, second) })
-    }
-
-    failed.extend(down.without(member.announced(terms)).spans)
-  }
-
-  SpanSet.of(failed)
+  SpanSet.of(@failed.parts_inside(period))
 }
 
-fn failed_in(groups: [Group], period: Span, terms: Terms) -> SpanSet {
+fn failed_in(groups: [Frozen<Group>], period: Span) -> SpanSet {
   claim every second: Int {
-    result.has(second) == (period.has(second) and has_failure(groups, terms, second))
+    result.has(second) == (period.has(second) and has_failure(groups, second))
   }
 
   var failed = List<Span>()
   for at, group in groups {
     invariant every second: Int {
-      spans.covers(failed, second)
-        == (period.has(second) and has_failure(groups[..at], terms, second))
+      spans.covers(failed, second) == (period.has(second) and has_failure(groups[..at], second))
     }
 
-    failed.extend(group.failed_in(period, terms).spans)
+    failed.extend(group.failed_in(period).spans)
   }
 
   SpanSet.of(failed)
 }
 
-pub fn assess(groups: [Group], period: Span, terms: Terms) -> Downtime {
+pub fn assess(groups: [Frozen<Group>], period: Span, allowance: SecondCount) -> Downtime {
   claim every second: Int {
-    result.unplanned.has(second) == (period.has(second) and has_failure(groups, terms, second))
+    result.unplanned.has(second) == (period.has(second) and has_failure(groups, second))
   }
 
   claim every second: Int {
     Int(result.excused.has(second)) + Int(result.over_allowance.has(second))
-      == Int(period.has(second) and is_maintenance(groups, terms, second))
+      == Int(period.has(second) and is_maintenance(groups, second))
   }
 
-  claim total_seconds(result.excused.spans) == excused_seconds(groups, period, terms)
+  claim total_seconds(result.excused.spans) == excused_seconds(groups, period, allowance)
   claim total_seconds(result.unplanned.spans) + total_seconds(result.over_allowance.spans)
-    == downtime_seconds(groups, period, terms)
+    == downtime_seconds(groups, period, allowance)
 
   // The allowance is spent on the earliest maintenance.
   claim every second: Int {
@@ -174,9 +215,9 @@ pub fn assess(groups: [Group], period: Span, terms: Terms) -> Downtime {
     }
   }
 
-  unplanned = failed_in(groups, period, terms)
+  unplanned = failed_in(groups, period)
   maintenance = down_in(groups, period).without(unplanned)
-  excused = maintenance.earliest(terms.allowance)
+  excused = maintenance.earliest(allowance)
   over_allowance = maintenance.without(excused)
 
   spec seconds = range_list(period.start, period.end)
@@ -184,7 +225,7 @@ pub fn assess(groups: [Group], period: Span, terms: Terms) -> Downtime {
   proof spans.each_second_counts_once(maintenance, period)
   proof spans.each_second_counts_once(excused, period)
   proof spans.each_second_counts_once(over_allowance, period)
-  proof count_same(seconds, t => maintenance.has(t), t => is_maintenance(groups, terms, t))
+  proof count_same(seconds, t => maintenance.has(t), t => is_maintenance(groups, t))
   proof counts_add(seconds, t => is_down(groups, t), t => unplanned.has(t), t => maintenance.has(t))
 
   Downtime { unplanned, excused, over_allowance }

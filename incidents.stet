@@ -2,7 +2,7 @@
 
 pub module
 
-import ./downtime { Downtime, Group, Outage, Terms }
+import ./downtime { Downtime, Group, Outage }
 import ./spans { Span, SpanSet }
 
 // Incidents that overlap each answer for the seconds that they share, so their seconds can add up
@@ -20,19 +20,18 @@ pub spec fn hits(group: Group, incident: Str, second: Int) -> Bool {
 
 // The group is a reason why this second counts. Maintenance that ran alongside a failure elsewhere
 // isn't, since that second would have counted without it.
-spec fn is_charged(group: Group, terms: Terms, lost: Downtime, second: Int) -> Bool {
-  group.has_failed(terms, second) or (group.is_down(second) and lost.over_allowance.has(second))
+spec fn is_charged(group: Group, lost: Downtime, second: Int) -> Bool {
+  group.has_failed(second) or (group.is_down(second) and lost.over_allowance.has(second))
 }
 
 pub spec fn answers_for(
   incident: Str,
-  groups: [Group],
-  terms: Terms,
+  groups: [Frozen<Group>],
   lost: Downtime,
   second: Int,
 ) -> Bool {
   any group in groups {
-    is_charged(group, terms, lost, second) and hits(group, incident, second)
+    is_charged(group, lost, second) and hits(group, incident, second)
   }
 }
 
@@ -46,13 +45,13 @@ spec fn has_no_blanks(by_incident: Map<Text, List<Span>>) -> Bool {
 }
 
 // The seconds of counted downtime that a group answers for.
-fn charged_to(group: Group, period: Span, terms: Terms, lost: Downtime) -> SpanSet {
+fn charged_to(group: Group, period: Span, lost: Downtime) -> SpanSet {
   claim every second: Int {
-    result.has(second) == (period.has(second) and is_charged(group, terms, lost, second))
+    result.has(second) == (period.has(second) and is_charged(group, lost, second))
   }
 
   over_allowance = group.down_in(period).intersection(lost.over_allowance)
-  group.failed_in(period, terms).union(over_allowance)
+  group.failed_in(period).union(over_allowance)
 }
 
 // Gives each outage's incident the seconds of that outage that are in `charged`.
@@ -78,25 +77,24 @@ fn blame(edit by_incident: Map<Text, List<Span>>, outages: [Outage], charged: Sp
 }
 
 fn spans_by_incident(
-  groups: [Group],
+  groups: [Frozen<Group>],
   period: Span,
-  terms: Terms,
   lost: Downtime,
 ) -> Map<Text, List<Span>> {
   claim has_no_blanks(result)
   claim every incident: Text, second: Int {
     is_blamed(result, incident, second)
-      == (period.has(second) and answers_for(incident, groups, terms, lost, second))
+      == (period.has(second) and answers_for(incident, groups, lost, second))
   }
 
   var by_incident = Map<Text, List<Span>>()
   for at, group in groups {
     invariant every incident: Text, second: Int {
       is_blamed(by_incident, incident, second)
-        == (period.has(second) and answers_for(incident, groups[..at], terms, lost, second))
+        == (period.has(second) and answers_for(incident, groups[..at], lost, second))
     }
 
-    charged = charged_to(group, period, terms, lost)
+    charged = charged_to(group, period, lost)
     spec before = by_incident
     for done, member in group.members {
       invariant every incident: Text, second: Int {
@@ -129,16 +127,15 @@ fn seconds_in(parts: [Span]) -> Int {
 }
 
 // `lost` is what `downtime.assess` found for the other arguments.
-pub fn causes(groups: [Group], period: Span, terms: Terms, lost: Downtime) -> List<Cause> {
+pub fn causes(groups: [Frozen<Group>], period: Span, lost: Downtime) -> List<Cause> {
   spec seconds = range_list(period.start, period.end)
   claim every cause in result {
-    cause.seconds
-      == seconds.count(second => answers_for(cause.incident, groups, terms, lost, second))
+    cause.seconds == seconds.count(second => answers_for(cause.incident, groups, lost, second))
   }
 
   claim every cause in result { cause.seconds > 0 }
   claim every incident: Text, second: Int {
-    if period.has(second) and answers_for(incident, groups, terms, lost, second) {
+    if period.has(second) and answers_for(incident, groups, lost, second) {
       any cause in result { cause.incident == incident }
     }
   }
@@ -155,18 +152,17 @@ pub fn causes(groups: [Group], period: Span, terms: Terms, lost: Downtime) -> Li
     }
   }
 
-  by_incident = spans_by_incident(groups, period, terms, lost)
+  by_incident = spans_by_incident(groups, period, lost)
   var found = by_incident.map((incident, parts) => Cause { incident, seconds: seconds_in(parts) })
   prove every incident, parts in by_incident {
     covered = seconds.count(second => spans.covers(parts, second))
-    covered > 0
-      and covered == seconds.count(second => answers_for(incident, groups, terms, lost, second))
+    covered > 0 and covered == seconds.count(second => answers_for(incident, groups, lost, second))
   } by {
     prove every second: Int {
       is_blamed(by_incident, incident, second) == spans.covers(parts, second)
     }
 
-    count_parts(parts, period, second => answers_for(incident, groups, terms, lost, second))
+    count_parts(parts, period, second => answers_for(incident, groups, lost, second))
   }
 
   found.sort_by(cause => (-cause.seconds, cause.incident[..]))
@@ -188,12 +184,12 @@ proof fn count_parts(parts: [Span], period: Span, test: fn(Int) -> Bool) {
 }
 
 // A group is only down if some outage has its first member down, and that one's incident answers.
-pub proof fn some_incident_answers(groups: [Group], terms: Terms, lost: Downtime, second: Int) {
-  require downtime.has_failure(groups, terms, second)
+pub proof fn some_incident_answers(groups: [Frozen<Group>], lost: Downtime, second: Int) {
+  require downtime.has_failure(groups, second)
     or (downtime.is_down(groups, second) and lost.over_allowance.has(second))
-  claim any incident: Text { answers_for(incident, groups, terms, lost, second) }
+  claim any incident: Text { answers_for(incident, groups, lost, second) }
 
-  if groups.first_where(group => is_charged(group, terms, lost, second)) is some(group) {
+  if groups.first_where(group => is_charged(group, lost, second)) is some(group) {
     if group.members[0].outages.first_where(outage => outage.span.has(second)) is some(outage) {
       prove hits(group, outage.incident, second)
     }
@@ -203,14 +199,12 @@ pub proof fn some_incident_answers(groups: [Group], terms: Terms, lost: Downtime
 // An incident answers only for counted downtime, so never for more than there was.
 pub proof fn only_downtime_is_blamed(
   incident: Str,
-  groups: [Group],
+  groups: [Frozen<Group>],
   period: Span,
-  terms: Terms,
   lost: Downtime,
 ) {
   require every second: Int {
-    lost.unplanned.has(second)
-      == (period.has(second) and downtime.has_failure(groups, terms, second))
+    lost.unplanned.has(second) == (period.has(second) and downtime.has_failure(groups, second))
   }
 
   require every second: Int {
@@ -218,12 +212,12 @@ pub proof fn only_downtime_is_blamed(
   }
 
   spec seconds = range_list(period.start, period.end)
-  claim seconds.count(second => answers_for(incident, groups, terms, lost, second))
+  claim seconds.count(second => answers_for(incident, groups, lost, second))
     <= spans.total_seconds(lost.unplanned.spans) + spans.total_seconds(lost.over_allowance.spans)
 
   spans.each_second_counts_once(lost.unplanned, period)
   spans.each_second_counts_once(lost.over_allowance, period)
   prove every second in seconds {
-    if answers_for(incident, groups, terms, lost, second) { lost.counts(second) }
+    if answers_for(incident, groups, lost, second) { lost.counts(second) }
   }
 }

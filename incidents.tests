@@ -1,8 +1,9 @@
-import ./downtime { Component, Notice, Outage }
+import ./downtime { Component, Members, Notice, Outage }
 import ./spans { Second }
 
 const period = Span { start: 0, end: 100 }
-const terms = Terms { min_notice: 10, allowance: 20 }
+const min_notice = 10
+const allowance = 20
 const announced = [Notice { sent: 0, window: Span { start: 10, end: 60 } }]
 
 fn out(outages: [(Str, Second, Second)], notices: [Notice] = []) -> Frozen<Component> {
@@ -10,10 +11,10 @@ fn out(outages: [(Str, Second, Second)], notices: [Notice] = []) -> Frozen<Compo
   Frozen.of(Component(list, notices))
 }
 
-fn group(members: [Frozen<Component>]) -> Group { Group { members } }
+fn group(members: Members) -> Frozen<Group> { Frozen.of(Group(members, min_notice)) }
 
-fn blamed(groups: [Group]) -> Text {
-  found = causes(groups, period, terms, downtime.assess(groups, period, terms))
+fn blamed(groups: [Frozen<Group>]) -> Text {
+  found = causes(groups, period, downtime.assess(groups, period, allowance))
   found.map(cause => "{cause.incident}={cause.seconds}").join(" ")
 }
 

@@ -1,7 +1,7 @@
 // What it means for an account to hold what the records say. Only claims use this module, and it
 // calls none of the code that does the linking.
 import ./account { Account }
-import ./downtime { Component, Downtime, Group, Notice, Outage, Terms }
+import ./downtime { Component, Downtime, Group, Members, Notice, Outage }
 import ./records { Customer, Records, lists }
 import ./spans { Span }
 
@@ -48,9 +48,13 @@ pub spec fn is_component(component: Component, name: Str, supplied: Records) -> 
     and are_notices_of(component.notices, name, supplied.notices)
 }
 
-pub spec fn is_group(group: Group, names: [Text], supplied: Records) -> Bool {
-  group.members.size == names.size
-    and every at, name in names { is_component(group.members[at], name, supplied) }
+pub spec fn are_members(members: [Frozen<Component>], names: [Text], supplied: Records) -> Bool {
+  members.size == names.size
+    and every at, name in names { is_component(members[at], name, supplied) }
+}
+
+pub spec fn is_group(group: Group, name: Text, min_notice: Int, supplied: Records) -> Bool {
+  group.min_notice == min_notice and are_members(group.members, supplied.members_of(name), supplied)
 }
 
 // The account holds what the records say about the customer, and nothing else.
@@ -59,17 +63,20 @@ pub spec fn is_account_of(one: Account, customer: Customer, supplied: Records) -
     and one.fee == customer.monthly_fee
     and supplied.plans.get(customer.plan) is some(plan)
     and one.tiers == plan.tiers
-    and one.terms.min_notice == plan.min_notice.seconds
-    and one.terms.allowance == plan.monthly_allowance.seconds
+    and one.allowance == plan.monthly_allowance.seconds
     and one.groups.size == customer.depends_on.size
     and every at, name in customer.depends_on {
-      is_group(one.groups[at], supplied.members_of(name), supplied)
+      is_group(one.groups[at], name, plan.min_notice.seconds, supplied)
     }
 }
 
-pub spec fn are_groups_of(groups: Map<Text, Group>, supplied: Records) -> Bool {
-  (every name: Text { groups.has(name) == supplied.knows(name) })
-    and every name, group in groups { is_group(group, supplied.members_of(name), supplied) }
+pub spec fn are_members_by_name(found: Map<Text, Members>, supplied: Records) -> Bool {
+  (every name: Text { found.has(name) == supplied.knows(name) })
+    and every name, members in found { are_members(members, supplied.members_of(name), supplied) }
+}
+
+pub spec fn are_groups_of(groups: Map<(Text, Int), Frozen<Group>>, supplied: Records) -> Bool {
+  every key, group in groups { is_group(group, key.0, key.1, supplied) }
 }
 
 spec fn is_out(name: Str, supplied: Records, second: Int) -> Bool {
@@ -138,15 +145,14 @@ pub proof fn timeline_is_fair(
   }
 
   require every second: Int {
-    if timeline.excused.has(second) { not downtime.has_failure(one.groups, one.terms, second) }
+    if timeline.excused.has(second) { not downtime.has_failure(one.groups, second) }
   }
 
   claim is_fair(timeline, period, customer, supplied)
 
   prove every second: Int {
     downtime.is_down(one.groups, second) == is_down(customer, supplied, second)
-      and downtime.has_failure(one.groups, one.terms, second)
-        != was_warned(customer, supplied, second)
+      and downtime.has_failure(one.groups, second) != was_warned(customer, supplied, second)
   } by {
     account_agrees(one, customer, supplied, second)
   }
@@ -155,23 +161,22 @@ pub proof fn timeline_is_fair(
 proof fn account_agrees(one: Account, customer: Customer, supplied: Records, second: Int) {
   require is_account_of(one, customer, supplied)
   claim downtime.is_down(one.groups, second) == is_down(customer, supplied, second)
-  claim downtime.has_failure(one.groups, one.terms, second)
-    != was_warned(customer, supplied, second)
+  claim downtime.has_failure(one.groups, second) != was_warned(customer, supplied, second)
 
   prove every at, need in customer.depends_on {
     names = supplied.members_of(need)
     one.groups[at].is_down(second) == are_all_out(names, supplied, second)
-      and one.groups[at].has_failed(one.terms, second)
+      and one.groups[at].has_failed(second)
         == (are_all_out(names, supplied, second)
-          and not are_all_announced(names, one.terms.min_notice, supplied, second))
+          and not are_all_announced(names, one.groups[at].min_notice, supplied, second))
   } by {
-    group_agrees(one.groups[at], supplied.members_of(need), one.terms, supplied, second)
+    group_agrees(one.groups[at], supplied.members_of(need), supplied, second)
   }
 }
 
-proof fn group_agrees(group: Group, names: [Text], terms: Terms, supplied: Records, second: Int) {
-  require is_group(group, names, supplied)
+proof fn group_agrees(group: Group, names: [Text], supplied: Records, second: Int) {
+  require are_members(group.members, names, supplied)
   claim group.is_down(second) == are_all_out(names, supplied, second)
-  claim group.has_failed(terms, second)
-    == (group.is_down(second) and not are_all_announced(names, terms.min_notice, supplied, second))
+  claim group.has_failed(second)
+    == (group.is_down(second) and not are_all_announced(names, group.min_notice, supplied, second))
 }

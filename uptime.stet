@@ -4,9 +4,10 @@ pub module
 
 import time
 import ./account { Account, Statement }
-import ./downtime { Component, Group, Notice, Outage, Terms }
+import ./downtime { Component, Group, Members, Notice, Outage }
 import ./linked {
-  are_groups_of, are_notices_of, are_outages_of, is_account_of, is_component, is_group,
+  are_groups_of, are_members, are_members_by_name, are_notices_of, are_outages_of, is_account_of,
+  is_component, is_group,
 }
 import ./records { Customer, Name, Names, Records, Time, lists }
 import ./spans { Second, Span }
@@ -82,10 +83,11 @@ pub fn accounts(supplied: Records) -> List<Account> fails Problem {
       and every at, customer in supplied.customers { is_account_of(result[at], customer, supplied) }
   }
 
-  groups = groups_by_name(supplied)
+  members = members_by_name(supplied)
+  var groups = Groups()
   var seen = Set<Text>(), found = List<Account>()
   for at, customer in supplied.customers {
-    invariant found.size == at
+    invariant found.size == at and are_groups_of(groups, supplied)
     invariant every id: Text {
       seen.has(id) == any done in supplied.customers[..at] { done.id == id }
     }
@@ -101,55 +103,69 @@ pub fn accounts(supplied: Records) -> List<Account> fails Problem {
 
     if seen.has(customer.id) { fail Problem.repeated_customer(customer.id) }
     seen.add(customer.id)
-    found.push(account_of(customer, supplied, groups))
+    found.push(account_of(customer, supplied, members, edit groups))
   }
 
   found
 }
 
-fn account_of(customer: Customer, supplied: Records, groups: Map<Text, Group>) -> Account {
-  proved require are_groups_of(groups, supplied)
+// The groups that have been needed so far, by name and notice period. Accounts share them, so that
+// a component's records aren't gone through again for each customer.
+type Groups = Map<(Text, Int), Frozen<Group>>
+
+fn account_of(
+  customer: Customer,
+  supplied: Records,
+  members: Map<Text, Members>,
+  edit groups: Groups,
+) -> Account {
+  proved require are_members_by_name(members, supplied), are_groups_of(groups, supplied)
+  claim are_groups_of(groups, supplied)
   claim succeeds == supplied.can_serve(customer)
   claim if succeeds { is_account_of(result, customer, supplied) }
 
   plan =
     supplied.plans.get(customer.plan) else fail Problem.unknown_plan(customer.plan, customer.id)
-  var needed = List<Group>()
+  min_notice = plan.min_notice.seconds
+  var needed = List<Frozen<Group>>()
   for name in customer.depends_on {
-    needed.push(groups.get(name) else fail Problem.unknown_dependency(name, customer.id))
+    components = members.get(name) else fail Problem.unknown_dependency(name, customer.id)
+    needed.push(
+      groups.get_or_insert_by((name, min_notice), () => Frozen.of(Group(components, min_notice)))
+    )
   }
 
   Account {
     customer: customer.id,
     fee: customer.monthly_fee,
     tiers: plan.tiers,
-    terms: Terms { min_notice: plan.min_notice.seconds, allowance: plan.monthly_allowance.seconds },
+    allowance: plan.monthly_allowance.seconds,
     groups: needed,
   }
 }
 
 // All that a customer can depend on: each component alone, and each redundant group.
-fn groups_by_name(supplied: Records) -> Map<Text, Group> {
+fn members_by_name(supplied: Records) -> Map<Text, Members> {
   claim succeeds == (supplied.components_fit() and supplied.groups_fit())
-  claim if succeeds { are_groups_of(result, supplied) }
+  claim if succeeds { are_members_by_name(result, supplied) }
 
   components = components_by_name(supplied)
-  var groups = Map<Text, Group>()
+  var found = Map<Text, Members>()
   for name, component in components {
     invariant every key: Text {
-      groups.has(key) == (components.has(key) and not _rest.has(key))
+      found.has(key) == (components.has(key) and not _rest.has(key))
     }
 
-    invariant every key, group in groups {
-      group.members.size == 1 and is_component(group.members[0], key, supplied)
+    invariant every key, members in found {
+      members.size == 1 and is_component(members[0], key, supplied)
     }
 
-    groups[name] = Group { members: [component] }
+    found[name] = [component]
   }
 
   for name, member_names in supplied.redundant_groups {
     invariant every key: Text {
-      groups.has(key)
+      found.has(key)
         == (components.has(key) or (supplied.redundant_groups.has(key) and not _rest.has(key)))
     }
 
@@ -158,27 +174,26 @@ fn groups_by_name(supplied: Records) -> Map<Text, Group> {
         or (not components.has(key) and every member in members { components.has(member) })
     }
 
-    invariant every key, group in groups {
+    invariant every key, members in found {
       if components.has(key) {
-        group.members.size == 1 and is_component(group.members[0], key, supplied)
+        members.size == 1 and is_component(members[0], key, supplied)
       } else {
-        is_group(group, supplied.members_of(key), supplied)
+        are_members(members, supplied.members_of(key), supplied)
       }
     }
 
-    if groups.has(name) { fail Problem.repeated_name(name) }
-    groups[name] = group_of(name, member_names, components)
+    if found.has(name) { fail Problem.repeated_name(name) }
+    found[name] = members_of(name, member_names, components)
   }
 
-  groups
+  found
 }
 
-fn group_of(name: Str, member_names: Names, components: Map<Text, Frozen<Component>>) -> Group {
+fn members_of(name: Str, member_names: Names, components: Map<Text, Frozen<Component>>) -> Members {
   claim succeeds == every member in member_names { components.has(member) }
   claim if succeeds {
-    result.members.size == member_names.size and every at, member in member_names {
-      identical(components.get(member), some(result.members[at]))
-    }
+    result.size == member_names.size
+      and every at, member in member_names { identical(components.get(member), some(result[at])) }
   }
 
   var members = List<Frozen<Component>>()
@@ -186,7 +201,7 @@ fn group_of(name: Str, member_names: Names, components: Map<Text, Frozen<Compone
     members.push(components.get(member) else fail Problem.unknown_component(member, "group {name}"))
   }
 
-  Group { members }
+  members
 }
 
 fn components_by_name(supplied: Records) -> Map<Text, Frozen<Component>> {
