@@ -59,7 +59,7 @@ pub fn Account.statement(self, period: Span) -> Statement {
     if result.timeline.counts(second) {
       any cause in result.incidents {
         any group in @groups {
-          group.is_down(second) and incidents.hits(group, cause.incident, second)
+          group.is_down(second) and group.is_hit_by(cause.incident, second)
         }
       }
     }

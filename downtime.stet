@@ -2,6 +2,7 @@
 
 pub module
 
+import ./outage_log { OutageLog, has_down }
 import ./spans { Second, Span, SpanSet, total_seconds }
 
 pub data Outage { incident: Text, span: Span }
@@ -33,6 +34,7 @@ pub type Group {
   pub readonly min_notice: SecondCount,
   down: SpanSet,
   failed: SpanSet,
+  log: OutageLog,  // the members' outages, but for those that a stand-in wholly covered
 }
   claim every second: Int { @down.has(second) == are_all_out(@members, second) }
   claim every second: Int {
@@ -40,12 +42,18 @@ pub type Group {
       == (are_all_out(@members, second) and is_any_unannounced(@members, @min_notice, second))
   }
 
+  claim every incident: Text, second: Int {
+    if @down.has(second) {
+      has_down(@log.outages, incident, second) == is_any_hit(@members, incident, second)
+    }
+  }
+
 pub fn Group.new(take members: Members, min_notice: SecondCount) -> Group {
   claim identical(result.members, old members) and result.min_notice == min_notice
 
   down = all_out(members)
   failed = unannounced(down, members, min_notice)
-  Group { members, min_notice, down, failed }
+  Group { members, min_notice, down, failed, log: OutageLog.of(outages_during(down, members)) }
 }
 
 // Each second in which the customer was down is in just one of these.
@@ -65,6 +73,15 @@ spec fn are_all_out(members: [Frozen<Component>], second: Int) -> Bool {
 
 // A redundant group is down only while all its members are down.
 pub spec fn Group.is_down(self, second: Int) -> Bool { are_all_out(@members, second) }
+
+spec fn is_any_hit(members: [Frozen<Component>], incident: Str, second: Int) -> Bool {
+  any member in members { has_down(member.outages, incident, second) }
+}
+
+// The incident has one of the group's members down.
+pub spec fn Group.is_hit_by(self, incident: Str, second: Int) -> Bool {
+  is_any_hit(@members, incident, second)
+}
 
 // A customer is down while any group that they depend on is.
 pub spec fn is_down(groups: [Frozen<Group>], second: Int) -> Bool {
@@ -142,6 +159,27 @@ fn unannounced(down: SpanSet, members: [Frozen<Component>], min_notice: Int) -> 
   }
 
   SpanSet.of(failed)
+}
+
+fn outages_during(down: SpanSet, members: [Frozen<Component>]) -> List<Outage> {
+  claim every incident: Text, second: Int {
+    if down.has(second) {
+      has_down(result, incident, second) == is_any_hit(members, incident, second)
+    }
+  }
+
+  members.flat_map(member => member.outages.filter(outage => down.overlaps(outage.span)))
+}
+
+// The outages that may have a part in the group's downtime in the period.
+pub fn Group.outages_in(self, period: Span) -> [Outage] {
+  claim every incident: Text, second: Int {
+    if period.has(second) and @is_down(second) {
+      has_down(result, incident, second) == @is_hit_by(incident, second)
+    }
+  }
+
+  @log.around(period)
 }
 
 pub fn Group.down_in(self, period: Span) -> SpanSet {

@@ -3,20 +3,12 @@
 pub module
 
 import ./downtime { Downtime, Group, Outage }
+import ./outage_log { has_down }
 import ./spans { Span, SpanSet }
 
 // Incidents that overlap each answer for the seconds that they share, so their seconds can add up
 // to more than the downtime.
 pub data Cause { incident: Text, seconds: Int }
-
-spec fn has_down(outages: [Outage], incident: Str, second: Int) -> Bool {
-  any outage in outages { outage.incident == incident and outage.span.has(second) }
-}
-
-// The incident has one of the group's members down.
-pub spec fn hits(group: Group, incident: Str, second: Int) -> Bool {
-  any member in group.members { has_down(member.outages, incident, second) }
-}
 
 // The group is a reason why this second counts. Maintenance that ran alongside a failure elsewhere
 // isn't, since that second would have counted without it.
@@ -31,7 +23,7 @@ pub spec fn answers_for(
   second: Int,
 ) -> Bool {
   any group in groups {
-    is_charged(group, lost, second) and hits(group, incident, second)
+    is_charged(group, lost, second) and group.is_hit_by(incident, second)
   }
 }
 
@@ -94,18 +86,7 @@ fn spans_by_incident(
         == (period.has(second) and answers_for(incident, groups[..at], lost, second))
     }
 
-    charged = charged_to(group, period, lost)
-    spec before = by_incident
-    for done, member in group.members {
-      invariant every incident: Text, second: Int {
-        is_blamed(by_incident, incident, second)
-          == (is_blamed(before, incident, second)
-            or (charged.has(second)
-              and any one in group.members[..done] { has_down(one.outages, incident, second) }))
-      }
-
-      blame(edit by_incident, member.outages, charged)
-    }
+    blame(edit by_incident, group.outages_in(period), charged_to(group, period, lost))
   }
 
   by_incident
@@ -165,6 +146,12 @@ pub fn causes(groups: [Frozen<Group>], period: Span, lost: Downtime) -> List<Cau
     count_parts(parts, period, second => answers_for(incident, groups, lost, second))
   }
 
+  prove every cause in found {
+    cause.seconds > 0
+      and cause.seconds
+        == seconds.count(second => answers_for(cause.incident, groups, lost, second))
+  }
+
   found.sort_by(cause => (-cause.seconds, cause.incident[..]))
   found
 }
@@ -191,7 +178,7 @@ pub proof fn some_incident_answers(groups: [Frozen<Group>], lost: Downtime, seco
 
   if groups.first_where(group => is_charged(group, lost, second)) is some(group) {
     if group.members[0].outages.first_where(outage => outage.span.has(second)) is some(outage) {
-      prove hits(group, outage.incident, second)
+      prove group.is_hit_by(outage.incident, second)
     }
   }
 }

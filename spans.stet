@@ -98,6 +98,15 @@ pub fn SpanSet.parts_inside(self, window: Span) -> List<Span> {
   parts
 }
 
+pub fn SpanSet.overlaps(self, window: Span) -> Bool {
+  claim result == any second: Int { @has(second) and window.has(second) }
+
+  next = @spans.get(@spans.partition_point(span => span.end <= window.start)) else return false
+  first = max(next.start, window.start)
+  prove if first < min(next.end, window.end) { @has(first) and window.has(first) }
+  first < min(next.end, window.end)
+}
+
 pub fn SpanSet.without(self, other: SpanSet) -> SpanSet {
   claim every second: Int {
     result.has(second) == (@has(second) and not other.has(second))

@@ -28,6 +28,15 @@ test "each operation agrees with looking at every second" (
   }
 }
 
+test "a set overlaps a span only if they share a second" (
+  pairs: List<(Tick, Tick)>,
+  a: Tick,
+  b: Tick,
+) {
+  shared = List.filled_by((a - b).abs(), n => is_listed(pairs, min(a, b) + n))
+  expect set_of(pairs).overlaps(between(a, b)) == shared.has(true)
+}
+
 test "a set can reach both ends of time" {
   all_time = SpanSet.of([between(first_second, last_second)])
   expect all_time.without(all_time).spans.is_empty()
