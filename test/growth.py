@@ -32,16 +32,16 @@ def plan(min_notice):
     return {"min_notice": min_notice, "monthly_allowance": "1h", "tiers": [{"below": 99.9, "percent_of_fee": 10}]}
 
 
-def records(customers, outages=(), notices=(), pool=POOL[:2]):
+def records(customers, outages=(), notices=(), pool=POOL[:2], plans=2):
     """No two customers need the same things, and all that they share is down on June 1."""
     own = [f"own{n}" for n in range(customers)]
     shared = ["api", "east", "west"] + pool
     return {
         "components": shared + own,
         "redundant_groups": {"pair": ["east", "west"], "pool": pool},
-        "plans": {"p0": plan("1d"), "p1": plan("7d")},
+        "plans": {f"p{n}": plan(f"{DAY + n}s") for n in range(plans)},
         "customers": [
-            {"id": name, "plan": f"p{n % 2}", "monthly_fee": 100, "depends_on": [name, "api", "pair", "pool"]}
+            {"id": name, "plan": f"p{n % plans}", "monthly_fee": 100, "depends_on": [name, "api", "pair", "pool"]}
             for n, name in enumerate(own)
         ],
         "outages": [outage("storm", name, 0, 12 * HOUR) for name in shared] + list(outages),
@@ -56,6 +56,10 @@ KINDS = {
     "maintenance in other months": {
         "outages": [outage(f"i{t}", "api", t, 60) for t in hours_outside],
         "notices": [notice(["api"], t, 30) for t in hours_outside],
+    },
+    "other months, with many notice periods": {
+        "plans": 500,
+        "outages": [outage(f"i{t}", "api", t, 60) for t in hours_outside],
     },
     "outages that a partner covered": {
         "outages": [outage(f"i{n}", ["east", "west"][n % 2], DAY + n * 60, 20) for n in many]
