@@ -32,16 +32,21 @@ def plan(min_notice):
     return {"min_notice": min_notice, "monthly_allowance": "1h", "tiers": [{"below": 99.9, "percent_of_fee": 10}]}
 
 
-def records(customers, outages=(), notices=(), pool=POOL[:2], plans=2):
+def records(customers, outages=(), notices=(), pool=POOL[:2], plans=2, pairs=1):
     """No two customers need the same things, and all that they share is down on June 1."""
     own = [f"own{n}" for n in range(customers)]
     shared = ["api", "east", "west"] + pool
     return {
         "components": shared + own,
-        "redundant_groups": {"pair": ["east", "west"], "pool": pool},
+        "redundant_groups": {"pool": pool, **{f"pair{n}": ["east", "west"] for n in range(pairs)}},
         "plans": {f"p{n}": plan(f"{DAY + n}s") for n in range(plans)},
         "customers": [
-            {"id": name, "plan": f"p{n % plans}", "monthly_fee": 100, "depends_on": [name, "api", "pair", "pool"]}
+            {
+                "id": name,
+                "plan": f"p{n % plans}",
+                "monthly_fee": 100,
+                "depends_on": [name, "api", f"pair{n % pairs}", "pool"],
+            }
             for n, name in enumerate(own)
         ],
         "outages": [outage("storm", name, 0, 12 * HOUR) for name in shared] + list(outages),
@@ -51,15 +56,25 @@ def records(customers, outages=(), notices=(), pool=POOL[:2], plans=2):
 
 many = range(EXTRA)
 hours_outside = [-(n + 1) * HOUR if n % 2 else 30 * DAY + n * HOUR for n in many]
-KINDS = {
-    "outages in other months": {"outages": [outage(f"i{t}", "api", t, 60) for t in hours_outside]},
+history = [outage(f"i{t}", name, t, 60) for t in hours_outside for name in ["api", "east", "west"]]
+OTHER_MONTHS = {
+    "outages in other months": {"outages": history},
     "maintenance in other months": {
-        "outages": [outage(f"i{t}", "api", t, 60) for t in hours_outside],
-        "notices": [notice(["api"], t, 30) for t in hours_outside],
+        "outages": history,
+        "notices": [notice(["api", "east", "west"], t, 30) for t in hours_outside],
     },
-    "other months, with many notice periods": {
-        "plans": 500,
-        "outages": [outage(f"i{t}", "api", t, 60) for t in hours_outside],
+    "other months within one long outage": {
+        "outages": history + [outage("storm", "api", -EXTRA * HOUR, EXTRA * HOUR + 60)]
+    },
+}
+
+# Other months must stay cheap even if customers have little in common.
+CONTRACTS = {"shared terms": {}, "many notice periods": {"plans": 500}, "many groups": {"pairs": 500}}
+KINDS = {
+    **{
+        f"{kind}, with {contract}": {**extra, **terms}
+        for kind, extra in OTHER_MONTHS.items()
+        for contract, terms in CONTRACTS.items()
     },
     "outages that a partner covered": {
         "outages": [outage(f"i{n}", ["east", "west"][n % 2], DAY + n * 60, 20) for n in many]
@@ -101,10 +116,15 @@ def is_cheap(kind, supplied, expected, seconds_apart):
     return seconds <= limit and printed == expected
 
 
+def seconds_alone(extra):
+    """What the records take with two customers, and no plan or group to spare."""
+    return run(records(2, **{**extra, "plans": 2, "pairs": 1}))[1]
+
+
 quiet, quiet_seconds = run(records(CUSTOMERS))
 assert quiet.count(b'"credit":10.00,"incidents":[{"incident":"storm","seconds":43200}]') == CUSTOMERS
 results = [
-    is_cheap(kind, records(CUSTOMERS, **extra), quiet, quiet_seconds + run(records(2, **extra))[1])
+    is_cheap(kind, records(CUSTOMERS, **extra), quiet, quiet_seconds + seconds_alone(extra))
     for kind, extra in KINDS.items()
 ]
 sys.exit(0 if all(results) else 1)
