@@ -52,8 +52,8 @@ whole program that does this:
 
     stet build examples/credits.stet -o tmp/credits && tmp/credits
 
-For a billing month that isn't a calendar month in UTC, call `uptime.accounts(records)`, and give
-each account's `statement` a span of your own.
+For a billing month that isn't a calendar month in UTC, call `uptime.accounts(records, period)` with
+a span of your own, and then each account's `statement()`.
 
 ## What's proved
 
@@ -65,7 +65,8 @@ From the records to an account:
 - Records are accepted exactly when no component or customer is declared twice, no group has a
   component's name, and every name refers to something of the right kind.
 - A customer's account has their id, fee and plan, and just the components and groups that they
-  depend on. Each component has all the outages and notices that name it, and no others.
+  depend on. Each component has all the outages and notices that name it and reach into the
+  period, and no others.
 - A month runs from midnight UTC on its first day to midnight after its last, so no second falls
   between two months or into both.
 
@@ -97,7 +98,7 @@ From a statement to the output:
 Each value is checked against its type when it's read, or when a caller builds it: a span doesn't end
 before it starts, a time is a whole second, a fee or a length isn't negative, a percentage is from 0
 to 100, and a name, a group or a notice isn't empty. `from_json` then fails, and a caller's code
-panics, as it does if it gives `statement` an empty period.
+panics, as it does if it gives `accounts` an empty period.
 
 ## What's only tested
 

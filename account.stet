@@ -5,14 +5,28 @@ pub module
 import ./credit { Money, Percent, Tier }
 import ./downtime { Downtime, Group, SecondCount }
 import ./incidents { Cause }
-import ./spans { Span }
+import ./spans { Period }
 
-pub data Account {
-  customer: Text,
+// `groups` need only hold what happened in `period`, so an account can't be moved to another.
+// The whole allowance applies to the period, which is meant to be one billing month.
+pub type Account {
+  pub customer: Text,
+  pub fee: Money,
+  pub tiers: List<Tier>,
+  pub allowance: SecondCount,
+  pub readonly period: Period,
+  pub readonly groups: List<Frozen<Group>>,
+}
+
+pub fn Account.new(
+  take customer: Text,
   fee: Money,
-  tiers: List<Tier>,
+  take tiers: List<Tier>,
   allowance: SecondCount,
-  groups: List<Frozen<Group>>,
+  period: Period,
+  take groups: List<Frozen<Group>>,
+) -> Account {
+  Account { customer, fee, tiers, allowance, period, groups }
 }
 
 pub data Statement {
@@ -27,16 +41,13 @@ pub data Statement {
   timeline: Downtime,
 }
 
-// The whole allowance applies to `period`, which is meant to be one billing month.
-pub fn Account.statement(self, period: Span) -> Statement {
-  require period.start < period.end
-
-  spec length = period.end - period.start
-  spec down = downtime.downtime_seconds(@groups, period, @allowance)
+pub fn Account.statement(self) -> Statement {
+  spec length = @period.end - @period.start
+  spec down = downtime.downtime_seconds(@groups, @period, @allowance)
   claim result.customer == @customer and result.fee == @fee
-  claim identical(result.timeline, downtime.assess(@groups, period, @allowance))
+  claim identical(result.timeline, downtime.assess(@groups, @period, @allowance))
   claim result.downtime_seconds == down and 0 <= down <= length
-  claim result.excused_seconds == downtime.excused_seconds(@groups, period, @allowance)
+  claim result.excused_seconds == downtime.excused_seconds(@groups, @period, @allowance)
   claim result.availability.units == (length - down) * 10_000_000 / length
   claim (result.tier is not none)
     == any tier in @tiers { credit.is_missed(tier.below, down, length) }
@@ -47,7 +58,7 @@ pub fn Account.statement(self, period: Span) -> Statement {
   }
 
   claim result.credit == credit.owed(@fee, result.tier)
-  claim result.incidents == incidents.causes(@groups, period, result.timeline)
+  claim result.incidents == incidents.causes(@groups, @period, result.timeline)
 
   // Whatever the rules above say, neither side can be harmed in these ways.
   claim result.credit <= @fee
@@ -68,12 +79,12 @@ pub fn Account.statement(self, period: Span) -> Statement {
   }
 
   claim every cause in result.incidents { 0 < cause.seconds <= result.downtime_seconds } by {
-    incidents.only_downtime_is_blamed(cause.incident, @groups, period, result.timeline)
+    incidents.only_downtime_is_blamed(cause.incident, @groups, @period, result.timeline)
   }
 
-  timeline = downtime.assess(@groups, period, @allowance)
+  timeline = downtime.assess(@groups, @period, @allowance)
   downtime_seconds = timeline.seconds()
-  availability = credit.availability(downtime_seconds, period.seconds())
+  availability = credit.availability(downtime_seconds, @period.seconds())
   tier = credit.best_tier(@tiers, availability)
   Statement {
     customer: @customer,
@@ -83,7 +94,7 @@ pub fn Account.statement(self, period: Span) -> Statement {
     availability,
     tier,
     credit: credit.owed(@fee, tier),
-    incidents: incidents.causes(@groups, period, timeline),
+    incidents: incidents.causes(@groups, @period, timeline),
     timeline,
   }
 }

@@ -2,7 +2,6 @@
 
 pub module
 
-import ./outage_log { OutageLog, has_down }
 import ./spans { Second, Span, SpanSet, total_seconds }
 
 pub data Outage { incident: Text, span: Span }
@@ -34,7 +33,7 @@ pub type Group {
   pub readonly min_notice: SecondCount,
   down: SpanSet,
   failed: SpanSet,
-  log: OutageLog,  // the members' outages, but for those that a stand-in wholly covered
+  pub readonly outages: List<Outage>,  // the members', but for those that a stand-in wholly covered
 }
   claim every second: Int { @down.has(second) == are_all_out(@members, second) }
   claim every second: Int {
@@ -44,7 +43,7 @@ pub type Group {
 
   claim every incident: Text, second: Int {
     if @down.has(second) {
-      has_down(@log.outages, incident, second) == is_any_hit(@members, incident, second)
+      has_down(@outages, incident, second) == is_any_hit(@members, incident, second)
     }
   }
 
@@ -53,7 +52,7 @@ pub fn Group.new(take members: Members, min_notice: SecondCount) -> Group {
 
   down = all_out(members)
   failed = unannounced(down, members, min_notice)
-  Group { members, min_notice, down, failed, log: OutageLog.of(outages_during(down, members)) }
+  Group { members, min_notice, down, failed, outages: outages_during(down, members) }
 }
 
 // Each second in which the customer was down is in just one of these.
@@ -73,6 +72,10 @@ spec fn are_all_out(members: [Frozen<Component>], second: Int) -> Bool {
 
 // A redundant group is down only while all its members are down.
 pub spec fn Group.is_down(self, second: Int) -> Bool { are_all_out(@members, second) }
+
+pub spec fn has_down(outages: [Outage], incident: Str, second: Int) -> Bool {
+  any outage in outages { outage.incident == incident and outage.span.has(second) }
+}
 
 spec fn is_any_hit(members: [Frozen<Component>], incident: Str, second: Int) -> Bool {
   any member in members { has_down(member.outages, incident, second) }
@@ -169,17 +172,6 @@ fn outages_during(down: SpanSet, members: [Frozen<Component>]) -> List<Outage> {
   }
 
   members.flat_map(member => member.outages.filter(outage => down.overlaps(outage.span)))
-}
-
-// The outages that may have a part in the group's downtime in the period.
-pub fn Group.outages_in(self, period: Span) -> [Outage] {
-  claim every incident: Text, second: Int {
-    if period.has(second) and @is_down(second) {
-      has_down(result, incident, second) == @is_hit_by(incident, second)
-    }
-  }
-
-  @log.around(period)
 }
 
 pub fn Group.down_in(self, period: Span) -> SpanSet {

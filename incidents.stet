@@ -2,8 +2,7 @@
 
 pub module
 
-import ./downtime { Downtime, Group, Outage }
-import ./outage_log { has_down }
+import ./downtime { Downtime, Group, Outage, has_down }
 import ./spans { Span, SpanSet }
 
 // Incidents that overlap each answer for the seconds that they share, so their seconds can add up
@@ -86,7 +85,7 @@ fn spans_by_incident(
         == (period.has(second) and answers_for(incident, groups[..at], lost, second))
     }
 
-    blame(edit by_incident, group.outages_in(period), charged_to(group, period, lost))
+    blame(edit by_incident, group.outages, charged_to(group, period, lost))
   }
 
   by_incident

@@ -2,8 +2,8 @@
 // calls none of the code that does the linking.
 import ./account { Account }
 import ./downtime { Component, Downtime, Group, Members, Notice, Outage }
-import ./records { Customer, Records, lists }
-import ./spans { Span }
+import ./records { Customer, Records, Time, lists }
+import ./spans { Period, Span }
 
 spec fn is_same_outage(outage: Outage, listed: records.Outage) -> Bool {
   outage.incident == listed.incident
@@ -17,47 +17,84 @@ spec fn is_same_notice(notice: Notice, listed: records.Notice) -> Bool {
     and notice.window.end == listed.end.to_parts().0
 }
 
-// None of the component's outages is left out, and it has no others.
-pub spec fn are_outages_of(outages: [Outage], name: Str, all: [records.Outage]) -> Bool {
+spec fn is_during(start: Time, end: Time, period: Period) -> Bool {
+  start.to_parts().0 < period.end and end.to_parts().0 > period.start
+}
+
+// None of the component's outages in the period is left out, and it has no others.
+pub spec fn are_outages_of(
+  outages: [Outage],
+  name: Str,
+  all: [records.Outage],
+  period: Period,
+) -> Bool {
   (every listed in all {
-    if listed.component == name {
+    if listed.component == name and is_during(listed.start, listed.end, period) {
       any outage in outages { is_same_outage(outage, listed) }
     }
   })
     and every outage in outages {
-      any listed in all { listed.component == name and is_same_outage(outage, listed) }
+      any listed in all {
+        listed.component == name
+          and is_during(listed.start, listed.end, period)
+          and is_same_outage(outage, listed)
+      }
     }
 }
 
-pub spec fn are_notices_of(notices: [Notice], name: Str, all: [records.Notice]) -> Bool {
+pub spec fn are_notices_of(
+  notices: [Notice],
+  name: Str,
+  all: [records.Notice],
+  period: Period,
+) -> Bool {
   (every listed in all {
-    if lists(listed.components, name) {
+    if lists(listed.components, name) and is_during(listed.start, listed.end, period) {
       any notice in notices { is_same_notice(notice, listed) }
     }
   })
     and every notice in notices {
       any listed in all {
-        lists(listed.components, name) and is_same_notice(notice, listed)
+        lists(listed.components, name)
+          and is_during(listed.start, listed.end, period)
+          and is_same_notice(notice, listed)
       }
     }
 }
 
-pub spec fn is_component(component: Component, name: Str, supplied: Records) -> Bool {
+pub spec fn is_component(
+  component: Component,
+  name: Str,
+  supplied: Records,
+  period: Period,
+) -> Bool {
   opaque
-  are_outages_of(component.outages, name, supplied.outages)
-    and are_notices_of(component.notices, name, supplied.notices)
+  are_outages_of(component.outages, name, supplied.outages, period)
+    and are_notices_of(component.notices, name, supplied.notices, period)
 }
 
-pub spec fn are_members(members: [Frozen<Component>], names: [Text], supplied: Records) -> Bool {
+pub spec fn are_members(
+  members: [Frozen<Component>],
+  names: [Text],
+  supplied: Records,
+  period: Period,
+) -> Bool {
   members.size == names.size
-    and every at, name in names { is_component(members[at], name, supplied) }
+    and every at, name in names { is_component(members[at], name, supplied, period) }
 }
 
-pub spec fn is_group(group: Group, name: Text, min_notice: Int, supplied: Records) -> Bool {
-  group.min_notice == min_notice and are_members(group.members, supplied.members_of(name), supplied)
+pub spec fn is_group(
+  group: Group,
+  name: Text,
+  min_notice: Int,
+  supplied: Records,
+  period: Period,
+) -> Bool {
+  group.min_notice == min_notice
+    and are_members(group.members, supplied.members_of(name), supplied, period)
 }
 
-// The account holds what the records say about the customer, and nothing else.
+// The account holds what the records say about the customer in its period, and nothing else.
 pub spec fn is_account_of(one: Account, customer: Customer, supplied: Records) -> Bool {
   one.customer == customer.id
     and one.fee == customer.monthly_fee
@@ -66,17 +103,26 @@ pub spec fn is_account_of(one: Account, customer: Customer, supplied: Records) -
     and one.allowance == plan.monthly_allowance.seconds
     and one.groups.size == customer.depends_on.size
     and every at, name in customer.depends_on {
-      is_group(one.groups[at], name, plan.min_notice.seconds, supplied)
+      is_group(one.groups[at], name, plan.min_notice.seconds, supplied, one.period)
     }
 }
 
-pub spec fn are_members_by_name(found: Map<Text, Members>, supplied: Records) -> Bool {
-  (every name: Text { found.has(name) == supplied.knows(name) })
-    and every name, members in found { are_members(members, supplied.members_of(name), supplied) }
+pub spec fn are_members_by_name(
+  found: Map<Text, Members>,
+  supplied: Records,
+  period: Period,
+) -> Bool {
+  (every name: Text { found.has(name) == supplied.knows(name) }) and every name, members in found {
+    are_members(members, supplied.members_of(name), supplied, period)
+  }
 }
 
-pub spec fn are_groups_of(groups: Map<(Text, Int), Frozen<Group>>, supplied: Records) -> Bool {
-  every key, group in groups { is_group(group, key.0, key.1, supplied) }
+pub spec fn are_groups_of(
+  groups: Map<(Text, Int), Frozen<Group>>,
+  supplied: Records,
+  period: Period,
+) -> Bool {
+  every key, group in groups { is_group(group, key.0, key.1, supplied, period) }
 }
 
 spec fn is_out(name: Str, supplied: Records, second: Int) -> Bool {
@@ -138,7 +184,7 @@ pub proof fn timeline_is_fair(
   customer: Customer,
   supplied: Records,
 ) {
-  require is_account_of(one, customer, supplied)
+  require is_account_of(one, customer, supplied), one.period == period
   require every second: Int {
     (timeline.counts(second) or timeline.excused.has(second))
       == (period.has(second) and downtime.is_down(one.groups, second))
@@ -151,15 +197,17 @@ pub proof fn timeline_is_fair(
   claim is_fair(timeline, period, customer, supplied)
 
   prove every second: Int {
-    downtime.is_down(one.groups, second) == is_down(customer, supplied, second)
-      and downtime.has_failure(one.groups, second) != was_warned(customer, supplied, second)
+    if period.has(second) {
+      downtime.is_down(one.groups, second) == is_down(customer, supplied, second)
+        and downtime.has_failure(one.groups, second) != was_warned(customer, supplied, second)
+    }
   } by {
     account_agrees(one, customer, supplied, second)
   }
 }
 
 proof fn account_agrees(one: Account, customer: Customer, supplied: Records, second: Int) {
-  require is_account_of(one, customer, supplied)
+  require is_account_of(one, customer, supplied), one.period.has(second)
   claim downtime.is_down(one.groups, second) == is_down(customer, supplied, second)
   claim downtime.has_failure(one.groups, second) != was_warned(customer, supplied, second)
 
@@ -170,12 +218,12 @@ proof fn account_agrees(one: Account, customer: Customer, supplied: Records, sec
         == (are_all_out(names, supplied, second)
           and not are_all_announced(names, one.groups[at].min_notice, supplied, second))
   } by {
-    group_agrees(one.groups[at], supplied.members_of(need), supplied, second)
+    group_agrees(one.groups[at], supplied.members_of(need), supplied, one.period, second)
   }
 }
 
-proof fn group_agrees(group: Group, names: [Text], supplied: Records, second: Int) {
-  require are_members(group.members, names, supplied)
+proof fn group_agrees(group: Group, names: [Text], supplied: Records, period: Period, second: Int) {
+  require are_members(group.members, names, supplied, period), period.has(second)
   claim group.is_down(second) == are_all_out(names, supplied, second)
   claim group.has_failed(second)
     == (group.is_down(second) and not are_all_announced(names, group.min_notice, supplied, second))

@@ -12,7 +12,14 @@ const last_second = 253_402_300_800
 // The seconds from `start` up to, but not including, `end`.
 pub data Span { start: Second, end: Second } where start <= end
 
+// The time that a statement covers.
+pub type Period = Span where it.start < it.end
+
 pub fn Span.seconds(self) -> Int { @end - @start }
+
+pub fn Span.reaches_into(self, period: Period) -> Bool {
+  @start < period.end and period.start < @end
+}
 
 pub spec fn Span.has(self, second: Int) -> Bool { @start <= second < @end }
 

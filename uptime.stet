@@ -10,7 +10,7 @@ import ./linked {
   is_component, is_group,
 }
 import ./records { Customer, Name, Names, Records, Time, lists }
-import ./spans { Second, Span }
+import ./spans { Period, Second, Span }
 
 // Names that don't fit together. They're refused, since a misspelled one would hide downtime.
 pub type Problem =
@@ -36,9 +36,9 @@ pub Problem is Shown {
 pub fn statements(supplied: Records, month: time.YearMonth) -> List<Statement> fails Problem {
   claim succeeds == supplied.names_fit()
   claim if succeeds {
-    accounts(supplied) returns found
+    accounts(supplied, period_of(month)) returns found
       and result.size == found.size
-      and every at, one in found { identical(result[at], one.statement(period_of(month))) }
+      and every at, one in found { identical(result[at], one.statement()) }
   }
 
   // In the records' own terms, no downtime is lost or made up, and only announced work is excused.
@@ -49,8 +49,8 @@ pub fn statements(supplied: Records, month: time.YearMonth) -> List<Statement> f
   }
 
   period = period_of(month)
-  found = accounts(supplied)
-  all = found.map(one => one.statement(period))
+  found = accounts(supplied, period)
+  all = found.map(one => one.statement())
   prove every at, customer in supplied.customers {
     linked.is_fair(all[at].timeline, period, customer, supplied)
   } by {
@@ -61,7 +61,7 @@ pub fn statements(supplied: Records, month: time.YearMonth) -> List<Statement> f
 }
 
 // The calendar month in UTC.
-pub fn period_of(month: time.YearMonth) -> Span {
+pub fn period_of(month: time.YearMonth) -> Period {
   claim result.start == month.first_day().day_number() * 86_400
   claim result.end == (month.last_day().day_number() + 1) * 86_400
 
@@ -75,19 +75,20 @@ pub proof fn months_meet(month: time.YearMonth, next: time.YearMonth) {
   claim period_of(month).end == period_of(next).start
 }
 
-// Checks all the names, and links each customer to the components that they depend on.
-pub fn accounts(supplied: Records) -> List<Account> fails Problem {
+// Checks all the names, and links each customer to what happened to their components in the period.
+pub fn accounts(supplied: Records, period: Period) -> List<Account> fails Problem {
   claim succeeds == supplied.names_fit()
   claim if succeeds {
-    result.size == supplied.customers.size
-      and every at, customer in supplied.customers { is_account_of(result[at], customer, supplied) }
+    result.size == supplied.customers.size and every at, customer in supplied.customers {
+      is_account_of(result[at], customer, supplied) and result[at].period == period
+    }
   }
 
-  members = members_by_name(supplied)
+  members = members_by_name(supplied, period)
   var groups = Groups()
   var seen = Set<Text>(), found = List<Account>()
   for at, customer in supplied.customers {
-    invariant found.size == at and are_groups_of(groups, supplied)
+    invariant found.size == at and are_groups_of(groups, supplied, period)
     invariant every id: Text {
       seen.has(id) == any done in supplied.customers[..at] { done.id == id }
     }
@@ -99,11 +100,13 @@ pub fn accounts(supplied: Records) -> List<Account> fails Problem {
     invariant every i in 0..at { supplied.can_serve(supplied.customers[i]) }
 
     // Each account stands at its customer's position.
-    invariant every i in 0..at { is_account_of(found[i], supplied.customers[i], supplied) }
+    invariant every i in 0..at {
+      is_account_of(found[i], supplied.customers[i], supplied) and found[i].period == period
+    }
 
     if seen.has(customer.id) { fail Problem.repeated_customer(customer.id) }
     seen.add(customer.id)
-    found.push(account_of(customer, supplied, members, edit groups))
+    found.push(account_of(customer, supplied, period, members, edit groups))
   }
 
   found
@@ -116,13 +119,17 @@ type Groups = Map<(Text, Int), Frozen<Group>>
 fn account_of(
   customer: Customer,
   supplied: Records,
+  period: Period,
   members: Map<Text, Members>,
   edit groups: Groups,
 ) -> Account {
-  proved require are_members_by_name(members, supplied), are_groups_of(groups, supplied)
-  claim are_groups_of(groups, supplied)
+  proved require are_members_by_name(members, supplied, period),
+    are_groups_of(groups, supplied, period)
+  claim are_groups_of(groups, supplied, period)
   claim succeeds == supplied.can_serve(customer)
-  claim if succeeds { is_account_of(result, customer, supplied) }
+  claim if succeeds {
+    is_account_of(result, customer, supplied) and result.period == period
+  }
 
   plan =
     supplied.plans.get(customer.plan) else fail Problem.unknown_plan(customer.plan, customer.id)
@@ -135,21 +142,22 @@ fn account_of(
     )
   }
 
-  Account {
+  Account(
     customer: customer.id,
     fee: customer.monthly_fee,
     tiers: plan.tiers,
     allowance: plan.monthly_allowance.seconds,
+    period: period,
     groups: needed,
-  }
+  )
 }
 
 // All that a customer can depend on: each component alone, and each redundant group.
-fn members_by_name(supplied: Records) -> Map<Text, Members> {
+fn members_by_name(supplied: Records, period: Period) -> Map<Text, Members> {
   claim succeeds == (supplied.components_fit() and supplied.groups_fit())
-  claim if succeeds { are_members_by_name(result, supplied) }
+  claim if succeeds { are_members_by_name(result, supplied, period) }
 
-  components = components_by_name(supplied)
+  components = components_by_name(supplied, period)
   var found = Map<Text, Members>()
   for name, component in components {
     invariant every key: Text {
@@ -157,7 +165,7 @@ fn members_by_name(supplied: Records) -> Map<Text, Members> {
     }
 
     invariant every key, members in found {
-      members.size == 1 and is_component(members[0], key, supplied)
+      members.size == 1 and is_component(members[0], key, supplied, period)
     }
 
     found[name] = [component]
@@ -176,9 +184,9 @@ fn members_by_name(supplied: Records) -> Map<Text, Members> {
 
     invariant every key, members in found {
       if components.has(key) {
-        members.size == 1 and is_component(members[0], key, supplied)
+        members.size == 1 and is_component(members[0], key, supplied, period)
       } else {
-        are_members(members, supplied.members_of(key), supplied)
+        are_members(members, supplied.members_of(key), supplied, period)
       }
     }
 
@@ -204,19 +212,19 @@ fn members_of(name: Str, member_names: Names, components: Map<Text, Frozen<Compo
   members
 }
 
-fn components_by_name(supplied: Records) -> Map<Text, Frozen<Component>> {
+fn components_by_name(supplied: Records, period: Period) -> Map<Text, Frozen<Component>> {
   claim succeeds == supplied.components_fit()
   claim if succeeds {
     every name: Text { result.has(name) == lists(supplied.components, name) }
   }
 
   claim if succeeds {
-    every name, component in result { is_component(component, name, supplied) }
+    every name, component in result { is_component(component, name, supplied, period) }
   }
 
   declared = declared_names(supplied.components)
-  outages = outages_by_component(supplied.outages, declared)
-  notices = notices_by_component(supplied.notices, declared)
+  outages = outages_by_component(supplied.outages, declared, period)
+  notices = notices_by_component(supplied.notices, declared, period)
   var components = Map<Text, Frozen<Component>>()
   for name in supplied.components {
     components[name] = Frozen.of(Component(outages[name], notices[name]))
@@ -240,31 +248,40 @@ fn declared_names(names: [Name]) -> Set<Text> {
   declared
 }
 
-fn outages_by_component(all: [records.Outage], declared: Set<Text>) -> Map<Text, List<Outage>> {
+fn outages_by_component(
+  all: [records.Outage],
+  declared: Set<Text>,
+  period: Period,
+) -> Map<Text, List<Outage>> {
   claim succeeds == every listed in all { declared.has(listed.component) }
   claim if succeeds {
     every name: Text { result.has(name) == declared.has(name) }
   }
 
   claim if succeeds {
-    every name, outages in result { are_outages_of(outages, name, all) }
+    every name, outages in result { are_outages_of(outages, name, all, period) }
   }
 
   var found = Map<Text, List<Outage>>()
   for name in declared { found[name] = [] }
   for at, listed in all {
     invariant every name: Text { found.has(name) == declared.has(name) }
-    invariant every name, outages in found { are_outages_of(outages, name, all[..at]) }
+    invariant every name, outages in found { are_outages_of(outages, name, all[..at], period) }
 
     edit outages = found.get(listed.component)
       else fail Problem.unknown_component(listed.component, "outages[{at}]")
-    outages.push(Outage { incident: listed.incident, span: span(listed.start, listed.end) })
+    outage = Outage { incident: listed.incident, span: span(listed.start, listed.end) }
+    if outage.span.reaches_into(period) { outages.push(outage) }
   }
 
   found
 }
 
-fn notices_by_component(all: [records.Notice], declared: Set<Text>) -> Map<Text, List<Notice>> {
+fn notices_by_component(
+  all: [records.Notice],
+  declared: Set<Text>,
+  period: Period,
+) -> Map<Text, List<Notice>> {
   claim succeeds == every listed in all {
     every name in listed.components { declared.has(name) }
   }
@@ -274,16 +291,17 @@ fn notices_by_component(all: [records.Notice], declared: Set<Text>) -> Map<Text,
   }
 
   claim if succeeds {
-    every name, notices in result { are_notices_of(notices, name, all) }
+    every name, notices in result { are_notices_of(notices, name, all, period) }
   }
 
   var found = Map<Text, List<Notice>>()
   for name in declared { found[name] = [] }
   for at, listed in all {
     invariant every name: Text { found.has(name) == declared.has(name) }
-    invariant every name, notices in found { are_notices_of(notices, name, all[..at]) }
+    invariant every name, notices in found { are_notices_of(notices, name, all[..at], period) }
 
     notice = Notice { sent: second(listed.sent), window: span(listed.start, listed.end) }
+    is_wanted = notice.window.reaches_into(period)
     spec before = found
     for done, name in listed.components {
       invariant every key: Text { found.has(key) == declared.has(key) }
@@ -291,12 +309,13 @@ fn notices_by_component(all: [records.Notice], declared: Set<Text>) -> Map<Text,
       invariant every key, notices in found {
         every one: Notice {
           notices.has(one)
-            == (before[key].has(one) or (one == notice and lists(listed.components[..done], key)))
+            == (before[key].has(one)
+              or (one == notice and is_wanted and lists(listed.components[..done], key)))
         }
       }
 
       edit notices = found.get(name) else fail Problem.unknown_component(name, "notices[{at}]")
-      notices.push(notice)
+      if is_wanted { notices.push(notice) }
     }
   }
 

@@ -50,6 +50,15 @@ test "a name that refers to nothing is refused" {
   expect refusal(`"business":`, `"gold":`) == `customer acme: there's no plan "business"`
 }
 
+test "a wrong name is refused even in a month that it has no part in" {
+  (from, to) =
+    each((`"component": "api"`, `"component": "apj"`), (`["api"], "sent"`, `["apj"], "sent"`))
+  expect statements(
+    records.from_json(example.replace(from, to)),
+    month(2026, 7),
+  ) fails :unknown_component("apj", _)
+}
+
 test "a name that's used twice is refused" {
   expect refusal(`"birch"`, `"acme"`) == `more than one customer is called "acme"`
   expect refusal(`["api", "search"`, `["api", "api"`)

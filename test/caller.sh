@@ -43,14 +43,15 @@ fn main() {
   pages = uptime.statements(records.from_json(example), june).map(one => report.as_text(one, june))
   Console.print(pages.join("\n"))
 
-  cedar: Account = uptime.accounts(built_by_hand("basic"))[0]
-  statement: Statement = cedar.statement(Span { start: 0, end: 1000 })
+  period = Span { start: 0, end: 1000 }
+  cedar: Account = uptime.accounts(built_by_hand("basic"), period)[0]
+  statement: Statement = cedar.statement()
   owed: Money = statement.credit
   cause: Cause = statement.incidents[0]
   timeline: Downtime = statement.timeline
   Console.print("{owed} for {cause.incident}, from {timeline.unplanned.spans[0].start}")
 
-  _ = uptime.accounts(built_by_hand("gold")) catch uptime.Problem(problem) {
+  _ = uptime.accounts(built_by_hand("gold"), period) catch uptime.Problem(problem) {
     if problem is :unknown_plan(name, _) { Console.print("no plan {name}") }
     return
   }

@@ -28,11 +28,11 @@ fn complain(exit_code: u8, message: Str) -> u8 {
 
 // One customer's part of the output.
 fn page(customer: Account, options: Options) -> Text {
-  spec due = customer.statement(uptime.period_of(options.month))
+  spec due = customer.statement()
   claim if options.json { result == report.as_json(due, options.month) + "\n" }
   claim if not options.json { result == report.as_text(due, options.month) }
 
-  statement = customer.statement(uptime.period_of(options.month))
+  statement = customer.statement()
   if options.json {
     report.as_json(statement, options.month) + "\n"
   } else {
@@ -65,7 +65,7 @@ fn main() -> u8 {
   claim if result == 0 {
     any cli.read<Options>(_, _, _, _, _) returned options {
       any io.Reader.read_all(_) returned source {
-        uptime.accounts(records.from_json(source)) returns accounts
+        uptime.accounts(records.from_json(source), uptime.period_of(options.month)) returns accounts
           and io.printed() == pages(accounts, options)
       }
     }
@@ -80,7 +80,11 @@ fn main() -> u8 {
 
   options = cli.read<Options>("uptime-credit") catch e { return cli.report(e) }
   source = io.reader_or_stdin(options.file?.path()).read_all() catch e { return complain(2, "{e}") }
-  accounts = uptime.accounts(records.from_json(source)) catch e { return complain(1, "{e}") }
+  period = uptime.period_of(options.month)
+  accounts = uptime.accounts(records.from_json(source), period) catch e {
+    return complain(1, "{e}")
+  }
+
   print_statements(accounts, options) catch e {
     return complain(101, "the output is incomplete: {e}")
   }
