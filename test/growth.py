@@ -127,4 +127,12 @@ results = [
     is_cheap(kind, records(CUSTOMERS, **extra), quiet, quiet_seconds + seconds_alone(extra))
     for kind, extra in KINDS.items()
 ]
+
+# An outage that's reported again mustn't be paid for once for each stretch of downtime inside it.
+flapping = [outage("flap", "west", DAY + n * 60, 20) for n in many]
+once = [outage("long", "east", DAY, 28 * DAY)]
+again = [outage("long", "east", DAY, n * 1200) for n in range(2_000)]
+expected, seconds = run(records(1, flapping + once))
+apart = seconds + run(records(1, again))[1]
+results.append(is_cheap("updates", records(1, flapping + once + again), expected, apart))
 sys.exit(0 if all(results) else 1)
