@@ -129,10 +129,27 @@ results = [
 ]
 
 # An outage that's reported again mustn't be paid for once for each stretch of downtime inside it.
-flapping = [outage("flap", "west", DAY + n * 60, 20) for n in many]
-once = [outage("long", "east", DAY, 28 * DAY)]
-again = [outage("long", "east", DAY, n * 1200) for n in range(2_000)]
-expected, seconds = run(records(1, flapping + once))
-apart = seconds + run(records(1, again))[1]
-results.append(is_cheap("updates", records(1, flapping + once + again), expected, apart))
+once = [outage("long", name, DAY, 28 * DAY) for name in ["api", "east"]]
+minutes = [DAY + n * 60 for n in range(20_000)]
+STRETCHES = {
+    "a partner that flaps": ([outage("flap", "west", t, 20) for t in minutes] + once, []),
+    "windows beside another failure": (
+        [outage("other", "own0", DAY, 28 * DAY)] + once,
+        [notice(["api"], t, 20) for t in minutes],
+    ),
+}
+REPEATS = {
+    "copies": [(DAY, 28 * DAY)] * 2_000,
+    "updates": [(DAY, n * 1200) for n in range(2_000)],
+    "overlapping reports": [(DAY + n, 14 * DAY) for n in range(2_000)],
+}
+for stretches, (outages, notices) in STRETCHES.items():
+    expected, seconds = run(records(1, outages, notices))
+    assert b'"incident":"long"' in expected
+    for repeats, spans in REPEATS.items():
+        again = [outage("long", name, *span) for span in spans for name in ["api", "east"]]
+        apart = seconds + run(records(1, again))[1]
+        supplied = records(1, outages + again, notices)
+        results.append(is_cheap(f"{repeats}, with {stretches}", supplied, expected, apart))
+
 sys.exit(0 if all(results) else 1)
