@@ -33,7 +33,8 @@ pub type Group {
   pub readonly min_notice: SecondCount,
   down: SpanSet,
   failed: SpanSet,
-  pub readonly outages: List<Outage>,  // the members', but for those that a stand-in wholly covered
+  // the members', merged, but for those that a stand-in covered
+  pub readonly outages: List<Outage>,
 }
   claim every second: Int { @down.has(second) == are_all_out(@members, second) }
   claim every second: Int {
@@ -52,7 +53,7 @@ pub fn Group.new(take members: Members, min_notice: SecondCount) -> Group {
 
   down = all_out(members)
   failed = unannounced(down, members, min_notice)
-  Group { members, min_notice, down, failed, outages: outages_during(down, members) }
+  Group { members, min_notice, down, failed, outages: merged(outages_during(down, members)) }
 }
 
 // Each second in which the customer was down is in just one of these.
@@ -172,6 +173,27 @@ fn outages_during(down: SpanSet, members: [Frozen<Component>]) -> List<Outage> {
   }
 
   members.flat_map(member => member.outages.filter(outage => down.overlaps(outage.span)))
+}
+
+// Joins each incident's outages where they overlap, as when one is reported again at each update.
+fn merged(outages: [Outage]) -> List<Outage> {
+  claim every incident: Text, second: Int {
+    has_down(result, incident, second) == has_down(outages, incident, second)
+  }
+
+  by_incident = outages.group_by(outage => outage.incident)
+  var joined = List<Outage>()
+  for name, reports in by_incident {
+    invariant every incident: Text, second: Int {
+      has_down(joined, incident, second)
+        == (has_down(outages, incident, second) and not _rest.has(incident))
+    }
+
+    down = SpanSet.of(reports.map(outage => outage.span))
+    joined.append(down.spans.map(span => Outage { incident: name, span }))
+  }
+
+  joined
 }
 
 pub fn Group.down_in(self, period: Span) -> SpanSet {

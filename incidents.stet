@@ -26,13 +26,23 @@ pub spec fn answers_for(
   }
 }
 
-spec fn is_blamed(by_incident: Map<Text, List<Span>>, incident: Str, second: Int) -> Bool {
-  by_incident.get(incident) is some(parts) and spans.covers(parts, second)
+// The seconds of an outage that are among those charged to its group. They may be many separate
+// stretches, so they're only listed for one incident at a time.
+data Share { outage: Span, charged: Frozen<SpanSet> }
+
+spec fn holds(shares: [Share], second: Int) -> Bool {
+  any share in shares { share.outage.has(second) and share.charged.has(second) }
+}
+
+spec fn is_blamed(by_incident: Map<Text, List<Share>>, incident: Str, second: Int) -> Bool {
+  by_incident.get(incident) is some(shares) and holds(shares, second)
 }
 
 // No incident is listed with nothing against it.
-spec fn has_no_blanks(by_incident: Map<Text, List<Span>>) -> Bool {
-  every _, parts in by_incident { parts.size > 0 and parts[0].start < parts[0].end }
+spec fn has_no_blanks(by_incident: Map<Text, List<Share>>) -> Bool {
+  every _, shares in by_incident {
+    any second: Int { holds(shares, second) }
+  }
 }
 
 // The seconds of counted downtime that a group answers for.
@@ -46,7 +56,7 @@ fn charged_to(group: Group, period: Span, lost: Downtime) -> SpanSet {
 }
 
 // Gives each outage's incident the seconds of that outage that are in `charged`.
-fn blame(edit by_incident: Map<Text, List<Span>>, outages: [Outage], charged: SpanSet) {
+fn blame(edit by_incident: Map<Text, List<Share>>, outages: [Outage], charged: Frozen<SpanSet>) {
   proved require has_no_blanks(by_incident)
   claim has_no_blanks(by_incident)
   claim every incident: Text, second: Int {
@@ -62,48 +72,55 @@ fn blame(edit by_incident: Map<Text, List<Span>>, outages: [Outage], charged: Sp
           or (charged.has(second) and has_down(outages[..at], incident, second)))
     }
 
-    parts = charged.parts_inside(outage.span)
-    if not parts.is_empty() { by_incident.get_or_insert(outage.incident, []).append(parts) }
+    if charged.overlaps(outage.span) {
+      by_incident.get_or_insert(outage.incident, []).push(Share { outage: outage.span, charged })
+    }
   }
 }
 
-fn spans_by_incident(
+fn shares_by_incident(
   groups: [Frozen<Group>],
   period: Span,
   lost: Downtime,
-) -> Map<Text, List<Span>> {
+) -> Map<Text, List<Share>> {
   claim has_no_blanks(result)
   claim every incident: Text, second: Int {
     is_blamed(result, incident, second)
       == (period.has(second) and answers_for(incident, groups, lost, second))
   }
 
-  var by_incident = Map<Text, List<Span>>()
+  var by_incident = Map<Text, List<Share>>()
   for at, group in groups {
     invariant every incident: Text, second: Int {
       is_blamed(by_incident, incident, second)
         == (period.has(second) and answers_for(incident, groups[..at], lost, second))
     }
 
-    blame(edit by_incident, group.outages, charged_to(group, period, lost))
+    blame(edit by_incident, group.outages, Frozen.of(charged_to(group, period, lost)))
   }
 
   by_incident
 }
 
-// An incident's parts overlap if it had several components down at once.
-fn seconds_in(parts: [Span]) -> Int {
+// An incident's shares overlap if it had several groups down at once.
+fn union_of(shares: [Share]) -> SpanSet {
+  claim every second: Int { result.has(second) == holds(shares, second) }
+
+  SpanSet.of(shares.flat_map(share => share.charged.parts_inside(share.outage)))
+}
+
+fn seconds_in(shares: [Share]) -> Int {
   claim every period: Span {
     if every second: Int {
-      if spans.covers(parts, second) { period.has(second) }
+      if holds(shares, second) { period.has(second) }
     } {
-      result == range_list(period.start, period.end).count(second => spans.covers(parts, second))
+      result == range_list(period.start, period.end).count(second => holds(shares, second))
     }
   } by {
-    spans.each_second_counts_once(SpanSet.of(parts), period)
+    spans.each_second_counts_once(union_of(shares), period)
   }
 
-  SpanSet.of(parts).seconds()
+  union_of(shares).seconds()
 }
 
 // `lost` is what `downtime.assess` found for the other arguments.
@@ -132,17 +149,17 @@ pub fn causes(groups: [Frozen<Group>], period: Span, lost: Downtime) -> List<Cau
     }
   }
 
-  by_incident = spans_by_incident(groups, period, lost)
-  var found = by_incident.map((incident, parts) => Cause { incident, seconds: seconds_in(parts) })
-  prove every incident, parts in by_incident {
-    covered = seconds.count(second => spans.covers(parts, second))
+  by_incident = shares_by_incident(groups, period, lost)
+  var found = by_incident.map((incident, shares) => Cause { incident, seconds: seconds_in(shares) })
+  prove every incident, shares in by_incident {
+    covered = seconds.count(second => holds(shares, second))
     covered > 0 and covered == seconds.count(second => answers_for(incident, groups, lost, second))
   } by {
     prove every second: Int {
-      is_blamed(by_incident, incident, second) == spans.covers(parts, second)
+      is_blamed(by_incident, incident, second) == holds(shares, second)
     }
 
-    count_parts(parts, period, second => answers_for(incident, groups, lost, second))
+    count_shares(shares, period, second => answers_for(incident, groups, lost, second))
   }
 
   prove every cause in found {
@@ -155,18 +172,19 @@ pub fn causes(groups: [Frozen<Group>], period: Span, lost: Downtime) -> List<Cau
   found
 }
 
-proof fn count_parts(parts: [Span], period: Span, test: fn(Int) -> Bool) {
-  require parts.size > 0 and parts[0].start < parts[0].end
+proof fn count_shares(shares: [Share], period: Span, test: fn(Int) -> Bool) {
+  require any second: Int { holds(shares, second) }
   require every second: Int {
-    spans.covers(parts, second) == (period.has(second) and test(second))
+    holds(shares, second) == (period.has(second) and test(second))
   }
 
   spec seconds = range_list(period.start, period.end)
-  claim seconds.count(second => spans.covers(parts, second)) == seconds.count(test)
+  claim seconds.count(second => holds(shares, second)) == seconds.count(test)
     and seconds.count(test) > 0
 
-  prove spans.covers(parts, parts[0].start)
-  prove seconds[parts[0].start - period.start] == parts[0].start
+  prove every second: Int {
+    if period.has(second) { seconds[second - period.start] == second }
+  }
 }
 
 // A group is only down if some outage has its first member down, and that one's incident answers.

@@ -27,6 +27,12 @@ test "an incident on several components counts each second once" {
   expect blamed([group([out([("a", 0, 10)])]), group([out([("a", 5, 15)])])]) == "a=15"
 }
 
+test "an outage that's reported again at each update counts once, in each stretch of downtime" {
+  updated = out([("a", 0, 20), ("a", 0, 45), ("b", 10, 35), ("a", 0, 30), ("a", 60, 70)])
+  flapping = out([("c", 5, 15), ("c", 25, 35), ("c", 40, 65)])
+  expect blamed([group([updated, flapping])]) == "a=30 c=30 b=15"
+}
+
 test "both members of a pair are named, but only for the time that both were down" {
   pair = group([out([("a", 0, 50), ("alone", 70, 80)]), out([("b", 40, 60)])])
   expect blamed([pair]) == "a=10 b=10"

@@ -3,6 +3,7 @@
 
 Each kind of such records is added to a quiet month. The statements must stay the same, and many
 customers with the extra records must take about as long as the customers and the records do apart.
+The same goes for repeated reports of an outage, and the stretches of downtime inside it.
 """
 import json
 import os
