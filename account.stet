@@ -18,7 +18,7 @@ pub type Account {
   pub readonly groups: List<Frozen<Group>>,
 }
 
-pub fn Account.new(
+internal fn Account.new(
   take customer: Text,
   fee: Money,
   take tiers: List<Tier>,
