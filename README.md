@@ -21,7 +21,8 @@ The first prints [examples/june.txt](examples/june.txt), which begins:
       MNT-1  40m0s
 
 `--json` prints one line for each customer. The exit code is 1 if the records are refused, and 2 for
-a wrong command line or a file that can't be read. Then no statement is printed.
+a wrong command line or a file that can't be read. Then no statement is printed. If the output is cut
+short, the code is 141 for a closed pipe, and 101 for anything else, such as a full disk.
 
 ## The records
 

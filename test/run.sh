@@ -29,3 +29,9 @@ test ! -s out
 
 expect_exit 2 "$PROGRAM" 2026-06 missing
 grep -qF 'no such file or folder' err
+
+# A billing job mustn't take statements that were cut short for the whole month's.
+if [ -w /dev/full ]; then
+  expect_exit 101 sh -c '"$0" 2026-06 "$1" > /dev/full' "$PROGRAM" "$examples/june.json"
+  grep -qF 'the output is incomplete' err
+fi

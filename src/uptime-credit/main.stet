@@ -1,7 +1,8 @@
 // uptime-credit MONTH [FILE] [--json]
 //
 // Exits with 0 if it printed every statement, with 1 if the records are refused, and with 2 for a
-// wrong command line or a file that can't be read.
+// wrong command line or a file that can't be read. If the output is cut short, it exits with 141
+// for a closed pipe, and otherwise with 101.
 must only panic explicitly
 
 import cli
