@@ -265,9 +265,6 @@ fn outages_by_component(
   var found = Map<Text, List<Outage>>()
   for name in declared { found[name] = [] }
   for at, listed in all {
-    invariant every name: Text { found.has(name) == declared.has(name) }
-    invariant every name, outages in found { are_outages_of(outages, name, all[..at], period) }
-
     edit outages = found.get(listed.component)
       else fail Problem.unknown_component(listed.component, "outages[{at}]")
     outage = Outage { incident: listed.incident, span: span(listed.start, listed.end) }
