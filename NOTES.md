@@ -10,6 +10,12 @@
 3. **Whose month is it?** We use the calendar month in UTC, for every customer.
 4. **Does a late notice excuse the part of its window that was far enough ahead?** We say no: notice
    is measured to the start of the window, and a late notice excuses nothing.
+5. **Is an unrelated failure inside a component's announced window excused?** We say yes, up to the
+   allowance, since the records don't tie an outage to a notice. If a notice named its incident,
+   other incidents in its window could count as downtime.
+6. **Should a group that lists a member twice, or a customer who depends on nothing, be refused?**
+   We accept both, though either may be a slip. `["east", "east"]` is down whenever east is, and a
+   customer with no dependencies never earns a credit.
 
 ## Rules that must always hold
 
@@ -25,7 +31,7 @@
 ## Other rules
 
 - A notice that's sent exactly the notice period before its window is in time. A notice covers only
-  the components that it names, and any outage of theirs inside the window is taken as maintenance.
+  the components that it names.
 - Each customer has their own allowance. Only seconds that are excused use it, so an unused part of
   a window doesn't, and nor does maintenance during a failure. What's left doesn't carry over.
 - An outage or a window that crosses the end of a month is split there.
@@ -37,6 +43,9 @@
 - Customers are reported in the order given, and incidents longest first, then by name.
 - The records are refused as a whole for an unknown field or name, a component, group or customer
   that's declared twice, a group or notice with no components, a span that ends before it starts, or
-  a time with a fraction of a second. Names are compared exactly, and a group can't contain a group.
+  a fraction of a second, in whichever month it is. But what's finer than a microsecond in a length,
+  or than a nanosecond in a time, is dropped first.
+- Names are compared exactly, and a group can't contain a group. A group or a plan with an empty
+  name is accepted, but no customer can use it.
 - Leap seconds aren't counted. A time of 23:59:60 is read as the midnight that follows it.
 - An outage needs an end, so give one that's still going on the time that it's known to have reached.

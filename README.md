@@ -56,6 +56,14 @@ whole program that does this:
 For a billing month that isn't a calendar month in UTC, call `uptime.accounts(records, period)` with
 a span of your own, and then each account's `statement()`.
 
+## Time and memory
+
+Records from other months cost only their reading. The month's own are worked out once for each
+component or group and each notice period that customers use, and the results stay in memory. So
+20,000 customers with 100 incidents take 25 MB if they share a group, and 210 MB with a group each.
+Naming incidents takes time for each incident and each separate stretch of downtime inside it:
+0.6 s for a customer with 5,000 incidents open at once, over 20,000 stretches.
+
 ## What's proved
 
 The proofs start from the `Records`, once they've been read, and end at the JSON that's printed. They
@@ -98,8 +106,8 @@ From a statement to the output:
 
 Each value is checked against its type when it's read, or when a caller builds it: a span doesn't end
 before it starts, a time is a whole second, a fee or a length isn't negative, a percentage is from 0
-to 100, and a name, a group or a notice isn't empty. `from_json` then fails, and a caller's code
-panics, as it does if it gives `accounts` an empty period.
+to 100, a component, a customer or an incident has a name, and a group or a notice has a component.
+`from_json` then fails, and a caller's code panics, as it does if it gives `accounts` an empty period.
 
 ## What's only tested
 
@@ -111,4 +119,6 @@ model.tests has a model that looks at each tick of time in turn. A tick is from 
 long, at either end of a month in the years 1 to 9998, and fees and tiers are generated too. The
 library's statements are compared with it, and so is all that the command prints, as text and as
 JSON. The model has four components, three incidents and up to three customers, so test/large.sh
-runs 20,000 customers and 86,000 outages through the built command.
+runs 20,000 customers and 86,000 outages through the built command. test/growth.py checks that
+records which change no statement add little time, and test/caller.sh uses the library from another
+project.

@@ -33,7 +33,8 @@ pub type Group {
   pub readonly min_notice: SecondCount,
   down: SpanSet,
   failed: SpanSet,
-  // the members', merged, but for those that a stand-in covered
+
+  // The members' outages, merged by incident, without those that a stand-in wholly covered.
   pub readonly outages: List<Outage>,
 }
   claim every second: Int { @down.has(second) == are_all_out(@members, second) }
