@@ -2,18 +2,10 @@
 
 ## Open questions about the spec
 
-1. **One member of a redundant group is in announced maintenance, and the other fails. Is that
-   excused?** We say no: the maintenance alone would have left the customer up, so it was a failure
-   that took them down. A group's downtime is maintenance only while every member's is announced.
-2. **Does excused maintenance shorten the month?** We say no: it counts as time up, so availability
-   is (month - downtime) / month. Taking it out of the month too would give slightly lower figures.
-3. **Whose month is it?** We use the calendar month in UTC, for every customer.
-4. **Does a late notice excuse the part of its window that was far enough ahead?** We say no: notice
-   is measured to the start of the window, and a late notice excuses nothing.
-5. **Is an unrelated failure inside a component's announced window excused?** We say yes, up to the
+1. **Is an unrelated failure inside a component's announced window excused?** We say yes, up to the
    allowance, since the records don't tie an outage to a notice. If a notice named its incident,
    other incidents in its window could count as downtime.
-6. **Should a group that lists a member twice, or a customer who depends on nothing, be refused?**
+2. **Should a group that lists a member twice, or a customer who depends on nothing, be refused?**
    We accept both, though either may be a slip. `["east", "east"]` is down whenever east is, and a
    customer with no dependencies never earns a credit.
 
@@ -30,8 +22,12 @@
 
 ## Other rules
 
-- A notice that's sent exactly the notice period before its window is in time. A notice covers only
-  the components that it names.
+- Notice is measured to the start of the window, and a late notice excuses nothing. One that's sent
+  exactly the notice period before is in time. A notice covers only the components that it names.
+- A group's downtime is maintenance only while every member is in announced maintenance. If one is
+  and another fails, it's the failure that took the customer down.
+- Excused maintenance counts as time up, so availability is (month - downtime) / month.
+- The month is the calendar month in UTC, for every customer.
 - Each customer has their own allowance. Only seconds that are excused use it, so an unused part of
   a window doesn't, and nor does maintenance during a failure. What's left doesn't carry over.
 - An outage or a window that crosses the end of a month is split there.
