@@ -5,9 +5,9 @@ fn month(year: time.Year, number: time.Month) -> time.YearMonth {
 }
 
 // What's said about the example once `from` has been changed to `to`.
-fn refusal(from: Str, to: Str) -> Text {
+fn refusal(from: Str, to: Str, month_number: time.Month = 6) -> Text {
   supplied = records.from_json(example.replace(from, to))
-  _ = statements(supplied, month(2026, 6)) catch e { return "{e}" }
+  _ = statements(supplied, month(2026, month_number)) catch e { return "{e}" }
   "accepted"
 }
 
@@ -64,4 +64,47 @@ test "a name that's used twice is refused" {
   expect refusal(`["api", "search"`, `["api", "api"`)
     == `more than one component or group is called "api"`
   expect refusal(`"db": [`, `"api": [`) == `more than one component or group is called "api"`
+}
+
+test "a list that repeats a name is refused, in any month" {
+  number: time.Month = each(6, 7)
+  expect refusal(`["db-east", "db-west"]`, `["db-east", "db-east"]`, number)
+    == `group db: "db-east" is listed twice`
+  expect refusal(`["api", "db"]`, `["api", "db", "api"]`, number)
+    == `customer acme: "api" is listed twice`
+  expect refusal(`["api"], "sent"`, `["api", "api"], "sent"`, number)
+    == `notices[0]: "api" is listed twice`
+  expect refusal(`["search"], "sent"`, `["api", "search", "search"], "sent"`, number)
+    == `notices[1]: "search" is listed twice`
+}
+
+test "a customer who depends on nothing is refused, in any month" {
+  expect refusal(`["api", "db"]`, "[]", each(6, 7)) == "customer acme: depends on nothing"
+}
+
+test "a group or a plan with an empty name is refused, in any month" {
+  number: time.Month = each(6, 7)
+  expect refusal(`{"db":`, `{"": ["api"], "db":`, number) == "a group has an empty name"
+
+  plan = `{"min_notice": "1h", "monthly_allowance": "1h", "tiers": []}`
+  expect refusal(`"business":`, `"": ` + plan + `, "business":`, number)
+    == "a plan has an empty name"
+}
+
+// acme's statement for June, once `from` has been changed to `to`.
+fn acme_with(from: Str, to: Str) -> Statement {
+  statements(records.from_json(example.replace(from, to)), month(2026, 6))[0]
+}
+
+test "a group may have one member, and a component may be needed in several ways" {
+  expect acme_with(`["db-east", "db-west"]`, `["db-east"]`).downtime_seconds == 9600
+  expect acme_with(`["api", "db"]`, `["db", "db-east"]`).downtime_seconds == 7200
+  expect acme_with(`{"db":`, `{"east": ["db-east", "api"], "db":`).downtime_seconds == 4200
+}
+
+test "a plan may have no tiers" {
+  var supplied = records.from_json(example)
+  supplied.plans["business"].tiers = []
+  acme = statements(supplied, month(2026, 6))[0]
+  expect acme.downtime_seconds == 4200 and acme.credit == 0
 }

@@ -94,6 +94,16 @@ test "refused records print no statement, even for the customers before the faul
   })
 }
 
+test "a slip in a list exits with 1, and prints no statement" with scenarios {
+  month = each("2026-06", "2026-07")
+  with_tool(() => {
+    expect run_command(month, input: example.replace(`"db-west"]}`, `"db-east"]}`))
+      == refused(1, `group db: "db-east" is listed twice`)
+    expect run_command(month, input: example.replace(`["search"]}`, "[]}"))
+      == refused(1, "customer birch: depends on nothing")
+  })
+}
+
 test "a missing file or a wrong month exits with 2" with scenarios {
   with_tool(() => {
     expect run_command("2026-06 x") == refused(2, `"x": no such file or folder`)
