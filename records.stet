@@ -66,9 +66,23 @@ pub spec fn Records.members_of(self, name: Text) -> [Text] {
   if @redundant_groups.get(name) is some(members) { members } else { [name] }
 }
 
+pub spec fn has_no_repeats(names: [Name]) -> Bool {
+  every j in 0..names.size { not names[..j].has(names[j]) }
+}
+
+// No list repeats a name, every customer needs something, and every group and plan has a name.
+pub spec fn Records.has_no_slips(self) -> Bool {
+  (every name, members in @redundant_groups { name != "" and has_no_repeats(members) })
+    and not @plans.has("")
+    and (every customer in @customers {
+      customer.depends_on.size > 0 and has_no_repeats(customer.depends_on)
+    })
+    and every notice in @notices { has_no_repeats(notice.components) }
+}
+
 // No component is declared twice, and outages and notices name only those that are declared.
 pub spec fn Records.components_fit(self) -> Bool {
-  (every j in 0..@components.size { not @components[..j].has(@components[j]) })
+  has_no_repeats(@components)
     and (every outage in @outages { @components.has(outage.component) })
     and every notice in @notices {
       every name in notice.components { lists(@components, name) }
@@ -89,9 +103,10 @@ pub spec fn Records.can_serve(self, customer: Customer) -> Bool {
   @plans.has(customer.plan) and every name in customer.depends_on { @knows(name) }
 }
 
-// Every name is declared once, and everything that's referred to exists.
+// Every name is declared once, everything that's referred to exists, and no list has a slip.
 pub spec fn Records.names_fit(self) -> Bool {
-  @components_fit()
+  @has_no_slips()
+    and @components_fit()
     and @groups_fit()
     and (every customer in @customers { @can_serve(customer) })
     and every j in 0..@customers.size {
