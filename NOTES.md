@@ -5,9 +5,6 @@
 1. **Is an unrelated failure inside a component's announced window excused?** We say yes, up to the
    allowance, since the records don't tie an outage to a notice. If a notice named its incident,
    other incidents in its window could count as downtime.
-2. **Should a group that lists a member twice, or a customer who depends on nothing, be refused?**
-   We accept both, though either may be a slip. `["east", "east"]` is down whenever east is, and a
-   customer with no dependencies never earns a credit.
 
 ## Rules that must always hold
 
@@ -19,6 +16,8 @@
 5. I get the best credit that my exact availability earns. More downtime never earns me less, and
    the credit is never more than my fee.
 6. The incidents named are the ones that caused my counted downtime, and all of it has one named.
+7. Records in which a list of names repeats one, or a customer depends on nothing, never yield a
+   statement.
 
 ## Other rules
 
@@ -38,10 +37,13 @@
   blamed. Overlapping incidents each answer for shared seconds, so theirs can exceed the downtime.
 - Customers are reported in the order given, and incidents longest first, then by name.
 - The records are refused as a whole for an unknown field or name, a component, group or customer
-  that's declared twice, a group or notice with no components, a span that ends before it starts, or
-  a fraction of a second, in whichever month it is. But what's finer than a microsecond in a length,
-  or than a nanosecond in a time, is dropped first.
-- Names are compared exactly, and a group can't contain a group. A group or a plan with an empty
-  name is accepted, but no customer can use it.
+  that's declared twice, a group or notice with no components, an empty name, a span that ends
+  before it starts, or a fraction of a second, in whichever month it is. But what's finer than a
+  microsecond in a length, or than a nanosecond in a time, is dropped first.
+- A refusal for a repeated name in a list gives the name, and the group, customer or notice that has
+  it. One for a customer who depends on nothing says which.
+- A group may have one member, a plan no tiers, and a component several groups. A customer may
+  depend on a group and on one of its members.
+- Names are compared exactly, and a group can't contain a group.
 - Leap seconds aren't counted. A time of 23:59:60 is read as the midnight that follows it.
 - An outage needs an end, so give one that's still going on the time that it's known to have reached.

@@ -72,7 +72,8 @@ take it that Stet's own libraries do what they say.
 From the records to an account:
 
 - Records are accepted exactly when no component or customer is declared twice, no group has a
-  component's name, and every name refers to something of the right kind.
+  component's name, every name refers to something of the right kind, no list of names repeats one,
+  every customer depends on something, and every group and plan has a name.
 - A customer's account has their id, fee and plan, and just the components and groups that they
   depend on. Each component has all the outages and notices that name it and reach into the
   period, and no others.

@@ -35,7 +35,7 @@ test "only the part of an outage that's inside the period counts" {
   expect down_in([api], period).spans == [span(0, 5), span(95, 100)]
 }
 
-test "a customer who depends on nothing is never down" { expect down_in([], period).seconds() == 0 }
+test "with no groups, there is no downtime" { expect down_in([], period).seconds() == 0 }
 
 test "maintenance needs the whole notice period before its window starts" {
   on_time = assess([group([out([(30, 40)], [notice(20, 30, 40)])])], period, allowance)

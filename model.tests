@@ -36,7 +36,14 @@ data Need { part: Part, stand_ins: List<Part> }
 // The promise is the availability that `ticks` of downtime would leave, or just above that.
 data Tier { ticks: Few, is_raised: Bool, pays: Share }
 
-data Customer { needs: List<Need>, min_notice: Few, allowance: Few, fee: Cents, tiers: List<Tier> }
+data Customer {
+  need: Need,
+  other_needs: List<Need>,
+  min_notice: Few,
+  allowance: Few,
+  fee: Cents,
+  tiers: List<Tier>,
+}
 
 pub data World {
   year: Year,
@@ -91,9 +98,12 @@ fn World.promise(self, tier: Tier) -> Int {
   min(@availability(tier.ticks) + Int(tier.is_raised), 10_000_000)
 }
 
-fn Notice.parts(self) -> List<Part> { [@part] + @other_parts }
+// Records are refused if a list names something twice, or if a customer needs nothing.
+fn Notice.parts(self) -> List<Part> { Set.of([@part] + @other_parts).keys() }
 
-fn Need.parts(self) -> List<Part> { [@part] + @stand_ins }
+fn Need.parts(self) -> List<Part> { Set.of([@part] + @stand_ins).keys() }
+
+fn Customer.needs(self) -> List<Need> { [@need] + @other_needs }
 
 fn Outage.covers(self, tick: Int) -> Bool { @start <= tick < @start + @length }
 
@@ -124,7 +134,7 @@ fn World.expected(self, customer: Customer) -> Expected {
   var found = Expected {}
   for tick in -3..30 {
     if not @is_in_month(tick) { continue }
-    down = customer.needs.filter(need => need.parts().all(part => @is_out(part, tick)))
+    down = customer.needs().filter(need => need.parts().all(part => @is_out(part, tick)))
     if down.is_empty() { continue }
     failed = down.filter(need => {
       need.parts().any(part => not @is_announced(part, tick, customer.min_notice))
@@ -180,8 +190,9 @@ pub fn World.to_json(self) -> Text {
   var groups = List<Text>(), plans = List<Text>(), customers = List<Text>()
   for id, customer in @customers() {
     var needs = List<Text>()
-    for at, need in customer.needs {
-      needs.push(if need.stand_ins.is_empty() { Text(need.part.name) } else { "g{id}-{at}" })
+    for at, need in customer.needs() {
+      is_direct = need.stand_ins.is_empty() and not needs.has(need.part.name)
+      needs.push(if is_direct { Text(need.part.name) } else { "g{id}-{at}" })
       groups.push("\"g{id}-{at}\": {names(need.parts())}")
     }
 

@@ -9,7 +9,7 @@ import ./linked {
   are_groups_of, are_members, are_members_by_name, are_notices_of, are_outages_of, is_account_of,
   is_component, is_group,
 }
-import ./records { Customer, Name, Names, Records, Time, lists }
+import ./records { Customer, Name, Names, Records, Time, has_no_repeats, lists }
 import ./spans { Period, Second, Span }
 
 // Names that don't fit together. They're refused, since a misspelled one would hide downtime.
@@ -19,6 +19,10 @@ pub type Problem =
   | unknown_component(name: Text, place: Text)
   | unknown_dependency(name: Text, customer: Text)
   | unknown_plan(name: Text, customer: Text)
+  | listed_twice(name: Text, place: Text)
+  | no_dependencies(customer: Text)
+  | unnamed_group
+  | unnamed_plan
 
 pub Problem is Shown {
   fn text(self) -> Text {
@@ -28,6 +32,10 @@ pub Problem is Shown {
       :unknown_component(name, place) => "{place}: there's no component \"{name}\""
       :unknown_dependency(name, id) => "customer {id}: there's no component or group \"{name}\""
       :unknown_plan(name, id) => "customer {id}: there's no plan \"{name}\""
+      :listed_twice(name, place) => "{place}: \"{name}\" is listed twice"
+      :no_dependencies(id) => "customer {id}: depends on nothing"
+      :unnamed_group => "a group has an empty name"
+      :unnamed_plan => "a plan has an empty name"
     }
   }
 }
@@ -84,6 +92,7 @@ pub fn accounts(supplied: Records, period: Period) -> List<Account> fails Proble
     }
   }
 
+  refuse_slips(supplied)
   members = members_by_name(supplied, period)
   var groups = Groups()
   var seen = Set<Text>(), found = List<Account>()
@@ -110,6 +119,46 @@ pub fn accounts(supplied: Records, period: Period) -> List<Account> fails Proble
   }
 
   found
+}
+
+// A repeated name or an empty list most likely stands where another name was meant.
+fn refuse_slips(supplied: Records) {
+  claim succeeds == supplied.has_no_slips()
+
+  if supplied.plans.has("") { fail Problem.unnamed_plan }
+  for group, members in supplied.redundant_groups {
+    if group == "" { fail Problem.unnamed_group }
+    if first_repeat(members) is some(name) { fail Problem.listed_twice(name, "group {group}") }
+  }
+
+  for customer in supplied.customers {
+    if customer.depends_on.is_empty() { fail Problem.no_dependencies(customer.id) }
+    if first_repeat(customer.depends_on) is some(name) {
+      fail Problem.listed_twice(name, "customer {customer.id}")
+    }
+  }
+
+  for at, notice in supplied.notices {
+    if first_repeat(notice.components) is some(name) {
+      fail Problem.listed_twice(name, "notices[{at}]")
+    }
+  }
+}
+
+fn first_repeat(names: [Name]) -> Name? {
+  claim (result is none) == has_no_repeats(names)
+
+  var seen = Set<Text>()
+  for at, name in names {
+    invariant has_no_repeats(names[..at])
+    invariant every key: Text { seen.has(key) == lists(names[..at], key) }
+
+    prove seen.has(name) == names[..at].has(names[at])
+    if seen.has(name) { return name }
+    seen.add(name)
+  }
+
+  none
 }
 
 // The groups that have been needed so far, by name and notice period. Accounts share them, so that
@@ -234,16 +283,14 @@ fn components_by_name(supplied: Records, period: Period) -> Map<Text, Frozen<Com
 }
 
 fn declared_names(names: [Name]) -> Set<Text> {
-  claim succeeds == every j in 0..names.size { not names[..j].has(names[j]) }
+  claim succeeds == has_no_repeats(names)
   claim if succeeds {
     every name: Text { result.has(name) == lists(names, name) }
   }
 
+  if first_repeat(names) is some(name) { fail Problem.repeated_name(name) }
   var declared = Set<Text>()
-  for name in names {
-    if declared.has(name) { fail Problem.repeated_name(name) }
-    declared.add(name)
-  }
+  for name in names { declared.add(name) }
 
   declared
 }
