@@ -25,7 +25,8 @@ pub data Customer { id: Name, plan: Name, monthly_fee: Money, depends_on: List<N
 pub data Outage { incident: Name, component: Name, start: Time, end: Time }
   where start <= end, "ends before it starts"
 
-pub data Notice { components: Names, sent: Time, start: Time, end: Time }
+// With an `incident`, it announces only that one's outages. With none, it announces any.
+pub data Notice { components: Names, sent: Time, start: Time, end: Time, incident: Name? = none }
   where start <= end, "ends before it starts"
 
 pub type Name = Text where not it.is_empty(), "can't be empty"

@@ -52,6 +52,8 @@ test "an empty group, an empty name, and a misspelled or repeated field are refu
   expect refusal(`["db-east", "db-west"]`, "[]")
     == `"redundant_groups.*, line 3": needs at least one component`
   expect refusal(`"INC-1"`, `""`) == `"outages[0].incident": can't be empty`
+  expect refusal(`["api"], "sent"`, `["api"], "incident": "", "sent"`)
+    == `"notices[0].incident": can't be empty`
   expect refusal(`"notices"`, `"notice"`)
     == "line 26: notice isn't allowed here. Did you mean notices?"
   expect refusal(`{"db":`, `{"db": ["api"], "db":`) == `"redundant_groups.*, line 3": appears twice`
