@@ -125,19 +125,35 @@ pub spec fn are_groups_of(
   every key, group in groups { is_group(group, key.0, key.1, supplied, period) }
 }
 
-spec fn is_out(name: Str, supplied: Records, second: Int) -> Bool {
-  any listed in supplied.outages {
-    listed.component == name and listed.start.to_parts().0 <= second < listed.end.to_parts().0
-  }
+spec fn has_out(listed: records.Outage, name: Str, second: Int) -> Bool {
+  listed.component == name and listed.start.to_parts().0 <= second < listed.end.to_parts().0
 }
 
+spec fn is_out(name: Str, supplied: Records, second: Int) -> Bool {
+  any listed in supplied.outages { has_out(listed, name, second) }
+}
+
+// A notice that names an incident announces no other.
+spec fn announces(
+  listed: records.Notice,
+  outage: records.Outage,
+  min_notice: Int,
+  second: Int,
+) -> Bool {
+  lists(listed.components, outage.component)
+    and (if listed.incident is some(named) { named == outage.incident } else { true })
+    and listed.sent.to_parts().0 + min_notice
+      <= listed.start.to_parts().0
+      <= second
+      < listed.end.to_parts().0
+}
+
+// Every outage that has the component down was announced.
 spec fn is_announced(name: Str, min_notice: Int, supplied: Records, second: Int) -> Bool {
-  any listed in supplied.notices {
-    lists(listed.components, name)
-      and listed.sent.to_parts().0 + min_notice
-        <= listed.start.to_parts().0
-        <= second
-        < listed.end.to_parts().0
+  every outage in supplied.outages {
+    if has_out(outage, name, second) {
+      any listed in supplied.notices { announces(listed, outage, min_notice, second) }
+    }
   }
 }
 

@@ -30,7 +30,16 @@ type Cents = Int where it >= 0
 type Share = Int where 0 <= it <= 10_000_000
 
 data Outage { incident: Incident, part: Part, start: Tick, length: Few }
-data Notice { part: Part, other_parts: List<Part>, lead: Tick, start: Tick, length: Few }
+
+data Notice {
+  part: Part,
+  other_parts: List<Part>,
+  incident: Incident?,
+  lead: Tick,
+  start: Tick,
+  length: Few,
+}
+
 data Need { part: Part, stand_ins: List<Part> }
 
 // The promise is the availability that `ticks` of downtime would leave, or just above that.
@@ -111,11 +120,16 @@ fn World.is_out(self, part: Part, tick: Int) -> Bool {
   @outages.any(outage => outage.part == part and outage.covers(tick))
 }
 
-fn World.is_announced(self, part: Part, tick: Int, min_notice: Int) -> Bool {
+fn World.is_announced(self, outage: Outage, tick: Int, min_notice: Int) -> Bool {
   @notices.any(notice => {
-    is_named = notice.parts().has(part)
+    is_for_it = notice.incident is none or notice.incident == outage.incident
+    is_named = is_for_it and notice.parts().has(outage.part)
     is_named and notice.lead >= min_notice and notice.start <= tick < notice.start + notice.length
   })
+}
+
+fn World.has_failed(self, part: Part, tick: Int, min_notice: Int) -> Bool {
+  @outages.any(o => o.part == part and o.covers(tick) and not @is_announced(o, tick, min_notice))
 }
 
 data Expected {
@@ -137,7 +151,7 @@ fn World.expected(self, customer: Customer) -> Expected {
     down = customer.needs().filter(need => need.parts().all(part => @is_out(part, tick)))
     if down.is_empty() { continue }
     failed = down.filter(need => {
-      need.parts().any(part => not @is_announced(part, tick, customer.min_notice))
+      need.parts().any(part => @has_failed(part, tick, customer.min_notice))
     })
 
     if failed.is_empty() and found.excused.size < customer.allowance {
@@ -147,8 +161,14 @@ fn World.expected(self, customer: Customer) -> Expected {
 
     if failed.is_empty() { found.over_allowance.push(tick) } else { found.unplanned.push(tick) }
     culprits = (if failed.is_empty() { down } else { failed }).flat_map(need => need.parts())
+    at_fault = @outages.filter(o => {
+      is_spared = @is_announced(o, tick, customer.min_notice)
+        and @has_failed(o.part, tick, customer.min_notice)
+      culprits.has(o.part) and o.covers(tick) and not is_spared
+    })
+
     for incident in Incident.all {
-      if @outages.any(o => o.incident == incident and culprits.has(o.part) and o.covers(tick)) {
+      if at_fault.any(o => o.incident == incident) {
         found.blamed.get_or_insert(incident.name, 0) += @unit.seconds
       }
     }
@@ -210,10 +230,14 @@ pub fn World.to_json(self) -> Text {
   outages = @outages.map(o => """
     \{"incident": "{o.incident.name}", "component": "{o.part.name}", {@times(o.start, o.length)}}
     """)
-  notices = @notices.map(n => """
-    \{"components": {names(n.parts())}, "sent": {@stamp(n.start - n.lead)},
-      {@times(n.start, n.length)}}
-    """)
+  notices = @notices.map(n => {
+    incident = if n.incident is some(named) { "\"incident\": \"{named.name}\"," } else { "" }
+    """
+      \{"components": {names(n.parts())}, "sent": {@stamp(n.start - n.lead)}, {incident}
+        {@times(n.start, n.length)}}
+      """
+  })
+
   """
     \{"components": {names(Part.all)}, "redundant_groups": \{{groups.join(",")}},
       "plans": \{{plans.join(",")}}, "customers": [{customers.join(",")}],
@@ -366,6 +390,21 @@ test "reporting one more outage never lowers a credit" (world: World, outage: Ou
   worse = World { ..world, outages: world.outages + [outage] }
   before = uptime.statements(records.from_json(world.to_json()), month)
   for at, after in uptime.statements(records.from_json(worse.to_json()), month) {
+    expect after.downtime_seconds >= before[at].downtime_seconds
+    expect after.credit >= before[at].credit
+  }
+}
+
+test "naming a notice's incident never lowers downtime or a credit" (
+  world: World,
+  notice: Notice,
+  incident: Incident,
+) {
+  month = time.YearMonth { year: world.year, month: world.month }
+  vague = World { ..world, notices: world.notices + [Notice { ..notice, incident: none }] }
+  exact = World { ..world, notices: world.notices + [Notice { ..notice, incident }] }
+  before = uptime.statements(records.from_json(vague.to_json()), month)
+  for at, after in uptime.statements(records.from_json(exact.to_json()), month) {
     expect after.downtime_seconds >= before[at].downtime_seconds
     expect after.credit >= before[at].credit
   }
