@@ -2,9 +2,7 @@
 
 ## Open questions about the spec
 
-1. **Is an unrelated failure inside a component's announced window excused?** We say yes, up to the
-   allowance, since the records don't tie an outage to a notice. If a notice named its incident,
-   other incidents in its window could count as downtime.
+None.
 
 ## Rules that must always hold
 
@@ -18,11 +16,19 @@
 6. The incidents named are the ones that caused my counted downtime, and all of it has one named.
 7. Records in which a list of names repeats one, or a customer depends on nothing, never yield a
    statement.
+8. When a notice names its incident, it never excuses a second in which a different, unannounced
+   incident had me down.
+9. Naming the incident on a notice never makes my downtime or my credit smaller.
 
 ## Other rules
 
 - Notice is measured to the start of the window, and a late notice excuses nothing. One that's sent
   exactly the notice period before is in time. A notice covers only the components that it names.
+- A notice that names an incident announces only that incident's outages, and one that names none
+  (or gives null) announces any. It may name an incident that has no outage, and then excuses nothing.
+- Each notice stands alone: an outage is announced in a second if any one notice announces it then.
+- A component is in announced maintenance only while every outage that has it down is announced.
+  Otherwise it has failed.
 - A group's downtime is maintenance only while every member is in announced maintenance. If one is
   and another fails, it's the failure that took the customer down.
 - Excused maintenance counts as time up, so availability is (month - downtime) / month.
@@ -34,7 +40,9 @@
   that pay the same, the lower is named. Half a cent rounds up.
 - An incident answers for each counted second in which it had down a component, or a member of a
   wholly down group, that the customer needs. Maintenance alongside a failure elsewhere isn't
-  blamed. Overlapping incidents each answer for shared seconds, so theirs can exceed the downtime.
+  blamed, and nor is an announced outage while another of the same component is unannounced. But
+  maintenance on one member of a group and a failure of another are both named. Overlapping
+  incidents each answer for shared seconds, so theirs can exceed the downtime.
 - Customers are reported in the order given, and incidents longest first, then by name.
 - The records are refused as a whole for an unknown field or name, a component, group or customer
   that's declared twice, a group or notice with no components, an empty name, a span that ends

@@ -35,7 +35,10 @@ They're one JSON object, as in [examples/june.json](examples/june.json), and may
 | `plans` | For each plan's name, the `min_notice` that maintenance needs, the `monthly_allowance` of it, and `tiers`. Availability under a tier's `below` earns its `percent_of_fee`. |
 | `customers` | Each has an `id`, a `plan` and a `monthly_fee`. `depends_on` names the components and groups that they need, and they're down while any of those is. |
 | `outages` | Each has an `incident`, a `component`, a `start` and an `end`. List time down for maintenance here too. |
-| `notices` | Optional. Each has `components`, when it was `sent`, and its window's `start` and `end`. |
+| `notices` | Optional. Each has `components`, when it was `sent`, and its window's `start` and `end`. It may name the `incident` that it's for, and then announces only that one's outages. |
+
+**Name the incident on each notice.** One that names none announces any outage of its components in
+its window, so an unrelated crash there is excused as maintenance, up to the allowance.
 
 Times are RFC 3339, in whole seconds, and a span includes its start but not its end. Lengths are
 written as `90s`, `30m`, `72h` or `7d`. Money has up to two decimal places, and percentages five.

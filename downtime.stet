@@ -5,7 +5,9 @@ pub module
 import ./spans { Second, Span, SpanSet, total_seconds }
 
 pub data Outage { incident: Text, span: Span }
-pub data Notice { sent: Second, window: Span }
+
+// With no `incident`, it announces any outage. The name is shared by all the notice's components.
+pub data Notice { sent: Second, window: Span, incident: Frozen<Text>? = none }
 
 pub type SecondCount = Int where it >= 0
 
@@ -34,18 +36,21 @@ pub type Group {
   down: SpanSet,
   failed: SpanSet,
 
-  // The members' outages, merged by incident, without those that a stand-in wholly covered.
+  // What's to blame while the group is down. `outages` are merged by incident, without those that a
+  // stand-in wholly covered. `work` is whatever had too many pieces to be listed there.
   pub readonly outages: List<Outage>,
+  pub readonly work: List<Work>,
 }
   claim every second: Int { @down.has(second) == are_all_out(@members, second) }
   claim every second: Int {
     @failed.has(second)
-      == (are_all_out(@members, second) and is_any_unannounced(@members, @min_notice, second))
+      == (are_all_out(@members, second) and has_any_failed(@members, @min_notice, second))
   }
 
   claim every incident: Text, second: Int {
     if @down.has(second) {
-      has_down(@outages, incident, second) == is_any_hit(@members, incident, second)
+      (has_down(@outages, incident, second) or is_at_work(@work, incident, second))
+        == is_any_blamed(@members, @min_notice, incident, second)
     }
   }
 
@@ -53,9 +58,29 @@ pub fn Group.new(take members: Members, min_notice: SecondCount) -> Group {
   claim identical(result.members, old members) and result.min_notice == min_notice
 
   down = all_out(members)
-  failed = unannounced(down, members, min_notice)
-  Group { members, min_notice, down, failed, outages: merged(outages_during(down, members)) }
+  var failed = List<Span>(), outages = List<Outage>(), work = List<Work>()
+  for member in members {
+    Findings { failed: own, others, named } = take member.findings(down, min_notice)
+    failed.extend(own.spans)
+    outages.append(others)
+    if named.is_empty() { continue }
+    uncut = Work { outages: named, sound: own.complement() }
+    if uncut.pieces() is some(pieces) { outages.append(pieces) } else { work.push(uncut) }
+  }
+
+  Group {
+    members,
+    min_notice,
+    down,
+    failed: down.intersection(SpanSet.of(failed)),
+    outages: merged(outages),
+    work,
+  }
 }
+
+// A component's outages that were announced by name. They're only to blame in the seconds that are
+// `sound`, when it hadn't also failed.
+pub data Work { outages: List<Outage>, sound: SpanSet }
 
 // Each second in which the customer was down is in just one of these.
 pub data Downtime {
@@ -79,13 +104,9 @@ pub spec fn has_down(outages: [Outage], incident: Str, second: Int) -> Bool {
   any outage in outages { outage.incident == incident and outage.span.has(second) }
 }
 
-spec fn is_any_hit(members: [Frozen<Component>], incident: Str, second: Int) -> Bool {
-  any member in members { has_down(member.outages, incident, second) }
-}
-
 // The incident has one of the group's members down.
 pub spec fn Group.is_hit_by(self, incident: Str, second: Int) -> Bool {
-  is_any_hit(@members, incident, second)
+  any member in @members { has_down(member.outages, incident, second) }
 }
 
 // A customer is down while any group that they depend on is.
@@ -93,19 +114,56 @@ pub spec fn is_down(groups: [Frozen<Group>], second: Int) -> Bool {
   any group in groups { group.is_down(second) }
 }
 
-spec fn is_announced(notices: [Notice], min_notice: Int, second: Int) -> Bool {
-  any notice in notices {
-    notice.sent + min_notice <= notice.window.start and notice.window.has(second)
+spec fn Notice.covers(self, min_notice: Int, second: Int) -> Bool {
+  @sent + min_notice <= @window.start and @window.has(second)
+}
+
+pub spec fn Component.is_announced(self, min_notice: Int, incident: Str, second: Int) -> Bool {
+  any notice in @notices {
+    notice.covers(min_notice, second)
+      and if notice.incident is some(named) { named.value == incident } else { true }
   }
 }
 
-spec fn is_any_unannounced(members: [Frozen<Component>], min_notice: Int, second: Int) -> Bool {
-  any member in members { not is_announced(member.notices, min_notice, second) }
+// Some outage that has the component down wasn't announced.
+pub spec fn Component.has_failed(self, min_notice: Int, second: Int) -> Bool {
+  any outage in @outages {
+    outage.span.has(second) and not @is_announced(min_notice, outage.incident, second)
+  }
+}
+
+// An announced outage isn't to blame for a component that another had down unannounced.
+pub spec fn Component.blames(self, min_notice: Int, incident: Str, second: Int) -> Bool {
+  has_down(@outages, incident, second)
+    and not (@is_announced(min_notice, incident, second) and @has_failed(min_notice, second))
+}
+
+spec fn has_any_failed(members: [Frozen<Component>], min_notice: Int, second: Int) -> Bool {
+  any member in members { member.has_failed(min_notice, second) }
+}
+
+spec fn is_any_blamed(
+  members: [Frozen<Component>],
+  min_notice: Int,
+  incident: Str,
+  second: Int,
+) -> Bool {
+  any member in members { member.blames(min_notice, incident, second) }
+}
+
+pub spec fn Group.blames(self, incident: Str, second: Int) -> Bool {
+  is_any_blamed(@members, @min_notice, incident, second)
+}
+
+pub spec fn is_at_work(all: [Work], incident: Str, second: Int) -> Bool {
+  any work in all {
+    work.sound.has(second) and has_down(work.outages, incident, second)
+  }
 }
 
 // If one member is in maintenance and another fails, it's the failure that takes the group down.
 pub spec fn Group.has_failed(self, second: Int) -> Bool {
-  @is_down(second) and is_any_unannounced(@members, @min_notice, second)
+  @is_down(second) and has_any_failed(@members, @min_notice, second)
 }
 
 pub spec fn has_failure(groups: [Frozen<Group>], second: Int) -> Bool {
@@ -128,15 +186,6 @@ pub spec fn downtime_seconds(groups: [Frozen<Group>], period: Span, allowance: S
     - excused_seconds(groups, period, allowance)
 }
 
-fn Component.announced(self, min_notice: Int) -> SpanSet {
-  claim every second: Int {
-    result.has(second) == is_announced(@notices, min_notice, second)
-  }
-
-  timely = @notices.filter(notice => notice.window.start - notice.sent >= min_notice)
-  SpanSet.of(timely.map(notice => notice.window))
-}
-
 fn all_out(members: Members) -> SpanSet {
   claim every second: Int { result.has(second) == are_all_out(members, second) }
 
@@ -148,32 +197,61 @@ fn all_out(members: Members) -> SpanSet {
   down
 }
 
-fn unannounced(down: SpanSet, members: [Frozen<Component>], min_notice: Int) -> SpanSet {
-  claim every second: Int {
-    result.has(second) == (down.has(second) and is_any_unannounced(members, min_notice, second))
-  }
+// When a component had failed, and its outages, split by whether a notice announced them by name.
+data Findings { failed: SpanSet, named: List<Outage>, others: List<Outage> }
 
-  var failed = List<Span>()
-  for at, member in members {
-    invariant every second: Int {
-      spans.covers(failed, second)
-        == (down.has(second) and is_any_unannounced(members[..at], min_notice, second))
+// Only the seconds in `down` matter, so records that have none of those are passed over.
+fn Component.findings(self, down: SpanSet, min_notice: Int) -> Findings {
+  outages = @outages.filter(outage => down.overlaps(outage.span))
+  var for_any = List<Span>(), by_name = Map<Text, List<Span>>()
+  for notice in @notices {
+    if notice.window.start - notice.sent < min_notice or not down.overlaps(notice.window) {
+      continue
     }
 
-    failed.extend(down.without(member.announced(min_notice)).spans)
+    if notice.incident is some(name) {
+      by_name.get_or_insert(name.value, []).push(notice.window)
+    } else {
+      for_any.push(notice.window)
+    }
   }
 
-  SpanSet.of(failed)
+  (named, others) = split(outages, by_name)
+  failed = SpanSet.of(others.map(outage => outage.span)).without(SpanSet.of(for_any))
+  Findings { failed, named, others }
 }
 
-fn outages_during(down: SpanSet, members: [Frozen<Component>]) -> List<Outage> {
-  claim every incident: Text, second: Int {
-    if down.has(second) {
-      has_down(result, incident, second) == is_any_hit(members, incident, second)
-    }
+// The parts of the outages that are inside their own incident's windows, and the rest.
+fn split(
+  take outages: List<Outage>,
+  windows: Map<Text, List<Span>>,
+) -> (List<Outage>, List<Outage>) {
+  if windows.is_empty() { return ([], outages) }
+  var inside = List<Outage>(), outside = List<Outage>()
+  for name, reports in outages.group_by(outage => outage.incident) {
+    down = SpanSet.of(reports.map(outage => outage.span))
+    announced = SpanSet.of(windows.get(name) else [])
+    inside.append(as_outages(name, down.intersection(announced).spans))
+    outside.append(as_outages(name, down.without(announced).spans))
   }
 
-  members.flat_map(member => member.outages.filter(outage => down.overlaps(outage.span)))
+  (inside, outside)
+}
+
+// Cutting the outages once saves each customer from doing so. But if many overlap, and failures cut
+// each of them many times, the pieces could fill the memory, and then this returns none.
+fn Work.pieces(self) -> List<Outage>? {
+  var pieces = List<Outage>()
+  for outage in @outages {
+    pieces.append(as_outages(outage.incident, @sound.parts_inside(outage.span)))
+    if pieces.size > 2 * (@outages.size + @sound.spans.size) { return none }
+  }
+
+  pieces
+}
+
+fn as_outages(incident: Str, parts: [Span]) -> List<Outage> {
+  parts.map(span => Outage { incident, span })
 }
 
 // Joins each incident's outages where they overlap, as when one is reported again at each update.
@@ -191,7 +269,7 @@ fn merged(outages: [Outage]) -> List<Outage> {
     }
 
     down = SpanSet.of(reports.map(outage => outage.span))
-    joined.append(down.spans.map(span => Outage { incident: name, span }))
+    joined.append(as_outages(name, down.spans))
   }
 
   joined

@@ -22,7 +22,7 @@ pub spec fn answers_for(
   second: Int,
 ) -> Bool {
   any group in groups {
-    is_charged(group, lost, second) and group.is_hit_by(incident, second)
+    is_charged(group, lost, second) and group.blames(incident, second)
   }
 }
 
@@ -96,7 +96,11 @@ fn shares_by_incident(
         == (period.has(second) and answers_for(incident, groups[..at], lost, second))
     }
 
-    blame(edit by_incident, group.outages, Frozen.of(charged_to(group, period, lost)))
+    charged = Frozen.of(charged_to(group, period, lost))
+    blame(edit by_incident, group.outages, charged)
+    for work in group.work {
+      blame(edit by_incident, work.outages, Frozen.of(charged.intersection(work.sound)))
+    }
   }
 
   by_incident

@@ -53,3 +53,22 @@ test "maintenance is named only for overrunning its window or the allowance" {
 test "an outage of no length is never named" {
   expect blamed([group([out([("a", 0, 10), ("blip", 5, 5)])])]) == "a=10"
 }
+
+// Up to 3 jobs are cut into pieces by their group, and more than that by each statement.
+test "jobs that overlap are each blamed beyond the allowance, but not for a flapping crash" {
+  jobs = List.filled_by(each(1..=8), n => "job{n}")
+  window = Span { start: 10, end: 60 }
+  notices = jobs.map(job => Notice { sent: 0, window, incident: Frozen.of(job) })
+  work = jobs.map(job => Outage { incident: job, span: window })
+  crashes = [12, 22, 32, 42, 52].map(start => {
+    Outage { incident: "crash", span: Span { start, end: start + 1 } }
+  })
+
+  api = Frozen.of(Component(work + crashes, notices))
+  expect Group([api], min_notice).work.is_empty() == (jobs.size <= 3)
+  expect blamed([group([api])]) == jobs.map(job => "{job}=25 ").join("") + "crash=5"
+
+  // Here the group has failed throughout, and the work shares the blame except during a crash.
+  pair = group([api, out([("partner", 0, 100)])])
+  expect blamed([pair]) == "partner=50 " + jobs.map(job => "{job}=45 ").join("") + "crash=5"
+}

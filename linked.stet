@@ -12,7 +12,8 @@ spec fn is_same_outage(outage: Outage, listed: records.Outage) -> Bool {
 }
 
 spec fn is_same_notice(notice: Notice, listed: records.Notice) -> Bool {
-  notice.sent == listed.sent.to_parts().0
+  notice.incident?.value == listed.incident
+    and notice.sent == listed.sent.to_parts().0
     and notice.window.start == listed.start.to_parts().0
     and notice.window.end == listed.end.to_parts().0
 }

@@ -122,7 +122,7 @@ pub fn SpanSet.without(self, other: SpanSet) -> SpanSet {
   @intersection(other.complement())
 }
 
-fn SpanSet.complement(self) -> SpanSet {
+pub fn SpanSet.complement(self) -> SpanSet {
   claim every second: Int {
     result.has(second) == (first_second <= second < last_second and not @has(second))
   }

@@ -148,7 +148,7 @@ fn refuse_slips(supplied: Records) {
 fn first_repeat(names: [Name]) -> Name? {
   claim (result is none) == has_no_repeats(names)
 
-  var seen = Set<Text>()
+  var seen = Set<Str>()
   for at, name in names {
     invariant has_no_repeats(names[..at])
     invariant every key: Text { seen.has(key) == lists(names[..at], key) }
@@ -344,7 +344,12 @@ fn notices_by_component(
     invariant every name: Text { found.has(name) == declared.has(name) }
     invariant every name, notices in found { are_notices_of(notices, name, all[..at], period) }
 
-    notice = Notice { sent: second(listed.sent), window: span(listed.start, listed.end) }
+    notice = Notice {
+      sent: second(listed.sent),
+      window: span(listed.start, listed.end),
+      incident: listed.incident.map(name => Frozen.of(Text(name))),
+    }
+
     is_wanted = notice.window.reaches_into(period)
     spec before = found
     for done, name in listed.components {
