@@ -87,8 +87,10 @@ From an account to a statement:
 
 - Their downtime is the number of seconds in which something that they need was down, less what's
   excused. Each second counts once, and a redundant group is down only while all its members are.
-- A second is excused only if every component that had them down was inside a window that was
-  announced in time. The earliest such seconds are excused, up to the allowance and no further.
+- A second is excused only if every outage that had them down was inside a window that was announced
+  in time, for its component, by a notice that names its incident or names none. The earliest such
+  seconds are excused, up to the allowance and no further.
+- Naming the incident on notices that named none never makes their downtime or their credit smaller.
 - Availability is the share of the period that wasn't downtime, rounded down. The tier is the one
   that pays most, of those that the exact share is below.
 - The credit is that tier's share of the fee, to the nearest cent. It's never more than the fee, it's

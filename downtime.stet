@@ -59,7 +59,20 @@ pub fn Group.new(take members: Members, min_notice: SecondCount) -> Group {
 
   down = all_out(members)
   var failed = List<Span>(), outages = List<Outage>(), work = List<Work>()
-  for member in members {
+  for at, member in members {
+    invariant every second: Int {
+      if down.has(second) {
+        spans.covers(failed, second) == has_any_failed(members[..at], min_notice, second)
+      }
+    }
+
+    invariant every incident: Text, second: Int {
+      if down.has(second) {
+        (has_down(outages, incident, second) or is_at_work(work, incident, second))
+          == is_any_blamed(members[..at], min_notice, incident, second)
+      }
+    }
+
     Findings { failed: own, others, named } = take member.findings(down, min_notice)
     failed.extend(own.spans)
     outages.append(others)
@@ -118,8 +131,8 @@ spec fn Notice.covers(self, min_notice: Int, second: Int) -> Bool {
   @sent + min_notice <= @window.start and @window.has(second)
 }
 
-pub spec fn Component.is_announced(self, min_notice: Int, incident: Str, second: Int) -> Bool {
-  any notice in @notices {
+pub spec fn is_announced(notices: [Notice], min_notice: Int, incident: Str, second: Int) -> Bool {
+  any notice in notices {
     notice.covers(min_notice, second)
       and if notice.incident is some(named) { named.value == incident } else { true }
   }
@@ -128,14 +141,15 @@ pub spec fn Component.is_announced(self, min_notice: Int, incident: Str, second:
 // Some outage that has the component down wasn't announced.
 pub spec fn Component.has_failed(self, min_notice: Int, second: Int) -> Bool {
   any outage in @outages {
-    outage.span.has(second) and not @is_announced(min_notice, outage.incident, second)
+    outage.span.has(second) and not is_announced(@notices, min_notice, outage.incident, second)
   }
 }
 
 // An announced outage isn't to blame for a component that another had down unannounced.
 pub spec fn Component.blames(self, min_notice: Int, incident: Str, second: Int) -> Bool {
   has_down(@outages, incident, second)
-    and not (@is_announced(min_notice, incident, second) and @has_failed(min_notice, second))
+    and not (is_announced(@notices, min_notice, incident, second)
+      and @has_failed(min_notice, second))
 }
 
 spec fn has_any_failed(members: [Frozen<Component>], min_notice: Int, second: Int) -> Bool {
@@ -202,9 +216,82 @@ data Findings { failed: SpanSet, named: List<Outage>, others: List<Outage> }
 
 // Only the seconds in `down` matter, so records that have none of those are passed over.
 fn Component.findings(self, down: SpanSet, min_notice: Int) -> Findings {
-  outages = @outages.filter(outage => down.overlaps(outage.span))
+  claim every second: Int {
+    if down.has(second) { result.failed.has(second) == @has_failed(min_notice, second) }
+  }
+
+  claim every incident: Text, second: Int {
+    if down.has(second) {
+      @blames(min_notice, incident, second)
+        == (has_down(result.others, incident, second)
+          or (has_down(result.named, incident, second) and not result.failed.has(second)))
+    }
+  }
+
+  outages = @outages_during(down)
+  windows = @windows_during(down, min_notice)
+  (named, others) = split(outages, windows.by_name)
+  failed = SpanSet.of(others.map(outage => outage.span)).without(SpanSet.of(windows.for_any))
+  prove every second: Int {
+    if down.has(second) { failed.has(second) == @has_failed(min_notice, second) }
+  } by {
+    prove failed.has(second) == any outage in others {
+      outage.span.has(second) and not spans.covers(windows.for_any, second)
+    }
+
+    prove every outage in others {
+      if outage.span.has(second) {
+        has_down(others, outage.incident, second)
+          and has_down(@outages, outage.incident, second)
+          and not is_inside(windows.by_name, outage.incident, second)
+      }
+    }
+
+    prove every outage in @outages {
+      if outage.span.has(second)
+          and not is_announced(@notices, min_notice, outage.incident, second) {
+        has_down(@outages, outage.incident, second) and has_down(others, outage.incident, second)
+      }
+    }
+  }
+
+  Findings { failed, named, others }
+}
+
+fn Component.outages_during(self, down: SpanSet) -> List<Outage> {
+  claim every incident: Text, second: Int {
+    if down.has(second) {
+      has_down(result, incident, second) == has_down(@outages, incident, second)
+    }
+  }
+
+  @outages.filter(outage => down.overlaps(outage.span))
+}
+
+// The windows that were announced in time, for any incident or for one by name.
+data Windows { for_any: List<Span>, by_name: Map<Text, List<Span>> }
+
+spec fn is_inside(windows: Map<Text, List<Span>>, incident: Str, second: Int) -> Bool {
+  windows.get(incident) is some(own) and spans.covers(own, second)
+}
+
+fn Component.windows_during(self, down: SpanSet, min_notice: Int) -> Windows {
+  claim every incident: Text, second: Int {
+    if down.has(second) {
+      is_announced(@notices, min_notice, incident, second)
+        == (spans.covers(result.for_any, second) or is_inside(result.by_name, incident, second))
+    }
+  }
+
   var for_any = List<Span>(), by_name = Map<Text, List<Span>>()
-  for notice in @notices {
+  for at, notice in @notices {
+    invariant every incident: Text, second: Int {
+      if down.has(second) {
+        is_announced(@notices[..at], min_notice, incident, second)
+          == (spans.covers(for_any, second) or is_inside(by_name, incident, second))
+      }
+    }
+
     if notice.window.start - notice.sent < min_notice or not down.overlaps(notice.window) {
       continue
     }
@@ -216,9 +303,7 @@ fn Component.findings(self, down: SpanSet, min_notice: Int) -> Findings {
     }
   }
 
-  (named, others) = split(outages, by_name)
-  failed = SpanSet.of(others.map(outage => outage.span)).without(SpanSet.of(for_any))
-  Findings { failed, named, others }
+  Windows { for_any, by_name }
 }
 
 // The parts of the outages that are inside their own incident's windows, and the rest.
@@ -226,10 +311,36 @@ fn split(
   take outages: List<Outage>,
   windows: Map<Text, List<Span>>,
 ) -> (List<Outage>, List<Outage>) {
+  claim every incident: Text, second: Int {
+    has_down(result.0, incident, second)
+      == (has_down(old outages, incident, second) and is_inside(windows, incident, second))
+  }
+
+  claim every incident: Text, second: Int {
+    has_down(result.1, incident, second)
+      == (has_down(old outages, incident, second) and not is_inside(windows, incident, second))
+  }
+
   if windows.is_empty() { return ([], outages) }
   var inside = List<Outage>(), outside = List<Outage>()
-  for name, reports in outages.group_by(outage => outage.incident) {
+  by_incident = outages.group_by(outage => outage.incident)
+  for name, reports in by_incident {
+    invariant every incident: Text, second: Int {
+      has_down(inside, incident, second)
+        == (has_down(outages, incident, second)
+          and is_inside(windows, incident, second)
+          and not _rest.has(incident))
+    }
+
+    invariant every incident: Text, second: Int {
+      has_down(outside, incident, second)
+        == (has_down(outages, incident, second)
+          and not is_inside(windows, incident, second)
+          and not _rest.has(incident))
+    }
+
     down = SpanSet.of(reports.map(outage => outage.span))
+    prove every second: Int { down.has(second) == has_down(outages, name, second) }
     announced = SpanSet.of(windows.get(name) else [])
     inside.append(as_outages(name, down.intersection(announced).spans))
     outside.append(as_outages(name, down.without(announced).spans))
@@ -241,8 +352,20 @@ fn split(
 // Cutting the outages once saves each customer from doing so. But if many overlap, and failures cut
 // each of them many times, the pieces could fill the memory, and then this returns none.
 fn Work.pieces(self) -> List<Outage>? {
+  claim if result is some(found) {
+    every incident: Text, second: Int {
+      has_down(found, incident, second)
+        == (@sound.has(second) and has_down(@outages, incident, second))
+    }
+  }
+
   var pieces = List<Outage>()
-  for outage in @outages {
+  for at, outage in @outages {
+    invariant every incident: Text, second: Int {
+      has_down(pieces, incident, second)
+        == (@sound.has(second) and has_down(@outages[..at], incident, second))
+    }
+
     pieces.append(as_outages(outage.incident, @sound.parts_inside(outage.span)))
     if pieces.size > 2 * (@outages.size + @sound.spans.size) { return none }
   }
@@ -251,6 +374,10 @@ fn Work.pieces(self) -> List<Outage>? {
 }
 
 fn as_outages(incident: Str, parts: [Span]) -> List<Outage> {
+  claim every other: Text, second: Int {
+    has_down(result, other, second) == (other == incident and spans.covers(parts, second))
+  }
+
   parts.map(span => Outage { incident, span })
 }
 

@@ -98,7 +98,15 @@ fn shares_by_incident(
 
     charged = Frozen.of(charged_to(group, period, lost))
     blame(edit by_incident, group.outages, charged)
-    for work in group.work {
+    spec before = by_incident
+    for done, work in group.work {
+      invariant has_no_blanks(by_incident)
+      invariant every incident: Text, second: Int {
+        is_blamed(by_incident, incident, second)
+          == (is_blamed(before, incident, second)
+            or (charged.has(second) and downtime.is_at_work(group.work[..done], incident, second)))
+      }
+
       blame(edit by_incident, work.outages, Frozen.of(charged.intersection(work.sound)))
     }
   }
@@ -191,15 +199,22 @@ proof fn count_shares(shares: [Share], period: Span, test: fn(Int) -> Bool) {
   }
 }
 
-// A group is only down if some outage has its first member down, and that one's incident answers.
+// A group is only down if some outage has its first member down. If one of those is unannounced,
+// its incident answers, and otherwise they all do.
 pub proof fn some_incident_answers(groups: [Frozen<Group>], lost: Downtime, second: Int) {
   require downtime.has_failure(groups, second)
     or (downtime.is_down(groups, second) and lost.over_allowance.has(second))
   claim any incident: Text { answers_for(incident, groups, lost, second) }
 
   if groups.first_where(group => is_charged(group, lost, second)) is some(group) {
-    if group.members[0].outages.first_where(outage => outage.span.has(second)) is some(outage) {
-      prove group.is_hit_by(outage.incident, second)
+    prove any outage in group.members[0].outages {
+      group.members[0].blames(group.min_notice, outage.incident, second)
+    }
+
+    if group.members[0].outages.first_where(
+      outage => group.members[0].blames(group.min_notice, outage.incident, second)
+    ) is some(outage) {
+      prove group.blames(outage.incident, second)
     }
   }
 }

@@ -194,6 +194,59 @@ pub spec fn is_fair(
   }
 }
 
+// `exact` is `vague`, except that some notices that named no incident now name one.
+pub spec fn names_more(exact: Records, vague: Records) -> Bool {
+  identical(exact, Records { ..vague, notices: exact.notices })
+    and exact.notices.size == vague.notices.size
+    and every at, notice in vague.notices {
+      exact.notices[at].components == notice.components
+        and exact.notices[at].sent == notice.sent
+        and exact.notices[at].start == notice.start
+        and exact.notices[at].end == notice.end
+        and (notice.incident is none or exact.notices[at].incident == notice.incident)
+    }
+}
+
+// Naming the incident on a notice never makes a customer's downtime or credit smaller.
+pub proof fn naming_never_pays_less(
+  before: Account,
+  after: Account,
+  customer: Customer,
+  vague: Records,
+  exact: Records,
+) {
+  require names_more(exact, vague), before.period == after.period
+  require is_account_of(before, customer, vague), is_account_of(after, customer, exact)
+  claim before.statement().downtime_seconds <= after.statement().downtime_seconds
+  claim before.statement().credit <= after.statement().credit
+
+  spec seconds = range_list(before.period.start, before.period.end)
+  prove every second in seconds {
+    downtime.is_down(before.groups, second) == downtime.is_down(after.groups, second)
+      and if downtime.has_failure(before.groups, second) {
+        downtime.has_failure(after.groups, second)
+      }
+  } by {
+    account_agrees(before, customer, vague, second)
+    account_agrees(after, customer, exact, second)
+    naming_announces_no_more(customer, vague, exact, second)
+  }
+
+  count_same(
+    seconds,
+    t => downtime.is_down(before.groups, t),
+    t => downtime.is_down(after.groups, t),
+  )
+  prove seconds.count(t => downtime.is_maintenance(after.groups, t))
+    <= seconds.count(t => downtime.is_maintenance(before.groups, t))
+}
+
+proof fn naming_announces_no_more(customer: Customer, vague: Records, exact: Records, second: Int) {
+  require names_more(exact, vague)
+  claim is_down(customer, exact, second) == is_down(customer, vague, second)
+  claim if was_warned(customer, exact, second) { was_warned(customer, vague, second) }
+}
+
 pub proof fn timeline_is_fair(
   timeline: Downtime,
   period: Span,
