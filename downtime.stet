@@ -66,13 +66,6 @@ pub fn Group.new(take members: Members, min_notice: SecondCount) -> Group {
       }
     }
 
-    invariant every incident: Text, second: Int {
-      if down.has(second) {
-        (has_down(outages, incident, second) or is_at_work(work, incident, second))
-          == is_any_blamed(members[..at], min_notice, incident, second)
-      }
-    }
-
     Findings { failed: own, others, named } = take member.findings(down, min_notice)
     failed.extend(own.spans)
     outages.append(others)
@@ -235,22 +228,11 @@ fn Component.findings(self, down: SpanSet, min_notice: Int) -> Findings {
   prove every second: Int {
     if down.has(second) { failed.has(second) == @has_failed(min_notice, second) }
   } by {
-    prove failed.has(second) == any outage in others {
-      outage.span.has(second) and not spans.covers(windows.for_any, second)
-    }
-
     prove every outage in others {
       if outage.span.has(second) {
         has_down(others, outage.incident, second)
           and has_down(@outages, outage.incident, second)
           and not is_inside(windows.by_name, outage.incident, second)
-      }
-    }
-
-    prove every outage in @outages {
-      if outage.span.has(second)
-          and not is_announced(@notices, min_notice, outage.incident, second) {
-        has_down(@outages, outage.incident, second) and has_down(others, outage.incident, second)
       }
     }
   }
@@ -360,12 +342,7 @@ fn Work.pieces(self) -> List<Outage>? {
   }
 
   var pieces = List<Outage>()
-  for at, outage in @outages {
-    invariant every incident: Text, second: Int {
-      has_down(pieces, incident, second)
-        == (@sound.has(second) and has_down(@outages[..at], incident, second))
-    }
-
+  for outage in @outages {
     pieces.append(as_outages(outage.incident, @sound.parts_inside(outage.span)))
     if pieces.size > 2 * (@outages.size + @sound.spans.size) { return none }
   }

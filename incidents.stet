@@ -100,7 +100,6 @@ fn shares_by_incident(
     blame(edit by_incident, group.outages, charged)
     spec before = by_incident
     for done, work in group.work {
-      invariant has_no_blanks(by_incident)
       invariant every incident: Text, second: Int {
         is_blamed(by_incident, incident, second)
           == (is_blamed(before, incident, second)
@@ -209,12 +208,6 @@ pub proof fn some_incident_answers(groups: [Frozen<Group>], lost: Downtime, seco
   if groups.first_where(group => is_charged(group, lost, second)) is some(group) {
     prove any outage in group.members[0].outages {
       group.members[0].blames(group.min_notice, outage.incident, second)
-    }
-
-    if group.members[0].outages.first_where(
-      outage => group.members[0].blames(group.min_notice, outage.incident, second)
-    ) is some(outage) {
-      prove group.blames(outage.incident, second)
     }
   }
 }

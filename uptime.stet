@@ -150,10 +150,8 @@ fn first_repeat(names: [Name]) -> Name? {
 
   var seen = Set<Str>()
   for at, name in names {
-    invariant has_no_repeats(names[..at])
     invariant every key: Text { seen.has(key) == lists(names[..at], key) }
 
-    prove seen.has(name) == names[..at].has(names[at])
     if seen.has(name) { return name }
     seen.add(name)
   }
