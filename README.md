@@ -65,7 +65,8 @@ Records from other months cost only their reading. The month's own are worked ou
 component or group and each notice period that customers use, and the results stay in memory. So
 20,000 customers with 100 incidents take 25 MB if they share a group, and 210 MB with a group each.
 Naming incidents takes time for each incident and each separate stretch of downtime inside it:
-0.6 s for a customer with 5,000 incidents open at once, over 20,000 stretches.
+0.6 s for a customer with 5,000 incidents open at once, over 20,000 stretches. Notices that name their
+incident add little memory, and at most about double the time that it takes to work out a group.
 
 ## What's proved
 
@@ -126,5 +127,5 @@ long, at either end of a month in the years 1 to 9998, and fees and tiers are ge
 library's statements are compared with it, and so is all that the command prints, as text and as
 JSON. The model has four components, three incidents and up to three customers, so test/large.sh
 runs 20,000 customers and 86,000 outages through the built command. test/growth.py checks that
-records which change no statement add little time, and test/caller.sh uses the library from another
-project.
+records which change no statement add little time, as does naming incidents on notices, and
+test/caller.sh uses the library from another project.

@@ -19,7 +19,7 @@ import provider/uptime/account { Account, Statement }
 import provider/uptime/credit { Money, Tier }
 import provider/uptime/downtime { Downtime }
 import provider/uptime/incidents { Cause }
-import provider/uptime/records { Customer, Length, Outage, Plan, Records }
+import provider/uptime/records { Customer, Length, Notice, Outage, Plan, Records }
 import provider/uptime/report
 import provider/uptime/spans { Span }
 
@@ -36,6 +36,7 @@ fn built_by_hand(plan: Text) -> Records {
     plans: Map.of_pairs([("basic", Plan { min_notice: nothing, monthly_allowance: nothing, tiers })]),
     customers: [Customer { id: "cedar", plan, monthly_fee: 80, depends_on: ["api"] }],
     outages: [Outage { incident: "INC-9", component: "api", start: at(10), end: at(30) }],
+    notices: [Notice { components: ["api"], sent: at(0), start: at(0), end: at(20), incident: "MNT-1" }],
   }
 }
 

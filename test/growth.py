@@ -4,6 +4,7 @@
 Each kind of such records is added to a quiet month. The statements must stay the same, and many
 customers with the extra records must take about as long as the customers and the records do apart.
 The same goes for repeated reports of an outage, and the stretches of downtime inside it.
+And notices that name their incident must cost about as much as notices that don't.
 """
 import json
 import os
@@ -152,5 +153,60 @@ for stretches, (outages, notices) in STRETCHES.items():
         apart = seconds + run(records(1, again))[1]
         supplied = records(1, outages + again, notices)
         results.append(is_cheap(f"{repeats}, with {stretches}", supplied, expected, apart))
+
+
+def naming(incident, plain):
+    return {**plain, "incident": incident}
+
+
+# Each case has records whose notices name incidents, and plain ones with the same statements.
+jobs = [outage(f"job{t}", "api", t, 20) for t in minutes]
+windows = [notice(["api"], t, 30) for t in minutes]
+named = [naming(job["incident"], window) for job, window in zip(jobs, windows)]
+copies = [outage("long", "api", DAY, 28 * DAY)] * 2_000
+
+
+def pool_outages(incident, start, length):
+    return [outage(incident, name, start, length) for name in POOL]
+
+
+crash = pool_outages("crash", DAY + HOUR, HOUR)
+NAMED = {
+    "a notice for each job": (records(2, jobs, named), records(2, jobs, windows)),
+    "named notices among plain ones": (
+        records(2, jobs, named[::2] + windows[1::2]),
+        records(2, jobs, windows),
+    ),
+    "many notices for an outage that's reported again": (
+        records(2, copies, [naming("long", window) for window in windows]),
+        records(2, copies, windows),
+    ),
+    "a large group that crashes during the work": (
+        records(
+            CUSTOMERS,
+            crash + pool_outages("work", DAY, 2 * HOUR),
+            [naming("work", notice(POOL, DAY, 2 * HOUR))],
+            POOL,
+        ),
+        records(CUSTOMERS, crash + pool_outages("work", DAY, HOUR), [notice(POOL, DAY, HOUR)], POOL),
+    ),
+}
+for kind, (supplied, plain) in NAMED.items():
+    expected, seconds = run(plain)
+    assert expected
+    results.append(is_cheap(kind, supplied, expected, seconds))
+
+# Jobs that are all open at once mustn't each be kept in a piece for each gap between crashes.
+# The plain records have the same downtime and blame, with the pair down only in those gaps.
+open_jobs = [outage(f"job{n}", "east", DAY, 28 * DAY) for n in range(2_000)]
+open_notices = [naming(job["incident"], notice(["east"], DAY, 28 * DAY)) for job in open_jobs]
+crashes = [outage("crash", name, t, 20) for t in minutes for name in ["api", "east"]]
+gaps = [outage("partner", "west", t + 20, 40) for t in minutes]
+partner = [outage("partner", "west", DAY, len(minutes) * 60)]
+plain = open_jobs + gaps + crashes + [outage("partner", "api", t, 20) for t in minutes]
+expected, seconds = run(records(1, plain))
+assert b'"incident":"job0","seconds":800000' in expected
+supplied = records(1, open_jobs + partner + crashes, open_notices)
+results.append(is_cheap("open jobs, with a crash that flaps", supplied, expected, seconds))
 
 sys.exit(0 if all(results) else 1)
