@@ -25,7 +25,7 @@ None.
 - Notice is measured to the start of the window, and a late notice excuses nothing. One that's sent
   exactly the notice period before is in time. A notice covers only the components that it names.
 - A notice that names an incident announces only that incident's outages, and one that names none
-  (or gives null) announces any. It may name an incident that has no outage, and then excuses nothing.
+  (or gives null) announces any. One whose incident has no outage is accepted, and excuses nothing.
 - Each notice stands alone: an outage is announced in a second if any one notice announces it then.
 - A component is in announced maintenance only while every outage that has it down is announced.
   Otherwise it has failed.
@@ -50,8 +50,6 @@ None.
   microsecond in a length, or than a nanosecond in a time, is dropped first.
 - A refusal for a repeated name in a list gives the name, and the group, customer or notice that has
   it. One for a customer who depends on nothing says which.
-- A group may have one member, a plan no tiers, and a component several groups. A customer may
-  depend on a group and on one of its members.
 - Names are compared exactly, and a group can't contain a group.
 - Leap seconds aren't counted. A time of 23:59:60 is read as the midnight that follows it.
 - An outage needs an end, so give one that's still going on the time that it's known to have reached.

@@ -64,9 +64,10 @@ a span of your own, and then each account's `statement()`.
 Records from other months cost only their reading. The month's own are worked out once for each
 component or group and each notice period that customers use, and the results stay in memory. So
 20,000 customers with 100 incidents take 25 MB if they share a group, and 210 MB with a group each.
-Naming incidents takes time for each incident and each separate stretch of downtime inside it:
-0.6 s for a customer with 5,000 incidents open at once, over 20,000 stretches. Notices that name their
-incident add little memory, and at most about double the time that it takes to work out a group.
+Blame takes time for each incident and each separate stretch of downtime inside it:
+0.6 s for a customer with 5,000 incidents open at once, over 20,000 stretches.
+Naming incidents on notices adds little memory. It adds little time too, unless there are hundreds of
+groups or notice periods to work out, and then a run takes about twice as long.
 
 ## What's proved
 

@@ -70,6 +70,7 @@ pub fn Group.new(take members: Members, min_notice: SecondCount) -> Group {
     failed.extend(own.spans)
     outages.append(others)
     if named.is_empty() { continue }
+
     uncut = Work { outages: named, sound: own.complement() }
     if uncut.pieces() is some(pieces) { outages.append(pieces) } else { work.push(uncut) }
   }
@@ -124,7 +125,7 @@ spec fn Notice.covers(self, min_notice: Int, second: Int) -> Bool {
   @sent + min_notice <= @window.start and @window.has(second)
 }
 
-pub spec fn is_announced(notices: [Notice], min_notice: Int, incident: Str, second: Int) -> Bool {
+spec fn is_announced(notices: [Notice], min_notice: Int, incident: Str, second: Int) -> Bool {
   any notice in notices {
     notice.covers(min_notice, second)
       and if notice.incident is some(named) { named.value == incident } else { true }
@@ -132,7 +133,7 @@ pub spec fn is_announced(notices: [Notice], min_notice: Int, incident: Str, seco
 }
 
 // Some outage that has the component down wasn't announced.
-pub spec fn Component.has_failed(self, min_notice: Int, second: Int) -> Bool {
+spec fn Component.has_failed(self, min_notice: Int, second: Int) -> Bool {
   any outage in @outages {
     outage.span.has(second) and not is_announced(@notices, min_notice, outage.incident, second)
   }
@@ -225,6 +226,8 @@ fn Component.findings(self, down: SpanSet, min_notice: Int) -> Findings {
   windows = @windows_during(down, min_notice)
   (named, others) = split(outages, windows.by_name)
   failed = SpanSet.of(others.map(outage => outage.span)).without(SpanSet.of(windows.for_any))
+
+  // What's left in `others` was announced only if a notice for any incident covers it.
   prove every second: Int {
     if down.has(second) { failed.has(second) == @has_failed(min_notice, second) }
   } by {
