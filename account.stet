@@ -3,34 +3,35 @@
 pub module
 
 import ./credit { Money, Percent, Tier }
-import ./downtime { Downtime, Group, SecondCount }
+import ./downtime { Downtime }
 import ./incidents { Cause }
+import ./parts { Part }
+import ./phases { Phase }
 import ./spans { Period }
 
-// `groups` need only hold what happened in `period`, so an account can't be moved to another.
-// The whole allowance applies to the period, which is meant to be one billing month.
+// `contract` is what's covered of `period`, which is meant to be one billing month. Its groups need
+// only hold what happened in that period, so an account can't be moved to another.
 pub type Account {
   pub customer: Text,
-  pub fee: Money,
-  pub tiers: List<Tier>,
-  pub allowance: SecondCount,
   pub readonly period: Period,
-  pub readonly groups: List<Frozen<Group>>,
+  pub readonly contract: List<Phase>,
 }
+  claim phases.fit_in(@contract, @period)
 
 internal fn Account.new(
   take customer: Text,
-  fee: Money,
-  take tiers: List<Tier>,
-  allowance: SecondCount,
   period: Period,
-  take groups: List<Frozen<Group>>,
+  take contract: List<Phase>,
 ) -> Account {
-  Account { customer, fee, tiers, allowance, period, groups }
+  proved require phases.fit_in(contract, period)
+
+  Account { customer, period, contract }
 }
 
+// `fee` is for the time that was covered, and `parts` divide that time, in order.
 pub data Statement {
   customer: Text,
+  period: Period,
   fee: Money,
   downtime_seconds: Int,
   excused_seconds: Int,
@@ -39,62 +40,85 @@ pub data Statement {
   credit: Money,
   incidents: List<Cause>,
   timeline: Downtime,
+  parts: List<Part>,
 }
 
 pub fn Account.statement(self) -> Statement {
-  spec length = @period.end - @period.start
-  spec down = downtime.downtime_seconds(@groups, @period, @allowance)
-  claim result.customer == @customer and result.fee == @fee
-  claim identical(result.timeline, downtime.assess(@groups, @period, @allowance))
+  spec covered = phases.extent(@contract)
+  spec length = covered.end - covered.start
+  spec down = phases.downtime_seconds(@contract, covered)
+  claim result.customer == @customer and result.period == @period
+  claim identical(result.timeline, phases.assess(@contract))
   claim result.downtime_seconds == down and 0 <= down <= length
-  claim result.excused_seconds == downtime.excused_seconds(@groups, @period, @allowance)
+  claim result.excused_seconds == phases.excused_seconds(@contract, covered.start, covered.end)
   claim result.availability.units == (length - down) * 10_000_000 / length
-  claim (result.tier is not none)
-    == any tier in @tiers { credit.is_missed(tier.below, down, length) }
-  claim if result.tier is some(earned) {
-    @tiers.has(earned) and credit.is_missed(earned.below, down, length) and every tier in @tiers {
-      if credit.is_missed(tier.below, down, length) { tier.percent_of_fee <= earned.percent_of_fee }
-    }
+  claim every promise: Percent {
+    (result.availability < promise) == credit.is_missed(promise, down, length)
   }
 
-  claim result.credit == credit.owed(@fee, result.tier)
-  claim result.incidents == incidents.causes(@groups, @period, result.timeline)
+  claim result.parts == parts.of(@contract, result.availability)
+  claim (result.tier is not none) == any phase in @contract {
+    any tier in phase.tiers { credit.is_missed(tier.below, down, length) }
+  }
+
+  claim if result.tier is some(earned) {
+    (any phase in @contract { phase.tiers.has(earned) })
+      and credit.is_missed(earned.below, down, length)
+      and every phase in @contract {
+        every tier in phase.tiers {
+          if credit.is_missed(tier.below, down, length) {
+            tier.percent_of_fee <= earned.percent_of_fee
+          }
+        }
+      }
+  }
+
+  claim result.fee == parts.fee(result.parts, @period)
+  claim result.credit == parts.owed(result.parts, @period)
+  claim result.incidents == incidents.causes(@contract, result.timeline)
 
   // Whatever the rules above say, neither side can be harmed in these ways.
-  claim result.credit <= @fee
-  claim result.excused_seconds <= @allowance
-  claim if every second: Int { not downtime.is_down(@groups, second) } { result.credit == 0 }
+  claim result.credit <= result.fee
+  claim any phase in @contract { result.excused_seconds <= phase.allowance }
+  claim if every second: Int { not phases.is_down(@contract, second) } { result.credit == 0 }
+  claim every second: Int {
+    result.parts.count(part => part.span.has(second)) == Int(covered.has(second))
+  }
 
   // No downtime goes unexplained, and no incident is blamed for more than there was.
   claim every second: Int {
     if result.timeline.counts(second) {
       any cause in result.incidents {
-        any group in @groups {
-          group.is_down(second) and group.is_hit_by(cause.incident, second)
+        any phase in @contract {
+          phase.span.has(second) and any group in phase.groups {
+            group.is_down(second) and group.is_hit_by(cause.incident, second)
+          }
         }
       }
     }
   } by {
-    incidents.some_incident_answers(@groups, result.timeline, second)
+    incidents.some_incident_answers(@contract, result.timeline, second)
   }
 
   claim every cause in result.incidents { 0 < cause.seconds <= result.downtime_seconds } by {
-    incidents.only_downtime_is_blamed(cause.incident, @groups, @period, result.timeline)
+    incidents.only_downtime_is_blamed(cause.incident, @contract, covered, result.timeline)
   }
 
-  timeline = downtime.assess(@groups, @period, @allowance)
+  timeline = phases.assess(@contract)
   downtime_seconds = timeline.seconds()
-  availability = credit.availability(downtime_seconds, @period.seconds())
-  tier = credit.best_tier(@tiers, availability)
+  availability = credit.availability(downtime_seconds, phases.extent(@contract).seconds())
+  all = parts.of(@contract, availability)
   Statement {
     customer: @customer,
-    fee: @fee,
+    period: @period,
+    fee: parts.fee(all, @period),
     downtime_seconds,
     excused_seconds: timeline.excused.seconds(),
     availability,
-    tier,
-    credit: credit.owed(@fee, tier),
-    incidents: incidents.causes(@groups, @period, timeline),
+    tier: credit.best_tier(all.filter_map(part => part.tier), availability),
+    credit: parts.owed(all, @period),
+    incidents: incidents.causes(@contract, timeline),
     timeline,
+    parts: all,
   }
 }

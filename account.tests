@@ -1,24 +1,44 @@
-import ./downtime { Component, Notice, Outage }
+import ./downtime { Component, Group, Notice, Outage }
 import ./spans { Span }
 
 test "the allowance decides whether announced maintenance earns a credit" {
   window = Span { start: 100, end: 130 }
   api = Component([Outage { incident: "work", span: window }], [Notice { sent: 0, window }])
-  var account = Account(
-    customer: "acme",
-    fee: 80,
+  period = Span { start: 0, end: 1000 }
+  var phase = Phase {
+    span: period,
+    plan: "basic",
+    monthly_fee: 80,
     tiers: [Tier { below: 99, percent_of_fee: 25 }],
     allowance: 20,
-    period: Span { start: 0, end: 1000 },
     groups: [Frozen.of(Group([Frozen.of(api)], min_notice: 100))],
-  )
+  }
 
-  kept = account.statement()
+  kept = Account("acme", period, [phase]).statement()
   expect (kept.downtime_seconds, kept.excused_seconds) == (10, 20)
   expect kept.availability == 99 and kept.tier is none and kept.credit == 0
 
-  account.allowance = 19
-  missed = account.statement()
+  phase.allowance = 19
+  missed = Account("acme", period, [phase]).statement()
   expect missed.availability == 98.9 and missed.credit == 20
   expect missed.incidents == [Cause { incident: "work", seconds: 11 }]
+}
+
+test "the statement's tier is the one that pays the highest percentage, and then the lower" {
+  api = Component([Outage { incident: "crash", span: Span { start: 0, end: 50 } }], [])
+  groups: List<Frozen<Group>> = [Frozen.of(Group([Frozen.of(api)], min_notice: 0))]
+  best = Tier { below: 98, percent_of_fee: 25 }
+  other = each(Tier { below: 99, percent_of_fee: 25 }, Tier { below: 97, percent_of_fee: 24 })
+  (early, late) = each((best, other), (other, best))
+  first = Phase {
+    span: Span { start: 0, end: 1 },
+    plan: "a",
+    monthly_fee: 1,
+    tiers: [early],
+    allowance: 0,
+    groups,
+  }
+
+  second = Phase { ..first, span: Span { start: 1, end: 1000 }, plan: "b", tiers: [late] }
+  expect Account("acme", Span { start: 0, end: 1000 }, [first, second]).statement().tier == best
 }

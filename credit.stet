@@ -1,4 +1,4 @@
-// Turns downtime into availability, a tier and an amount. Nothing here uses floats.
+// Turns downtime into availability and a tier. Nothing here uses floats.
 
 pub module
 
@@ -54,34 +54,6 @@ pub fn best_tier(tiers: [Tier], achieved: Percent) -> Tier? {
   }
 
   tiers.filter(tier => achieved < tier.below).max_by(tier => (tier.percent_of_fee, -tier.below))
-}
-
-// Half a cent goes to the customer.
-pub fn owed(fee: Money, tier: Tier?) -> Money {
-  claim result.units
-    == if tier is some(earned) {
-      (fee.units * earned.percent_of_fee.units + 5_000_000) / 10_000_000
-    } else {
-      0
-    }
-
-  claim result <= fee
-  claim never panics
-
-  earned = tier else return 0
-  fee.mul_div_decimal(earned.percent_of_fee, whole, :half_up) else panic("a share of the fee fits")
-}
-
-pub proof fn more_downtime_never_pays_less(
-  tiers: [Tier],
-  fee: Money,
-  less: Int,
-  more: Int,
-  period: Int,
-) {
-  require 0 <= less <= more <= period and period > 0
-  claim owed(fee, best_tier(tiers, availability(less, period)))
-    <= owed(fee, best_tier(tiers, availability(more, period)))
 }
 
 pub proof fn no_downtime_pays_nothing(tiers: [Tier], period: Int) {

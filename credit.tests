@@ -26,15 +26,3 @@ test "of two tiers that pay the same, the lower is named" {
   expect best_tier([small, twin], 0) == twin
   expect best_tier([twin, small], 0) == twin
 }
-
-test "a credit is rounded to the nearest cent, and half a cent goes up" {
-  expect owed(0.04, small) == 0
-  expect owed(0.05, small) == 0.01
-  expect owed(1200, large) == 300
-  expect owed(1200, none) == 0
-}
-
-test "the largest fee can be refunded in full" {
-  fee = Amount.units(Int.max_value())
-  expect owed(fee, Tier { below: 100, percent_of_fee: 100 }) == fee
-}

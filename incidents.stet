@@ -3,6 +3,7 @@
 pub module
 
 import ./downtime { Downtime, Group, Outage, has_down }
+import ./phases { Phase }
 import ./spans { Span, SpanSet }
 
 // Incidents that overlap each answer for the seconds that they share, so their seconds can add up
@@ -15,14 +16,16 @@ spec fn is_charged(group: Group, lost: Downtime, second: Int) -> Bool {
   group.has_failed(second) or (group.is_down(second) and lost.over_allowance.has(second))
 }
 
-pub spec fn answers_for(
-  incident: Str,
-  groups: [Frozen<Group>],
-  lost: Downtime,
-  second: Int,
-) -> Bool {
+spec fn answers_in(incident: Str, groups: [Frozen<Group>], lost: Downtime, second: Int) -> Bool {
   any group in groups {
     is_charged(group, lost, second) and group.blames(incident, second)
+  }
+}
+
+// Each second is judged by what the customer depended on then.
+pub spec fn answers_for(incident: Str, contract: [Phase], lost: Downtime, second: Int) -> Bool {
+  any phase in contract {
+    phase.span.has(second) and answers_in(incident, phase.groups, lost, second)
   }
 }
 
@@ -78,22 +81,25 @@ fn blame(edit by_incident: Map<Text, List<Share>>, outages: [Outage], charged: F
   }
 }
 
-fn shares_by_incident(
+fn blame_groups(
+  edit by_incident: Map<Text, List<Share>>,
   groups: [Frozen<Group>],
   period: Span,
   lost: Downtime,
-) -> Map<Text, List<Share>> {
-  claim has_no_blanks(result)
+) {
+  proved require has_no_blanks(by_incident)
+  claim has_no_blanks(by_incident)
   claim every incident: Text, second: Int {
-    is_blamed(result, incident, second)
-      == (period.has(second) and answers_for(incident, groups, lost, second))
+    is_blamed(by_incident, incident, second)
+      == (is_blamed(old by_incident, incident, second)
+        or (period.has(second) and answers_in(incident, groups, lost, second)))
   }
 
-  var by_incident = Map<Text, List<Share>>()
   for at, group in groups {
     invariant every incident: Text, second: Int {
       is_blamed(by_incident, incident, second)
-        == (period.has(second) and answers_for(incident, groups[..at], lost, second))
+        == (is_blamed(old by_incident, incident, second)
+          or (period.has(second) and answers_in(incident, groups[..at], lost, second)))
     }
 
     charged = Frozen.of(charged_to(group, period, lost))
@@ -108,6 +114,18 @@ fn shares_by_incident(
 
       blame(edit by_incident, work.outages, Frozen.of(charged.intersection(work.sound)))
     }
+  }
+}
+
+fn shares_by_incident(contract: [Phase], lost: Downtime) -> Map<Text, List<Share>> {
+  claim has_no_blanks(result)
+  claim every incident: Text, second: Int {
+    is_blamed(result, incident, second) == answers_for(incident, contract, lost, second)
+  }
+
+  var by_incident = Map<Text, List<Share>>()
+  for phase in contract {
+    blame_groups(edit by_incident, phase.groups, phase.span, lost)
   }
 
   by_incident
@@ -134,16 +152,18 @@ fn seconds_in(shares: [Share]) -> Int {
   union_of(shares).seconds()
 }
 
-// `lost` is what `downtime.assess` found for the other arguments.
-pub fn causes(groups: [Frozen<Group>], period: Span, lost: Downtime) -> List<Cause> {
+// `lost` is what `phases.assess` found for the contract.
+pub fn causes(contract: [Phase], lost: Downtime) -> List<Cause> {
+  proved require phases.are_unbroken(contract)
+  spec period = phases.extent(contract)
   spec seconds = range_list(period.start, period.end)
   claim every cause in result {
-    cause.seconds == seconds.count(second => answers_for(cause.incident, groups, lost, second))
+    cause.seconds == seconds.count(second => answers_for(cause.incident, contract, lost, second))
   }
 
   claim every cause in result { cause.seconds > 0 }
   claim every incident: Text, second: Int {
-    if period.has(second) and answers_for(incident, groups, lost, second) {
+    if period.has(second) and answers_for(incident, contract, lost, second) {
       any cause in result { cause.incident == incident }
     }
   }
@@ -160,23 +180,24 @@ pub fn causes(groups: [Frozen<Group>], period: Span, lost: Downtime) -> List<Cau
     }
   }
 
-  by_incident = shares_by_incident(groups, period, lost)
+  by_incident = shares_by_incident(contract, lost)
   var found = by_incident.map((incident, shares) => Cause { incident, seconds: seconds_in(shares) })
   prove every incident, shares in by_incident {
     covered = seconds.count(second => holds(shares, second))
-    covered > 0 and covered == seconds.count(second => answers_for(incident, groups, lost, second))
+    covered > 0
+      and covered == seconds.count(second => answers_for(incident, contract, lost, second))
   } by {
     prove every second: Int {
       is_blamed(by_incident, incident, second) == holds(shares, second)
     }
 
-    count_shares(shares, period, second => answers_for(incident, groups, lost, second))
+    count_shares(shares, period, second => answers_for(incident, contract, lost, second))
   }
 
   prove every cause in found {
     cause.seconds > 0
       and cause.seconds
-        == seconds.count(second => answers_for(cause.incident, groups, lost, second))
+        == seconds.count(second => answers_for(cause.incident, contract, lost, second))
   }
 
   found.sort_by(cause => (-cause.seconds, cause.incident[..]))
@@ -198,12 +219,18 @@ proof fn count_shares(shares: [Share], period: Span, test: fn(Int) -> Bool) {
   }
 }
 
+pub proof fn some_incident_answers(contract: [Phase], lost: Downtime, second: Int) {
+  require phases.has_failure(contract, second)
+    or (phases.is_down(contract, second) and lost.over_allowance.has(second))
+  claim any incident: Text { answers_for(incident, contract, lost, second) }
+}
+
 // A group is only down if some outage has its first member down. If one of those is unannounced,
 // its incident answers, and otherwise they all do.
-pub proof fn some_incident_answers(groups: [Frozen<Group>], lost: Downtime, second: Int) {
+proof fn some_incident_answers_in(groups: [Frozen<Group>], lost: Downtime, second: Int) {
   require downtime.has_failure(groups, second)
     or (downtime.is_down(groups, second) and lost.over_allowance.has(second))
-  claim any incident: Text { answers_for(incident, groups, lost, second) }
+  claim any incident: Text { answers_in(incident, groups, lost, second) }
 
   if groups.first_where(group => is_charged(group, lost, second)) is some(group) {
     prove any outage in group.members[0].outages {
@@ -215,12 +242,12 @@ pub proof fn some_incident_answers(groups: [Frozen<Group>], lost: Downtime, seco
 // An incident answers only for counted downtime, so never for more than there was.
 pub proof fn only_downtime_is_blamed(
   incident: Str,
-  groups: [Frozen<Group>],
+  contract: [Phase],
   period: Span,
   lost: Downtime,
 ) {
   require every second: Int {
-    lost.unplanned.has(second) == (period.has(second) and downtime.has_failure(groups, second))
+    lost.unplanned.has(second) == (period.has(second) and phases.has_failure(contract, second))
   }
 
   require every second: Int {
@@ -228,12 +255,12 @@ pub proof fn only_downtime_is_blamed(
   }
 
   spec seconds = range_list(period.start, period.end)
-  claim seconds.count(second => answers_for(incident, groups, lost, second))
+  claim seconds.count(second => answers_for(incident, contract, lost, second))
     <= spans.total_seconds(lost.unplanned.spans) + spans.total_seconds(lost.over_allowance.spans)
 
   spans.each_second_counts_once(lost.unplanned, period)
   spans.each_second_counts_once(lost.over_allowance, period)
   prove every second in seconds {
-    if answers_for(incident, groups, lost, second) { lost.counts(second) }
+    if answers_for(incident, contract, lost, second) { lost.counts(second) }
   }
 }

@@ -1,5 +1,5 @@
 import ./downtime { Component, Members, Notice, Outage }
-import ./spans { Second }
+import ./spans { Period, Second }
 
 const period = Span { start: 0, end: 100 }
 const min_notice = 10
@@ -13,8 +13,14 @@ fn out(outages: [(Str, Second, Second)], notices: [Notice] = []) -> Frozen<Compo
 
 fn group(members: Members) -> Frozen<Group> { Frozen.of(Group(members, min_notice)) }
 
-fn blamed(groups: [Frozen<Group>]) -> Text {
-  found = causes(groups, period, downtime.assess(groups, period, allowance))
+fn phase(span: Period, groups: [Frozen<Group>]) -> Phase {
+  Phase { span, plan: "basic", monthly_fee: 80, tiers: [], allowance, groups }
+}
+
+fn blamed(groups: [Frozen<Group>]) -> Text { blamed_in([phase(period, groups)]) }
+
+fn blamed_in(contract: [Phase]) -> Text {
+  found = causes(contract, phases.assess(contract))
   found.map(cause => "{cause.incident}={cause.seconds}").join(" ")
 }
 
@@ -71,4 +77,14 @@ test "jobs that overlap are each blamed beyond the allowance, but not for a flap
   // Here the group has failed throughout, and the work shares the blame except during a crash.
   pair = group([api, out([("partner", 0, 100)])])
   expect blamed([pair]) == "partner=50 " + jobs.map(job => "{job}=45 ").join("") + "crash=5"
+}
+
+test "an incident is named once for the month, for the seconds when it had down what was needed" {
+  api = group([out([("a", 0, 60), ("early", 0, 10), ("dropped", 30, 40)])])
+  search = group([out([("a", 50, 99), ("not yet", 20, 30)])])
+  contract = [
+    phase(Span { start: 10, end: 30 }, [api]),
+    phase(Span { start: 30, end: 80 }, [search]),
+  ]
+  expect blamed_in(contract) == "a=50"
 }

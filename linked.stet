@@ -98,13 +98,15 @@ pub spec fn is_group(
 // The account holds what the records say about the customer in its period, and nothing else.
 pub spec fn is_account_of(one: Account, customer: Customer, supplied: Records) -> Bool {
   one.customer == customer.id
-    and one.fee == customer.monthly_fee
+    and one.contract.size == 1
+    and one.contract[0].span == one.period
+    and one.contract[0].monthly_fee == customer.monthly_fee
     and supplied.plans.get(customer.plan) is some(plan)
-    and one.tiers == plan.tiers
-    and one.allowance == plan.monthly_allowance.seconds
-    and one.groups.size == customer.depends_on.size
+    and one.contract[0].tiers == plan.tiers
+    and one.contract[0].allowance == plan.monthly_allowance.seconds
+    and one.contract[0].groups.size == customer.depends_on.size
     and every at, name in customer.depends_on {
-      is_group(one.groups[at], name, plan.min_notice.seconds, supplied, one.period)
+      is_group(one.contract[0].groups[at], name, plan.min_notice.seconds, supplied, one.period)
     }
 }
 
@@ -222,9 +224,10 @@ pub proof fn naming_never_pays_less(
 
   spec seconds = range_list(before.period.start, before.period.end)
   prove every second in seconds {
-    downtime.is_down(before.groups, second) == downtime.is_down(after.groups, second)
-      and if downtime.has_failure(before.groups, second) {
-        downtime.has_failure(after.groups, second)
+    downtime.is_down(before.contract[0].groups, second)
+        == downtime.is_down(after.contract[0].groups, second)
+      and if downtime.has_failure(before.contract[0].groups, second) {
+        downtime.has_failure(after.contract[0].groups, second)
       }
   } by {
     account_agrees(before, customer, vague, second)
@@ -234,11 +237,11 @@ pub proof fn naming_never_pays_less(
 
   count_same(
     seconds,
-    t => downtime.is_down(before.groups, t),
-    t => downtime.is_down(after.groups, t),
+    t => downtime.is_down(before.contract[0].groups, t),
+    t => downtime.is_down(after.contract[0].groups, t),
   )
-  prove seconds.count(t => downtime.is_maintenance(after.groups, t))
-    <= seconds.count(t => downtime.is_maintenance(before.groups, t))
+  prove seconds.count(t => downtime.is_maintenance(after.contract[0].groups, t))
+    <= seconds.count(t => downtime.is_maintenance(before.contract[0].groups, t))
 }
 
 proof fn naming_announces_no_more(customer: Customer, vague: Records, exact: Records, second: Int) {
@@ -257,19 +260,20 @@ pub proof fn timeline_is_fair(
   require is_account_of(one, customer, supplied), one.period == period
   require every second: Int {
     (timeline.counts(second) or timeline.excused.has(second))
-      == (period.has(second) and downtime.is_down(one.groups, second))
+      == (period.has(second) and downtime.is_down(one.contract[0].groups, second))
   }
 
   require every second: Int {
-    if timeline.excused.has(second) { not downtime.has_failure(one.groups, second) }
+    if timeline.excused.has(second) { not downtime.has_failure(one.contract[0].groups, second) }
   }
 
   claim is_fair(timeline, period, customer, supplied)
 
   prove every second: Int {
     if period.has(second) {
-      downtime.is_down(one.groups, second) == is_down(customer, supplied, second)
-        and downtime.has_failure(one.groups, second) != was_warned(customer, supplied, second)
+      downtime.is_down(one.contract[0].groups, second) == is_down(customer, supplied, second)
+        and downtime.has_failure(one.contract[0].groups, second)
+          != was_warned(customer, supplied, second)
     }
   } by {
     account_agrees(one, customer, supplied, second)
@@ -278,17 +282,24 @@ pub proof fn timeline_is_fair(
 
 proof fn account_agrees(one: Account, customer: Customer, supplied: Records, second: Int) {
   require is_account_of(one, customer, supplied), one.period.has(second)
-  claim downtime.is_down(one.groups, second) == is_down(customer, supplied, second)
-  claim downtime.has_failure(one.groups, second) != was_warned(customer, supplied, second)
+  claim downtime.is_down(one.contract[0].groups, second) == is_down(customer, supplied, second)
+  claim downtime.has_failure(one.contract[0].groups, second)
+    != was_warned(customer, supplied, second)
 
   prove every at, need in customer.depends_on {
     names = supplied.members_of(need)
-    one.groups[at].is_down(second) == are_all_out(names, supplied, second)
-      and one.groups[at].has_failed(second)
+    one.contract[0].groups[at].is_down(second) == are_all_out(names, supplied, second)
+      and one.contract[0].groups[at].has_failed(second)
         == (are_all_out(names, supplied, second)
-          and not are_all_announced(names, one.groups[at].min_notice, supplied, second))
+          and not are_all_announced(names, one.contract[0].groups[at].min_notice, supplied, second))
   } by {
-    group_agrees(one.groups[at], supplied.members_of(need), supplied, one.period, second)
+    group_agrees(
+      one.contract[0].groups[at],
+      supplied.members_of(need),
+      supplied,
+      one.period,
+      second,
+    )
   }
 }
 

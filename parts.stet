@@ -80,3 +80,16 @@ fn rounded(cents: i128, divisor: i128) -> Money {
 
   Amount.units(Int((2 * cents + divisor) / (2 * divisor)))
 }
+
+pub proof fn more_downtime_never_pays_less(
+  contract: [Phase],
+  period: Period,
+  less: Int,
+  more: Int,
+) {
+  require phases.fit_in(contract, period), 0 <= less <= more <= phases.extent(contract).seconds()
+
+  spec length = phases.extent(contract).seconds()
+  claim owed(of(contract, credit.availability(less, length)), period)
+    <= owed(of(contract, credit.availability(more, length)), period)
+}

@@ -36,6 +36,13 @@ test "a share is of the whole period, however little of it is covered" {
   expect fee(all, month) == 300 and owed(all, month) == 50
 }
 
+test "a credit is rounded to the nearest cent, and half a cent goes up" {
+  expect owed([part(0, 30, 0.04, small)], month) == 0
+  expect owed([part(0, 30, 0.05, small)], month) == 0.01
+  expect owed([part(0, 30, 1200, large)], month) == 300
+  expect owed([part(0, 30, 1200, none)], month) == 0
+}
+
 test "each sum is rounded once, with half a cent going up" {
   expect fee([part(0, 15, 0.01, none)], month) == 0.01
   expect fee([part(0, 14, 0.01, none)], month) == 0

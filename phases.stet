@@ -22,6 +22,23 @@ pub spec fn are_unbroken(phases: [Phase]) -> Bool {
     and every at in 1..phases.size { phases[at - 1].span.end == phases[at].span.start }
 }
 
+pub spec fn fit_in(phases: [Phase], period: Period) -> Bool {
+  are_unbroken(phases)
+    and period.start <= phases[0].span.start
+    and phases[phases.size - 1].span.end <= period.end
+}
+
+// All the time that the phases cover.
+pub fn extent(phases: [Phase]) -> Period {
+  proved require are_unbroken(phases)
+  claim result.start == phases[0].span.start and result.end == phases[phases.size - 1].span.end
+  claim every second: Int {
+    result.has(second) == any phase in phases { phase.span.has(second) }
+  }
+
+  Span { start: phases[0].span.start, end: phases[phases.size - 1].span.end }
+}
+
 pub spec fn is_down(phases: [Phase], second: Int) -> Bool {
   any phase in phases {
     phase.span.has(second) and downtime.is_down(phase.groups, second)
@@ -50,6 +67,12 @@ pub spec fn excused_seconds(phases: [Phase], from: Int, to: Int) -> Int {
   if to <= from { return 0 }
   so_far = excused_seconds(phases, from, to - 1)
   so_far + Int(excuses(phases, to - 1, so_far))
+}
+
+// The whole rule, second by second.
+pub spec fn downtime_seconds(phases: [Phase], covered: Span) -> Int {
+  range_list(covered.start, covered.end).count(second => is_down(phases, second))
+    - excused_seconds(phases, covered.start, covered.end)
 }
 
 pub fn assess(phases: [Phase]) -> Downtime {

@@ -9,6 +9,7 @@ import ./linked {
   are_groups_of, are_members, are_members_by_name, are_notices_of, are_outages_of, is_account_of,
   is_component, is_group,
 }
+import ./phases { Phase }
 import ./records { Customer, Name, Names, Records, Time, has_no_repeats, lists }
 import ./spans { Period, Second, Span }
 
@@ -189,14 +190,16 @@ fn account_of(
     )
   }
 
-  Account(
-    customer: customer.id,
-    fee: customer.monthly_fee,
+  phase = Phase {
+    span: period,
+    plan: customer.plan,
+    monthly_fee: customer.monthly_fee,
     tiers: plan.tiers,
     allowance: plan.monthly_allowance.seconds,
-    period: period,
     groups: needed,
-  )
+  }
+
+  Account(customer.id, period, [phase])
 }
 
 // All that a customer can depend on: each component alone, and each redundant group.
