@@ -95,11 +95,22 @@ pub spec fn is_group(
     and are_members(group.members, supplied.members_of(name), supplied, period)
 }
 
+pub spec fn is_served(customer: Customer, period: Period) -> Bool {
+  any second: Int { period.has(second) and customer.covers(second) }
+}
+
+// The customers who get a statement.
+pub spec fn served(customers: [Customer], period: Period) -> [Customer] {
+  customers.filter(customer => is_served(customer, period))
+}
+
 // The account holds what the records say about the customer in its period, and nothing else.
 pub spec fn is_account_of(one: Account, customer: Customer, supplied: Records) -> Bool {
   one.customer == customer.id
     and one.contract.size == 1
-    and one.contract[0].span == one.period
+    and (every second: Int {
+      one.contract[0].span.has(second) == (one.period.has(second) and customer.covers(second))
+    })
     and one.contract[0].monthly_fee == customer.monthly_fee
     and supplied.plans.get(customer.plan) is some(plan)
     and one.contract[0].tiers == plan.tiers
@@ -191,7 +202,7 @@ pub spec fn is_fair(
   opaque
   every second: Int {
     (timeline.counts(second) or timeline.excused.has(second))
-        == (period.has(second) and is_down(customer, supplied, second))
+        == (period.has(second) and customer.covers(second) and is_down(customer, supplied, second))
       and if timeline.excused.has(second) { was_warned(customer, supplied, second) }
   }
 }

@@ -19,7 +19,15 @@ pub data Records {
 pub data Plan { min_notice: Length, monthly_allowance: Length, tiers: List<Tier> }
 
 // `depends_on` names components and redundant groups, all of which the customer needs.
-pub data Customer { id: Name, plan: Name, monthly_fee: Money, depends_on: List<Name> }
+// The contract covers its `start` but not its `end`, and is open where one is absent.
+pub data Customer {
+  id: Name,
+  plan: Name,
+  monthly_fee: Money,
+  depends_on: List<Name>,
+  start: Time? = none,
+  end: Time? = none,
+}
 
 // One incident may have many outages, on one component or several.
 pub data Outage { incident: Name, component: Name, start: Time, end: Time }
@@ -67,6 +75,19 @@ pub spec fn Records.members_of(self, name: Text) -> [Text] {
   if @redundant_groups.get(name) is some(members) { members } else { [name] }
 }
 
+pub spec fn Customer.covers(self, second: Int) -> Bool {
+  (if @start is some(start) { start.to_parts().0 <= second } else { true })
+    and if @end is some(end) { second < end.to_parts().0 } else { true }
+}
+
+pub spec fn Customer.is_in_order(self) -> Bool {
+  if @start is some(start) and @end is some(end) {
+    start.to_parts().0 < end.to_parts().0
+  } else {
+    true
+  }
+}
+
 pub spec fn has_no_repeats(names: [Name]) -> Bool {
   every j in 0..names.size { not names[..j].has(names[j]) }
 }
@@ -101,7 +122,9 @@ pub spec fn Records.knows(self, name: Str) -> Bool {
 }
 
 pub spec fn Records.can_serve(self, customer: Customer) -> Bool {
-  @plans.has(customer.plan) and every name in customer.depends_on { @knows(name) }
+  customer.is_in_order()
+    and @plans.has(customer.plan)
+    and every name in customer.depends_on { @knows(name) }
 }
 
 // Every name is declared once, everything that's referred to exists, and no list has a slip.

@@ -4,6 +4,7 @@ pub module
 
 import time
 import ./account { Account, Statement }
+import ./contracts { second }
 import ./downtime { Component, Group, Members, Notice, Outage }
 import ./linked {
   are_groups_of, are_members, are_members_by_name, are_notices_of, are_outages_of, is_account_of,
@@ -11,9 +12,9 @@ import ./linked {
 }
 import ./phases { Phase }
 import ./records { Customer, Name, Names, Records, Time, has_no_repeats, lists }
-import ./spans { Period, Second, Span }
+import ./spans { Period, Span }
 
-// Names that don't fit together. They're refused, since a misspelled one would hide downtime.
+// Names or times that don't fit together. They're refused, since a slip in one would hide downtime.
 pub type Problem =
   | repeated_name(Text)
   | repeated_customer(Text)
@@ -24,6 +25,7 @@ pub type Problem =
   | no_dependencies(customer: Text)
   | unnamed_group
   | unnamed_plan
+  | out_of_order(customer: Text)
 
 pub Problem is Shown {
   fn text(self) -> Text {
@@ -37,11 +39,13 @@ pub Problem is Shown {
       :no_dependencies(id) => "customer {id}: depends on nothing"
       :unnamed_group => "a group has an empty name"
       :unnamed_plan => "a plan has an empty name"
+      :out_of_order(id) => "customer {id}: start, changes and end must be in strict time order"
     }
   }
 }
 
-// One statement for each customer, in the order that they're listed.
+// One statement for each customer whose contract covers any of the month, in the order they're
+// listed.
 pub fn statements(supplied: Records, month: time.YearMonth) -> List<Statement> fails Problem {
   claim succeeds == supplied.names_fit()
   claim if succeeds {
@@ -52,7 +56,7 @@ pub fn statements(supplied: Records, month: time.YearMonth) -> List<Statement> f
 
   // In the records' own terms, no downtime is lost or made up, and only announced work is excused.
   claim if succeeds {
-    every at, customer in supplied.customers {
+    every at, customer in linked.served(supplied.customers, period_of(month)) {
       linked.is_fair(result[at].timeline, period_of(month), customer, supplied)
     }
   }
@@ -60,7 +64,7 @@ pub fn statements(supplied: Records, month: time.YearMonth) -> List<Statement> f
   period = period_of(month)
   found = accounts(supplied, period)
   all = found.map(one => one.statement())
-  prove every at, customer in supplied.customers {
+  prove every at, customer in linked.served(supplied.customers, period) {
     linked.is_fair(all[at].timeline, period, customer, supplied)
   } by {
     linked.timeline_is_fair(all[at].timeline, period, found[at], customer, supplied)
@@ -85,10 +89,12 @@ pub proof fn months_meet(month: time.YearMonth, next: time.YearMonth) {
 }
 
 // Checks all the names, and links each customer to what happened to their components in the period.
+// A customer whose contract covers none of it has no account.
 pub fn accounts(supplied: Records, period: Period) -> List<Account> fails Problem {
+  spec served = linked.served(supplied.customers, period)
   claim succeeds == supplied.names_fit()
   claim if succeeds {
-    result.size == supplied.customers.size and every at, customer in supplied.customers {
+    result.size == served.size and every at, customer in served {
       is_account_of(result[at], customer, supplied) and result[at].period == period
     }
   }
@@ -98,7 +104,7 @@ pub fn accounts(supplied: Records, period: Period) -> List<Account> fails Proble
   var groups = Groups()
   var seen = Set<Text>(), found = List<Account>()
   for at, customer in supplied.customers {
-    invariant found.size == at and are_groups_of(groups, supplied, period)
+    invariant are_groups_of(groups, supplied, period)
     invariant every id: Text {
       seen.has(id) == any done in supplied.customers[..at] { done.id == id }
     }
@@ -109,14 +115,16 @@ pub fn accounts(supplied: Records, period: Period) -> List<Account> fails Proble
 
     invariant every i in 0..at { supplied.can_serve(supplied.customers[i]) }
 
-    // Each account stands at its customer's position.
-    invariant every i in 0..at {
-      is_account_of(found[i], supplied.customers[i], supplied) and found[i].period == period
+    // The accounts are in their customers' order.
+    invariant found.size == linked.served(supplied.customers[..at], period).size
+    invariant every i, done in linked.served(supplied.customers[..at], period) {
+      is_account_of(found[i], done, supplied) and found[i].period == period
     }
 
     if seen.has(customer.id) { fail Problem.repeated_customer(customer.id) }
     seen.add(customer.id)
-    found.push(account_of(customer, supplied, period, members, edit groups))
+    check_contract(customer, supplied, members)
+    if account_of(customer, supplied, period, members, edit groups) is some(one) { found.push(one) }
   }
 
   found
@@ -160,6 +168,18 @@ fn first_repeat(names: [Name]) -> Name? {
   none
 }
 
+// All of it is checked, and not just what's in force in the period.
+fn check_contract(customer: Customer, supplied: Records, members: Map<Text, Members>) {
+  proved require every name: Text { members.has(name) == supplied.knows(name) }
+  claim succeeds == supplied.can_serve(customer)
+
+  if not contracts.is_in_order(customer) { fail Problem.out_of_order(customer.id) }
+  if not supplied.plans.has(customer.plan) { fail Problem.unknown_plan(customer.plan, customer.id) }
+  for name in customer.depends_on {
+    if not members.has(name) { fail Problem.unknown_dependency(name, customer.id) }
+  }
+}
+
 // The groups that have been needed so far, by name and notice period. Accounts share them, so that
 // a component's records aren't gone through again for each customer.
 type Groups = Map<(Text, Int), Frozen<Group>>
@@ -170,28 +190,29 @@ fn account_of(
   period: Period,
   members: Map<Text, Members>,
   edit groups: Groups,
-) -> Account {
-  proved require are_members_by_name(members, supplied, period),
+) -> Account? {
+  proved require supplied.can_serve(customer),
+    are_members_by_name(members, supplied, period),
     are_groups_of(groups, supplied, period)
   claim are_groups_of(groups, supplied, period)
-  claim succeeds == supplied.can_serve(customer)
-  claim if succeeds {
-    is_account_of(result, customer, supplied) and result.period == period
+  claim (result is not none) == linked.is_served(customer, period)
+  claim if result is some(one) {
+    is_account_of(one, customer, supplied) and one.period == period
   }
 
-  plan =
-    supplied.plans.get(customer.plan) else fail Problem.unknown_plan(customer.plan, customer.id)
+  covered = try contracts.covered(customer, period)
+  plan = supplied.plans[customer.plan]
   min_notice = plan.min_notice.seconds
   var needed = List<Frozen<Group>>()
   for name in customer.depends_on {
-    components = members.get(name) else fail Problem.unknown_dependency(name, customer.id)
+    components = members[name]
     needed.push(
       groups.get_or_insert_by((name, min_notice), () => Frozen.of(Group(components, min_notice)))
     )
   }
 
   phase = Phase {
-    span: period,
+    span: covered,
     plan: customer.plan,
     monthly_fee: customer.monthly_fee,
     tiers: plan.tiers,
@@ -377,5 +398,3 @@ fn span(start: Time, end: Time) -> Span {
 
   Span { start: second(start), end: second(end) }
 }
-
-fn second(at: Time) -> Second { at.to_parts().0 }
