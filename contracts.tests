@@ -92,3 +92,17 @@ test "a customer who gets no statement is still checked" {
   supplied.customers[0].plan = "gold"
   expect refusal(supplied, 6) == `customer acme: there's no plan "gold"`
 }
+
+test "a caller's own billing period stands for the month, in the fee and the report" {
+  period = between("06-10", "06-20")
+  whole = uptime.accounts(example_with(start: on("06-10")), period)[0].statement()
+  expect whole.figures() == "down 2400, excused 3600, fee 1200.00, credit 120.00"
+  expect not report.as_text(whole, month(6)).contains("Contract")
+  expect not report.as_json(whole, month(6)).contains("parts")
+
+  june_only = example_with(on("06-01"), on("07-01"))
+  half = uptime.accounts(june_only, between("06-01", "07-31"))[0].statement()
+  expect half.figures() == "down 4200, excused 3600, fee 600.00, credit 60.00"
+  expect report.as_text(half, month(6)).contains("Contract")
+  expect report.as_json(half, month(6)).contains("parts")
+}

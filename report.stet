@@ -10,6 +10,7 @@ import ./account { Statement }
 import ./credit { Money, Percent, Tier }
 import ./downtime { Downtime }
 import ./incidents { Cause }
+import ./parts { Part }
 import ./spans { Second, Span }
 
 table Kind       | label: Str {
@@ -50,20 +51,22 @@ fn entries(timeline: Downtime) -> List<Entry> {
   all
 }
 
-pub fn as_text(statement: Statement, month: time.YearMonth) -> Text {
-  tier = if statement.tier is some(earned) {
-    "below {percent(earned.below)}, which pays {percent(earned.percent_of_fee)} of {statement.fee}"
-  } else {
-    "none"
-  }
+// Any other statement lists its parts.
+fn is_whole_month(statement: Statement) -> Bool {
+  statement.parts.size == 1 and statement.parts[0].span == statement.period
+}
 
+pub fn as_text(statement: Statement, month: time.YearMonth) -> Text {
+  is_whole = is_whole_month(statement)
+  tier = statement.tier.map(earned => "{promise(earned)} of {statement.fee}") else "none"
   summary: List<List<Text>> = [
     ["Availability", percent(statement.availability)],
     ["Downtime", length(statement.downtime_seconds)],
     ["Excused", length(statement.excused_seconds)],
-    ["Tier", tier],
+    if is_whole { ["Tier", tier] } else { ["Fee", "{statement.fee}"] },
     ["Credit", "{statement.credit}"],
   ]
+  contract: List<List<Text>> = if is_whole { [] } else { statement.parts.map(part_row) }
   causes = statement.incidents.map(cause => row([cause.incident, length(cause.seconds)]))
   timeline = entries(statement.timeline).map(entry => row([
     "{timestamp(entry.span.start)}",
@@ -72,8 +75,23 @@ pub fn as_text(statement: Statement, month: time.YearMonth) -> Text {
   ]))
 
   section("{printf.replace_control_chars(statement.customer)}, {month}", summary)
+    + section("Contract", contract)
     + section("Incidents responsible", causes)
     + section("Timeline", timeline)
+}
+
+fn part_row(part: Part) -> List<Text> {
+  [
+    "{timestamp(part.span.start)}",
+    length(part.span.seconds()),
+    part.plan,
+    "{part.monthly_fee}",
+    part.tier.map(promise) else "no tier",
+  ]
+}
+
+fn promise(tier: Tier) -> Text {
+  "below {percent(tier.below)}, which pays {percent(tier.percent_of_fee)}"
 }
 
 fn row(cells: [Text]) -> List<Text> { cells }
@@ -96,11 +114,19 @@ data Record {
   credit: Money,
   incidents: List<Cause>,
   timeline: List<TimelineRecord>,
+  parts: List<PartRecord> = [],
 }
 
 data TimelineRecord { start: time.Timestamp, seconds: Int, kind: Kind }
 
-Record is Json { writes_null = true }
+data PartRecord { start: time.Timestamp, seconds: Int, plan: Text, monthly_fee: Money, tier: Tier? }
+
+Record is Json {
+  writes_null = true
+  omits_defaults = true
+}
+
+PartRecord is Json { writes_null = true }
 
 spec fn says(record: Record, statement: Statement, month: time.YearMonth) -> Bool {
   record.customer == statement.customer
@@ -122,12 +148,25 @@ spec fn shows(printed: [TimelineRecord], timeline: [Entry]) -> Bool {
   }
 }
 
+// The parts are listed, unless there's just one and it's the whole period.
+spec fn lists(printed: [PartRecord], all: [Part], period: Span) -> Bool {
+  if all is [only] and only.span == period { return printed.is_empty() }
+  printed.size == all.size and every at, part in all {
+    printed[at].start.to_parts() == (part.span.start, 0)
+      and printed[at].seconds == part.span.end - part.span.start
+      and printed[at].plan == part.plan
+      and printed[at].monthly_fee == part.monthly_fee
+      and printed[at].tier == part.tier
+  }
+}
+
 // The result is one line, with no line break after it.
 pub fn as_json(statement: Statement, month: time.YearMonth) -> Text {
   // Whoever reads it gets the statement's own figures.
   claim json.try_decode<Record>(result) is some(record)
     and says(record, statement, month)
     and shows(record.timeline, entries(statement.timeline))
+    and lists(record.parts, statement.parts, statement.period)
 
   json.encode(Record {
     customer: statement.customer,
@@ -144,7 +183,18 @@ pub fn as_json(statement: Statement, month: time.YearMonth) -> Text {
       seconds: entry.span.seconds(),
       kind: entry.kind,
     }),
+    parts: if is_whole_month(statement) { [] } else { statement.parts.map(part_record) },
   })
+}
+
+fn part_record(part: Part) -> PartRecord {
+  PartRecord {
+    start: timestamp(part.span.start),
+    seconds: part.span.seconds(),
+    plan: part.plan,
+    monthly_fee: part.monthly_fee,
+    tier: part.tier,
+  }
 }
 
 fn percent(figure: Percent) -> Text { "{figure.text().without_trailing_zeros()}%" }

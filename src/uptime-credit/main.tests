@@ -40,6 +40,45 @@ test "--json prints a line for each customer" with scenarios {
   })
 }
 
+// The example, with these fields added to a customer.
+fn giving(source: Str, id: Str, fields: Str) -> Text {
+  source.replace("\"{id}\",", "\"{id}\", {fields},")
+}
+
+test "a joiner's report has their fee and their part of the month" with scenarios {
+  input = giving(example, "acme", `"start": "2026-06-10T00:00:00Z"`)
+  with_tool(() => {
+    expect run_command("2026-06", input: input).stdout.starts_with("""
+      acme, 2026-06
+        Availability  99.86772%
+        Downtime      40m0s
+        Excused       1h0m0s
+        Fee           840.00
+        Credit        84.00
+      Contract
+        2026-06-10T00:00:00Z  504h0m0s  business  1200.00  below 99.9%, which pays 10%
+      Incidents responsible
+        MNT-1  40m0s
+      Timeline
+      """)
+
+    printed = run_command("2026-06 --json", input: input).stdout
+    expect printed.contains(`"monthly_fee":840.00,"credit":84.00,`)
+    expect printed.lines()[0].ends_with(
+      `"parts":[{"start":"2026-06-10T00:00:00Z","seconds":1814400,"plan":"business",`
+        + `"monthly_fee":1200.00,"tier":{"below":99.90000,"percent_of_fee":10.00000}}]}`
+    )
+  })
+}
+
+test "if every customer has left, nothing is printed" with scenarios {
+  end = `"end": "2026-06-01T00:00:00Z"`
+  input = giving(giving(example, "acme", end), "birch", end)
+  with_tool(() => {
+    expect run_command(each("2026-06", "2026-06 --json"), input: input) == CommandResult {}
+  })
+}
+
 test "both kinds of output agree with the model, in any month" (world: World) with scenarios {
   with_tool(() => {
     expect run_command(world.month_name(), input: world.to_json())
@@ -116,6 +155,15 @@ test "a name can't forge a line of the report" with scenarios {
   forged = example.replace("acme", `a\nCredit 0`).replace("INC-1", `b\nCredit 0`)
   with_tool(() => {
     expect run_command("2026-06", input: forged).stdout.lines().size == example_report.lines().size
+  })
+}
+
+test "a plan's name can't forge a line of the report" with scenarios {
+  honest = giving(example, "acme", `"start": "2026-06-10T00:00:00Z"`)
+  forged = honest.replace("business", `p\nCredit 0`)
+  with_tool(() => {
+    expect run_command("2026-06", input: forged).stdout.lines().size
+      == run_command("2026-06", input: honest).stdout.lines().size
   })
 }
 
