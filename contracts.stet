@@ -1,19 +1,30 @@
 // Reads a customer's contract, to find what it says about one period.
-import ./records { Customer, Time }
+import ./credit { Money }
+import ./records { Change, Customer, Name, Time }
 import ./spans { Period, Second, Span }
+
+pub data Terms { plan: Name, monthly_fee: Money, depends_on: List<Name> }
+
+pub data Stretch { span: Period, terms: Terms }
 
 pub fn second(at: Time) -> Second { at.to_parts().0 }
 
 pub fn is_in_order(customer: Customer) -> Bool {
   claim result == customer.is_in_order()
 
-  start = customer.start else return true
-  end = customer.end else return true
-  second(start) < second(end)
+  var latest = customer.start
+  for change in customer.changes else [] {
+    if not follows(change.at, latest) { return false }
+    latest = change.at
+  }
+
+  follows(customer.end else return true, latest)
 }
 
+fn follows(at: Time, earlier: Time?) -> Bool { second(at) > second(earlier else return true) }
+
 // The seconds of the period that the contract covers, if there are any.
-pub fn covered(customer: Customer, period: Period) -> Period? {
+fn covered(customer: Customer, period: Period) -> Period? {
   claim every at: Int {
     (result is some(span) and span.has(at)) == (period.has(at) and customer.covers(at))
   }
@@ -21,4 +32,66 @@ pub fn covered(customer: Customer, period: Period) -> Period? {
   start = max(period.start, customer.start.map(second) else period.start)
   end = min(period.end, customer.end.map(second) else period.end)
   if start < end { Span { start, end } } else { none }
+}
+
+// Each value comes from the last change so far that gives it, or else is the customer's own.
+spec fn terms_after(customer: Customer, changes: [Change], at: Int) -> Terms {
+  decreases changes.size
+
+  last = changes.last() else return Terms {
+    plan: customer.plan,
+    monthly_fee: customer.monthly_fee,
+    depends_on: customer.depends_on,
+  }
+
+  before = terms_after(customer, changes[..changes.size - 1], at)
+  if at < last.at.to_parts().0 { return before }
+  Terms {
+    plan: last.plan else before.plan,
+    monthly_fee: last.monthly_fee else before.monthly_fee,
+    depends_on: last.depends_on else before.depends_on,
+  }
+}
+
+pub spec fn terms_at(customer: Customer, at: Int) -> Terms {
+  terms_after(customer, customer.listed_changes(), at)
+}
+
+// What the contract covers of the period, cut at each change.
+pub fn stretches(customer: Customer, period: Period) -> List<Stretch> {
+  proved require customer.is_in_order()
+  claim every i in 1..result.size { result[i - 1].span.end == result[i].span.start }
+  claim every at: Int {
+    (any stretch in result { stretch.span.has(at) }) == (period.has(at) and customer.covers(at))
+  }
+
+  claim every stretch in result {
+    every at: Int {
+      if stretch.span.has(at) { stretch.terms == terms_at(customer, at) }
+    }
+  }
+
+  var left = covered(customer, period) else return []
+  var terms = Terms {
+    plan: customer.plan,
+    monthly_fee: customer.monthly_fee,
+    depends_on: customer.depends_on,
+  }
+
+  var found = List<Stretch>()
+  for change in customer.changes else [] {
+    from = second(change.at)
+    if from >= left.end { break }
+    if from > left.start {
+      found.push(Stretch { span: Span { start: left.start, end: from }, terms })
+      left = Span { start: from, end: left.end }
+    }
+
+    if change.plan is some(plan) { terms.plan = plan }
+    if change.monthly_fee is some(fee) { terms.monthly_fee = fee }
+    if change.depends_on is some(names) { terms.depends_on = names }
+  }
+
+  found.push(Stretch { span: left, terms })
+  found
 }

@@ -27,6 +27,15 @@ pub data Customer {
   depends_on: List<Name>,
   start: Time? = none,
   end: Time? = none,
+  changes: List<Change>? = none,
+}
+
+// From `at` on, the values that are given replace the earlier ones, and the rest carry on.
+pub data Change {
+  at: Time,
+  plan: Name? = none,
+  monthly_fee: Money? = none,
+  depends_on: List<Name>? = none,
 }
 
 // One incident may have many outages, on one component or several.
@@ -80,24 +89,36 @@ pub spec fn Customer.covers(self, second: Int) -> Bool {
     and if @end is some(end) { second < end.to_parts().0 } else { true }
 }
 
+pub spec fn Customer.listed_changes(self) -> [Change] { @changes else [] }
+
+// A time that's absent is in order with any other.
+spec fn is_before(a: Time?, b: Time?) -> Bool {
+  if a is some(early) and b is some(late) { early.to_parts().0 < late.to_parts().0 } else { true }
+}
+
 pub spec fn Customer.is_in_order(self) -> Bool {
-  if @start is some(start) and @end is some(end) {
-    start.to_parts().0 < end.to_parts().0
-  } else {
-    true
-  }
+  changes = @listed_changes()
+  is_before(@start, @end)
+    and (every change in changes { is_before(@start, change.at) and is_before(change.at, @end) })
+    and every j in 0..changes.size {
+      every i in 0..j { is_before(changes[i].at, changes[j].at) }
+    }
 }
 
 pub spec fn has_no_repeats(names: [Name]) -> Bool {
   every j in 0..names.size { not names[..j].has(names[j]) }
 }
 
-// No list repeats a name, every customer needs something, and every group and plan has a name.
+spec fn are_needs(names: [Name]) -> Bool { names.size > 0 and has_no_repeats(names) }
+
+// No list repeats a name, customers always need something, and every group and plan has a name.
 pub spec fn Records.has_no_slips(self) -> Bool {
   (every name, members in @redundant_groups { name != "" and has_no_repeats(members) })
     and not @plans.has("")
     and (every customer in @customers {
-      customer.depends_on.size > 0 and has_no_repeats(customer.depends_on)
+      are_needs(customer.depends_on) and every change in customer.listed_changes() {
+        if change.depends_on is some(names) { are_needs(names) }
+      }
     })
     and every notice in @notices { has_no_repeats(notice.components) }
 }
@@ -121,13 +142,25 @@ pub spec fn Records.knows(self, name: Str) -> Bool {
   lists(@components, name) or @redundant_groups.has(name)
 }
 
+pub spec fn Records.can_make(self, change: Change) -> Bool {
+  (change.plan is not none or change.monthly_fee is not none or change.depends_on is not none)
+    and (if change.plan is some(plan) { @plans.has(plan) } else { true })
+    and if change.depends_on is some(names) {
+      every name in names { @knows(name) }
+    } else {
+      true
+    }
+}
+
 pub spec fn Records.can_serve(self, customer: Customer) -> Bool {
   customer.is_in_order()
     and @plans.has(customer.plan)
-    and every name in customer.depends_on { @knows(name) }
+    and (every name in customer.depends_on { @knows(name) })
+    and every change in customer.listed_changes() { @can_make(change) }
 }
 
-// Every name is declared once, everything that's referred to exists, and no list has a slip.
+// Every name is declared once, everything that's referred to exists, no list has a slip, and every
+// contract is in order.
 pub spec fn Records.names_fit(self) -> Bool {
   @has_no_slips()
     and @components_fit()

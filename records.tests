@@ -58,3 +58,14 @@ test "an empty group, an empty name, and a misspelled or repeated field are refu
     == "line 26: notice isn't allowed here. Did you mean notices?"
   expect refusal(`{"db":`, `{"db": ["api"], "db":`) == `"redundant_groups.*, line 3": appears twice`
 }
+
+test "a bad value in a contract is refused, with its place" {
+  change = `"changes": [{"at": "2026-06-21T00:00:00Z", `
+  (fields, reason) = each(
+    (Text(`"end": "2026-06-21T00:00:00.5Z"`), `"customers[0].end": must be a whole second`),
+    (change + `"monthly_fee": -1}]`, `"customers[0].changes[0].monthly_fee": can't be negative`),
+    (change + `"plan": ""}]`, `"customers[0].changes[0].plan": can't be empty`),
+  )
+  expect refusal(`"acme",`, `"acme", ` + fields + ",") == reason
+  expect refusal(`"acme",`, `"acme", ` + change + `"fee": 1}],`).ends_with("mean monthly_fee?")
+}

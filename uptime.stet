@@ -4,7 +4,7 @@ pub module
 
 import time
 import ./account { Account, Statement }
-import ./contracts { second }
+import ./contracts { Stretch, second }
 import ./downtime { Component, Group, Members, Notice, Outage }
 import ./linked {
   are_groups_of, are_members, are_members_by_name, are_notices_of, are_outages_of, is_account_of,
@@ -26,6 +26,7 @@ pub type Problem =
   | unnamed_group
   | unnamed_plan
   | out_of_order(customer: Text)
+  | empty_change(customer: Text)
 
 pub Problem is Shown {
   fn text(self) -> Text {
@@ -40,6 +41,7 @@ pub Problem is Shown {
       :unnamed_group => "a group has an empty name"
       :unnamed_plan => "a plan has an empty name"
       :out_of_order(id) => "customer {id}: start, changes and end must be in strict time order"
+      :empty_change(id) => "customer {id}: a change must give a plan, monthly_fee or depends_on"
     }
   }
 }
@@ -141,9 +143,9 @@ fn refuse_slips(supplied: Records) {
   }
 
   for customer in supplied.customers {
-    if customer.depends_on.is_empty() { fail Problem.no_dependencies(customer.id) }
-    if first_repeat(customer.depends_on) is some(name) {
-      fail Problem.listed_twice(name, "customer {customer.id}")
+    refuse_slip_in_needs(customer.depends_on, customer.id)
+    for change in customer.changes else [] {
+      if change.depends_on is some(names) { refuse_slip_in_needs(names, customer.id) }
     }
   }
 
@@ -152,6 +154,13 @@ fn refuse_slips(supplied: Records) {
       fail Problem.listed_twice(name, "notices[{at}]")
     }
   }
+}
+
+fn refuse_slip_in_needs(names: [Name], id: Str) {
+  claim succeeds == (names.size > 0 and has_no_repeats(names))
+
+  if names.is_empty() { fail Problem.no_dependencies(id) }
+  if first_repeat(names) is some(name) { fail Problem.listed_twice(name, "customer {id}") }
 }
 
 fn first_repeat(names: [Name]) -> Name? {
@@ -173,10 +182,29 @@ fn check_contract(customer: Customer, supplied: Records, members: Map<Text, Memb
   proved require every name: Text { members.has(name) == supplied.knows(name) }
   claim succeeds == supplied.can_serve(customer)
 
-  if not contracts.is_in_order(customer) { fail Problem.out_of_order(customer.id) }
-  if not supplied.plans.has(customer.plan) { fail Problem.unknown_plan(customer.plan, customer.id) }
-  for name in customer.depends_on {
-    if not members.has(name) { fail Problem.unknown_dependency(name, customer.id) }
+  id = customer.id
+  if not contracts.is_in_order(customer) { fail Problem.out_of_order(id) }
+  check_plan(customer.plan, id, supplied)
+  check_needs(customer.depends_on, id, members)
+  for change in customer.changes else [] {
+    if change.plan is none and change.monthly_fee is none and change.depends_on is none {
+      fail Problem.empty_change(id)
+    }
+
+    if change.plan is some(plan) { check_plan(plan, id, supplied) }
+    if change.depends_on is some(names) { check_needs(names, id, members) }
+  }
+}
+
+fn check_plan(name: Str, id: Str, supplied: Records) {
+  if not supplied.plans.has(name) { fail Problem.unknown_plan(name, id) }
+}
+
+fn check_needs(names: [Name], id: Str, members: Map<Text, Members>) {
+  claim succeeds == every name in names { members.has(name) }
+
+  for name in names {
+    if not members.has(name) { fail Problem.unknown_dependency(name, id) }
   }
 }
 
@@ -200,27 +228,40 @@ fn account_of(
     is_account_of(one, customer, supplied) and one.period == period
   }
 
-  covered = try contracts.covered(customer, period)
-  plan = supplied.plans[customer.plan]
+  var contract = List<Phase>()
+  for stretch in contracts.stretches(customer, period) {
+    contract.push(phase_of(stretch, supplied, members, edit groups))
+  }
+
+  if contract.is_empty() { return none }
+  Account(customer.id, period, contract)
+}
+
+fn phase_of(
+  stretch: Stretch,
+  supplied: Records,
+  members: Map<Text, Members>,
+  edit groups: Groups,
+) -> Phase {
+  terms = stretch.terms
+  plan = supplied.plans[terms.plan]
   min_notice = plan.min_notice.seconds
   var needed = List<Frozen<Group>>()
-  for name in customer.depends_on {
+  for name in terms.depends_on {
     components = members[name]
     needed.push(
       groups.get_or_insert_by((name, min_notice), () => Frozen.of(Group(components, min_notice)))
     )
   }
 
-  phase = Phase {
-    span: covered,
-    plan: customer.plan,
-    monthly_fee: customer.monthly_fee,
+  Phase {
+    span: stretch.span,
+    plan: terms.plan,
+    monthly_fee: terms.monthly_fee,
     tiers: plan.tiers,
     allowance: plan.monthly_allowance.seconds,
     groups: needed,
   }
-
-  Account(customer.id, period, [phase])
 }
 
 // All that a customer can depend on: each component alone, and each redundant group.
