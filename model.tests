@@ -4,6 +4,7 @@
 import json
 import time
 import ./records
+import ./report
 import ./spans { SpanSet }
 import ./uptime
 
@@ -45,6 +46,9 @@ data Need { part: Part, stand_ins: List<Part> }
 // The promise is the availability that `ticks` of downtime would leave, or just above that.
 data Tier { ticks: Few, is_raised: Bool, pays: Share }
 
+// Each customer brings a plan of their own, and `plan` picks one of those.
+data Change { at: Tick, plan: Few?, fee: Cents?, needs: (Need, List<Need>)? }
+
 data Customer {
   need: Need,
   other_needs: List<Need>,
@@ -52,6 +56,9 @@ data Customer {
   allowance: Few,
   fee: Cents,
   tiers: List<Tier>,
+  start: Tick?,
+  drawn_end: Tick?,
+  drawn_changes: List<Change>,
 }
 
 pub data World {
@@ -114,6 +121,44 @@ fn Need.parts(self) -> List<Part> { Set.of([@part] + @stand_ins).keys() }
 
 fn Customer.needs(self) -> List<Need> { [@need] + @other_needs }
 
+// They're refused too if a contract's times are out of order, or a change gives nothing.
+fn Customer.end(self) -> Tick? {
+  end = try @drawn_end
+  if @start is some(start) and end <= start { none } else { end }
+}
+
+fn Customer.changes(self) -> List<Change> {
+  var all = @drawn_changes
+    .filter(change => @covers(change.at) and @start != change.at)
+    .filter(change => change.plan is not none or change.fee is not none or change.needs is not none)
+    .sorted_by(change => change.at)
+  all.dedup_by(change => change.at)
+  all
+}
+
+fn Customer.covers(self, tick: Int) -> Bool {
+  not (@start is some(start) and tick < start) and not (@end() is some(end) and tick >= end)
+}
+
+data Terms { plan: Int, fee: Cents, needs: List<Need> }
+
+fn World.terms(self, id: Int, tick: Int) -> Terms {
+  all = @customers()
+  var terms = Terms { plan: id, fee: all[id].fee, needs: all[id].needs() }
+  for change in all[id].changes().filter(change => change.at <= tick) {
+    if change.plan is some(pick) { terms.plan = pick % all.size }
+    if change.fee is some(fee) { terms.fee = fee }
+    if change.needs is some((need, others)) { terms.needs = [need] + others }
+  }
+
+  terms
+}
+
+// The customers who get a statement.
+fn World.served(self) -> List<Int> {
+  List.filled_by(@customers().size, id => Int(id)).filter(id => not @pieces(id).is_empty())
+}
+
 fn Outage.covers(self, tick: Int) -> Bool { @start <= tick < @start + @length }
 
 fn World.is_out(self, part: Part, tick: Int) -> Bool {
@@ -132,6 +177,33 @@ fn World.has_failed(self, part: Part, tick: Int, min_notice: Int) -> Bool {
   @outages.any(o => o.part == part and o.covers(tick) and not @is_announced(o, tick, min_notice))
 }
 
+// A part of the month. A tier is what was promised, and what it pays.
+data Piece { start: Int, seconds: Int, plan: Int, fee: Int, tier: (Int, Int)? = none }
+
+// Nothing happens outside these ticks, so the first and the last stand for the rest of the month.
+fn World.pieces(self, id: Int) -> List<Piece> {
+  customer = @customers()[id]
+  var all = List<Piece>()
+  for tick in -4..=17 {
+    if not @is_in_month(tick) or not customer.covers(tick) { continue }
+    start = if tick == -4 { @month_start() } else { @second_of(tick) }
+    end = if tick == 17 { @month_start() + @month_seconds() } else { @second_of(tick + 1) }
+    terms = @terms(id, tick)
+    if not (all.last() is some(last) and (last.plan, last.fee) == (terms.plan, terms.fee)) {
+      all.push(Piece { start, seconds: 0, plan: terms.plan, fee: terms.fee })
+    }
+
+    all[all.size - 1].seconds += end - start
+  }
+
+  all
+}
+
+fn best(tiers: [(Int, Int)]) -> (Int, Int)? {
+  most = try tiers.map(tier => tier.1).max()
+  (try tiers.filter(tier => tier.1 == most).map(tier => tier.0).min(), most)
+}
+
 data Expected {
   unplanned: List<Int> = [],
   excused: List<Int> = [],
@@ -140,21 +212,26 @@ data Expected {
   downtime_seconds: Int = 0,
   excused_seconds: Int = 0,
   availability: Int = 0,
-  tier: (Int, Int)? = none,  // what was promised, and what it pays
+  tier: (Int, Int)? = none,
+  pieces: List<Piece> = [],
+  fee: Int = 0,
   credit: Int = 0,
 }
 
-fn World.expected(self, customer: Customer) -> Expected {
+fn World.expected(self, id: Int) -> Expected {
+  customers = @customers()
   var found = Expected {}
   for tick in -3..30 {
-    if not @is_in_month(tick) { continue }
-    down = customer.needs().filter(need => need.parts().all(part => @is_out(part, tick)))
+    if not @is_in_month(tick) or not customers[id].covers(tick) { continue }
+    terms = @terms(id, tick)
+    plan = customers[terms.plan]
+    down = terms.needs.filter(need => need.parts().all(part => @is_out(part, tick)))
     if down.is_empty() { continue }
     failed = down.filter(need => {
-      need.parts().any(part => @has_failed(part, tick, customer.min_notice))
+      need.parts().any(part => @has_failed(part, tick, plan.min_notice))
     })
 
-    if failed.is_empty() and found.excused.size < customer.allowance {
+    if failed.is_empty() and found.excused.size < plan.allowance {
       found.excused.push(tick)
       continue
     }
@@ -162,8 +239,8 @@ fn World.expected(self, customer: Customer) -> Expected {
     if failed.is_empty() { found.over_allowance.push(tick) } else { found.unplanned.push(tick) }
     culprits = (if failed.is_empty() { down } else { failed }).flat_map(need => need.parts())
     at_fault = @outages.filter(o => {
-      is_spared = @is_announced(o, tick, customer.min_notice)
-        and @has_failed(o.part, tick, customer.min_notice)
+      is_spared =
+        @is_announced(o, tick, plan.min_notice) and @has_failed(o.part, tick, plan.min_notice)
       culprits.has(o.part) and o.covers(tick) and not is_spared
     })
 
@@ -177,17 +254,27 @@ fn World.expected(self, customer: Customer) -> Expected {
   ticks_down = found.unplanned.size + found.over_allowance.size
   found.downtime_seconds = ticks_down * @unit.seconds
   found.excused_seconds = found.excused.size * @unit.seconds
-  found.availability = @availability(ticks_down)
-  for tier in customer.tiers {
-    promise = @promise(tier)
-    up = @month_seconds() - found.downtime_seconds
-    if up * 10_000_000 >= promise * @month_seconds() { continue }
-    if found.tier is some((lowest, most)) and (most, promise) >= (tier.pays, lowest) { continue }
-    found.tier = (promise, tier.pays)
-    found.credit = Int((i128(customer.fee) * i128(tier.pays) + 5_000_000) / 10_000_000)
+  found.pieces = @pieces(id)
+  covered = found.pieces.sum(piece => piece.seconds)
+  up = covered - found.downtime_seconds
+  found.availability = up * 10_000_000 / covered
+  var fee: i128 = 0, credit: i128 = 0
+  for edit piece in found.pieces {
+    tiers = customers[piece.plan].tiers.map(tier => (@promise(tier), Int(tier.pays)))
+    piece.tier = best(tiers.filter(tier => up * 10_000_000 < tier.0 * covered))
+    fee += i128(piece.fee) * piece.seconds
+    if piece.tier is some((_, pays)) { credit += i128(piece.fee) * piece.seconds * pays }
   }
 
+  month = i128(@month_seconds())
+  found.fee = Int((fee + month / 2) / month)
+  found.credit = Int((credit + month * 5_000_000) / (month * 10_000_000))
+  found.tier = best(found.pieces.filter_map(piece => piece.tier))
   found
+}
+
+fn World.is_whole(self, expected: Expected) -> Bool {
+  expected.pieces[0].seconds == @month_seconds()
 }
 
 fn money(cents: Int) -> Text { "{cents / 100}.{(cents % 100).zero_pad(2)}" }
@@ -206,15 +293,37 @@ fn World.times(self, start: Int, length: Int) -> Text {
 
 fn names(parts: [Part]) -> Text { json.encode(parts.map(part => Text(part.name))) }
 
+// Returns the field for these needs, and declares the groups that it names.
+fn depends_on(needs: [Need], prefix: Str, edit groups: List<Text>) -> Text {
+  var listed = List<Text>()
+  for at, need in needs {
+    is_direct = need.stand_ins.is_empty() and not listed.has(need.part.name)
+    listed.push(if is_direct { Text(need.part.name) } else { "{prefix}-{at}" })
+    groups.push("\"{prefix}-{at}\": {names(need.parts())}")
+  }
+
+  "\"depends_on\": {json.encode(listed)}"
+}
+
 pub fn World.to_json(self) -> Text {
   var groups = List<Text>(), plans = List<Text>(), customers = List<Text>()
   for id, customer in @customers() {
-    var needs = List<Text>()
-    for at, need in customer.needs() {
-      is_direct = need.stand_ins.is_empty() and not needs.has(need.part.name)
-      needs.push(if is_direct { Text(need.part.name) } else { "g{id}-{at}" })
-      groups.push("\"g{id}-{at}\": {names(need.parts())}")
+    var changes = List<Text>()
+    for change in customer.changes() {
+      var given = "\"at\": {@stamp(change.at)}"
+      if change.plan is some(pick) { given.add(", \"plan\": \"p{pick % @customers().size}\"") }
+      if change.fee is some(fee) { given.add(", \"monthly_fee\": {money(fee)}") }
+      if change.needs is some((need, others)) {
+        given.add(", " + depends_on([need] + others, "g{id}@{change.at}", edit groups))
+      }
+
+      changes.push("\{{given}}")
     }
+
+    var contract = depends_on(customer.needs(), "g{id}", edit groups)
+    if customer.start is some(start) { contract.add(", \"start\": {@stamp(start)}") }
+    if customer.end() is some(end) { contract.add(", \"end\": {@stamp(end)}") }
+    if not changes.is_empty() { contract.add(", \"changes\": [{changes.join(",")}]") }
 
     tiers = customer.tiers.map(tier => tier_json(@promise(tier), tier.pays))
     plans.push("""
@@ -222,8 +331,7 @@ pub fn World.to_json(self) -> Text {
         "monthly_allowance": "{customer.allowance * @unit.seconds}s", "tiers": [{tiers.join(",")}]}
       """)
     customers.push("""
-      \{"id": "{id}", "plan": "p{id}", "monthly_fee": {money(customer.fee)},
-        "depends_on": {json.encode(needs)}}
+      \{"id": "{id}", "plan": "p{id}", "monthly_fee": {money(customer.fee)}, {contract}}
       """)
   }
 
@@ -275,30 +383,42 @@ fn Expected.causes(self) -> List<(Text, Int)> {
   @blamed.map((name, seconds) => (Text(name), seconds)).sorted_by(cause => (-cause.1, cause.0[..]))
 }
 
+fn earned_json(tier: (Int, Int)?) -> Text {
+  if tier is some((below, pays)) { tier_json(below, pays) } else { "null" }
+}
+
+fn piece_json(piece: Piece) -> Text {
+  "\{\"start\":\"{utc(piece.start)}\",\"seconds\":{piece.seconds},\"plan\":\"p{piece.plan}\","
+    + "\"monthly_fee\":{money(piece.fee)},\"tier\":{earned_json(piece.tier)}}"
+}
+
 // All that the command should print with --json.
 pub fn World.printed_json(self) -> Text {
   var lines = ""
-  for id, customer in @customers() {
-    expected = @expected(customer)
-    tier = if expected.tier is some((below, pays)) { tier_json(below, pays) } else { "null" }
+  for id in @served() {
+    expected = @expected(id)
     incidents =
       expected.causes().map(((name, seconds)) => "\{\"incident\":\"{name}\",\"seconds\":{seconds}}")
     timeline = @timeline(expected).map(one => {
       "\{\"start\":\"{utc(one.start)}\",\"seconds\":{one.seconds},\"kind\":\"{one.kind}\"}"
     })
 
-    fields: List<(Str, Text)> = [
+    var fields: List<(Str, Text)> = [
       ("customer", "\"{id}\""),
       ("month", "\"{@month_name()}\""),
       ("availability", share(expected.availability)),
       ("downtime_seconds", "{expected.downtime_seconds}"),
       ("excused_seconds", "{expected.excused_seconds}"),
-      ("tier", tier),
-      ("monthly_fee", money(customer.fee)),
+      ("tier", earned_json(expected.tier)),
+      ("monthly_fee", money(expected.fee)),
       ("credit", money(expected.credit)),
       ("incidents", "[{incidents.join(",")}]"),
       ("timeline", "[{timeline.join(",")}]"),
     ]
+    if not @is_whole(expected) {
+      fields.push(("parts", "[{expected.pieces.map(piece_json).join(",")}]"))
+    }
+
     lines.add("\{" + fields.map(((name, value)) => "\"{name}\":{value}").join(",") + "}\n")
   }
 
@@ -319,12 +439,31 @@ fn clock(seconds: Int) -> Text {
   "{hours}{minutes}{seconds % 60}s"
 }
 
-fn World.page(self, id: Int, customer: Customer) -> Text {
-  expected = @expected(customer)
+fn contract_text(pieces: [Piece]) -> Text {
+  length_width = pieces.map(piece => clock(piece.seconds).size).max() else 0
+  fee_width = pieces.map(piece => money(piece.fee).size).max() else 0
+  var text = "Contract\n"
+  for piece in pieces {
+    tier = piece.tier.map(((below, pays)) => "below {percent(below)}, which pays {percent(pays)}")
+    text.add("  {utc(piece.start)}  {clock(piece.seconds).pad_end(length_width)}  p{piece.plan}")
+    text.add("  {money(piece.fee).pad_end(fee_width)}  {tier else "no tier"}\n")
+  }
+
+  text
+}
+
+fn World.page(self, id: Int) -> Text {
+  expected = @expected(id)
   tier = if expected.tier is some((below, pays)) {
-    "below {percent(below)}, which pays {percent(pays)} of {money(customer.fee)}"
+    "below {percent(below)}, which pays {percent(pays)} of {money(expected.fee)}"
   } else {
     "none"
+  }
+
+  terms = if @is_whole(expected) {
+    "Tier          {tier}"
+  } else {
+    "Fee           {money(expected.fee)}"
   }
 
   var text = """
@@ -332,10 +471,11 @@ fn World.page(self, id: Int, customer: Customer) -> Text {
       Availability  {percent(expected.availability)}
       Downtime      {clock(expected.downtime_seconds)}
       Excused       {clock(expected.excused_seconds)}
-      Tier          {tier}
+      {terms}
       Credit        {money(expected.credit)}
 
     """
+  if not @is_whole(expected) { text.add(contract_text(expected.pieces)) }
   if not expected.blamed.is_empty() { text.add("Incidents responsible\n") }
   for (name, seconds) in expected.causes() { text.add("  {name}  {clock(seconds)}\n") }
 
@@ -350,10 +490,7 @@ fn World.page(self, id: Int, customer: Customer) -> Text {
 }
 
 // All that the command should print for people.
-pub fn World.printed_text(self) -> Text {
-  customers = @customers()
-  List.filled_by(customers.size, id => @page(id, customers[id])).join("\n")
-}
+pub fn World.printed_text(self) -> Text { @served().map(id => @page(id)).join("\n") }
 
 fn bounds(set: SpanSet) -> List<(Int, Int)> {
   set.spans.map(span => (Int(span.start), Int(span.end)))
@@ -362,11 +499,11 @@ fn bounds(set: SpanSet) -> List<(Int, Int)> {
 test "statements agree with a model that looks at every tick" (world: World) {
   supplied = records.from_json(world.to_json())
   statements = uptime.statements(supplied, time.YearMonth { year: world.year, month: world.month })
-  expect statements.size == world.customers().size
+  expect statements.size == world.served().size
 
-  for at, customer in world.customers() {
-    (actual, expected) = (statements[at], world.expected(customer))
-    expect actual.customer == "{at}"
+  for at, id in world.served() {
+    (actual, expected) = (statements[at], world.expected(id))
+    expect actual.customer == "{id}"
     expect bounds(actual.timeline.unplanned) == world.runs(expected.unplanned)
     expect bounds(actual.timeline.excused) == world.runs(expected.excused)
     expect bounds(actual.timeline.over_allowance) == world.runs(expected.over_allowance)
@@ -377,6 +514,14 @@ test "statements agree with a model that looks at every tick" (world: World) {
     expect actual.availability.units == expected.availability
     expect actual.tier.map(tier => (tier.below.units, tier.percent_of_fee.units)) == expected.tier
     expect "{actual.credit}" == money(expected.credit)
+    expect "{actual.fee}" == money(expected.fee)
+    expect expected.pieces == actual.parts.map(part => Piece {
+      start: part.span.start,
+      seconds: part.span.seconds(),
+      plan: part.plan.trim_prefix("p").to_int() else panic("plans are numbered"),
+      fee: part.monthly_fee.units,
+      tier: part.tier.map(tier => (tier.below.units, tier.percent_of_fee.units)),
+    })
 
     // All downtime has a cause, and no incident answers for more than there was.
     expect actual.incidents.sum(cause => cause.seconds) >= down
@@ -408,4 +553,42 @@ test "naming a notice's incident never lowers downtime or a credit" (
     expect after.downtime_seconds >= before[at].downtime_seconds
     expect after.credit >= before[at].credit
   }
+}
+
+// All that the library says about the first customer, if they get a statement.
+fn World.first_statement(self) -> List<Text> {
+  month = time.YearMonth { year: @year, month: @month }
+  uptime.statements(records.from_json(@to_json()), month)
+    .filter(one => one.customer == "0")
+    .map(one => report.as_json(one, month))
+}
+
+test "a change that restates the terms alters no statement" (world: World, at: Tick) {
+  terms = world.terms(0, at)
+  needs = terms.needs.reversed()
+  var restated = world
+  restated.first_customers.0.drawn_changes.push(Change {
+    at,
+    plan: terms.plan,
+    fee: terms.fee,
+    needs: (needs[0], needs[1..]),
+  })
+
+  expect restated.first_statement() == world.first_statement()
+}
+
+test "what's down outside a contract, or while it isn't needed, alters no statement" (
+  world: World,
+  incident: Incident,
+) {
+  var worse = world
+  for tick in -3..=16 {
+    needed = world.terms(0, tick).needs.flat_map(need => need.parts())
+    for part in Part.all {
+      if world.first_customers.0.covers(tick) and needed.has(part) { continue }
+      worse.outages.push(Outage { incident, part, start: tick, length: 1 })
+    }
+  }
+
+  expect worse.first_statement() == world.first_statement()
 }
