@@ -36,9 +36,10 @@ pub type Group {
   down: SpanSet,
   failed: SpanSet,
 
-  // What's to blame while the group is down. `outages` are merged by incident, without those that a
-  // stand-in wholly covered. `work` is whatever had too many pieces to be listed there.
-  pub readonly outages: List<Outage>,
+  // What's to blame while the group is down. `batches` has the outages, merged by incident, without
+  // those that a stand-in wholly covered. `work` is whatever had too many pieces to be listed
+  // there.
+  pub readonly batches: List<Batch>,
   pub readonly work: List<Work>,
 }
   claim every second: Int { @down.has(second) == are_all_out(@members, second) }
@@ -49,7 +50,7 @@ pub type Group {
 
   claim every incident: Text, second: Int {
     if @down.has(second) {
-      (has_down(@outages, incident, second) or is_at_work(@work, incident, second))
+      (is_batched(@batches, incident, second) or is_at_work(@work, incident, second))
         == is_any_blamed(@members, @min_notice, incident, second)
     }
   }
@@ -80,10 +81,19 @@ pub fn Group.new(take members: Members, min_notice: SecondCount) -> Group {
     min_notice,
     down,
     failed: down.intersection(SpanSet.of(failed)),
-    outages: merged(outages),
+    batches: batched(merged(outages)),
     work,
   }
 }
+
+// Outages that start near each other. A short phase of a contract skips the batches that are out of
+// its reach, and so doesn't pay for the whole month's outages.
+pub type Batch { pub readonly reach: Span, pub readonly outages: List<Outage> }
+  claim every outage in @outages {
+    @reach.start <= outage.span.start and outage.span.end <= @reach.end
+  }
+
+const batch_size = 128
 
 // A component's outages that were announced by name. They're only to blame in the seconds that are
 // `sound`, when it hadn't also failed.
@@ -161,6 +171,10 @@ spec fn is_any_blamed(
 
 pub spec fn Group.blames(self, incident: Str, second: Int) -> Bool {
   is_any_blamed(@members, @min_notice, incident, second)
+}
+
+pub spec fn is_batched(batches: [Batch], incident: Str, second: Int) -> Bool {
+  any batch in batches { has_down(batch.outages, incident, second) }
 }
 
 pub spec fn is_at_work(all: [Work], incident: Str, second: Int) -> Bool {
@@ -380,6 +394,36 @@ fn merged(outages: [Outage]) -> List<Outage> {
   }
 
   joined
+}
+
+fn batched(take outages: List<Outage>) -> List<Batch> {
+  claim every incident: Text, second: Int {
+    is_batched(result, incident, second) == has_down(old outages, incident, second)
+  }
+
+  outages.sort_by_int(outage => outage.span.start)
+  var batches = List<Batch>()
+  while outages.size > batch_size {
+    batches.push(Batch(outages.split_off(outages.size - batch_size)))
+  }
+
+  if not outages.is_empty() { batches.push(Batch(outages)) }
+  batches
+}
+
+fn Batch.new(take outages: List<Outage>) -> Batch {
+  proved require outages.size > 0
+  claim result.outages == old outages
+
+  var reach = outages[0].span
+  for outage in outages {
+    reach = Span {
+      start: min(reach.start, outage.span.start),
+      end: max(reach.end, outage.span.end),
+    }
+  }
+
+  Batch { reach, outages }
 }
 
 pub fn Group.down_in(self, period: Span) -> SpanSet {

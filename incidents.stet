@@ -2,7 +2,7 @@
 
 pub module
 
-import ./downtime { Downtime, Group, Outage, has_down }
+import ./downtime { Batch, Downtime, Group, Outage, has_down }
 import ./phases { Phase }
 import ./spans { Span, SpanSet }
 
@@ -81,6 +81,24 @@ fn blame(edit by_incident: Map<Text, List<Share>>, outages: [Outage], charged: F
   }
 }
 
+fn blame_batches(
+  edit by_incident: Map<Text, List<Share>>,
+  batches: [Batch],
+  charged: Frozen<SpanSet>,
+) {
+  proved require has_no_blanks(by_incident)
+  claim has_no_blanks(by_incident)
+  claim every incident: Text, second: Int {
+    is_blamed(by_incident, incident, second)
+      == (is_blamed(old by_incident, incident, second)
+        or (charged.has(second) and downtime.is_batched(batches, incident, second)))
+  }
+
+  for batch in batches {
+    if charged.overlaps(batch.reach) { blame(edit by_incident, batch.outages, charged) }
+  }
+}
+
 fn blame_groups(
   edit by_incident: Map<Text, List<Share>>,
   groups: [Frozen<Group>],
@@ -103,7 +121,7 @@ fn blame_groups(
     }
 
     charged = Frozen.of(charged_to(group, period, lost))
-    blame(edit by_incident, group.outages, charged)
+    blame_batches(edit by_incident, group.batches, charged)
     spec before = by_incident
     for done, work in group.work {
       invariant every incident: Text, second: Int {

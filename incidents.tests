@@ -88,3 +88,13 @@ test "an incident is named once for the month, for the seconds when it had down 
   ]
   expect blamed_in(contract) == "a=50"
 }
+
+test "a short phase finds its incidents among many, and a long one that began well before" {
+  var outages =
+    List.filled_by(1000, n => Outage { incident: "i{n}", span: Span { start: n, end: n + 1 } })
+  outages.push(Outage { incident: "long", span: Span { start: 0, end: 1000 } })
+  api = group([Frozen.of(Component(outages.reversed(), []))])
+  for n in 0..1000 {
+    expect blamed_in([phase(Span { start: n, end: n + 1 }, [api])]) == "i{n}=1 long=1"
+  }
+}

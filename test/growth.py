@@ -130,6 +130,28 @@ results = [
     for kind, extra in KINDS.items()
 ]
 
+
+def with_contract(supplied, fields):
+    return {**supplied, "customers": [{**customer, **fields} for customer in supplied["customers"]]}
+
+
+# Nor must a customer pay for the outages that were outside their contract, or not needed then.
+elsewhere = [outage(f"i{n}", name, DAY + n * 60, 20) for n in many for name in ["api", "east", "west"]]
+last_day = [outage("late", "api", 29 * DAY, HOUR)]
+PARTIAL = {
+    "outages before joining": {"start": at(29 * DAY)},
+    "outages after leaving": {"end": at(DAY)},
+    "outages between two changes": {
+        "changes": [{"at": at(DAY), "depends_on": ["pool"]}, {"at": at(29 * DAY), "depends_on": ["api"]}]
+    },
+}
+elsewhere_seconds = seconds_alone({"outages": elsewhere})
+for kind, fields in PARTIAL.items():
+    expected, seconds = run(with_contract(records(3 * CUSTOMERS, last_day), fields))
+    assert expected
+    supplied = with_contract(records(3 * CUSTOMERS, last_day + elsewhere), fields)
+    results.append(is_cheap(kind, supplied, expected, seconds + elsewhere_seconds))
+
 # An outage that's reported again mustn't be paid for once for each stretch of downtime inside it.
 once = [outage("long", name, DAY, 28 * DAY) for name in ["api", "east"]]
 minutes = [DAY + n * 60 for n in range(20_000)]
