@@ -58,14 +58,14 @@ pub fn Account.statement(self) -> Statement {
 
   claim result.parts == parts.of(@contract, result.availability)
   claim (result.tier is not none) == any phase in @contract {
-    any tier in phase.tiers { credit.is_missed(tier.below, down, length) }
+    any tier in phase.plan.tiers { credit.is_missed(tier.below, down, length) }
   }
 
   claim if result.tier is some(earned) {
-    (any phase in @contract { phase.tiers.has(earned) })
+    (any phase in @contract { phase.plan.tiers.has(earned) })
       and credit.is_missed(earned.below, down, length)
       and every phase in @contract {
-        every tier in phase.tiers {
+        every tier in phase.plan.tiers {
           if credit.is_missed(tier.below, down, length) {
             tier.percent_of_fee <= earned.percent_of_fee
           }
@@ -79,7 +79,7 @@ pub fn Account.statement(self) -> Statement {
 
   // Whatever the rules above say, neither side can be harmed in these ways.
   claim result.credit <= result.fee
-  claim any phase in @contract { result.excused_seconds <= phase.allowance }
+  claim any phase in @contract { result.excused_seconds <= phase.plan.allowance }
   claim if every second: Int { not phases.is_down(@contract, second) } { result.credit == 0 }
   claim every second: Int {
     result.parts.count(part => part.span.has(second)) == Int(covered.has(second))

@@ -14,7 +14,8 @@ fn out(outages: [(Str, Second, Second)], notices: [Notice] = []) -> Frozen<Compo
 fn group(members: Members) -> Frozen<Group> { Frozen.of(Group(members, min_notice)) }
 
 fn phase(span: Period, groups: [Frozen<Group>]) -> Phase {
-  Phase { span, plan: "basic", monthly_fee: 80, tiers: [], allowance, groups }
+  plan = Frozen.of(phases.Plan { name: "basic", tiers: [], allowance })
+  Phase { span, plan, monthly_fee: 80, groups }
 }
 
 fn blamed(groups: [Frozen<Group>]) -> Text { blamed_in([phase(period, groups)]) }

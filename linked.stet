@@ -113,8 +113,8 @@ pub spec fn is_account_of(one: Account, customer: Customer, supplied: Records) -
     })
     and one.contract[0].monthly_fee == customer.monthly_fee
     and supplied.plans.get(customer.plan) is some(plan)
-    and one.contract[0].tiers == plan.tiers
-    and one.contract[0].allowance == plan.monthly_allowance.seconds
+    and one.contract[0].plan.tiers == plan.tiers
+    and one.contract[0].plan.allowance == plan.monthly_allowance.seconds
     and one.contract[0].groups.size == customer.depends_on.size
     and every at, name in customer.depends_on {
       is_group(one.contract[0].groups[at], name, plan.min_notice.seconds, supplied, one.period)

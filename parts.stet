@@ -16,12 +16,17 @@ pub fn of(contract: [Phase], achieved: Percent) -> List<Part> {
   var found = List<Part>()
   for phase in contract {
     if found.last() is some(last)
-        and last.plan == phase.plan
+        and last.plan == phase.plan.name
         and last.monthly_fee == phase.monthly_fee {
       found[found.size - 1].span = Span { start: last.span.start, end: phase.span.end }
     } else {
-      tier = credit.best_tier(phase.tiers, achieved)
-      found.push(Part { span: phase.span, plan: phase.plan, monthly_fee: phase.monthly_fee, tier })
+      tier = credit.best_tier(phase.plan.tiers, achieved)
+      found.push(Part {
+        span: phase.span,
+        plan: phase.plan.name,
+        monthly_fee: phase.monthly_fee,
+        tier,
+      })
     }
   }
 

@@ -4,9 +4,10 @@ const month = Span { start: 0, end: 30 }
 const small = Tier { below: 99.9, percent_of_fee: 10 }
 const large = Tier { below: 99, percent_of_fee: 25 }
 
-fn phase(start: Second, end: Second, plan: Str, monthly_fee: Money) -> Phase {
-  tiers: List<Tier> = if plan == "basic" { [large] } else { [small, large] }
-  Phase { span: Span { start, end }, plan, monthly_fee, tiers, allowance: 0, groups: [] }
+fn phase(start: Second, end: Second, name: Str, monthly_fee: Money) -> Phase {
+  tiers: List<Tier> = if name == "basic" { [large] } else { [small, large] }
+  plan = Frozen.of(phases.Plan { name, tiers, allowance: 0 })
+  Phase { span: Span { start, end }, plan, monthly_fee, groups: [] }
 }
 
 fn part(start: Second, end: Second, monthly_fee: Money, tier: Tier?, plan: Str = "basic") -> Part {

@@ -6,15 +6,11 @@ import ./credit { Money, Tier }
 import ./downtime { Downtime, Group, SecondCount }
 import ./spans { Period, Span, SpanSet, total_seconds }
 
+// Its notice period isn't here, since each group was worked out for one.
+pub data Plan { name: Text, tiers: List<Tier>, allowance: SecondCount }
+
 // A stretch of a contract with no change inside it, and the terms that were in force then.
-pub data Phase {
-  span: Period,
-  plan: Text,
-  monthly_fee: Money,
-  tiers: List<Tier>,
-  allowance: SecondCount,
-  groups: List<Frozen<Group>>,
-}
+pub data Phase { span: Period, plan: Frozen<Plan>, monthly_fee: Money, groups: List<Frozen<Group>> }
 
 // There's at least one phase, and each starts where the one before it ends.
 pub spec fn are_unbroken(phases: [Phase]) -> Bool {
@@ -56,7 +52,7 @@ pub spec fn excuses(phases: [Phase], second: Int, so_far: Int) -> Bool {
   any phase in phases {
     phase.span.has(second)
       and downtime.is_maintenance(phase.groups, second)
-      and so_far < phase.allowance
+      and so_far < phase.plan.allowance
   }
 }
 
@@ -97,7 +93,7 @@ pub fn assess(phases: [Phase]) -> Downtime {
   var so_far = 0
   for phase in phases {
     // An earlier plan may have excused more than this one allows.
-    left = max(phase.allowance - so_far, 0)
+    left = max(phase.plan.allowance - so_far, 0)
     own = downtime.assess(phase.groups, phase.span, left)
     so_far += own.excused.seconds()
     unplanned.extend(own.unplanned.spans)

@@ -13,7 +13,8 @@ fn phase(
   window = span(10, 70)
   api = Component([Outage { incident: "work", span: window }], [Notice { sent: 0, window }])
   groups: List<Frozen<Group>> = [Frozen.of(Group([Frozen.of(api)], min_notice))]
-  Phase { span: span(start, end), plan: "basic", monthly_fee: 80, tiers: [], allowance, groups }
+  plan = Frozen.of(Plan { name: "basic", tiers: [], allowance })
+  Phase { span: span(start, end), plan, monthly_fee: 80, groups }
 }
 
 test "a change neither renews the allowance nor splits a span" {

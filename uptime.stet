@@ -10,7 +10,7 @@ import ./linked {
   are_groups_of, are_members, are_members_by_name, are_notices_of, are_outages_of, is_account_of,
   is_component, is_group,
 }
-import ./phases { Phase }
+import ./phases { Phase, Plan }
 import ./records { Customer, Name, Names, Records, Time, has_no_repeats, lists }
 import ./spans { Period, Span }
 
@@ -103,6 +103,7 @@ pub fn accounts(supplied: Records, period: Period) -> List<Account> fails Proble
 
   refuse_slips(supplied)
   members = members_by_name(supplied, period)
+  plans = plans_by_name(supplied)
   var groups = Groups()
   var seen = Set<Text>(), found = List<Account>()
   for at, customer in supplied.customers {
@@ -126,7 +127,9 @@ pub fn accounts(supplied: Records, period: Period) -> List<Account> fails Proble
     if seen.has(customer.id) { fail Problem.repeated_customer(customer.id) }
     seen.add(customer.id)
     check_contract(customer, supplied, members)
-    if account_of(customer, supplied, period, members, edit groups) is some(one) { found.push(one) }
+    if account_of(customer, supplied, period, plans, members, edit groups) is some(one) {
+      found.push(one)
+    }
   }
 
   found
@@ -216,6 +219,7 @@ fn account_of(
   customer: Customer,
   supplied: Records,
   period: Period,
+  plans: Map<Text, Frozen<Plan>>,
   members: Map<Text, Members>,
   edit groups: Groups,
 ) -> Account? {
@@ -230,7 +234,7 @@ fn account_of(
 
   var contract = List<Phase>()
   for stretch in contracts.stretches(customer, period) {
-    contract.push(phase_of(stretch, supplied, members, edit groups))
+    contract.push(phase_of(stretch, supplied, plans, members, edit groups))
   }
 
   if contract.is_empty() { return none }
@@ -240,12 +244,12 @@ fn account_of(
 fn phase_of(
   stretch: Stretch,
   supplied: Records,
+  plans: Map<Text, Frozen<Plan>>,
   members: Map<Text, Members>,
   edit groups: Groups,
 ) -> Phase {
   terms = stretch.terms
-  plan = supplied.plans[terms.plan]
-  min_notice = plan.min_notice.seconds
+  min_notice = supplied.plans[terms.plan].min_notice.seconds
   var needed = List<Frozen<Group>>()
   for name in terms.depends_on {
     components = members[name]
@@ -256,12 +260,21 @@ fn phase_of(
 
   Phase {
     span: stretch.span,
-    plan: terms.plan,
+    plan: plans[terms.plan],
     monthly_fee: terms.monthly_fee,
-    tiers: plan.tiers,
-    allowance: plan.monthly_allowance.seconds,
     groups: needed,
   }
+}
+
+// Accounts share these too.
+fn plans_by_name(supplied: Records) -> Map<Text, Frozen<Plan>> {
+  var found = Map<Text, Frozen<Plan>>()
+  for name, plan in supplied.plans {
+    found[name] =
+      Frozen.of(Plan { name, tiers: plan.tiers, allowance: plan.monthly_allowance.seconds })
+  }
+
+  found
 }
 
 // All that a customer can depend on: each component alone, and each redundant group.
