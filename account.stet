@@ -57,22 +57,7 @@ pub fn Account.statement(self) -> Statement {
   }
 
   claim result.parts == parts.of(@contract, result.availability)
-  claim (result.tier is not none) == any phase in @contract {
-    any tier in phase.plan.tiers { credit.is_missed(tier.below, down, length) }
-  }
-
-  claim if result.tier is some(earned) {
-    (any phase in @contract { phase.plan.tiers.has(earned) })
-      and credit.is_missed(earned.below, down, length)
-      and every phase in @contract {
-        every tier in phase.plan.tiers {
-          if credit.is_missed(tier.below, down, length) {
-            tier.percent_of_fee <= earned.percent_of_fee
-          }
-        }
-      }
-  }
-
+  claim parts.is_best(result.tier, @contract, result.availability)
   claim result.fee == parts.fee(result.parts, @period)
   claim result.credit == parts.owed(result.parts, @period)
   claim result.incidents == incidents.causes(@contract, result.timeline)
@@ -83,21 +68,17 @@ pub fn Account.statement(self) -> Statement {
   claim if every second: Int { not phases.is_down(@contract, second) } { result.credit == 0 }
   claim every second: Int {
     result.parts.count(part => part.span.has(second)) == Int(covered.has(second))
+  } by {
+    parts.each_second_has_one(result.parts, second)
   }
 
   // No downtime goes unexplained, and no incident is blamed for more than there was.
   claim every second: Int {
     if result.timeline.counts(second) {
-      any cause in result.incidents {
-        any phase in @contract {
-          phase.span.has(second) and any group in phase.groups {
-            group.is_down(second) and group.is_hit_by(cause.incident, second)
-          }
-        }
-      }
+      any cause in result.incidents { phases.is_hit_by(@contract, cause.incident, second) }
     }
   } by {
-    incidents.some_incident_answers(@contract, result.timeline, second)
+    incidents.some_cause_is_named(@contract, result.timeline, result.incidents, second)
   }
 
   claim every cause in result.incidents { 0 < cause.seconds <= result.downtime_seconds } by {
@@ -108,6 +89,18 @@ pub fn Account.statement(self) -> Statement {
   downtime_seconds = timeline.seconds()
   availability = credit.availability(downtime_seconds, phases.extent(@contract).seconds())
   all = parts.of(@contract, availability)
+  prove if every second: Int { not phases.is_down(@contract, second) } {
+    downtime_seconds == 0
+  } by {
+    count_range(range_list(covered.start, covered.end), second => phases.is_down(@contract, second))
+  }
+
+  prove if downtime_seconds == 0 { availability == 100 }
+  prove every part in all {
+    if part.tier is some(earned) { availability < earned.below }
+  }
+
+  proof parts.best_is_best_of_all_plans(all, @contract, availability)
   Statement {
     customer: @customer,
     period: @period,
@@ -115,7 +108,7 @@ pub fn Account.statement(self) -> Statement {
     downtime_seconds,
     excused_seconds: timeline.excused.seconds(),
     availability,
-    tier: credit.best_tier(all.filter_map(part => part.tier), availability),
+    tier: parts.best_tier(all, availability),
     credit: parts.owed(all, @period),
     incidents: incidents.causes(@contract, timeline),
     timeline,

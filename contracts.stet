@@ -1,11 +1,20 @@
 // Reads a customer's contract, to find what it says about one period.
 import ./credit { Money }
-import ./records { Change, Customer, Name, Time }
+import ./records { Change, Customer, Name, Records, Time }
 import ./spans { Period, Second, Span }
 
 pub data Terms { plan: Name, monthly_fee: Money, depends_on: List<Name> }
 
 pub data Stretch { span: Period, terms: Terms }
+
+pub spec fn are_unbroken(all: [Stretch]) -> Bool {
+  every j in 0..all.size {
+    every i in 0..j {
+      all[i].span.end <= all[j].span.start
+        and if i + 1 == j { all[i].span.end == all[j].span.start }
+    }
+  }
+}
 
 pub fn second(at: Time) -> Second { at.to_parts().0 }
 
@@ -57,10 +66,43 @@ pub spec fn terms_at(customer: Customer, at: Int) -> Terms {
   terms_after(customer, customer.listed_changes(), at)
 }
 
+// The order of `depends_on` means nothing.
+pub spec fn Terms.are_like(self, other: Terms) -> Bool {
+  @plan == other.plan
+    and @monthly_fee == other.monthly_fee
+    and (every name in @depends_on { other.depends_on.has(name) })
+    and every name in other.depends_on { @depends_on.has(name) }
+}
+
+pub spec fn Terms.are_known(self, supplied: Records) -> Bool {
+  supplied.plans.has(@plan) and every name in @depends_on { supplied.knows(name) }
+}
+
+pub proof fn terms_are_known(customer: Customer, changes: [Change], supplied: Records, at: Int) {
+  require supplied.can_serve(customer), every change in changes { supplied.can_make(change) }
+  claim terms_after(customer, changes, at).are_known(supplied)
+  decreases changes.size
+
+  if changes.size > 0 {
+    terms_are_known(customer, changes[..changes.size - 1], supplied, at)
+  }
+}
+
+proof fn later_changes_wait(customer: Customer, changes: [Change], done: Int, at: Int) {
+  require 0 <= done <= changes.size,
+    every i in done..changes.size { at < changes[i].at.to_parts().0 }
+  claim terms_after(customer, changes, at) == terms_after(customer, changes[..done], at)
+  decreases changes.size
+
+  if done < changes.size {
+    later_changes_wait(customer, changes[..changes.size - 1], done, at)
+  }
+}
+
 // What the contract covers of the period, cut at each change.
 pub fn stretches(customer: Customer, period: Period) -> List<Stretch> {
   proved require customer.is_in_order()
-  claim every i in 1..result.size { result[i - 1].span.end == result[i].span.start }
+  claim are_unbroken(result)
   claim every at: Int {
     (any stretch in result { stretch.span.has(at) }) == (period.has(at) and customer.covers(at))
   }
@@ -79,8 +121,33 @@ pub fn stretches(customer: Customer, period: Period) -> List<Stretch> {
   }
 
   var found = List<Stretch>()
-  for change in customer.changes else [] {
+  spec whole = left
+  spec changes = customer.listed_changes()
+  for done, change in customer.changes else [] {
+    invariant whole.start <= left.start and left.end == whole.end
+    invariant are_unbroken(found) and every stretch in found { stretch.span.end <= left.start }
+    invariant if found.last() is some(last) { last.span.end == left.start }
+    invariant every at: Int {
+      (any stretch in found { stretch.span.has(at) }) == (whole.start <= at < left.start)
+    }
+
+    invariant every stretch in found {
+      every at: Int {
+        if stretch.span.has(at) { stretch.terms == terms_at(customer, at) }
+      }
+    }
+
+    invariant every at: Int {
+      if left.has(at) { terms == terms_after(customer, changes[..done], at) }
+    }
+
     from = second(change.at)
+    prove every at: Int {
+      if left.has(at) and at < from { terms == terms_at(customer, at) }
+    } by {
+      later_changes_wait(customer, changes, done, at)
+    }
+
     if from >= left.end { break }
     if from > left.start {
       found.push(Stretch { span: Span { start: left.start, end: from }, terms })

@@ -36,22 +36,21 @@ pub spec fn is_missed(promise: Percent, down_seconds: Int, period_seconds: Int) 
   (period_seconds - down_seconds) * 10_000_000 < promise.units * period_seconds
 }
 
-// Of the tiers that apply, returns the one that pays most, and of those the lowest.
-pub fn best_tier(tiers: [Tier], achieved: Percent) -> Tier? {
-  claim (result is none) == every tier in tiers { achieved >= tier.below }
-  claim if result is some(best) {
-    tiers.has(best) and achieved < best.below and every tier in tiers {
-      if achieved < tier.below { tier.percent_of_fee <= best.percent_of_fee }
-    }
-  }
+pub spec fn Tier.is_as_good_as(self, other: Tier) -> Bool {
+  @percent_of_fee > other.percent_of_fee
+    or (@percent_of_fee == other.percent_of_fee and @below <= other.below)
+}
 
-  claim if result is some(best) {
-    every tier in tiers {
-      if achieved < tier.below and tier.percent_of_fee == best.percent_of_fee {
-        best.below <= tier.below
-      }
-    }
+// Of the tiers that apply, it's the one that pays most, and of those the lowest.
+pub spec fn is_best(earned: Tier?, tiers: [Tier], achieved: Percent) -> Bool {
+  best = earned else return every tier in tiers { achieved >= tier.below }
+  tiers.has(best) and achieved < best.below and every tier in tiers {
+    if achieved < tier.below { best.is_as_good_as(tier) }
   }
+}
+
+pub fn best_tier(tiers: [Tier], achieved: Percent) -> Tier? {
+  claim is_best(result, tiers, achieved)
 
   tiers.filter(tier => achieved < tier.below).max_by(tier => (tier.percent_of_fee, -tier.below))
 }

@@ -67,6 +67,13 @@ pub fn Group.new(take members: Members, min_notice: SecondCount) -> Group {
       }
     }
 
+    invariant every incident: Text, second: Int {
+      if down.has(second) {
+        (has_down(outages, incident, second) or is_at_work(work, incident, second))
+          == is_any_blamed(members[..at], min_notice, incident, second)
+      }
+    }
+
     Findings { failed: own, others, named } = take member.findings(down, min_notice)
     failed.extend(own.spans)
     outages.append(others)
@@ -404,6 +411,11 @@ fn batched(take outages: List<Outage>) -> List<Batch> {
   outages.sort_by_int(outage => outage.span.start)
   var batches = List<Batch>()
   while outages.size > batch_size {
+    invariant every incident: Text, second: Int {
+      (is_batched(batches, incident, second) or has_down(outages, incident, second))
+        == has_down(old outages, incident, second)
+    }
+
     batches.push(Batch(outages.split_off(outages.size - batch_size)))
   }
 
@@ -513,7 +525,40 @@ pub fn assess(groups: [Frozen<Group>], period: Span, allowance: SecondCount) -> 
   Downtime { unplanned, excused, over_allowance }
 }
 
-proof fn counts_add(
+// A second of maintenance is excused if there was less than the allowance before it.
+pub proof fn earliest_is_excused(
+  groups: [Frozen<Group>],
+  period: Span,
+  allowance: SecondCount,
+  own: Downtime,
+  second: Int,
+) {
+  require identical(own, assess(groups, period, allowance)), period.has(second)
+
+  spec before = range_list(period.start, second)
+  claim own.excused.has(second)
+    == (is_maintenance(groups, second) and before.count(t => is_maintenance(groups, t)) < allowance)
+
+  spec rest = range_list(second, period.end)
+  spans.each_second_counts_once(own.excused, period)
+  prove total_seconds(own.excused.spans)
+    == before.count(t => own.excused.has(t)) + rest.count(t => own.excused.has(t))
+  prove excused_seconds(groups, period, allowance) == min(
+    allowance,
+    before.count(t => is_maintenance(groups, t)) + rest.count(t => is_maintenance(groups, t)),
+  )
+  prove rest[0] == second
+  if own.excused.has(second) {
+    count_same(before, t => own.excused.has(t), t => is_maintenance(groups, t))
+    prove rest.count(t => own.excused.has(t)) > 0
+  } else if is_maintenance(groups, second) {
+    prove rest.count(t => own.excused.has(t)) == 0
+    prove rest.count(t => is_maintenance(groups, t)) > 0
+    prove before.count(t => own.excused.has(t)) <= before.count(t => is_maintenance(groups, t))
+  }
+}
+
+pub proof fn counts_add(
   seconds: [Int],
   whole: fn(Int) -> Bool,
   a: fn(Int) -> Bool,

@@ -24,6 +24,7 @@ spec fn answers_in(incident: Str, groups: [Frozen<Group>], lost: Downtime, secon
 
 // Each second is judged by what the customer depended on then.
 pub spec fn answers_for(incident: Str, contract: [Phase], lost: Downtime, second: Int) -> Bool {
+  opaque
   any phase in contract {
     phase.span.has(second) and answers_in(incident, phase.groups, lost, second)
   }
@@ -199,6 +200,18 @@ pub fn causes(contract: [Phase], lost: Downtime) -> List<Cause> {
   }
 
   by_incident = shares_by_incident(contract, lost)
+  prove every incident: Text, second: Int {
+    if answers_for(incident, contract, lost, second) { period.has(second) }
+  }
+
+  prove every incident, shares in by_incident {
+    every second: Int {
+      if holds(shares, second) {
+        is_blamed(by_incident, incident, second) and period.has(second)
+      }
+    }
+  }
+
   var found = by_incident.map((incident, shares) => Cause { incident, seconds: seconds_in(shares) })
   prove every incident, shares in by_incident {
     covered = seconds.count(second => holds(shares, second))
@@ -237,10 +250,32 @@ proof fn count_shares(shares: [Share], period: Span, test: fn(Int) -> Bool) {
   }
 }
 
-pub proof fn some_incident_answers(contract: [Phase], lost: Downtime, second: Int) {
+pub proof fn some_cause_is_named(contract: [Phase], lost: Downtime, named: [Cause], second: Int) {
+  require phases.are_unbroken(contract), named == causes(contract, lost)
+  require phases.has_failure(contract, second)
+    or (phases.is_down(contract, second) and lost.over_allowance.has(second))
+  claim any cause in named { phases.is_hit_by(contract, cause.incident, second) }
+
+  some_incident_answers(contract, lost, second)
+  prove any cause in named { answers_for(cause.incident, contract, lost, second) }
+  prove every incident: Text {
+    if answers_for(incident, contract, lost, second) {
+      phases.is_hit_by(contract, incident, second)
+    }
+  }
+}
+
+proof fn some_incident_answers(contract: [Phase], lost: Downtime, second: Int) {
   require phases.has_failure(contract, second)
     or (phases.is_down(contract, second) and lost.over_allowance.has(second))
   claim any incident: Text { answers_for(incident, contract, lost, second) }
+
+  found = contract.first_where(
+    phase => phase.span.has(second)
+      and (downtime.has_failure(phase.groups, second)
+        or (downtime.is_down(phase.groups, second) and lost.over_allowance.has(second)))
+  )
+  if found is some(phase) { some_incident_answers_in(phase.groups, lost, second) }
 }
 
 // A group is only down if some outage has its first member down. If one of those is unannounced,

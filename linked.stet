@@ -1,7 +1,11 @@
 // What it means for an account to hold what the records say. Only claims use this module, and it
 // calls none of the code that does the linking.
 import ./account { Account }
+import ./compared
+import ./contracts { Terms, terms_at }
 import ./downtime { Component, Downtime, Group, Members, Notice, Outage }
+import ./parts
+import ./phases { Phase, Plan }
 import ./records { Customer, Records, Time, lists }
 import ./spans { Period, Span }
 
@@ -104,21 +108,43 @@ pub spec fn served(customers: [Customer], period: Period) -> [Customer] {
   customers.filter(customer => is_served(customer, period))
 }
 
+spec fn is_plan(plan: Plan, name: Str, supplied: Records) -> Bool {
+  supplied.plans.get(name) is some(listed)
+    and plan.name == name
+    and plan.tiers == listed.tiers
+    and plan.allowance == listed.monthly_allowance.seconds
+}
+
+pub spec fn is_phase_of(phase: Phase, terms: Terms, supplied: Records, period: Period) -> Bool {
+  phase.monthly_fee == terms.monthly_fee
+    and is_plan(phase.plan, terms.plan, supplied)
+    and supplied.plans.get(terms.plan) is some(plan)
+    and phase.groups.size == terms.depends_on.size
+    and every at, name in terms.depends_on {
+      is_group(phase.groups[at], name, plan.min_notice.seconds, supplied, period)
+    }
+}
+
 // The account holds what the records say about the customer in its period, and nothing else.
 pub spec fn is_account_of(one: Account, customer: Customer, supplied: Records) -> Bool {
+  opaque
   one.customer == customer.id
-    and one.contract.size == 1
     and (every second: Int {
-      one.contract[0].span.has(second) == (one.period.has(second) and customer.covers(second))
+      (any phase in one.contract { phase.span.has(second) })
+        == (one.period.has(second) and customer.covers(second))
     })
-    and one.contract[0].monthly_fee == customer.monthly_fee
-    and supplied.plans.get(customer.plan) is some(plan)
-    and one.contract[0].plan.tiers == plan.tiers
-    and one.contract[0].plan.allowance == plan.monthly_allowance.seconds
-    and one.contract[0].groups.size == customer.depends_on.size
-    and every at, name in customer.depends_on {
-      is_group(one.contract[0].groups[at], name, plan.min_notice.seconds, supplied, one.period)
+    and every phase in one.contract {
+      every second: Int {
+        if phase.span.has(second) {
+          is_phase_of(phase, terms_at(customer, second), supplied, one.period)
+        }
+      }
     }
+}
+
+pub spec fn are_plans_by_name(found: Map<Text, Frozen<Plan>>, supplied: Records) -> Bool {
+  (every name: Text { found.has(name) == supplied.plans.has(name) })
+    and every name, plan in found { is_plan(plan, name, supplied) }
 }
 
 pub spec fn are_members_by_name(
@@ -180,12 +206,15 @@ spec fn are_all_announced(names: [Text], min_notice: Int, supplied: Records, sec
 }
 
 spec fn is_down(customer: Customer, supplied: Records, second: Int) -> Bool {
-  any need in customer.depends_on { are_all_out(supplied.members_of(need), supplied, second) }
+  any need in terms_at(customer, second).depends_on {
+    are_all_out(supplied.members_of(need), supplied, second)
+  }
 }
 
-// Whatever has the customer down was announced as early as their plan requires.
+// Whatever has the customer down was announced as early as their plan then requires.
 spec fn was_warned(customer: Customer, supplied: Records, second: Int) -> Bool {
-  supplied.plans.get(customer.plan) is some(plan) and every need in customer.depends_on {
+  terms = terms_at(customer, second)
+  supplied.plans.get(terms.plan) is some(plan) and every need in terms.depends_on {
     if are_all_out(supplied.members_of(need), supplied, second) {
       are_all_announced(supplied.members_of(need), plan.min_notice.seconds, supplied, second)
     }
@@ -233,26 +262,68 @@ pub proof fn naming_never_pays_less(
   claim before.statement().downtime_seconds <= after.statement().downtime_seconds
   claim before.statement().credit <= after.statement().credit
 
-  spec seconds = range_list(before.period.start, before.period.end)
-  prove every second in seconds {
-    downtime.is_down(before.contract[0].groups, second)
-        == downtime.is_down(after.contract[0].groups, second)
-      and if downtime.has_failure(before.contract[0].groups, second) {
-        downtime.has_failure(after.contract[0].groups, second)
-      }
+  prove every second: Int, so_far: Int {
+    if phases.excuses(after.contract, second, so_far) {
+      phases.excuses(before.contract, second, so_far)
+    }
   } by {
-    account_agrees(before, customer, vague, second)
-    account_agrees(after, customer, exact, second)
+    account_agrees(before, customer, vague, second, so_far)
+    account_agrees(after, customer, exact, second, so_far)
     naming_announces_no_more(customer, vague, exact, second)
   }
 
-  count_same(
-    seconds,
-    t => downtime.is_down(before.contract[0].groups, t),
-    t => downtime.is_down(after.contract[0].groups, t),
-  )
-  prove seconds.count(t => downtime.is_maintenance(after.contract[0].groups, t))
-    <= seconds.count(t => downtime.is_maintenance(before.contract[0].groups, t))
+  prove every second: Int {
+    phases.is_down(before.contract, second) == phases.is_down(after.contract, second)
+  } by {
+    account_agrees(before, customer, vague, second, 0)
+    account_agrees(after, customer, exact, second, 0)
+    naming_announces_no_more(customer, vague, exact, second)
+  }
+
+  same_terms_have_same_prices(before, after, customer, customer, vague, exact)
+  compared.excusing_less_pays_no_less(before, after)
+}
+
+// In each second, the two contracts cover the same and have the same terms, however they're
+// written.
+pub spec fn say_the_same(a: Customer, b: Customer, period: Period) -> Bool {
+  a.id == b.id and every second: Int {
+    if period.has(second) {
+      a.covers(second) == b.covers(second) and terms_at(a, second).are_like(terms_at(b, second))
+    }
+  }
+}
+
+pub proof fn same_terms_have_same_prices(
+  one: Account,
+  other: Account,
+  a: Customer,
+  b: Customer,
+  first: Records,
+  second: Records,
+) {
+  require is_account_of(one, a, first), is_account_of(other, b, second), one.period == other.period
+  require say_the_same(a, b, one.period), identical(first.plans, second.plans)
+  claim parts.have_same_prices(one.contract, other.contract)
+
+  (x, y) = (phases.extent(one.contract), phases.extent(other.contract))
+  prove every at: Int { x.has(at) == y.has(at) }
+  prove x.has(x.start) and x.has(x.end - 1) and y.has(y.start) and y.has(y.end - 1)
+  prove x == y
+  prove every p in one.contract {
+    every q in other.contract {
+      if p.span.reaches_into(q.span) {
+        p.plan.name == q.plan.name
+          and p.plan.tiers == q.plan.tiers
+          and p.monthly_fee == q.monthly_fee
+      }
+    }
+  } by {
+    at = max(p.span.start, q.span.start)
+    prove is_phase_of(p, terms_at(a, at), first, one.period)
+    prove is_phase_of(q, terms_at(b, at), second, one.period)
+    prove one.period.has(at)
+  }
 }
 
 proof fn naming_announces_no_more(customer: Customer, vague: Records, exact: Records, second: Int) {
@@ -271,46 +342,70 @@ pub proof fn timeline_is_fair(
   require is_account_of(one, customer, supplied), one.period == period
   require every second: Int {
     (timeline.counts(second) or timeline.excused.has(second))
-      == (period.has(second) and downtime.is_down(one.contract[0].groups, second))
+      == phases.is_down(one.contract, second)
   }
 
   require every second: Int {
-    if timeline.excused.has(second) { not downtime.has_failure(one.contract[0].groups, second) }
+    if timeline.excused.has(second) { not phases.has_failure(one.contract, second) }
   }
 
   claim is_fair(timeline, period, customer, supplied)
 
   prove every second: Int {
-    if period.has(second) {
-      downtime.is_down(one.contract[0].groups, second) == is_down(customer, supplied, second)
-        and downtime.has_failure(one.contract[0].groups, second)
-          != was_warned(customer, supplied, second)
-    }
+    is_covered = period.has(second) and customer.covers(second)
+    phases.is_down(one.contract, second) == (is_covered and is_down(customer, supplied, second))
+      and phases.has_failure(one.contract, second)
+        == (is_covered and not was_warned(customer, supplied, second))
   } by {
-    account_agrees(one, customer, supplied, second)
+    account_agrees(one, customer, supplied, second, 0)
   }
 }
 
-proof fn account_agrees(one: Account, customer: Customer, supplied: Records, second: Int) {
-  require is_account_of(one, customer, supplied), one.period.has(second)
-  claim downtime.is_down(one.contract[0].groups, second) == is_down(customer, supplied, second)
-  claim downtime.has_failure(one.contract[0].groups, second)
-    != was_warned(customer, supplied, second)
+proof fn account_agrees(
+  one: Account,
+  customer: Customer,
+  supplied: Records,
+  second: Int,
+  so_far: Int,
+) {
+  require is_account_of(one, customer, supplied)
 
-  prove every at, need in customer.depends_on {
+  spec is_covered = one.period.has(second) and customer.covers(second)
+  claim phases.is_down(one.contract, second) == (is_covered and is_down(customer, supplied, second))
+  claim phases.has_failure(one.contract, second)
+    == (is_covered and not was_warned(customer, supplied, second))
+  claim phases.excuses(one.contract, second, so_far)
+    == (is_covered
+      and is_down(customer, supplied, second)
+      and was_warned(customer, supplied, second)
+      and supplied.plans.get(terms_at(customer, second).plan) is some(plan)
+      and so_far < plan.monthly_allowance.seconds)
+
+  if one.contract.find_where(phase => phase.span.has(second)) is some(at) {
+    phases.one_phase_decides(one.contract, at, second, so_far)
+    phase_agrees(one.contract[at], customer, supplied, one.period, second)
+  }
+}
+
+proof fn phase_agrees(
+  phase: Phase,
+  customer: Customer,
+  supplied: Records,
+  period: Period,
+  second: Int,
+) {
+  require is_phase_of(phase, terms_at(customer, second), supplied, period), period.has(second)
+  claim downtime.is_down(phase.groups, second) == is_down(customer, supplied, second)
+  claim downtime.has_failure(phase.groups, second) != was_warned(customer, supplied, second)
+
+  prove every at, need in terms_at(customer, second).depends_on {
     names = supplied.members_of(need)
-    one.contract[0].groups[at].is_down(second) == are_all_out(names, supplied, second)
-      and one.contract[0].groups[at].has_failed(second)
+    phase.groups[at].is_down(second) == are_all_out(names, supplied, second)
+      and phase.groups[at].has_failed(second)
         == (are_all_out(names, supplied, second)
-          and not are_all_announced(names, one.contract[0].groups[at].min_notice, supplied, second))
+          and not are_all_announced(names, phase.groups[at].min_notice, supplied, second))
   } by {
-    group_agrees(
-      one.contract[0].groups[at],
-      supplied.members_of(need),
-      supplied,
-      one.period,
-      second,
-    )
+    group_agrees(phase.groups[at], supplied.members_of(need), supplied, period, second)
   }
 }
 

@@ -65,11 +65,15 @@ pub fn statements(supplied: Records, month: time.YearMonth) -> List<Statement> f
 
   period = period_of(month)
   found = accounts(supplied, period)
-  all = found.map(one => one.statement())
-  prove every at, customer in linked.served(supplied.customers, period) {
-    linked.is_fair(all[at].timeline, period, customer, supplied)
-  } by {
-    linked.timeline_is_fair(all[at].timeline, period, found[at], customer, supplied)
+  spec served = linked.served(supplied.customers, period)
+  var all = List<Statement>()
+  for at, one in found {
+    invariant all.size == at and every i in 0..at { identical(all[i], found[i].statement()) }
+    invariant every i in 0..at { linked.is_fair(all[i].timeline, period, served[i], supplied) }
+
+    statement = one.statement()
+    proof linked.timeline_is_fair(statement.timeline, period, one, served[at], supplied)
+    all.push(statement)
   }
 
   all
@@ -223,8 +227,8 @@ fn account_of(
   members: Map<Text, Members>,
   edit groups: Groups,
 ) -> Account? {
-  proved require supplied.can_serve(customer),
-    are_members_by_name(members, supplied, period),
+  proved require supplied.can_serve(customer), linked.are_plans_by_name(plans, supplied)
+  proved require are_members_by_name(members, supplied, period),
     are_groups_of(groups, supplied, period)
   claim are_groups_of(groups, supplied, period)
   claim (result is not none) == linked.is_served(customer, period)
@@ -232,22 +236,45 @@ fn account_of(
     is_account_of(one, customer, supplied) and one.period == period
   }
 
+  stretches = contracts.stretches(customer, period)
+  if stretches.is_empty() { return none }
+  spec (first, last) = (stretches[0].span, stretches[stretches.size - 1].span)
+  prove first.has(first.start) and last.has(last.end - 1)
+  prove period.has(first.start) and customer.covers(first.start) and period.has(last.end - 1)
   var contract = List<Phase>()
-  for stretch in contracts.stretches(customer, period) {
-    contract.push(phase_of(stretch, supplied, plans, members, edit groups))
+  for at, stretch in stretches {
+    invariant contract.size == at and are_groups_of(groups, supplied, period)
+    invariant every i in 0..at {
+      contract[i].span == stretches[i].span
+        and linked.is_phase_of(contract[i], stretches[i].terms, supplied, period)
+    }
+
+    proof contracts.terms_are_known(
+      customer,
+      customer.listed_changes(),
+      supplied,
+      stretch.span.start,
+    )
+    contract.push(phase_of(stretch, supplied, period, plans, members, edit groups))
   }
 
-  if contract.is_empty() { return none }
   Account(customer.id, period, contract)
 }
 
 fn phase_of(
   stretch: Stretch,
   supplied: Records,
+  period: Period,
   plans: Map<Text, Frozen<Plan>>,
   members: Map<Text, Members>,
   edit groups: Groups,
 ) -> Phase {
+  proved require stretch.terms.are_known(supplied), linked.are_plans_by_name(plans, supplied)
+  proved require are_members_by_name(members, supplied, period),
+    are_groups_of(groups, supplied, period)
+  claim are_groups_of(groups, supplied, period)
+  claim result.span == stretch.span and linked.is_phase_of(result, stretch.terms, supplied, period)
+
   terms = stretch.terms
   min_notice = supplied.plans[terms.plan].min_notice.seconds
   var needed = List<Frozen<Group>>()
@@ -268,6 +295,8 @@ fn phase_of(
 
 // Accounts share these too.
 fn plans_by_name(supplied: Records) -> Map<Text, Frozen<Plan>> {
+  claim linked.are_plans_by_name(result, supplied)
+
   var found = Map<Text, Frozen<Plan>>()
   for name, plan in supplied.plans {
     found[name] =
