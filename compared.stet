@@ -1,5 +1,7 @@
 // How the statements of two accounts compare. Only proofs use this module.
 import ./account { Account }
+import ./downtime { Downtime, Group }
+import ./incidents
 import ./parts
 import ./phases { Phase }
 import ./spans { Second }
@@ -45,4 +47,135 @@ proof fn total_is_no_more(a: [Phase], b: [Phase], from: Second, to: Second) {
   decreases to - from
 
   if to > from { total_is_no_more(a, b, from, to - 1) }
+}
+
+pub spec fn groups_agree(a: Group, b: Group, second: Int) -> Bool {
+  a.is_down(second) == b.is_down(second)
+    and a.has_failed(second) == b.has_failed(second)
+    and every incident: Text { a.blames(incident, second) == b.blames(incident, second) }
+}
+
+pub spec fn phases_agree(a: Phase, b: Phase, second: Int) -> Bool {
+  opaque
+  a.plan.allowance == b.plan.allowance
+    and (every x in a.groups {
+      any y in b.groups { groups_agree(x, y, second) }
+    })
+    and every y in b.groups {
+      any x in a.groups { groups_agree(x, y, second) }
+    }
+}
+
+pub spec fn contracts_agree(a: [Phase], b: [Phase]) -> Bool {
+  every x in a {
+    every y in b {
+      every second: Int {
+        if x.span.has(second) and y.span.has(second) { phases_agree(x, y, second) }
+      }
+    }
+  }
+}
+
+// A statement depends only on what holds in each second, and not on where the phases are cut.
+pub proof fn same_seconds_have_same_statement(one: Account, other: Account) {
+  require one.customer == other.customer, one.period == other.period
+  require parts.have_same_prices(one.contract, other.contract),
+    contracts_agree(one.contract, other.contract)
+  claim identical(one.statement(), other.statement())
+
+  if one.statement() returns a and other.statement() returns b {
+    agree_on_downtime_and_blame(one.contract, other.contract, a.timeline)
+    same_downtime_has_same_timeline(one.contract, other.contract, a.timeline, b.timeline)
+    prove a.availability == b.availability
+    parts.same_prices_line_up(
+      a.parts, b.parts, one.contract, other.contract, a.availability, b.availability,
+    )
+    incidents.same_blame_has_same_causes(
+      one.contract, other.contract, a.timeline, a.incidents, b.incidents,
+    )
+  }
+}
+
+spec fn have_same_downtime(a: [Phase], b: [Phase]) -> Bool {
+  excuses_no_more(a, b) and excuses_no_more(b, a) and every second: Int {
+    phases.is_down(a, second) == phases.is_down(b, second)
+      and phases.has_failure(a, second) == phases.has_failure(b, second)
+  }
+}
+
+proof fn agree_on_downtime_and_blame(a: [Phase], b: [Phase], lost: Downtime) {
+  require phases.are_unbroken(a),
+    phases.are_unbroken(b),
+    phases.extent(a) == phases.extent(b),
+    contracts_agree(a, b)
+  claim have_same_downtime(a, b), incidents.have_same_blame(a, b, lost)
+
+  prove every second: Int {
+    phases.is_down(a, second) == phases.is_down(b, second)
+      and phases.has_failure(a, second) == phases.has_failure(b, second)
+  } by {
+    agree_in_second(a, b, lost, "", 0, second)
+  }
+
+  prove every second: Int, so_far: Int {
+    phases.excuses(a, second, so_far) == phases.excuses(b, second, so_far)
+  } by {
+    agree_in_second(a, b, lost, "", so_far, second)
+  }
+
+  prove every incident: Text, second: Int {
+    incidents.answers_for(incident, a, lost, second)
+      == incidents.answers_for(incident, b, lost, second)
+  } by {
+    agree_in_second(a, b, lost, incident, 0, second)
+  }
+}
+
+proof fn agree_in_second(
+  a: [Phase],
+  b: [Phase],
+  lost: Downtime,
+  incident: Text,
+  so_far: Int,
+  second: Int,
+) {
+  require phases.are_unbroken(a),
+    phases.are_unbroken(b),
+    phases.extent(a) == phases.extent(b),
+    contracts_agree(a, b)
+  claim phases.is_down(a, second) == phases.is_down(b, second)
+  claim phases.has_failure(a, second) == phases.has_failure(b, second)
+  claim phases.excuses(a, second, so_far) == phases.excuses(b, second, so_far)
+  claim incidents.answers_for(incident, a, lost, second)
+    == incidents.answers_for(incident, b, lost, second)
+
+  phases.leave_no_gap(a, second)
+  phases.leave_no_gap(b, second)
+  if a.find_where(x => x.span.has(second)) is some(i)
+      and b.find_where(y => y.span.has(second)) is some(j) {
+    phases.one_phase_decides(a, i, second, so_far)
+    phases.one_phase_decides(b, j, second, so_far)
+    prove phases_agree(a[i], b[j], second)
+    prove incidents.answers_in(incident, a[i].groups, lost, second)
+      == incidents.answers_in(incident, b[j].groups, lost, second)
+  }
+}
+
+proof fn same_downtime_has_same_timeline(a: [Phase], b: [Phase], one: Downtime, other: Downtime) {
+  require phases.are_unbroken(a), phases.are_unbroken(b), a[0].span.start == b[0].span.start
+  require have_same_downtime(a, b),
+    identical(one, phases.assess(a)),
+    identical(other, phases.assess(b))
+  claim identical(one, other)
+
+  prove every second: Int { one.excused.has(second) == other.excused.has(second) } by {
+    if phases.is_down(a, second) {
+      total_is_no_more(a, b, a[0].span.start, second)
+      total_is_no_more(b, a, a[0].span.start, second)
+    }
+  }
+
+  spans.same_seconds_have_same_spans(one.unplanned, other.unplanned)
+  spans.same_seconds_have_same_spans(one.excused, other.excused)
+  spans.same_seconds_have_same_spans(one.over_allowance, other.over_allowance)
 }

@@ -54,11 +54,14 @@ spec fn terms_after(customer: Customer, changes: [Change], at: Int) -> Terms {
   }
 
   before = terms_after(customer, changes[..changes.size - 1], at)
-  if at < last.at.to_parts().0 { return before }
+  if at < last.at.to_parts().0 { before } else { before.after(last) }
+}
+
+spec fn Terms.after(self, change: Change) -> Terms {
   Terms {
-    plan: last.plan else before.plan,
-    monthly_fee: last.monthly_fee else before.monthly_fee,
-    depends_on: last.depends_on else before.depends_on,
+    plan: change.plan else @plan,
+    monthly_fee: change.monthly_fee else @monthly_fee,
+    depends_on: change.depends_on else @depends_on,
   }
 }
 
@@ -161,4 +164,73 @@ pub fn stretches(customer: Customer, period: Period) -> List<Stretch> {
 
   found.push(Stretch { span: left, terms })
   found
+}
+
+// Each value that the change gives is the one that's already in force.
+spec fn restates(change: Change, terms: Terms) -> Bool { terms.are_like(terms.after(change)) }
+
+// `longer` has one more change, at position `added`, which only restates the terms.
+pub spec fn is_restated(customer: Customer, longer: Customer, added: Int) -> Bool {
+  changes = longer.listed_changes()
+  identical(longer, Customer { ..customer, changes: longer.changes })
+    and longer.is_in_order()
+    and 0 <= added < changes.size
+    and identical(changes.without(added), customer.listed_changes())
+    and restates(changes[added], terms_at(customer, changes[added].at.to_parts().0))
+}
+
+pub proof fn restating_keeps_terms(customer: Customer, longer: Customer, added: Int, at: Int) {
+  require is_restated(customer, longer, added)
+  claim terms_at(customer, at).are_like(terms_at(longer, at))
+
+  (short, long) = (customer.listed_changes(), longer.listed_changes())
+  when = long[added].at.to_parts().0
+  prove identical(short[..added], long[..added])
+  later_changes_wait(customer, short, added, when)
+  same_changes_give_same_terms(customer, longer, long[..added], at, at)
+  if when <= at {
+    same_changes_give_same_terms(customer, customer, long[..added], at, when)
+  }
+
+  prove identical(long[..added + 1][..added], long[..added])
+  terms_stay_alike(customer, longer, short, long, added, at)
+}
+
+proof fn same_changes_give_same_terms(
+  a: Customer,
+  b: Customer,
+  changes: [Change],
+  at: Int,
+  when: Int,
+) {
+  require a.plan == b.plan, a.monthly_fee == b.monthly_fee, a.depends_on == b.depends_on
+  require every change in changes {
+    (at < change.at.to_parts().0) == (when < change.at.to_parts().0)
+  }
+
+  claim terms_after(a, changes, at) == terms_after(b, changes, when)
+  decreases changes.size
+
+  if changes.size > 0 {
+    same_changes_give_same_terms(a, b, changes[..changes.size - 1], at, when)
+  }
+}
+
+proof fn terms_stay_alike(
+  a: Customer,
+  b: Customer,
+  short: [Change],
+  long: [Change],
+  added: Int,
+  at: Int,
+) {
+  require 0 <= added <= short.size, long.size == short.size + 1
+  require every i in added..short.size { identical(short[i], long[i + 1]) }
+  require terms_after(a, short[..added], at).are_like(terms_after(b, long[..added + 1], at))
+  claim terms_after(a, short, at).are_like(terms_after(b, long, at))
+  decreases short.size
+
+  if added < short.size {
+    terms_stay_alike(a, b, short[..short.size - 1], long[..long.size - 1], added, at)
+  }
 }

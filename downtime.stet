@@ -568,6 +568,54 @@ pub proof fn counts_add(
   claim seconds.count(whole) == seconds.count(a) + seconds.count(b)
 }
 
+// The same incidents have both down in this second, and they have the same notices.
+pub spec fn Component.is_like(self, other: Component, second: Int) -> Bool {
+  (every incident: Text {
+    has_down(@outages, incident, second) == has_down(other.outages, incident, second)
+  })
+    and (every notice in @notices { other.notices.has(notice) })
+    and every notice in other.notices { @notices.has(notice) }
+}
+
+pub proof fn like_members_make_like_groups(a: Group, b: Group, second: Int) {
+  require a.min_notice == b.min_notice, a.members.size == b.members.size
+  require every at in 0..a.members.size { a.members[at].is_like(b.members[at], second) }
+  claim a.is_down(second) == b.is_down(second) and a.has_failed(second) == b.has_failed(second)
+  claim every incident: Text { a.blames(incident, second) == b.blames(incident, second) }
+
+  prove every at in 0..a.members.size {
+    fare_alike(a.members[at], b.members[at], a.min_notice, second)
+  } by {
+    like_components_fare_alike(a.members[at], b.members[at], a.min_notice, second)
+  }
+}
+
+spec fn fare_alike(a: Component, b: Component, min_notice: Int, second: Int) -> Bool {
+  is_out(a.outages, second) == is_out(b.outages, second)
+    and a.has_failed(min_notice, second) == b.has_failed(min_notice, second)
+    and every incident: Text {
+      a.blames(min_notice, incident, second) == b.blames(min_notice, incident, second)
+    }
+}
+
+proof fn like_components_fare_alike(a: Component, b: Component, min_notice: Int, second: Int) {
+  require a.is_like(b, second)
+  claim fare_alike(a, b, min_notice, second)
+
+  prove every incident: Text {
+    is_announced(a.notices, min_notice, incident, second)
+      == is_announced(b.notices, min_notice, incident, second)
+  }
+
+  prove every outage in a.outages {
+    if outage.span.has(second) { has_down(b.outages, outage.incident, second) }
+  }
+
+  prove every outage in b.outages {
+    if outage.span.has(second) { has_down(a.outages, outage.incident, second) }
+  }
+}
+
 // The downtime that counts against the provider.
 pub spec fn Downtime.counts(self, second: Int) -> Bool {
   @unplanned.has(second) or @over_allowance.has(second)

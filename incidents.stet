@@ -16,7 +16,12 @@ spec fn is_charged(group: Group, lost: Downtime, second: Int) -> Bool {
   group.has_failed(second) or (group.is_down(second) and lost.over_allowance.has(second))
 }
 
-spec fn answers_in(incident: Str, groups: [Frozen<Group>], lost: Downtime, second: Int) -> Bool {
+pub spec fn answers_in(
+  incident: Str,
+  groups: [Frozen<Group>],
+  lost: Downtime,
+  second: Int,
+) -> Bool {
   any group in groups {
     is_charged(group, lost, second) and group.blames(incident, second)
   }
@@ -316,4 +321,46 @@ pub proof fn only_downtime_is_blamed(
   prove every second in seconds {
     if answers_for(incident, contract, lost, second) { lost.counts(second) }
   }
+}
+
+pub proof fn same_blame_has_same_causes(
+  a: [Phase],
+  b: [Phase],
+  lost: Downtime,
+  first: [Cause],
+  other: [Cause],
+) {
+  require phases.are_unbroken(a), phases.are_unbroken(b), phases.extent(a) == phases.extent(b)
+  require first == causes(a, lost), other == causes(b, lost), have_same_blame(a, b, lost)
+  claim first == other
+
+  prove every cause in first { other.has(cause) } by { is_named_too(a, b, lost, other, cause) }
+  prove every cause in other { first.has(cause) } by { is_named_too(b, a, lost, first, cause) }
+
+  same_members_sorted(
+    first,
+    other,
+    (x, y) => x.seconds > y.seconds or (x.seconds == y.seconds and x.incident < y.incident),
+  )
+}
+
+pub spec fn have_same_blame(a: [Phase], b: [Phase], lost: Downtime) -> Bool {
+  every incident: Text, second: Int {
+    answers_for(incident, a, lost, second) == answers_for(incident, b, lost, second)
+  }
+}
+
+proof fn is_named_too(a: [Phase], b: [Phase], lost: Downtime, other: [Cause], cause: Cause) {
+  require phases.are_unbroken(a), phases.are_unbroken(b), phases.extent(a) == phases.extent(b)
+  require causes(a, lost).has(cause), other == causes(b, lost), have_same_blame(a, b, lost)
+  claim other.has(cause)
+
+  seconds = range_list(phases.extent(a).start, phases.extent(a).end)
+  count_same(
+    seconds,
+    t => answers_for(cause.incident, a, lost, t),
+    t => answers_for(cause.incident, b, lost, t),
+  )
+  prove any second in seconds { answers_for(cause.incident, b, lost, second) }
+  prove any named in other { named.incident == cause.incident }
 }

@@ -1,9 +1,12 @@
 // What it means for an account to hold what the records say. Only claims use this module, and it
 // calls none of the code that does the linking.
+part unchanged
+
 import ./account { Account }
 import ./compared
 import ./contracts { Terms, terms_at }
 import ./downtime { Component, Downtime, Group, Members, Notice, Outage }
+import ./incidents
 import ./parts
 import ./phases { Phase, Plan }
 import ./records { Customer, Records, Time, lists }

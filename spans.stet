@@ -217,3 +217,26 @@ proof fn total_is_count(spans: [Span], from: Int, to: Int) {
     prove range_list(last.end, to).count(t => covers(spans, t)) == 0
   }
 }
+
+// There's only one way to write a set of seconds.
+pub proof fn same_seconds_have_same_spans(a: SpanSet, b: SpanSet) {
+  require every second: Int { a.has(second) == b.has(second) }
+  claim identical(a, b)
+
+  prove every span in a.spans { b.spans.has(span) } by { has_span_too(a, b, span) }
+  prove every span in b.spans { a.spans.has(span) } by { has_span_too(b, a, span) }
+
+  same_members_sorted(a.spans, b.spans, (x, y) => x.start < y.start)
+}
+
+proof fn has_span_too(a: SpanSet, b: SpanSet, span: Span) {
+  require a.spans.has(span), every second: Int { a.has(second) == b.has(second) }
+  claim b.spans.has(span)
+
+  prove a.has(span.start) and not a.has(span.start - 1) and not a.has(span.end)
+
+  if b.spans.first_where(other => other.has(span.start)) is some(other) {
+    prove not b.has(other.start - 1) and not b.has(other.end)
+    prove other == span
+  }
+}
