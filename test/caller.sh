@@ -19,7 +19,8 @@ import provider/uptime/account { Account, Statement }
 import provider/uptime/credit { Money, Tier }
 import provider/uptime/downtime { Downtime }
 import provider/uptime/incidents { Cause }
-import provider/uptime/records { Customer, Length, Notice, Outage, Plan, Records }
+import provider/uptime/parts { Part }
+import provider/uptime/records { Change, Customer, Length, Notice, Outage, Plan, Records }
 import provider/uptime/report
 import provider/uptime/spans { Span }
 
@@ -52,6 +53,15 @@ fn main() {
   timeline: Downtime = statement.timeline
   Console.print("{owed} for {cause.incident}, from {timeline.unplanned.spans[0].start}")
 
+  var changed = built_by_hand("basic")
+  raise = Change { at: at(500), monthly_fee: 200 }
+  changed.customers[0] = Customer { ..changed.customers[0], start: at(20), end: at(750), changes: [raise] }
+  partial = uptime.accounts(changed, period)[0].statement()
+  last: Part = partial.parts[1]
+  pays = last.tier?.percent_of_fee else 0
+  Console.print("{partial.credit} of {partial.fee}")
+  Console.print("{last.span.seconds()} s of {last.plan} at {last.monthly_fee} pays {pays}")
+
   _ = uptime.accounts(built_by_hand("gold"), period) catch uptime.Problem(problem) {
     if problem is :unknown_plan(name, _) { Console.print("no plan {name}") }
     return
@@ -61,4 +71,10 @@ END
 cp "$library/examples/june.json" src/
 stet build --dev -o billing
 ./billing > out
-printf '\n20.00 for INC-9, from 10\nno plan gold\n' | cat "$library/examples/june.txt" - | diff - out
+cat "$library/examples/june.txt" - <<'END' | diff - out
+
+20.00 for INC-9, from 10
+22.10 of 88.40
+250 s of basic at 200.00 pays 25.00000
+no plan gold
+END
