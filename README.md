@@ -20,7 +20,18 @@ The first prints [examples/june.txt](examples/june.txt), which begins:
     Incidents responsible
       MNT-1  40m0s
 
-`--json` prints one line for each customer. The exit code is 1 if the records are refused, and 2 for
+A customer whose contract covers none of the month gets no statement. If one joined, left, or changed
+plan or fee during it, theirs has the fee for what was covered, and each part of the month:
+
+      Fee           840.00
+      Credit        84.00
+    Contract
+      2026-06-10T00:00:00Z  504h0m0s  business  1200.00  below 99.9%, which pays 10%
+
+In JSON, that fee is `monthly_fee`, and a last field, `parts`, has each part's `start`, `seconds`,
+`plan`, full `monthly_fee`, and `tier` or null.
+
+`--json` prints one line for each statement. The exit code is 1 if the records are refused, and 2 for
 a wrong command line or a file that can't be read. Then no statement is printed. If the output is cut
 short, the code is 141 for a closed pipe, and 101 for anything else, such as a full disk.
 
@@ -33,9 +44,18 @@ They're one JSON object, as in [examples/june.json](examples/june.json), and may
 | `components` | Every component's name. |
 | `redundant_groups` | Optional. For each group's name, the components that stand in for each other. |
 | `plans` | For each plan's name, the `min_notice` that maintenance needs, the `monthly_allowance` of it, and `tiers`. Availability under a tier's `below` earns its `percent_of_fee`. |
-| `customers` | Each has an `id`, a `plan` and a `monthly_fee`. `depends_on` names the components and groups that they need, and they're down while any of those is. |
+| `customers` | Each has an `id`, a `plan` and a `monthly_fee`. `depends_on` names the components and groups that they need, and they're down while any of those is. They may have a `start`, an `end` and `changes`. |
 | `outages` | Each has an `incident`, a `component`, a `start` and an `end`. List time down for maintenance here too. |
 | `notices` | Optional. Each has `components`, when it was `sent`, and its window's `start` and `end`. It may name the `incident` that it's for, and then announces only that one's outages. |
+
+A contract covers its `start` but not its `end`, and is open where one is absent or null. Each change
+has a time `at`, and one or more of `plan`, `monthly_fee` and `depends_on`. From that second on, these
+replace the earlier values, and the rest carry on. The start, the changes as listed and the end must
+be in strict time order.
+
+    {"id": "acme", "plan": "business", "monthly_fee": 1200.00, "depends_on": ["api", "db"],
+     "start": "2026-06-10T00:00:00Z",
+     "changes": [{"at": "2026-08-21T00:00:00Z", "monthly_fee": 1500.00}]}
 
 **Name the incident on each notice.** One that names none announces any outage of its components in
 its window, so an unrelated crash there is excused as maintenance, up to the allowance.
@@ -50,14 +70,16 @@ Add it to your own project with `stet add DIR provider/uptime`, where DIR is thi
 `provider` is a scope of your choice. Then write `import provider/uptime`, and for its other modules,
 `import provider/uptime/records`.
 
-`uptime.statements(records, month)` returns a `Statement` for each customer. Build the `Records`
-yourself, or read them with `records.from_json`. [examples/credits.stet](examples/credits.stet) is a
-whole program that does this:
+`uptime.statements(records, month)` returns a `Statement` for each customer whose contract covers
+any of the month. Its `parts` each have a `span`, a `plan`, a `monthly_fee` and a `tier`. Build the
+`Records` yourself, or read them with `records.from_json`.
+[examples/credits.stet](examples/credits.stet) is a whole program that does this:
 
     stet build examples/credits.stet -o tmp/credits && tmp/credits
 
 For a billing month that isn't a calendar month in UTC, call `uptime.accounts(records, period)` with
-a span of your own, and then each account's `statement()`.
+a span of your own, and then each account's `statement()`. That span then stands for the month
+throughout. A customer whose contract covers none of it has no account.
 
 ## Time and memory
 
@@ -68,6 +90,8 @@ Blame takes time for each incident and each separate stretch of downtime inside 
 0.6 s for a customer with 5,000 incidents open at once, over 20,000 stretches.
 Naming incidents on notices adds little memory. It adds little time too, unless there are hundreds of
 groups or notice periods to work out, and then a run takes about twice as long.
+50,000 customers, each with a dozen earlier changes, one in the month and 100 incidents, take 2.5 s
+and 225 MB.
 
 ## What's proved
 
@@ -78,24 +102,34 @@ From the records to an account:
 
 - Records are accepted exactly when no component or customer is declared twice, no group has a
   component's name, every name refers to something of the right kind, no list of names repeats one,
-  every customer depends on something, and every group and plan has a name.
-- A customer's account has their id, fee and plan, and just the components and groups that they
-  depend on. Each component has all the outages and notices that name it and reach into the
+  every customer always depends on something, every group and plan has a name, every change gives
+  a value, and each contract's times are strictly increasing.
+- A customer has one account if their contract covers any of the period, and otherwise none. It has
+  their id and just the covered seconds, each with the fee, plan, components and groups that are in
+  force then. Each component has all the outages and notices that name it and reach into the
   period, and no others.
 - A month runs from midnight UTC on its first day to midnight after its last, so no second falls
   between two months or into both.
 
 From an account to a statement:
 
-- Their downtime is the number of seconds in which something that they need was down, less what's
-  excused. Each second counts once, and a redundant group is down only while all its members are.
+- Their downtime is the number of covered seconds in which something that they then needed was down,
+  less what's excused. Each second counts once, and a redundant group is down only while all its
+  members are.
 - A second is excused only if every outage that had them down was inside a window that was announced
-  in time, for its component, by a notice that names its incident or names none. The earliest such
-  seconds are excused, up to the allowance and no further.
+  in time for the plan then in force, for its component, by a notice that names its incident or names
+  none. Such a second is excused exactly if the month's total so far is under that plan's allowance.
+  So however often they change, the total is never more than the largest allowance that they had.
+- Outages outside their contract, or of what they didn't then depend on, don't alter their statement.
+  Nor does adding a change that only restates their terms, even with `depends_on` in another order.
 - Naming the incident on notices that named none never makes their downtime or their credit smaller.
-- Availability is the share of the period that wasn't downtime, rounded down. The tier is the one
-  that pays most, of those that the exact share is below.
-- The credit is that tier's share of the fee, to the nearest cent. It's never more than the fee, it's
+- Each covered second is in exactly one part, which has that second's plan and fee, and no other
+  second is in any. The parts are in time order, and each differs from the next in plan or fee.
+- Availability is the share of the covered time that wasn't downtime, rounded down. A part's tier is
+  the one that pays most, of those on its plan that the exact share is below, and the statement's is
+  the best of the parts'. Of two that pay the same, it's the lower.
+- The fee is the sum of the parts' shares, and the credit is the sum of what their tiers pay of them.
+  Each is rounded once, with half a cent going up. The credit is never more than the fee, it's
   nothing for a customer who was never down, and more downtime never makes it smaller.
 - An incident is named exactly if it answers for some counted downtime, as NOTES.md defines that,
   and with the number of seconds that it answers for. Each is named once, longest first and then by
@@ -103,11 +137,11 @@ From an account to a statement:
 
 From a statement to the output:
 
-- Apart from `--help`, if the command exits with 0, it has printed each customer's statement once,
+- Apart from `--help`, if the command exits with 0, it has printed each account's statement once,
   in order, for the month and in the format that were asked for. It exits with 1 only for records
   that the library refuses, and has then printed no statement.
-- A line of JSON reads back as the statement's own figures, tier, incidents and timeline. What the
-  text report makes of a statement is only tested.
+- A line of JSON reads back as the statement's own figures, tier, incidents and timeline, and its
+  parts unless its one part is the whole month. What the text report makes of it is only tested.
 - In the command, no sum overflows and no index is out of range.
 
 ## What's checked at run time
@@ -124,9 +158,10 @@ These are only tested: reading the command line and the file that it names, turn
 the wording of refusals, and which exit code a failure gets.
 
 model.tests has a model that looks at each tick of time in turn. A tick is from a second to a day
-long, at either end of a month in the years 1 to 9998, and fees and tiers are generated too. The
-library's statements are compared with it, and so is all that the command prints, as text and as
-JSON. The model has four components, three incidents and up to three customers, so test/large.sh
-runs 20,000 customers and 86,000 outages through the built command. test/growth.py checks that
-records which change no statement add little time, as does naming incidents on notices, and
-test/caller.sh uses the library from another project.
+long, at either end of a month in the years 1 to 9998, and fees, tiers and contracts that start, end
+and change are generated too. The library's statements are compared with it, and so is all that the
+command prints, as text and as JSON. The model has four components, three incidents and up to three
+customers, so test/large.sh runs 20,000 customers and 86,000 outages through the built command, and
+test/changes.py 50,000 customers with 13 changes each. test/growth.py checks that records which
+change no statement add little time, as does naming incidents on notices, and test/caller.sh uses
+the library from another project.
