@@ -96,9 +96,6 @@ pub fn Account.statement(self) -> Statement {
   }
 
   prove if downtime_seconds == 0 { availability == 100 }
-  prove every part in all {
-    if part.tier is some(earned) { availability < earned.below }
-  }
 
   proof parts.best_is_best_of_all_plans(all, @contract, availability)
   Statement {

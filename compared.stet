@@ -149,8 +149,6 @@ proof fn agree_in_second(
   claim incidents.answers_for(incident, a, lost, second)
     == incidents.answers_for(incident, b, lost, second)
 
-  phases.leave_no_gap(a, second)
-  phases.leave_no_gap(b, second)
   if a.find_where(x => x.span.has(second)) is some(i)
       and b.find_where(y => y.span.has(second)) is some(j) {
     phases.one_phase_decides(a, i, second, so_far)

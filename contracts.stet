@@ -124,16 +124,11 @@ pub fn stretches(customer: Customer, period: Period) -> List<Stretch> {
   }
 
   var found = List<Stretch>()
-  spec whole = left
   spec changes = customer.listed_changes()
   for done, change in customer.changes else [] {
-    invariant whole.start <= left.start and left.end == whole.end
-    invariant are_unbroken(found) and every stretch in found { stretch.span.end <= left.start }
     invariant if found.last() is some(last) { last.span.end == left.start }
-    invariant every at: Int {
-      (any stretch in found { stretch.span.has(at) }) == (whole.start <= at < left.start)
-    }
 
+    // What's been found is final, and `terms` hold for what's left until a later change.
     invariant every stretch in found {
       every at: Int {
         if stretch.span.has(at) { stretch.terms == terms_at(customer, at) }
@@ -185,14 +180,11 @@ pub proof fn restating_keeps_terms(customer: Customer, longer: Customer, added: 
 
   (short, long) = (customer.listed_changes(), longer.listed_changes())
   when = long[added].at.to_parts().0
-  prove identical(short[..added], long[..added])
   later_changes_wait(customer, short, added, when)
-  same_changes_give_same_terms(customer, longer, long[..added], at, at)
   if when <= at {
     same_changes_give_same_terms(customer, customer, long[..added], at, when)
   }
 
-  prove identical(long[..added + 1][..added], long[..added])
   terms_stay_alike(customer, longer, short, long, added, at)
 }
 

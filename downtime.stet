@@ -541,12 +541,6 @@ pub proof fn earliest_is_excused(
 
   spec rest = range_list(second, period.end)
   spans.each_second_counts_once(own.excused, period)
-  prove total_seconds(own.excused.spans)
-    == before.count(t => own.excused.has(t)) + rest.count(t => own.excused.has(t))
-  prove excused_seconds(groups, period, allowance) == min(
-    allowance,
-    before.count(t => is_maintenance(groups, t)) + rest.count(t => is_maintenance(groups, t)),
-  )
   prove rest[0] == second
   if own.excused.has(second) {
     count_same(before, t => own.excused.has(t), t => is_maintenance(groups, t))
@@ -554,7 +548,6 @@ pub proof fn earliest_is_excused(
   } else if is_maintenance(groups, second) {
     prove rest.count(t => own.excused.has(t)) == 0
     prove rest.count(t => is_maintenance(groups, t)) > 0
-    prove before.count(t => own.excused.has(t)) <= before.count(t => is_maintenance(groups, t))
   }
 }
 
@@ -601,11 +594,6 @@ spec fn fare_alike(a: Component, b: Component, min_notice: Int, second: Int) -> 
 proof fn like_components_fare_alike(a: Component, b: Component, min_notice: Int, second: Int) {
   require a.is_like(b, second)
   claim fare_alike(a, b, min_notice, second)
-
-  prove every incident: Text {
-    is_announced(a.notices, min_notice, incident, second)
-      == is_announced(b.notices, min_notice, incident, second)
-  }
 
   prove every outage in a.outages {
     if outage.span.has(second) { has_down(b.outages, outage.incident, second) }

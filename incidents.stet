@@ -119,13 +119,7 @@ fn blame_groups(
         or (period.has(second) and answers_in(incident, groups, lost, second)))
   }
 
-  for at, group in groups {
-    invariant every incident: Text, second: Int {
-      is_blamed(by_incident, incident, second)
-        == (is_blamed(old by_incident, incident, second)
-          or (period.has(second) and answers_in(incident, groups[..at], lost, second)))
-    }
-
+  for group in groups {
     charged = Frozen.of(charged_to(group, period, lost))
     blame_batches(edit by_incident, group.batches, charged)
     spec before = by_incident
@@ -263,11 +257,6 @@ pub proof fn some_cause_is_named(contract: [Phase], lost: Downtime, named: [Caus
 
   some_incident_answers(contract, lost, second)
   prove any cause in named { answers_for(cause.incident, contract, lost, second) }
-  prove every incident: Text {
-    if answers_for(incident, contract, lost, second) {
-      phases.is_hit_by(contract, incident, second)
-    }
-  }
 }
 
 proof fn some_incident_answers(contract: [Phase], lost: Downtime, second: Int) {
@@ -361,6 +350,4 @@ proof fn is_named_too(a: [Phase], b: [Phase], lost: Downtime, other: [Cause], ca
     t => answers_for(cause.incident, a, lost, t),
     t => answers_for(cause.incident, b, lost, t),
   )
-  prove any second in seconds { answers_for(cause.incident, b, lost, second) }
-  prove any named in other { named.incident == cause.incident }
 }

@@ -310,9 +310,7 @@ pub proof fn same_terms_have_same_prices(
   claim parts.have_same_prices(one.contract, other.contract)
 
   (x, y) = (phases.extent(one.contract), phases.extent(other.contract))
-  prove every at: Int { x.has(at) == y.has(at) }
   prove x.has(x.start) and x.has(x.end - 1) and y.has(y.start) and y.has(y.end - 1)
-  prove x == y
   prove every p in one.contract {
     every q in other.contract {
       if p.span.reaches_into(q.span) {
@@ -325,7 +323,6 @@ pub proof fn same_terms_have_same_prices(
     at = max(p.span.start, q.span.start)
     prove is_phase_of(p, terms_at(a, at), first, one.period)
     prove is_phase_of(q, terms_at(b, at), second, one.period)
-    prove one.period.has(at)
   }
 }
 
@@ -385,7 +382,6 @@ proof fn account_agrees(
       and so_far < plan.monthly_allowance.seconds)
 
   if one.contract.find_where(phase => phase.span.has(second)) is some(at) {
-    phases.one_phase_decides(one.contract, at, second, so_far)
     phase_agrees(one.contract[at], customer, supplied, one.period, second)
   }
 }

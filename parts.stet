@@ -191,7 +191,7 @@ pub proof fn more_downtime_never_pays_less(
 }
 
 // A part has the plan, the fee and the tier that are due in each of its seconds.
-pub proof fn has_phase(all: [Part], contract: [Phase], achieved: Percent, part: Part, second: Int) {
+proof fn has_phase(all: [Part], contract: [Phase], achieved: Percent, part: Part, second: Int) {
   require divide(all, contract, achieved), are_unbroken(contract), phases.agree_on_tiers(contract)
   require all.has(part), part.span.has(second)
   claim any phase in contract {
@@ -201,20 +201,11 @@ pub proof fn has_phase(all: [Part], contract: [Phase], achieved: Percent, part: 
   }
 
   phases.leave_no_gap(contract, second)
-  if contract.first_where(phase => phase.span.has(second)) is some(phase) {
-    prove part.holds(phase)
-  }
 }
 
 pub proof fn best_is_best_of_all_plans(all: [Part], contract: [Phase], achieved: Percent) {
   require divide(all, contract, achieved), phases.agree_on_tiers(contract)
   claim is_best(best_tier(all, achieved), contract, achieved)
-
-  prove every phase in contract {
-    any part in all { credit.is_best(part.tier, phase.plan.tiers, achieved) }
-  }
-
-  prove any phase in contract { credit.is_best(all[0].tier, phase.plan.tiers, achieved) }
 }
 
 pub proof fn each_second_has_one(all: [Part], second: Int) {
@@ -303,10 +294,11 @@ proof fn line_up(a: [Part], b: [Part], count: Int) {
 
   if count > 1 { line_up(a, b, count - 1) }
   (x, y) = (a[count - 1], b[count - 1])
-  prove x.span.start == y.span.start
 
   // If one ended first, the part after it would have the same plan and fee.
   prove if x.span.end < y.span.end { count < a.size and a[count].span.reaches_into(y.span) }
+
+  // The same goes for the other.
   prove if y.span.end < x.span.end { count < b.size and x.span.reaches_into(b[count].span) }
 }
 

@@ -133,7 +133,6 @@ pub fn assess(phases: [Phase]) -> Downtime {
   var so_far = 0
   for at, phase in phases {
     invariant so_far == excused_seconds(phases, start, reached(phases, at))
-    invariant 0 <= so_far <= reached(phases, at) - start
     invariant any one in phases { so_far <= one.plan.allowance }
     invariant every second: Int {
       covers(unplanned, second) == (second < reached(phases, at) and has_failure(phases, second))
@@ -217,7 +216,6 @@ proof fn continues_the_month(phases: [Phase], at: Int, left: SecondCount, own: D
       and own.over_allowance.has(second) == (span.has(second) and is_over(phases, start, second))
   } by {
     if span.has(second) {
-      one_phase_decides(phases, at, second, excused_seconds(phases, start, second))
       total_grows(phases, at, left, second)
       downtime.earliest_is_excused(groups, span, left, own, second)
     }
@@ -243,10 +241,7 @@ proof fn total_grows(phases: [Phase], at: Int, left: Int, to: Int) {
 
   decreases to - from
 
-  if to > from {
-    total_grows(phases, at, left, to - 1)
-    one_phase_decides(phases, at, to - 1, excused_seconds(phases, phases[0].span.start, to - 1))
-  }
+  if to > from { total_grows(phases, at, left, to - 1) }
 }
 
 proof fn adds_up(phases: [Phase], covered: Period, timeline: Downtime) {
@@ -274,7 +269,6 @@ proof fn adds_up(phases: [Phase], covered: Period, timeline: Downtime) {
   spans.each_second_counts_once(timeline.excused, covered)
   spans.each_second_counts_once(timeline.over_allowance, covered)
   total_is_count(phases, covered.start, covered.end)
-  count_same(seconds, t => timeline.excused.has(t), t => is_excused(phases, covered.start, t))
   downtime.counts_add(
     seconds,
     t => timeline.counts(t),

@@ -225,8 +225,6 @@ pub proof fn same_seconds_have_same_spans(a: SpanSet, b: SpanSet) {
 
   prove every span in a.spans { b.spans.has(span) } by { has_span_too(a, b, span) }
   prove every span in b.spans { a.spans.has(span) } by { has_span_too(b, a, span) }
-
-  same_members_sorted(a.spans, b.spans, (x, y) => x.start < y.start)
 }
 
 proof fn has_span_too(a: SpanSet, b: SpanSet, span: Span) {
@@ -237,6 +235,5 @@ proof fn has_span_too(a: SpanSet, b: SpanSet, span: Span) {
 
   if b.spans.first_where(other => other.has(span.start)) is some(other) {
     prove not b.has(other.start - 1) and not b.has(other.end)
-    prove other == span
   }
 }

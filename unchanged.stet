@@ -99,7 +99,6 @@ proof fn nothing_else_matters(
       }
     }
   } by {
-    prove before.period.has(second) and a.covers(second)
     phases_are_alike(x, y, a, terms_at(b, second), first, other, before.period, second)
   }
 
@@ -141,11 +140,6 @@ proof fn phases_are_alike(
   prove every i, need in own.depends_on {
     terms.depends_on.has(need)
       and any group in y.groups { compared.groups_agree(x.groups[i], group, second) }
-  }
-
-  prove every j, need in terms.depends_on {
-    own.depends_on.has(need)
-      and any group in x.groups { compared.groups_agree(group, y.groups[j], second) }
   }
 }
 
@@ -190,12 +184,4 @@ proof fn components_are_alike(
     identical(first.notices, other.notices),
     is_hit_alike(name, first, other, second)
   claim x.is_like(y, second)
-
-  prove every incident: Text {
-    downtime.has_down(x.outages, incident, second) == is_hit(name, incident, first, second)
-  }
-
-  prove every incident: Text {
-    downtime.has_down(y.outages, incident, second) == is_hit(name, incident, other, second)
-  }
 }

@@ -69,7 +69,6 @@ pub fn statements(supplied: Records, month: time.YearMonth) -> List<Statement> f
   var all = List<Statement>()
   for at, one in found {
     invariant all.size == at and every i in 0..at { identical(all[i], found[i].statement()) }
-    invariant every i in 0..at { linked.is_fair(all[i].timeline, period, served[i], supplied) }
 
     statement = one.statement()
     proof linked.timeline_is_fair(statement.timeline, period, one, served[at], supplied)
@@ -111,7 +110,6 @@ pub fn accounts(supplied: Records, period: Period) -> List<Account> fails Proble
   var groups = Groups()
   var seen = Set<Text>(), found = List<Account>()
   for at, customer in supplied.customers {
-    invariant are_groups_of(groups, supplied, period)
     invariant every id: Text {
       seen.has(id) == any done in supplied.customers[..at] { done.id == id }
     }
@@ -119,8 +117,6 @@ pub fn accounts(supplied: Records, period: Period) -> List<Account> fails Proble
     invariant every j in 0..at {
       every i in 0..j { supplied.customers[i].id != supplied.customers[j].id }
     }
-
-    invariant every i in 0..at { supplied.can_serve(supplied.customers[i]) }
 
     // The accounts are in their customers' order.
     invariant found.size == linked.served(supplied.customers[..at], period).size
@@ -239,7 +235,6 @@ fn account_of(
   stretches = contracts.stretches(customer, period)
   if stretches.is_empty() { return none }
   spec (first, last) = (stretches[0].span, stretches[stretches.size - 1].span)
-  prove first.has(first.start) and last.has(last.end - 1)
   prove period.has(first.start) and customer.covers(first.start) and period.has(last.end - 1)
   var contract = List<Phase>()
   for at, stretch in stretches {
