@@ -20,8 +20,8 @@ The first prints [examples/june.txt](examples/june.txt), which begins:
     Incidents responsible
       MNT-1  40m0s
 
-A customer whose contract covers none of the month gets no statement. If one joined, left, or changed
-plan or fee during it, theirs has the fee for what was covered, and each part of the month:
+A customer whose contract covers none of the month gets no statement. If one joined, left, or
+changed plan or fee during it, theirs has the fee for what was covered, and each part of the month:
 
       Fee           840.00
       Credit        84.00
@@ -31,9 +31,9 @@ plan or fee during it, theirs has the fee for what was covered, and each part of
 In JSON, that fee is `monthly_fee`, and a last field, `parts`, has each part's `start`, `seconds`,
 `plan`, full `monthly_fee`, and `tier` or null.
 
-`--json` prints one line for each statement. The exit code is 1 if the records are refused, and 2 for
-a wrong command line or a file that can't be read. Then no statement is printed. If the output is cut
-short, the code is 141 for a closed pipe, and 101 for anything else, such as a full disk.
+`--json` prints one line for each statement. The exit code is 1 if the records are refused, and 2
+for a wrong command line or a file that can't be read. Then no statement is printed. If the output
+is cut short, the code is 141 for a closed pipe, and 101 for anything else, such as a full disk.
 
 ## The records
 
@@ -48,10 +48,10 @@ They're one JSON object, as in [examples/june.json](examples/june.json), and may
 | `outages` | Each has an `incident`, a `component`, a `start` and an `end`. List time down for maintenance here too. |
 | `notices` | Optional. Each has `components`, when it was `sent`, and its window's `start` and `end`. It may name the `incident` that it's for, and then announces only that one's outages. |
 
-A contract covers its `start` but not its `end`, and is open where one is absent or null. Each change
-has a time `at`, and one or more of `plan`, `monthly_fee` and `depends_on`. From that second on, these
-replace the earlier values, and the rest carry on. The start, the changes as listed and the end must
-be in strict time order.
+A contract covers its `start` but not its `end`, and is open where one is absent or null. Each
+change has a time `at`, and one or more of `plan`, `monthly_fee` and `depends_on`. From that second
+on, these replace the earlier values, and the rest carry on. The start, the changes as listed and
+the end must be in strict time order.
 
     {"id": "acme", "plan": "business", "monthly_fee": 1200.00, "depends_on": ["api", "db"],
      "start": "2026-06-10T00:00:00Z",
@@ -117,19 +117,21 @@ From an account to a statement:
   less what's excused. Each second counts once, and a redundant group is down only while all its
   members are.
 - A second is excused only if every outage that had them down was inside a window that was announced
-  in time for the plan then in force, for its component, by a notice that names its incident or names
-  none. Such a second is excused exactly if the month's total so far is under that plan's allowance.
-  So however often they change, the total is never more than the largest allowance that they had.
-- Outages outside their contract, or of what they didn't then depend on, don't alter their statement.
-  Nor does adding a change that only restates their terms, even with `depends_on` in another order.
+  in time for the plan then in force, for its component, by a notice that names its incident or
+  names none. Such a second is excused exactly if the month's total so far is under that plan's
+  allowance. So however often they change, the total is never more than the largest allowance that
+  they had.
+- Outages outside their contract, or of what they didn't then depend on, don't alter their
+  statement. Nor does adding a change that only restates their terms, even with `depends_on` in
+  another order.
 - Naming the incident on notices that named none never makes their downtime or their credit smaller.
 - Each covered second is in exactly one part, which has that second's plan and fee, and no other
   second is in any. The parts are in time order, and each differs from the next in plan or fee.
 - Availability is the share of the covered time that wasn't downtime, rounded down. A part's tier is
   the one that pays most, of those on its plan that the exact share is below, and the statement's is
   the best of the parts'. Of two that pay the same, it's the lower.
-- The fee is the sum of the parts' shares, and the credit is the sum of what their tiers pay of them.
-  Each is rounded once, with half a cent going up. The credit is never more than the fee, it's
+- The fee is the sum of the parts' shares, and the credit is the sum of what their tiers pay of
+  them. Each is rounded once, with half a cent going up. The credit is never more than the fee, it's
   nothing for a customer who was never down, and more downtime never makes it smaller.
 - An incident is named exactly if it answers for some counted downtime, as NOTES.md defines that,
   and with the number of seconds that it answers for. Each is named once, longest first and then by
