@@ -2,7 +2,11 @@
 
 ## Open questions about the spec
 
-None.
+How early must an extension be sent? Its ticket doesn't say, and read alone would excuse an overrun
+that's announced during the work, or afterwards. Rule 3 forbids that. So an extension needs the
+plan's notice, measured as a notice's is, to the window's start. A late one is accepted, and excuses
+nothing. It could be measured to the end that it replaces instead, which would excuse more, above
+all in long windows. For now, a provider gets that by sending a separate notice for the added time.
 
 ## Rules that must always hold
 
@@ -25,15 +29,23 @@ None.
 11. Adding a change that only restates my terms never alters my statement, and no change gives me a
     fresh allowance.
 12. Each covered second is in exactly one part.
+13. Adding an extension never makes my downtime or my credit larger.
+14. An extension changes nothing in my timeline before the end that it replaces.
 
 ## Other rules
 
 - A customer gets one statement for the month, or none if their contract covers no second of it.
-  Its timeline and incidents are for the whole month, and a change alone splits no entry.
+  Its timeline and incidents are for the whole month, and a change or an extension alone splits no
+  entry.
 - Each second is judged by the dependencies and the notice period in force then. A notice that was
   sent before the contract or the change still counts.
 - Notice is measured to the start of the window, and a late notice excuses nothing. One that's sent
   exactly the notice period before is in time. A notice covers only the components that it names.
+- An extension carries its notice's window on to a new end, even in a later month, with the same
+  start, components and incident. The added time draws on the same allowance as any other.
+- An extension is in time if it was sent at least the notice period before the window's start. A
+  late one adds nothing, and takes nothing from the notice or the extensions before it. None makes a
+  late notice count.
 - A notice that names an incident announces only that incident's outages, and one that names none
   (or gives null) announces any. One whose incident has no outage is accepted, and excuses nothing.
 - Each notice stands alone: an outage is announced in a second if any one notice announces it then.
@@ -70,6 +82,9 @@ None.
 - They're refused too, in any month and naming the customer, if `start`, each `at` as listed and
   `end` aren't strictly increasing, or if a change gives no value. A change's values are checked as
   the customer's own are, whether or not they're in force in the month.
+- They're refused too, in any month and naming the notice by its position, if an extension's `end`
+  isn't later than the end before it, or it was `sent` earlier than the notice or the extension
+  before it. The same `sent` is allowed.
 - A refusal for a repeated name in a list gives the name, and the group, customer or notice that has
   it. One for a customer who depends on nothing says which.
 - Names are compared exactly, and a group can't contain a group.
