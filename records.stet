@@ -43,8 +43,17 @@ pub data Outage { incident: Name, component: Name, start: Time, end: Time }
   where start <= end, "ends before it starts"
 
 // With an `incident`, it announces only that one's outages. With none, it announces any.
-pub data Notice { components: Names, sent: Time, start: Time, end: Time, incident: Name? = none }
-  where start <= end, "ends before it starts"
+pub data Notice {
+  components: Names,
+  sent: Time,
+  start: Time,
+  end: Time,
+  incident: Name? = none,
+  extensions: List<Extension>? = none,
+} where start <= end, "ends before it starts"
+
+// Carries a notice's window on to a later `end`. It needs as much notice as the window itself.
+pub data Extension { sent: Time, end: Time }
 
 pub type Name = Text where not it.is_empty(), "can't be empty"
 pub type Names = List<Name> where not it.is_empty(), "needs at least one component"
@@ -105,13 +114,27 @@ pub spec fn Customer.is_in_order(self) -> Bool {
     }
 }
 
+pub spec fn Notice.listed_extensions(self) -> [Extension] { @extensions else [] }
+
+// Each extension ends later than all that came before it, and was sent no earlier.
+pub spec fn Notice.is_in_order(self) -> Bool {
+  all = @listed_extensions()
+  (every one in all { is_before(@end, one.end) and not is_before(one.sent, @sent) })
+    and every j in 0..all.size {
+      every i in 0..j {
+        is_before(all[i].end, all[j].end) and not is_before(all[j].sent, all[i].sent)
+      }
+    }
+}
+
 pub spec fn has_no_repeats(names: [Name]) -> Bool {
   every j in 0..names.size { not names[..j].has(names[j]) }
 }
 
 spec fn are_needs(names: [Name]) -> Bool { names.size > 0 and has_no_repeats(names) }
 
-// No list repeats a name, customers always need something, and every group and plan has a name.
+// No list repeats a name, customers always need something, every group and plan has a name, and
+// every notice's extensions are in order.
 pub spec fn Records.has_no_slips(self) -> Bool {
   (every name, members in @redundant_groups { name != "" and has_no_repeats(members) })
     and not @plans.has("")
@@ -120,7 +143,7 @@ pub spec fn Records.has_no_slips(self) -> Bool {
         if change.depends_on is some(names) { are_needs(names) }
       }
     })
-    and every notice in @notices { has_no_repeats(notice.components) }
+    and every notice in @notices { has_no_repeats(notice.components) and notice.is_in_order() }
 }
 
 // No component is declared twice, and outages and notices name only those that are declared.

@@ -11,7 +11,7 @@ import ./linked {
   is_component, is_group,
 }
 import ./phases { Phase, Plan }
-import ./records { Customer, Name, Names, Records, Time, has_no_repeats, lists }
+import ./records { Customer, Extension, Name, Names, Records, Time, has_no_repeats, lists }
 import ./spans { Period, Span }
 
 // Names or times that don't fit together. They're refused, since a slip in one would hide downtime.
@@ -27,6 +27,8 @@ pub type Problem =
   | unnamed_plan
   | out_of_order(customer: Text)
   | empty_change(customer: Text)
+  | extension_not_later(place: Text)
+  | extension_sent_earlier(place: Text)
 
 pub Problem is Shown {
   fn text(self) -> Text {
@@ -42,6 +44,8 @@ pub Problem is Shown {
       :unnamed_plan => "a plan has an empty name"
       :out_of_order(id) => "customer {id}: start, changes and end must be in strict time order"
       :empty_change(id) => "customer {id}: a change must give a plan, monthly_fee or depends_on"
+      :extension_not_later(place) => "{place}: must end later than the end that it replaces"
+      :extension_sent_earlier(place) => "{place}: sent before the notice or an earlier extension"
     }
   }
 }
@@ -135,7 +139,8 @@ pub fn accounts(supplied: Records, period: Period) -> List<Account> fails Proble
   found
 }
 
-// A repeated name or an empty list most likely stands where another name was meant.
+// A repeated name or an empty list most likely stands where another name was meant, and an
+// extension that's out of order where another time was.
 fn refuse_slips(supplied: Records) {
   claim succeeds == supplied.has_no_slips()
 
@@ -156,6 +161,25 @@ fn refuse_slips(supplied: Records) {
     if first_repeat(notice.components) is some(name) {
       fail Problem.listed_twice(name, "notices[{at}]")
     }
+
+    refuse_slip_in_extensions(notice, at)
+  }
+}
+
+fn refuse_slip_in_extensions(notice: records.Notice, position: Int) {
+  claim succeeds == notice.is_in_order()
+
+  var last = Extension { sent: notice.sent, end: notice.end }
+  for at, next in notice.extensions else [] {
+    if second(next.end) <= second(last.end) {
+      fail Problem.extension_not_later("notices[{position}].extensions[{at}]")
+    }
+
+    if second(next.sent) < second(last.sent) {
+      fail Problem.extension_sent_earlier("notices[{position}].extensions[{at}]")
+    }
+
+    last = next
   }
 }
 
