@@ -1,7 +1,9 @@
 // Notices that are extended, in the example's records. The allowance is 4h there, and MNT-1 lasts
 // until 04:30. Times are in 2026, in UTC.
 import time
-import ./records { Extension, Length, Records, Time }
+import ./account { Statement }
+import ./records { Extension, Length, Notice, Outage, Records, Time }
+import ./report
 import ./uptime
 
 const example: [u8] = embed "examples/june.json"
@@ -33,6 +35,145 @@ fn field(extensions: List<Extension>) -> Text {
 fn refusal(fields: Str, number: time.Month) -> Text {
   _ = uptime.statements(example_with(fields), month(number)) catch e { return "{e}" }
   "accepted"
+}
+
+fn extended(extensions: List<Extension>) -> Records { example_with(field(extensions)) }
+
+fn acme(supplied: Records) -> Statement { uptime.statements(supplied, month(6))[0] }
+
+fn birch(supplied: Records, number: time.Month) -> Statement {
+  uptime.statements(supplied, month(number))[1]
+}
+
+fn Statement.summary(self) -> Text {
+  causes = @incidents.map(cause => "{cause.incident}={cause.seconds}")
+  "down {@downtime_seconds}, excused {@excused_seconds}, credit {@credit}: {causes.join(" ")}"
+}
+
+// The timeline's entries for 14 June.
+fn Statement.that_day(self) -> List<Text> {
+  report.as_text(self, month(6))
+    .lines()
+    .filter_map(
+      line => line.strip_prefix("  2026-06-14T").map(rest => rest.words().list().join(" "))
+    )
+}
+
+// acme's failures on 3 June, which no notice touches.
+const failures = "INC-1=1200 INC-2=1200 INC-3=900"
+
+test "extensions may be absent, null or empty" {
+  found = acme(example_with(each("", `"extensions": null, `, `"extensions": [], `)))
+  expect found.summary() == "down 5400, excused 5400, credit 120.00: MNT-1=3600 {failures}"
+  expect found.availability == 99.79166
+}
+
+test "an extension carries the window on, in one entry" {
+  supplied =
+    extended([Extension { sent: each(on("06-09"), on("06-08", "12:00:00")), end: at("05:00") }])
+  found = acme(supplied)
+  expect found.summary() == "down 1800, excused 9000, credit 0.00: {failures}"
+  expect found.availability == 99.93055
+  expect found.that_day() == ["02:00:00Z 2h30m0s maintenance, excused"]
+  expect report.as_json(birch(supplied, 6), month(6))
+    == report.as_json(birch(example_with(""), 6), month(6))
+}
+
+test "work that overruns an extension is downtime" {
+  found = acme(extended([extension("06-09", "04:00")]))
+  expect found.summary() == "down 3600, excused 7200, credit 120.00: MNT-1=1800 {failures}"
+  expect found.that_day() == ["02:00:00Z 2h0m0s maintenance, excused", "04:00:00Z 30m0s down"]
+}
+
+test "a notice may be extended again" {
+  found = acme(extended([extension("06-09", "04:00"), extension("06-10", "04:20")]))
+  expect found.summary() == "down 2400, excused 8400, credit 0.00: {failures} MNT-1=600"
+  expect found.that_day() == ["02:00:00Z 2h20m0s maintenance, excused", "04:20:00Z 10m0s down"]
+}
+
+test "the added time draws on the same allowance" {
+  var supplied = extended([extension("06-09", "05:00")])
+  supplied.plans["business"].monthly_allowance = Length { seconds: 2 * 3600 }
+  found = acme(supplied)
+  expect found.summary() == "down 3600, excused 7200, credit 120.00: MNT-1=1800 {failures}"
+  expect found.that_day()
+    == ["02:00:00Z 2h0m0s maintenance, excused", "04:00:00Z 30m0s maintenance, over the allowance"]
+}
+
+test "an extension announces only the incident that its notice names" {
+  var supplied = extended([extension("06-09", "05:00")])
+  supplied.notices[0].incident = "MNT-1"
+  supplied.outages.push(Outage {
+    incident: "INC-4",
+    component: "api",
+    start: at("04:00"),
+    end: at("04:20"),
+  })
+
+  found = acme(supplied)
+  expect found.summary()
+    == "down 3000, excused 7800, credit 120.00: INC-1=1200 INC-2=1200 INC-4=1200 INC-3=900"
+  expect found.that_day() == [
+    "02:00:00Z 2h0m0s maintenance, excused",
+    "04:00:00Z 20m0s down",
+    "04:20:00Z 10m0s maintenance, excused",
+  ]
+}
+
+test "a notice may be extended into the next month" {
+  var supplied = example_with("")
+  start = on("06-30", "23:00:00")
+  supplied.outages.push(Outage {
+    incident: "MNT-3",
+    component: "search",
+    start,
+    end: on("07-01", "00:45:00"),
+  })
+
+  supplied.notices.push(Notice {
+    components: ["search"],
+    sent: on("06-20"),
+    start,
+    end: on("06-30", "23:30:00"),
+    extensions: [Extension { sent: on("06-22"), end: on("07-01", "00:30:00") }],
+  })
+
+  expect birch(supplied, 6).summary() == "down 1200, excused 3600, credit 0.00: MNT-2=1200"
+  expect birch(supplied, 7).summary() == "down 900, excused 1800, credit 0.00: MNT-3=900"
+  expect birch(supplied, 7).availability == 99.96639
+}
+
+test "an extension that's sent exactly the notice period before the window starts is in time" {
+  supplied = extended([Extension { sent: on("06-11", "02:00:00"), end: at("05:00") }])
+  expect acme(supplied).excused_seconds == 9000
+}
+
+test "a late extension changes nothing, whether it's sent before, during or after the work" {
+  sent = each(on("06-11", "02:00:01"), on("06-13"), at("03:00"), on("06-30"), on("12-31"))
+  expect report.as_json(acme(extended([Extension { sent, end: at("05:00") }])), month(6))
+    == report.as_json(acme(example_with("")), month(6))
+}
+
+test "a late extension leaves the earlier ones standing" {
+  found = acme(extended([extension("06-09", "04:00"), extension("06-14", "05:00")]))
+  expect found.that_day() == ["02:00:00Z 2h0m0s maintenance, excused", "04:00:00Z 30m0s down"]
+}
+
+test "no extension makes a late notice count" {
+  var supplied = example_with("")
+  sent = on("06-11", "02:30:00")
+  supplied.notices[0].sent = sent
+  supplied.notices[0].extensions = [Extension { sent, end: at("05:00") }]
+  expect acme(supplied).that_day() == ["02:00:00Z 2h30m0s down"]
+}
+
+test "each customer's own notice period decides whether an extension was in time" {
+  var supplied = extended([extension("06-13", "05:00")])
+  supplied.plans["basic"] = supplied.plans["business"]
+  supplied.plans["basic"].min_notice = Length { seconds: 24 * 3600 }
+  supplied.customers[1].plan = "basic"
+  supplied.customers[1].depends_on = ["api"]
+  expect uptime.statements(supplied, month(6)).map(one => one.excused_seconds) == [5400, 9000]
 }
 
 test "an extension must end later than the end before it, in any month" {

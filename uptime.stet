@@ -468,13 +468,7 @@ fn notices_by_component(
     invariant every name: Text { found.has(name) == declared.has(name) }
     invariant every name, notices in found { are_notices_of(notices, name, all[..at], period) }
 
-    notice = Notice {
-      sent: second(listed.sent),
-      window: span(listed.start, listed.end),
-      incident: listed.incident.map(name => Frozen.of(Text(name))),
-    }
-
-    is_wanted = notice.window.reaches_into(period)
+    wanted = announcements(listed, period)
     spec before = found
     for done, name in listed.components {
       invariant every key: Text { found.has(key) == declared.has(key) }
@@ -482,16 +476,29 @@ fn notices_by_component(
       invariant every key, notices in found {
         every one: Notice {
           notices.has(one)
-            == (before[key].has(one)
-              or (one == notice and is_wanted and lists(listed.components[..done], key)))
+            == (before[key].has(one) or (wanted.has(one) and lists(listed.components[..done], key)))
         }
       }
 
       edit notices = found.get(name) else fail Problem.unknown_component(name, "notices[{at}]")
-      if is_wanted { notices.push(notice) }
+      notices.extend(wanted)
     }
   }
 
+  found
+}
+
+// Each extension announces the window afresh, from its start to the new end. So it's judged by when
+// it was sent itself, and a late one takes nothing from what was announced before.
+fn announcements(listed: records.Notice, period: Period) -> List<Notice> {
+  incident = listed.incident.map(name => Frozen.of(Text(name)))
+  var found = List<Notice>()
+  found.push(Notice { sent: second(listed.sent), window: span(listed.start, listed.end), incident })
+  for one in listed.extensions else [] {
+    found.push(Notice { sent: second(one.sent), window: span(listed.start, one.end), incident })
+  }
+
+  found.retain(notice => notice.window.reaches_into(period))
   found
 }
 
