@@ -3,9 +3,10 @@
 // command prints with it too.
 import json
 import time
+import ./downtime { Downtime }
 import ./records
 import ./report
-import ./spans { SpanSet }
+import ./spans { Span, SpanSet }
 import ./uptime
 
 // Time is counted in ticks from an origin near one end of the month. There are few, so that things
@@ -39,7 +40,11 @@ data Notice {
   lead: Tick,
   start: Tick,
   length: Few,
+  drawn_extensions: List<Extension>,
 }
+
+// It's sent `delay` after its notice, and ends `extra` after the notice's own end.
+data Extension { delay: Few, extra: Few }
 
 data Need { part: Part, stand_ins: List<Part> }
 
@@ -140,6 +145,20 @@ fn Customer.covers(self, tick: Int) -> Bool {
   not (@start is some(start) and tick < start) and not (@end() is some(end) and tick >= end)
 }
 
+// Or if a notice's extensions are out of order.
+fn Notice.extensions(self) -> List<Extension> {
+  var all = @drawn_extensions.filter(one => one.extra > 0).sorted_by(one => one.extra)
+  all.dedup_by(one => one.extra)
+  delays = all.map(one => one.delay).sorted()
+  List.filled_by(all.size, at => Extension { delay: delays[at], extra: all[at].extra })
+}
+
+// Where the window ends, for a customer who needs this much notice.
+fn Notice.end(self, min_notice: Int) -> Int {
+  latest = @extensions().last_where(one => @lead - one.delay >= min_notice)
+  @start + @length + (latest?.extra else 0)
+}
+
 data Terms { plan: Int, fee: Cents, needs: List<Need> }
 
 fn World.terms(self, id: Int, tick: Int) -> Terms {
@@ -169,7 +188,7 @@ fn World.is_announced(self, outage: Outage, tick: Int, min_notice: Int) -> Bool 
   @notices.any(notice => {
     is_for_it = notice.incident is none or notice.incident == outage.incident
     is_named = is_for_it and notice.parts().has(outage.part)
-    is_named and notice.lead >= min_notice and notice.start <= tick < notice.start + notice.length
+    is_named and notice.lead >= min_notice and notice.start <= tick < notice.end(min_notice)
   })
 }
 
@@ -340,9 +359,14 @@ pub fn World.to_json(self) -> Text {
     """)
   notices = @notices.map(n => {
     incident = if n.incident is some(named) { "\"incident\": \"{named.name}\"," } else { "" }
+    listed = n.extensions().map(one => """
+      \{"sent": {@stamp(n.start - n.lead + one.delay)},
+        "end": {@stamp(n.start + n.length + one.extra)}}
+      """)
+    extensions = if listed.is_empty() { "" } else { "\"extensions\": [{listed.join(",")}]," }
     """
       \{"components": {names(n.parts())}, "sent": {@stamp(n.start - n.lead)}, {incident}
-        {@times(n.start, n.length)}}
+        {extensions} {@times(n.start, n.length)}}
       """
   })
 
@@ -553,6 +577,44 @@ test "naming a notice's incident never lowers downtime or a credit" (
     expect after.downtime_seconds >= before[at].downtime_seconds
     expect after.credit >= before[at].credit
   }
+}
+
+// The window is filled with work, and the extension may be added anywhere in the list.
+test "adding an extension raises no downtime or credit, and alters nothing earlier" (
+  world: World,
+  notice: Notice,
+  extension: Extension,
+  pick: Few,
+) {
+  all = Notice { ..notice, drawn_extensions: notice.drawn_extensions + [extension] }.extensions()
+  if all.is_empty() { return }
+  added = pick % all.size
+  replaced = notice.start + notice.length + if added == 0 { 0 } else { all[added - 1].extra }
+
+  var short = world
+  for start in [notice.start, min(notice.start + 8, 16)] {
+    incident = notice.incident else :i
+    short.outages.push(Outage { incident, part: notice.part, start, length: 8 })
+  }
+
+  var long = copy short
+  short.notices.push(Notice { ..notice, drawn_extensions: all[..added] + all[added + 1..] })
+  long.notices.push(Notice { ..notice, drawn_extensions: all })
+
+  month = time.YearMonth { year: world.year, month: world.month }
+  earlier = SpanSet.of([Span { start: world.second_of(-3), end: world.second_of(replaced) }])
+  before = uptime.statements(records.from_json(short.to_json()), month)
+  for at, after in uptime.statements(records.from_json(long.to_json()), month) {
+    expect after.downtime_seconds <= before[at].downtime_seconds
+    expect after.credit <= before[at].credit
+    expect entries_in(earlier, after.timeline) == entries_in(earlier, before[at].timeline)
+  }
+}
+
+fn entries_in(seconds: SpanSet, timeline: Downtime) -> List<List<(Int, Int)>> {
+  [timeline.unplanned, timeline.excused, timeline.over_allowance].map(
+    set => bounds(set.intersection(seconds))
+  )
 }
 
 // All that the library says about the first customer, if they get a statement.
