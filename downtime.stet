@@ -142,7 +142,7 @@ spec fn Notice.covers(self, min_notice: Int, second: Int) -> Bool {
   @sent + min_notice <= @window.start and @window.has(second)
 }
 
-spec fn is_announced(notices: [Notice], min_notice: Int, incident: Str, second: Int) -> Bool {
+pub spec fn is_announced(notices: [Notice], min_notice: Int, incident: Str, second: Int) -> Bool {
   any notice in notices {
     notice.covers(min_notice, second)
       and if notice.incident is some(named) { named.value == incident } else { true }
@@ -150,7 +150,7 @@ spec fn is_announced(notices: [Notice], min_notice: Int, incident: Str, second: 
 }
 
 // Some outage that has the component down wasn't announced.
-spec fn Component.has_failed(self, min_notice: Int, second: Int) -> Bool {
+pub spec fn Component.has_failed(self, min_notice: Int, second: Int) -> Bool {
   any outage in @outages {
     outage.span.has(second) and not is_announced(@notices, min_notice, outage.incident, second)
   }

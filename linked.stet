@@ -9,7 +9,7 @@ import ./downtime { Component, Downtime, Group, Members, Notice, Outage }
 import ./incidents
 import ./parts
 import ./phases { Phase, Plan }
-import ./records { Customer, Records, Time, lists }
+import ./records { Customer, Extension, Records, Time, lists }
 import ./spans { Period, Span }
 
 spec fn is_same_outage(outage: Outage, listed: records.Outage) -> Bool {
@@ -18,11 +18,11 @@ spec fn is_same_outage(outage: Outage, listed: records.Outage) -> Bool {
     and outage.span.end == listed.end.to_parts().0
 }
 
-spec fn is_same_notice(notice: Notice, listed: records.Notice) -> Bool {
+spec fn is_same_notice(notice: Notice, listed: records.Notice, version: Extension) -> Bool {
   notice.incident?.value == listed.incident
-    and notice.sent == listed.sent.to_parts().0
+    and notice.sent == version.sent.to_parts().0
     and notice.window.start == listed.start.to_parts().0
-    and notice.window.end == listed.end.to_parts().0
+    and notice.window.end == version.end.to_parts().0
 }
 
 spec fn is_during(start: Time, end: Time, period: Period) -> Bool {
@@ -50,6 +50,21 @@ pub spec fn are_outages_of(
     }
 }
 
+// Each version of the notice that reaches into the period is there.
+pub spec fn has_versions(notices: [Notice], listed: records.Notice, period: Period) -> Bool {
+  every version in listed.versions() {
+    if is_during(listed.start, version.end, period) {
+      any notice in notices { is_same_notice(notice, listed, version) }
+    }
+  }
+}
+
+pub spec fn is_version(notice: Notice, listed: records.Notice, period: Period) -> Bool {
+  any version in listed.versions() {
+    is_during(listed.start, version.end, period) and is_same_notice(notice, listed, version)
+  }
+}
+
 pub spec fn are_notices_of(
   notices: [Notice],
   name: Str,
@@ -57,17 +72,41 @@ pub spec fn are_notices_of(
   period: Period,
 ) -> Bool {
   (every listed in all {
-    if lists(listed.components, name) and is_during(listed.start, listed.end, period) {
-      any notice in notices { is_same_notice(notice, listed) }
-    }
+    if lists(listed.components, name) { has_versions(notices, listed, period) }
   })
     and every notice in notices {
       any listed in all {
-        lists(listed.components, name)
-          and is_during(listed.start, listed.end, period)
-          and is_same_notice(notice, listed)
+        lists(listed.components, name) and is_version(notice, listed, period)
       }
     }
+}
+
+pub proof fn notice_is_added(
+  before: [Notice],
+  after: [Notice],
+  added: [Notice],
+  name: Str,
+  all: [records.Notice],
+  at: Int,
+  period: Period,
+) {
+  require 0 <= at < all.size, are_notices_of(before, name, all[..at], period)
+  require has_versions(added, all[at], period),
+    every one in added { is_version(one, all[at], period) }
+  require every one: Notice {
+    after.has(one) == (before.has(one) or (added.has(one) and lists(all[at].components, name)))
+  }
+
+  claim are_notices_of(after, name, all[..at + 1], period)
+
+  prove every one in before { after.has(one) }
+  prove if lists(all[at].components, name) {
+    every one in added { after.has(one) }
+  }
+
+  prove every one in after {
+    before.has(one) or (added.has(one) and lists(all[at].components, name))
+  }
 }
 
 pub spec fn is_component(
@@ -176,6 +215,16 @@ spec fn is_out(name: Str, supplied: Records, second: Int) -> Bool {
   any listed in supplied.outages { has_out(listed, name, second) }
 }
 
+// The second is in the window as the notice or an extension gave it, and that was sent in time.
+spec fn is_in_window(listed: records.Notice, min_notice: Int, second: Int) -> Bool {
+  any version in listed.versions() {
+    version.sent.to_parts().0 + min_notice
+      <= listed.start.to_parts().0
+      <= second
+      < version.end.to_parts().0
+  }
+}
+
 // A notice that names an incident announces no other.
 spec fn announces(
   listed: records.Notice,
@@ -185,10 +234,7 @@ spec fn announces(
 ) -> Bool {
   lists(listed.components, outage.component)
     and (if listed.incident is some(named) { named == outage.incident } else { true })
-    and listed.sent.to_parts().0 + min_notice
-      <= listed.start.to_parts().0
-      <= second
-      < listed.end.to_parts().0
+    and is_in_window(listed, min_notice, second)
 }
 
 // Every outage that has the component down was announced.
@@ -248,6 +294,7 @@ pub spec fn names_more(exact: Records, vague: Records) -> Bool {
         and exact.notices[at].sent == notice.sent
         and exact.notices[at].start == notice.start
         and exact.notices[at].end == notice.end
+        and exact.notices[at].extensions == notice.extensions
         and (notice.incident is none or exact.notices[at].incident == notice.incident)
     }
 }
@@ -413,4 +460,30 @@ proof fn group_agrees(group: Group, names: [Text], supplied: Records, period: Pe
   claim group.is_down(second) == are_all_out(names, supplied, second)
   claim group.has_failed(second)
     == (group.is_down(second) and not are_all_announced(names, group.min_notice, supplied, second))
+
+  prove every at, name in names {
+    group.members[at].has_failed(group.min_notice, second)
+      != is_announced(name, group.min_notice, supplied, second)
+  } by {
+    component_agrees(group.members[at], name, group.min_notice, supplied, period, second)
+  }
+}
+
+proof fn component_agrees(
+  component: Component,
+  name: Str,
+  min_notice: Int,
+  supplied: Records,
+  period: Period,
+  second: Int,
+) {
+  require is_component(component, name, supplied, period), period.has(second)
+  claim component.has_failed(min_notice, second) != is_announced(name, min_notice, supplied, second)
+
+  prove every outage in supplied.outages {
+    if outage.component == name {
+      downtime.is_announced(component.notices, min_notice, outage.incident, second)
+        == any listed in supplied.notices { announces(listed, outage, min_notice, second) }
+    }
+  }
 }

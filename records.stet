@@ -116,6 +116,11 @@ pub spec fn Customer.is_in_order(self) -> Bool {
 
 pub spec fn Notice.listed_extensions(self) -> [Extension] { @extensions else [] }
 
+// Every end that's been given for the window, with when it was sent. The first is the notice's own.
+pub spec fn Notice.versions(self) -> [Extension] {
+  [Extension { sent: @sent, end: @end }] + @listed_extensions()
+}
+
 // Each extension ends later than all that came before it, and was sent no earlier.
 pub spec fn Notice.is_in_order(self) -> Bool {
   all = @listed_extensions()

@@ -327,6 +327,7 @@ fn plans_by_name(supplied: Records) -> Map<Text, Frozen<Plan>> {
 
 // All that a customer can depend on: each component alone, and each redundant group.
 fn members_by_name(supplied: Records, period: Period) -> Map<Text, Members> {
+  proved require every notice in supplied.notices { notice.is_in_order() }
   claim succeeds == (supplied.components_fit() and supplied.groups_fit())
   claim if succeeds { are_members_by_name(result, supplied, period) }
 
@@ -386,6 +387,7 @@ fn members_of(name: Str, member_names: Names, components: Map<Text, Frozen<Compo
 }
 
 fn components_by_name(supplied: Records, period: Period) -> Map<Text, Frozen<Component>> {
+  proved require every notice in supplied.notices { notice.is_in_order() }
   claim succeeds == supplied.components_fit()
   claim if succeeds {
     every name: Text { result.has(name) == lists(supplied.components, name) }
@@ -450,6 +452,7 @@ fn notices_by_component(
   declared: Set<Text>,
   period: Period,
 ) -> Map<Text, List<Notice>> {
+  proved require every listed in all { listed.is_in_order() }
   claim succeeds == every listed in all {
     every name in listed.components { declared.has(name) }
   }
@@ -483,6 +486,10 @@ fn notices_by_component(
       edit notices = found.get(name) else fail Problem.unknown_component(name, "notices[{at}]")
       notices.extend(wanted)
     }
+
+    prove every name, notices in found { are_notices_of(notices, name, all[..at + 1], period) } by {
+      linked.notice_is_added(before[name], notices, wanted, name, all, at, period)
+    }
   }
 
   found
@@ -491,6 +498,10 @@ fn notices_by_component(
 // Each extension announces the window afresh, from its start to the new end. So it's judged by when
 // it was sent itself, and a late one takes nothing from what was announced before.
 fn announcements(listed: records.Notice, period: Period) -> List<Notice> {
+  proved require listed.is_in_order()
+  claim linked.has_versions(result, listed, period)
+  claim every notice in result { linked.is_version(notice, listed, period) }
+
   incident = listed.incident.map(name => Frozen.of(Text(name)))
   var found = List<Notice>()
   found.push(Notice { sent: second(listed.sent), window: span(listed.start, listed.end), incident })
