@@ -49,6 +49,42 @@ proof fn total_is_no_more(a: [Phase], b: [Phase], from: Second, to: Second) {
   if to > from { total_is_no_more(a, b, from, to - 1) }
 }
 
+pub spec fn timelines_agree(a: Downtime, b: Downtime, second: Int) -> Bool {
+  a.unplanned.has(second) == b.unplanned.has(second)
+    and a.excused.has(second) == b.excused.has(second)
+    and a.over_allowance.has(second) == b.over_allowance.has(second)
+}
+
+spec fn excuse_alike_before(a: [Phase], b: [Phase], end: Int) -> Bool {
+  every second: Int, so_far: Int {
+    if second < end {
+      phases.excuses(a, second, so_far) == phases.excuses(b, second, so_far)
+    }
+  }
+}
+
+// How a second is shown doesn't depend on anything later.
+pub proof fn same_past_has_same_timeline(one: Account, other: Account, second: Second) {
+  spec a = one.contract
+  spec b = other.contract
+
+  require phases.extent(a) == phases.extent(b), excuse_alike_before(a, b, second + 1)
+  require phases.is_down(a, second) == phases.is_down(b, second)
+  require phases.has_failure(a, second) == phases.has_failure(b, second)
+
+  claim timelines_agree(one.statement().timeline, other.statement().timeline, second)
+
+  total_is_the_same(a, b, a[0].span.start, second)
+}
+
+proof fn total_is_the_same(a: [Phase], b: [Phase], from: Second, to: Second) {
+  require excuse_alike_before(a, b, to)
+  claim phases.excused_seconds(a, from, to) == phases.excused_seconds(b, from, to)
+  decreases to - from
+
+  if to > from { total_is_the_same(a, b, from, to - 1) }
+}
+
 pub spec fn groups_agree(a: Group, b: Group, second: Int) -> Bool {
   a.is_down(second) == b.is_down(second)
     and a.has_failed(second) == b.has_failed(second)

@@ -1,6 +1,6 @@
 // What it means for an account to hold what the records say. Only claims use this module, and it
 // calls none of the code that does the linking.
-part unchanged
+part extended, unchanged
 
 import ./account { Account }
 import ./compared
@@ -10,7 +10,7 @@ import ./incidents
 import ./parts
 import ./phases { Phase, Plan }
 import ./records { Customer, Extension, Records, Time, lists }
-import ./spans { Period, Span }
+import ./spans { Period, Second, Span }
 
 spec fn is_same_outage(outage: Outage, listed: records.Outage) -> Bool {
   outage.incident == listed.incident
