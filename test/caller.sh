@@ -20,7 +20,7 @@ import provider/uptime/credit { Money, Tier }
 import provider/uptime/downtime { Downtime }
 import provider/uptime/incidents { Cause }
 import provider/uptime/parts { Part }
-import provider/uptime/records { Change, Customer, Length, Notice, Outage, Plan, Records }
+import provider/uptime/records { Change, Customer, Extension, Length, Notice, Outage, Plan, Records }
 import provider/uptime/report
 import provider/uptime/spans { Span }
 
@@ -62,6 +62,12 @@ fn main() {
   Console.print("{partial.credit} of {partial.fee}")
   Console.print("{last.span.seconds()} s of {last.plan} at {last.monthly_fee} pays {pays}")
 
+  var extended = built_by_hand("basic")
+  extended.plans["basic"].monthly_allowance = Length { seconds: 60 }
+  longer = Extension { sent: at(0), end: at(25) }
+  extended.notices[0] = Notice { ..extended.notices[0], incident: "INC-9", extensions: [longer] }
+  Console.print("{uptime.accounts(extended, period)[0].statement().excused_seconds} s excused")
+
   _ = uptime.accounts(built_by_hand("gold"), period) catch uptime.Problem(problem) {
     if problem is :unknown_plan(name, _) { Console.print("no plan {name}") }
     return
@@ -76,5 +82,6 @@ cat "$library/examples/june.txt" - <<'END' | diff - out
 20.00 for INC-9, from 10
 22.10 of 88.40
 250 s of basic at 200.00 pays 25.00000
+15 s excused
 no plan gold
 END

@@ -4,7 +4,8 @@
 Each kind of such records is added to a quiet month. The statements must stay the same, and many
 customers with the extra records must take about as long as the customers and the records do apart.
 The same goes for repeated reports of an outage, and the stretches of downtime inside it.
-And notices that name their incident must cost about as much as notices that don't.
+And notices that name their incident must cost about as much as notices that don't, and
+extensions about as much as writing the notice out again.
 """
 import json
 import os
@@ -230,5 +231,14 @@ expected, seconds = run(records(1, plain))
 assert b'"incident":"job0","seconds":800000' in expected
 supplied = records(1, open_jobs + partner + crashes, open_notices)
 results.append(is_cheap("open jobs, with a crash that flaps", supplied, expected, seconds))
+
+# A window is extended by a second at a time, and the later half of the extensions are sent too late.
+work = [outage("work", "api", DAY, DAY)]
+first = notice(["api"], DAY, 1)
+extensions = [{"sent": at(n - EXTRA // 2 + 1), "end": at(DAY + 2 + n)} for n in many]
+expected, seconds = run(records(CUSTOMERS, work, [first] + [{**first, **one} for one in extensions], plans=1))
+assert expected.count(b'"seconds":%d,"kind":"over_allowance"' % (1 + EXTRA // 2 - HOUR)) == CUSTOMERS
+supplied = records(CUSTOMERS, work, [{**first, "extensions": extensions}], plans=1)
+results.append(is_cheap("a notice with many extensions", supplied, expected, seconds))
 
 sys.exit(0 if all(results) else 1)
