@@ -46,7 +46,7 @@ They're one JSON object, as in [examples/june.json](examples/june.json), and may
 | `plans` | For each plan's name, the `min_notice` that maintenance needs, the `monthly_allowance` of it, and `tiers`. Availability under a tier's `below` earns its `percent_of_fee`. |
 | `customers` | Each has an `id`, a `plan` and a `monthly_fee`. `depends_on` names the components and groups that they need, and they're down while any of those is. They may have a `start`, an `end` and `changes`. |
 | `outages` | Each has an `incident`, a `component`, a `start` and an `end`. List time down for maintenance here too. |
-| `notices` | Optional. Each has `components`, when it was `sent`, and its window's `start` and `end`. It may name the `incident` that it's for, and then announces only that one's outages. |
+| `notices` | Optional. Each has `components`, when it was `sent`, and its window's `start` and `end`. It may name the `incident` that it's for, and then announces only that one's outages. It may have `extensions`. |
 
 A contract covers its `start` but not its `end`, and is open where one is absent or null. Each
 change has a time `at`, and one or more of `plan`, `monthly_fee` and `depends_on`. From that second
@@ -56,6 +56,19 @@ the end must be in strict time order.
     {"id": "acme", "plan": "business", "monthly_fee": 1200.00, "depends_on": ["api", "db"],
      "start": "2026-06-10T00:00:00Z",
      "changes": [{"at": "2026-08-21T00:00:00Z", "monthly_fee": 1500.00}]}
+
+A notice's `extensions` may be absent, null or empty. Each has the time that it was `sent` and a new
+`end`, to which it carries the window on. The start, the components and any incident stay as they
+were, and the added time draws on the same allowance. Each must end later than the end before it,
+and be sent no earlier than the notice or the extension before it.
+
+    {"components": ["api"], "sent": "2026-06-08T12:00:00Z",
+     "start": "2026-06-14T02:00:00Z", "end": "2026-06-14T03:30:00Z",
+     "extensions": [{"sent": "2026-06-09T00:00:00Z", "end": "2026-06-14T05:00:00Z"}]}
+
+**An extension needs notice too.** It counts only if it was sent the plan's `min_notice` before the
+window's start. A later one, such as one that's sent during the work, is accepted but excuses
+nothing, and what was announced before it still stands.
 
 **Name the incident on each notice.** One that names none announces any outage of its components in
 its window, so an unrelated crash there is excused as maintenance, up to the allowance.
@@ -91,7 +104,7 @@ Blame takes time for each incident and each separate stretch of downtime inside 
 Naming incidents on notices adds little memory. It adds little time too, unless there are hundreds of
 groups or notice periods to work out, and then a run takes about twice as long.
 50,000 customers, each with a dozen earlier changes, one in the month and 100 incidents, take 2.5 s
-and 225 MB.
+and 225 MB. An extension costs about as much as writing its notice out again.
 
 ## What's proved
 
@@ -103,11 +116,12 @@ From the records to an account:
 - Records are accepted exactly when no component or customer is declared twice, no group has a
   component's name, every name refers to something of the right kind, no list of names repeats one,
   every customer always depends on something, every group and plan has a name, every change gives
-  a value, and each contract's times are strictly increasing.
+  a value, each contract's times are strictly increasing, and each extension ends later than the
+  notice or extension before it and was sent no earlier.
 - A customer has one account if their contract covers any of the period, and otherwise none. It has
   their id and just the covered seconds, each with the fee, plan, components and groups that are in
-  force then. Each component has all the outages and notices that name it and reach into the
-  period, and no others.
+  force then. Each component has all the outages, notices and extensions that are for it and reach
+  into the period, and no others.
 - A month runs from midnight UTC on its first day to midnight after its last, so no second falls
   between two months or into both.
 
@@ -118,13 +132,16 @@ From an account to a statement:
   members are.
 - A second is excused only if every outage that had them down was inside a window that was announced
   in time for the plan then in force, for its component, by a notice that names its incident or
-  names none. Such a second is excused exactly if the month's total so far is under that plan's
-  allowance. So however often they change, the total is never more than the largest allowance that
-  they had.
+  names none. Time that an extension adds is announced only if the extension was itself sent in time
+  for the window's start. Such a second is excused exactly if the month's total so far is under that
+  plan's allowance. So however often they change, the total is never more than the largest allowance
+  that they had.
 - Outages outside their contract, or of what they didn't then depend on, don't alter their
   statement. Nor does adding a change that only restates their terms, even with `depends_on` in
   another order.
 - Naming the incident on notices that named none never makes their downtime or their credit smaller.
+- Adding an extension never makes their downtime or their credit larger. Each second before the end
+  that it replaces stays as it was in their timeline.
 - Each covered second is in exactly one part, which has that second's plan and fee, and no other
   second is in any. The parts are in time order, and each differs from the next in plan or fee.
 - Availability is the share of the covered time that wasn't downtime, rounded down. A part's tier is
@@ -160,10 +177,10 @@ These are only tested: reading the command line and the file that it names, turn
 the wording of refusals, and which exit code a failure gets.
 
 model.tests has a model that looks at each tick of time in turn. A tick is from a second to a day
-long, at either end of a month in the years 1 to 9998, and fees, tiers and contracts that start, end
-and change are generated too. The library's statements are compared with it, and so is all that the
-command prints, as text and as JSON. The model has four components, three incidents and up to three
-customers, so test/large.sh runs 20,000 customers and 86,000 outages through the built command, and
-test/changes.py 50,000 customers with 13 changes each. test/growth.py checks that records which
-change no statement add little time, as does naming incidents on notices, and test/caller.sh uses
-the library from another project.
+long, at either end of a month in the years 1 to 9998, and fees, tiers, extensions and contracts
+that start, end and change are generated too. The library's statements are compared with it, and so
+is all that the command prints, as text and as JSON. The model has four components, three incidents
+and up to three customers, so test/large.sh runs 20,000 customers and 86,000 outages through the
+built command, and test/changes.py 50,000 customers with 13 changes each. test/growth.py checks that
+records which change no statement add little time, as do naming incidents on notices and extending
+them, and test/caller.sh uses the library from another project.
