@@ -126,8 +126,6 @@ pub fn stretches(customer: Customer, period: Period) -> List<Stretch> {
   var found = List<Stretch>()
   spec changes = customer.listed_changes()
   for done, change in customer.changes else [] {
-    invariant if found.last() is some(last) { last.span.end == left.start }
-
     // What's been found is final, and `terms` hold for what's left until a later change.
     invariant every stretch in found {
       every at: Int {

@@ -544,7 +544,6 @@ pub proof fn earliest_is_excused(
   prove rest[0] == second
   if own.excused.has(second) {
     count_same(before, t => own.excused.has(t), t => is_maintenance(groups, t))
-    prove rest.count(t => own.excused.has(t)) > 0
   } else if is_maintenance(groups, second) {
     prove rest.count(t => own.excused.has(t)) == 0
     prove rest.count(t => is_maintenance(groups, t)) > 0

@@ -134,8 +134,4 @@ proof fn window_only_grows(
   claim if second < replaced_end(long, added) {
     is_in_window(long, min_notice, second) == is_in_window(short, min_notice, second)
   }
-
-  prove identical(long.versions().without(added + 1), short.versions())
-  prove short.versions()[added].end.to_parts().0 == replaced_end(long, added)
-  prove short.versions()[added].sent.to_parts().0 <= long.versions()[added + 1].sent.to_parts().0
 }

@@ -103,10 +103,6 @@ pub proof fn notice_is_added(
   prove if lists(all[at].components, name) {
     every one in added { after.has(one) }
   }
-
-  prove every one in after {
-    before.has(one) or (added.has(one) and lists(all[at].components, name))
-  }
 }
 
 pub spec fn is_component(
@@ -369,6 +365,8 @@ pub proof fn same_terms_have_same_prices(
   } by {
     at = max(p.span.start, q.span.start)
     prove is_phase_of(p, terms_at(a, at), first, one.period)
+
+    // The other phase has its terms from the same second.
     prove is_phase_of(q, terms_at(b, at), second, one.period)
   }
 }

@@ -269,6 +269,8 @@ proof fn adds_up(phases: [Phase], covered: Period, timeline: Downtime) {
   spans.each_second_counts_once(timeline.excused, covered)
   spans.each_second_counts_once(timeline.over_allowance, covered)
   total_is_count(phases, covered.start, covered.end)
+
+  // What counts is unplanned or over the allowance, and what's down either counts or is excused.
   downtime.counts_add(
     seconds,
     t => timeline.counts(t),

@@ -124,6 +124,8 @@ pub fn accounts(supplied: Records, period: Period) -> List<Account> fails Proble
 
     // The accounts are in their customers' order.
     invariant found.size == linked.served(supplied.customers[..at], period).size
+
+    // And each holds what the records say about its own customer.
     invariant every i, done in linked.served(supplied.customers[..at], period) {
       is_account_of(found[i], done, supplied) and found[i].period == period
     }
