@@ -109,19 +109,23 @@ and 225 MB. An extension costs about as much as writing its notice out again.
 ## What's proved
 
 The proofs start from the `Records`, once they've been read, and end at the JSON that's printed. They
-take it that Stet's own libraries do what they say.
+take it that Stet's own libraries do what they say. An *account* is what the records say about one
+customer in one month, and their statement is worked out from it.
 
 From the records to an account:
 
-- Records are accepted exactly when no component or customer is declared twice, no group has a
-  component's name, every name refers to something of the right kind, no list of names repeats one,
-  every customer always depends on something, every group and plan has a name, every change gives
-  a value, each contract's times are strictly increasing, and each extension ends later than the
-  notice or extension before it and was sent no earlier.
-- A customer has one account if their contract covers any of the period, and otherwise none. It has
+- Records are accepted exactly when all of these hold:
+  - No component or customer is declared twice, and no group has a component's name.
+  - Every group and plan has a name, and no list of names repeats one.
+  - Every component, group and plan that's referred to is declared, and only `depends_on` refers to
+    groups. A notice's `incident` isn't checked: a misspelled one is accepted, and excuses nothing.
+  - Every customer always depends on something, every change gives a value, and each contract's
+    times are strictly increasing.
+  - Each extension ends later than the notice or extension before it, and was sent no earlier.
+- A customer has one account if their contract covers any of the month, and otherwise none. It has
   their id and just the covered seconds, each with the fee, plan, components and groups that are in
   force then. Each component has all the outages, notices and extensions that are for it and reach
-  into the period, and no others.
+  into the month, and no others.
 - A month runs from midnight UTC on its first day to midnight after its last, so no second falls
   between two months or into both.
 
@@ -130,26 +134,29 @@ From an account to a statement:
 - Their downtime is the number of covered seconds in which something that they then needed was down,
   less what's excused. Each second counts once, and a redundant group is down only while all its
   members are.
-- A second is excused only if every outage that had them down was inside a window that was announced
-  in time for the plan then in force, for its component, by a notice that names its incident or
-  names none. Time that an extension adds is announced only if the extension was itself sent in time
-  for the window's start. Such a second is excused exactly if the month's total so far is under that
-  plan's allowance. So however often they change, the total is never more than the largest allowance
-  that they had.
+- A second of downtime is excused exactly if every outage that had them down was announced, and the
+  time excused so far that month is under the allowance of their plan then. So however often they
+  change plan, the total is never more than the largest allowance that they had.
+- An outage is announced exactly while it's in the window of a timely notice for its component that
+  names its incident or names none. Timely means sent at least that plan's `min_notice` before the
+  window's start. An extension lengthens the window only if it's timely too.
 - Outages outside their contract, or of what they didn't then depend on, don't alter their
   statement. Nor does adding a change that only restates their terms, even with `depends_on` in
   another order.
 - Naming the incident on notices that named none never makes their downtime or their credit smaller.
-- Adding an extension never makes their downtime or their credit larger. Each second before the end
-  that it replaces stays as it was in their timeline.
+- Adding an extension never makes their downtime or their credit larger. It changes nothing in their
+  timeline before the end that it replaces.
 - Each covered second is in exactly one part, which has that second's plan and fee, and no other
   second is in any. The parts are in time order, and each differs from the next in plan or fee.
-- Availability is the share of the covered time that wasn't downtime, rounded down. A part's tier is
-  the one that pays most, of those on its plan that the exact share is below, and the statement's is
-  the best of the parts'. Of two that pay the same, it's the lower.
-- The fee is the sum of the parts' shares, and the credit is the sum of what their tiers pay of
-  them. Each is rounded once, with half a cent going up. The credit is never more than the fee, it's
-  nothing for a customer who was never down, and more downtime never makes it smaller.
+- Availability is the percentage of the covered time that wasn't downtime, rounded down to five
+  places. A part's tier is the one that pays the highest percentage, of those on its plan that the
+  exact availability is below. The statement's is the one of its parts' with the highest percentage.
+  In a tie, it's the one with the lower `below`.
+- A part's share is its monthly fee, in proportion to how much of the month it lasts. The fee is the
+  sum of the shares, and the credit is the sum of what each part's tier pays of its share. Each sum
+  is rounded once, with half a cent going up.
+- The credit is never more than the fee, it's nothing for a customer who was never down, and more
+  downtime never makes it smaller.
 - An incident is named exactly if it answers for some counted downtime, as NOTES.md defines that,
   and with the number of seconds that it answers for. Each is named once, longest first and then by
   name. All counted downtime has a named incident, and none is blamed for more than there was.
@@ -159,8 +166,8 @@ From a statement to the output:
 - Apart from `--help`, if the command exits with 0, it has printed each account's statement once,
   in order, for the month and in the format that were asked for. It exits with 1 only for records
   that the library refuses, and has then printed no statement.
-- A line of JSON reads back as the statement's own figures, tier, incidents and timeline, and its
-  parts unless its one part is the whole month. What the text report makes of it is only tested.
+- A line of JSON reads back as the statement's own figures, tier, incidents and timeline. It has the
+  parts too, unless there's just one and it's the whole month. The text report is only tested.
 - In the command, no sum overflows and no index is out of range.
 
 ## What's checked at run time
