@@ -1,3 +1,5 @@
+import ./credit
+
 const example: [u8] = embed "examples/june.json"
 
 fn month(year: time.Year, number: time.Month) -> time.YearMonth {
@@ -107,4 +109,49 @@ test "a plan may have no tiers" {
   supplied.plans["business"].tiers = []
   acme = statements(supplied, month(2026, 6))[0]
   expect acme.downtime_seconds == 4200 and acme.credit == 0
+}
+
+const last_tier = `{"below": 95, "percent_of_fee": 100}`
+
+fn too_low(plan: Str) -> Text {
+  "plan {plan}: a tier's below is a percentage, such as 99.9, and must be more than 1"
+}
+
+// The example, whose plan has just this tier.
+fn with_only_tier(below: credit.Percent, percent_of_fee: credit.Percent) -> Records {
+  var supplied = records.from_json(example)
+  supplied.plans["business"].tiers = [credit.Tier { below, percent_of_fee }]
+  supplied
+}
+
+fn verdict(supplied: Records, month_number: time.Month = 6) -> Text {
+  _ = statements(supplied, month(2026, month_number)) catch e { return "{e}" }
+  "accepted"
+}
+
+test "a tier that's written as a fraction is refused" {
+  expect verdict(with_only_tier(each(0.999, 1, 0), 10)) == too_low("business")
+}
+
+test "such a tier is refused after others, and in a plan that nobody has, in any month" {
+  number: time.Month = each(6, 1)
+  tier = "\{\"below\": {each("0.999", "1", "0")}, \"percent_of_fee\": 10}"
+  expect refusal(last_tier, "{last_tier}, {tier}", number) == too_low("business")
+
+  spare = `"spare": {"min_notice": "1h", "monthly_allowance": "1h", "tiers": [` + tier + "]}"
+  expect refusal(`"business":`, spare + `, "business":`, number) == too_low("spare")
+}
+
+test "a tier may be just above 1, and pay less than 1" {
+  var supplied = with_only_tier(1.00001, 0.5)
+  supplied.outages.push(records.Outage {
+    incident: "INC-4",
+    component: "search",
+    start: time.Timestamp.of(month(2026, 6).first_day().start_of_day()),
+    end: time.Timestamp.of(month(2026, 7).first_day().start_of_day()),
+  })
+
+  [acme, birch] = statements(supplied, month(2026, 6)) else panic("two customers")
+  expect acme.tier is none and acme.credit == 0
+  expect birch.availability == 0 and birch.credit == 2.25
 }

@@ -143,6 +143,13 @@ test "a slip in a list exits with 1, and prints no statement" with scenarios {
   })
 }
 
+test "a tier that's written as a fraction exits with 1, and prints no statement" with scenarios {
+  message = "plan business: a tier's below is a percentage, such as 99.9, and must be more than 1"
+  with_tool(() => {
+    expect run_command("2026-06", input: example.replace("99.9", "0.999")) == refused(1, message)
+  })
+}
+
 test "a missing file or a wrong month exits with 2" with scenarios {
   with_tool(() => {
     expect run_command("2026-06 x") == refused(2, `"x": no such file or folder`)
