@@ -138,11 +138,14 @@ pub spec fn has_no_repeats(names: [Name]) -> Bool {
 
 spec fn are_needs(names: [Name]) -> Bool { names.size > 0 and has_no_repeats(names) }
 
-// No list repeats a name, customers always need something, every group and plan has a name, and
-// every notice's extensions are in order.
+// No list repeats a name, customers always need something, every group and plan has a name, every
+// tier promises more than 1%, and every notice's extensions are in order.
 pub spec fn Records.has_no_slips(self) -> Bool {
   (every name, members in @redundant_groups { name != "" and has_no_repeats(members) })
     and not @plans.has("")
+    and (every _, plan in @plans {
+      every tier in plan.tiers { tier.below > 1 }
+    })
     and (every customer in @customers {
       are_needs(customer.depends_on) and every change in customer.listed_changes() {
         if change.depends_on is some(names) { are_needs(names) }
