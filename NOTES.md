@@ -31,6 +31,7 @@ all in long windows. For now, a provider gets that by sending a separate notice 
 12. Each covered second is in exactly one part.
 13. Adding an extension never makes my downtime or my credit larger.
 14. An extension changes nothing in my timeline before the end that it replaces.
+15. Records with a tier whose `below` is 1 or less never yield a statement.
 
 ## Other rules
 
@@ -85,6 +86,8 @@ all in long windows. For now, a provider gets that by sending a separate notice 
 - They're refused too, in any month and naming the notice by its position, if an extension's `end`
   isn't later than the end before it, or it was `sent` earlier than the notice or the extension
   before it. The same `sent` is allowed.
+- A tier whose `below` is 1 or less is refused in any month, even if no customer has its plan. The
+  refusal names the plan, and says that `below` is a percentage. `percent_of_fee` may be 0 to 100.
 - A refusal for a repeated name in a list gives the name, and the group, customer or notice that has
   it. One for a customer who depends on nothing says which.
 - Names are compared exactly, and a group can't contain a group.

@@ -75,6 +75,7 @@ its window, so an unrelated crash there is excused as maintenance, up to the all
 
 Times are RFC 3339, in whole seconds, and a span includes its start but not its end. Lengths are
 written as `90s`, `30m`, `72h` or `7d`. Money has up to two decimal places, and percentages five.
+A tier's `below` is a percentage, such as 99.9, so one of 1 or less, such as 0.999, is refused.
 [NOTES.md](NOTES.md) has what was decided where the spec is silent.
 
 ## The library
@@ -117,6 +118,7 @@ From the records to an account:
 - Records are accepted exactly when all of these hold:
   - No component or customer is declared twice, and no group has a component's name.
   - Every group and plan has a name, and no list of names repeats one.
+  - Every tier's `below` is more than 1, in every plan.
   - Every component, group and plan that's referred to is declared, and only `depends_on` refers to
     groups. A notice's `incident` isn't checked: a misspelled one is accepted, and excuses nothing.
   - Every customer always depends on something, every change gives a value, and each contract's

@@ -81,7 +81,24 @@ pub Length is FromText {
 pub Records is Json
 
 // An unknown field is refused, since a misspelled "notices" would silently excuse nothing.
-pub fn from_json(source: [u8]) -> Records fails json.Error { json.decode_strict<Records>(source) }
+pub fn from_json(source: [u8]) -> Records fails json.Error {
+  json.decode_strict<Records>(source) catch e { fail explained(e, source) }
+}
+
+// A `below` of 0.999999 or -1 isn't even a Percent, and json's own message hides the plan's name.
+fn explained(take e: json.Error, source: [u8]) -> json.Error {
+  is_below = e.path.contains(".tiers[") and e.path.ends_with("].below")
+  if not (is_below and number_at(source, e.offset) is some(n) and n <= 1.0) { return e }
+  reason: LogLine = "is a percentage, such as 99.9, and must be more than 1"
+  json.Error { ..e, reason }.with_logged_path("{e.path}")
+}
+
+const in_numbers = ascii_set("0123456789+-.eE")
+
+fn number_at(source: [u8], offset: Size?) -> F64? {
+  start = try offset
+  (try source.slice(start, source.skip(start, in_numbers))).to_float()
+}
 
 // Unlike `has`, this takes any text, even one that's no Name.
 pub spec fn lists(names: [Name], name: Str) -> Bool {

@@ -72,5 +72,5 @@ test "a bad value in a contract is refused, with its place" {
 
 test "a fraction that can't be read as a percentage is refused with its plan's name too" {
   expect refusal("99.9", each("0.999999", "-1", "1e-9", "-0.5 "))
-    == "plans.business.tiers[0].below: is a percentage, such as 99.9, and must be more than 1"
+    == `"plans.business.tiers[0].below": is a percentage, such as 99.9, and must be more than 1`
 }

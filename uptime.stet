@@ -14,7 +14,7 @@ import ./phases { Phase, Plan }
 import ./records { Customer, Extension, Name, Names, Records, Time, has_no_repeats, lists }
 import ./spans { Period, Span }
 
-// Names or times that don't fit together. They're refused, since a slip in one would hide downtime.
+// Names, times or tiers that can't be what was meant. A slip in one would change what's paid.
 pub type Problem =
   | repeated_name(Text)
   | repeated_customer(Text)
@@ -25,6 +25,7 @@ pub type Problem =
   | no_dependencies(customer: Text)
   | unnamed_group
   | unnamed_plan
+  | tier_too_low(plan: Text)
   | out_of_order(customer: Text)
   | empty_change(customer: Text)
   | extension_not_later(place: Text)
@@ -42,6 +43,8 @@ pub Problem is Shown {
       :no_dependencies(id) => "customer {id}: depends on nothing"
       :unnamed_group => "a group has an empty name"
       :unnamed_plan => "a plan has an empty name"
+      :tier_too_low(plan) =>
+        "plan {plan}: a tier's below is a percentage, such as 99.9, and must be more than 1"
       :out_of_order(id) => "customer {id}: start, changes and end must be in strict time order"
       :empty_change(id) => "customer {id}: a change must give a plan, monthly_fee or depends_on"
       :extension_not_later(place) => "{place}: must end later than the end that it replaces"
@@ -141,12 +144,16 @@ pub fn accounts(supplied: Records, period: Period) -> List<Account> fails Proble
   found
 }
 
-// A repeated name or an empty list most likely stands where another name was meant, and an
-// extension that's out of order where another time was.
+// A repeated name or an empty list most likely stands where another name was meant, an extension
+// that's out of order where another time was, and a promise of 0.999% where 99.9% was.
 fn refuse_slips(supplied: Records) {
   claim succeeds == supplied.has_no_slips()
 
   if supplied.plans.has("") { fail Problem.unnamed_plan }
+  for name, plan in supplied.plans {
+    if plan.tiers.any(tier => tier.below <= 1) { fail Problem.tier_too_low(name) }
+  }
+
   for group, members in supplied.redundant_groups {
     if group == "" { fail Problem.unnamed_group }
     if first_repeat(members) is some(name) { fail Problem.listed_twice(name, "group {group}") }
