@@ -155,3 +155,32 @@ test "a tier may be just above 1, and pay less than 1" {
   expect acme.tier is none and acme.credit == 0
   expect birch.availability == 0 and birch.credit == 2.25
 }
+
+// The example, with a third customer who is a copy of acme but for the id.
+fn with_copy_of_acme(id: Name) -> Records {
+  var supplied = records.from_json(example)
+  supplied.customers.push(Customer { ..supplied.customers[0], id })
+  supplied
+}
+
+test "an id that begins or ends with a blank is refused by its position, in any month" {
+  id: Name = each(
+    "acme ",
+    "acme\t",
+    "acme\u{A0}",
+    "acme\u{3000}",
+    "acme\u{200B}",
+    " acme",
+    "\u{FEFF}acme",
+    " ",
+    "cedar ",
+  )
+  expect verdict(with_copy_of_acme(id), each(6, 1))
+    == "customers[2]: the id begins or ends with a blank, which may be invisible"
+}
+
+test "a blank inside an id is fine, and ids are compared exactly" {
+  id: Name = each("acme east", "ACME", "ac\u{200B}me")
+  found = statements(with_copy_of_acme(id), month(2026, 6))
+  expect found.size == 3 and found[2].customer == id and found[2].credit == 120
+}

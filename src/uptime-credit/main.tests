@@ -150,6 +150,14 @@ test "a tier that's written as a fraction exits with 1, and prints no statement"
   })
 }
 
+test "an id with a blank at one end exits with 1, and prints no statement" with scenarios {
+  input = example.replace("birch", each("acme ", `acme\u200b`, "\u{FEFF}acme"))
+  with_tool(() => {
+    expect run_command(each("2026-06", "2026-01"), input: input)
+      == refused(1, "customers[1]: the id begins or ends with a blank, which may be invisible")
+  })
+}
+
 test "a missing file or a wrong month exits with 2" with scenarios {
   with_tool(() => {
     expect run_command("2026-06 x") == refused(2, `"x": no such file or folder`)
