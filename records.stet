@@ -5,6 +5,7 @@ pub module
 
 import json { Json }
 import time
+import unicode
 import ./credit { Money, Tier }
 
 pub data Records {
@@ -100,6 +101,13 @@ fn number_at(source: [u8], offset: Size?) -> F64? {
   (try source.slice(start, source.skip(start, in_numbers))).to_float()
 }
 
+// A blank at either end can't be seen, so the name would pass for another.
+internal fn is_padded(name: Str) -> Bool { unicode.trim_where(name, is_blank).size < name.size }
+
+fn is_blank(c: Char) -> Bool {
+  c.is_space() or c is '\u{200B}' | '\u{200C}' | '\u{200D}' | '\u{2060}' | '\u{FEFF}'
+}
+
 // Unlike `has`, this takes any text, even one that's no Name.
 pub spec fn lists(names: [Name], name: Str) -> Bool {
   any listed in names { listed == name }
@@ -155,14 +163,15 @@ pub spec fn has_no_repeats(names: [Name]) -> Bool {
 
 spec fn are_needs(names: [Name]) -> Bool { names.size > 0 and has_no_repeats(names) }
 
-// No list repeats a name, customers always need something, every group and plan has a name, every
-// tier promises more than 1%, and every notice's extensions are in order.
+// No list repeats a name, customers always need something, no id is padded, every group and plan
+// has a name, every tier promises more than 1%, and every notice's extensions are in order.
 pub spec fn Records.has_no_slips(self) -> Bool {
   (every name, members in @redundant_groups { name != "" and has_no_repeats(members) })
     and not @plans.has("")
     and (every _, plan in @plans {
       every tier in plan.tiers { tier.below > 1 }
     })
+    and (every customer in @customers { not is_padded(customer.id) })
     and (every customer in @customers {
       are_needs(customer.depends_on) and every change in customer.listed_changes() {
         if change.depends_on is some(names) { are_needs(names) }

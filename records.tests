@@ -74,3 +74,14 @@ test "a fraction that can't be read as a percentage is refused with its plan's n
   expect refusal("99.9", each("0.999999", "-1", "1e-9", "-0.5 "))
     == `"plans.business.tiers[0].below": is a percentage, such as 99.9, and must be more than 1`
 }
+
+test "of all characters, just the blanks pad a name, and only at its ends" {
+  white_space = "\t\n\u{B}\u{C}\r \u{85}\u{A0}\u{1680}\u{2028}\u{2029}\u{202F}\u{205F}\u{3000}"
+  blanks = (white_space + "\u{200B}\u{200C}\u{200D}\u{2060}\u{FEFF}").char_list()
+  for code in 0..=0x10_FFFF {
+    c = Char.of(u32(code)) else continue
+    is_listed = blanks.has(c) or 0x2000 <= code <= 0x200A
+    expect ["{c}", "{c}a", "a{c}"].all(name => is_padded(name) == is_listed)
+    expect not is_padded("a{c}b")
+  }
+}
