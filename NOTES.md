@@ -32,6 +32,7 @@ all in long windows. For now, a provider gets that by sending a separate notice 
 13. Adding an extension never makes my downtime or my credit larger.
 14. An extension changes nothing in my timeline before the end that it replaces.
 15. Records with a tier whose `below` is 1 or less never yield a statement.
+16. Records in which a customer's id begins or ends with a blank never yield a statement.
 
 ## Other rules
 
@@ -88,6 +89,8 @@ all in long windows. For now, a provider gets that by sending a separate notice 
   before it. The same `sent` is allowed.
 - A tier whose `below` is 1 or less is refused in any month, even if no customer has its plan. The
   refusal names the plan, and says that `below` is a percentage. `percent_of_fee` may be 0 to 100.
+- An id that begins or ends with a blank is refused in any month, naming the customer by position. A
+  blank is any of Unicode's white space, or U+200B, U+200C, U+200D, U+2060 or U+FEFF.
 - A refusal for a repeated name in a list gives the name, and the group, customer or notice that has
   it. One for a customer who depends on nothing says which.
 - Names are compared exactly, and a group can't contain a group.

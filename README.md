@@ -48,6 +48,9 @@ They're one JSON object, as in [examples/june.json](examples/june.json), and may
 | `outages` | Each has an `incident`, a `component`, a `start` and an `end`. List time down for maintenance here too. |
 | `notices` | Optional. Each has `components`, when it was `sent`, and its window's `start` and `end`. It may name the `incident` that it's for, and then announces only that one's outages. It may have `extensions`. |
 
+A customer's `id` can't begin or end with a blank, even a zero-width one. Blanks inside it are fine.
+Ids are compared exactly, so other look-alikes, such as `ACME` and `acme`, are different customers.
+
 A contract covers its `start` but not its `end`, and is open where one is absent or null. Each
 change has a time `at`, and one or more of `plan`, `monthly_fee` and `depends_on`. From that second
 on, these replace the earlier values, and the rest carry on. The start, the changes as listed and
@@ -118,6 +121,7 @@ From the records to an account:
 - Records are accepted exactly when all of these hold:
   - No component or customer is declared twice, and no group has a component's name.
   - Every group and plan has a name, and no list of names repeats one.
+  - No customer's id begins or ends with a blank. Finding such a blank is only tested.
   - Every tier's `below` is more than 1, in every plan.
   - Every component, group and plan that's referred to is declared, and only `depends_on` refers to
     groups. A notice's `incident` isn't checked: a misspelled one is accepted, and excuses nothing.

@@ -18,6 +18,7 @@ import ./spans { Period, Span }
 pub type Problem =
   | repeated_name(Text)
   | repeated_customer(Text)
+  | padded_id(place: Text)
   | unknown_component(name: Text, place: Text)
   | unknown_dependency(name: Text, customer: Text)
   | unknown_plan(name: Text, customer: Text)
@@ -36,6 +37,7 @@ pub Problem is Shown {
     match self {
       :repeated_name(name) => "more than one component or group is called \"{name}\""
       :repeated_customer(id) => "more than one customer is called \"{id}\""
+      :padded_id(place) => "{place}: the id begins or ends with a blank, which may be invisible"
       :unknown_component(name, place) => "{place}: there's no component \"{name}\""
       :unknown_dependency(name, id) => "customer {id}: there's no component or group \"{name}\""
       :unknown_plan(name, id) => "customer {id}: there's no plan \"{name}\""
@@ -144,8 +146,8 @@ pub fn accounts(supplied: Records, period: Period) -> List<Account> fails Proble
   found
 }
 
-// A repeated name or an empty list most likely stands where another name was meant, an extension
-// that's out of order where another time was, and a promise of 0.999% where 99.9% was.
+// A repeated name, a padded id or an empty list most likely stands where another name was meant, an
+// extension that's out of order where another time was, and a promise of 0.999% where 99.9% was.
 fn refuse_slips(supplied: Records) {
   claim succeeds == supplied.has_no_slips()
 
@@ -159,7 +161,8 @@ fn refuse_slips(supplied: Records) {
     if first_repeat(members) is some(name) { fail Problem.listed_twice(name, "group {group}") }
   }
 
-  for customer in supplied.customers {
+  for at, customer in supplied.customers {
+    if records.is_padded(customer.id) { fail Problem.padded_id("customers[{at}]") }
     refuse_slip_in_needs(customer.depends_on, customer.id)
     for change in customer.changes else [] {
       if change.depends_on is some(names) { refuse_slip_in_needs(names, customer.id) }
