@@ -106,10 +106,11 @@ fn section(title: Str, rows: [List<Text>]) -> Text {
 data Record {
   customer: Text,
   month: time.YearMonth,
+  period: PeriodRecord?,
   availability: Percent,
   downtime_seconds: Int,
   excused_seconds: Int,
-  tier: Tier?,
+  tier: Tier??,  // Always there, and null if none was earned. An absent `period` is left out.
   monthly_fee: Money,
   credit: Money,
   incidents: List<Cause>,
@@ -117,14 +118,13 @@ data Record {
   parts: List<PartRecord> = [],
 }
 
+data PeriodRecord { start: time.Timestamp, seconds: Int }
+
 data TimelineRecord { start: time.Timestamp, seconds: Int, kind: Kind }
 
 data PartRecord { start: time.Timestamp, seconds: Int, plan: Text, monthly_fee: Money, tier: Tier? }
 
-Record is Json {
-  writes_null = true
-  omits_defaults = true
-}
+Record is Json { omits_defaults = true }
 
 PartRecord is Json { writes_null = true }
 
@@ -134,10 +134,20 @@ spec fn says(record: Record, statement: Statement, month: time.YearMonth) -> Boo
     and record.availability == statement.availability
     and record.downtime_seconds == statement.downtime_seconds
     and record.excused_seconds == statement.excused_seconds
-    and record.tier == statement.tier
+    and record.tier == some(statement.tier)
     and record.monthly_fee == statement.fee
     and record.credit == statement.credit
     and record.incidents == statement.incidents
+}
+
+// The record gives the period, unless that's exactly the calendar month that it names.
+spec fn is_for(record: Record, period: Span) -> Bool {
+  is_month = period.start == record.month.first_day().day_number() * 86_400
+    and period.end == (record.month.last_day().day_number() + 1) * 86_400
+  given = record.period else return is_month
+  not is_month
+    and given.start.to_parts() == (period.start, 0)
+    and given.seconds == period.end - period.start
 }
 
 spec fn shows(printed: [TimelineRecord], timeline: [Entry]) -> Bool {
@@ -165,16 +175,18 @@ pub fn as_json(statement: Statement, month: time.YearMonth) -> Text {
   // Whoever reads it gets the statement's own figures.
   claim json.try_decode<Record>(result) is some(record)
     and says(record, statement, month)
+    and is_for(record, statement.period)
     and shows(record.timeline, entries(statement.timeline))
     and lists(record.parts, statement.parts, statement.period)
 
   json.encode(Record {
     customer: statement.customer,
     month,
+    period: none,
     availability: statement.availability,
     downtime_seconds: statement.downtime_seconds,
     excused_seconds: statement.excused_seconds,
-    tier: statement.tier,
+    tier: some(statement.tier),
     monthly_fee: statement.fee,
     credit: statement.credit,
     incidents: statement.incidents,

@@ -64,3 +64,55 @@ test "a month that's printed under its own name has no period, even if the calle
   expect as_json(statement, june)
     .starts_with(`{"customer":"acme","month":"2026-06","availability":`)
 }
+
+// What a reader takes the period to be, who has only the report.
+fn period_in_text(page: Str) -> Span {
+  lines = page.lines()
+  if lines[1].words().list() is ["Period", lasting, "from", start] {
+    return span_from(start, (time.parse_duration(lasting) else panic("a length")).seconds())
+  }
+
+  calendar_month(lines[0].trim_prefix("acme, "))
+}
+
+fn period_in_json(line: Str) -> Span {
+  doc = json.parse(line)
+  given = doc.root().get("period") else return calendar_month(doc.at("month").decode<Text>())
+  span_from(given.at("start").decode<Text>(), given.at("seconds").decode<Int>())
+}
+
+fn span_from(stamp: Str, seconds: Int) -> Span {
+  start = (time.parse(stamp) else panic("a time")).seconds()
+  Span { start, end: start + seconds }
+}
+
+fn calendar_month(name: Str) -> Span {
+  uptime.period_of(json.decode<time.YearMonth>(json.quote(name)))
+}
+
+// Where a period starts or ends, beside the month's own start or end.
+type Bound = exact | second_early | second_late | anywhere(Second)
+
+fn Bound.near(self, second: Second) -> Second {
+  match self {
+    :exact => second
+    :second_early => Second.of(second - 1) else second
+    :second_late => Second.of(second + 1) else second
+    :anywhere(other) => other
+  }
+}
+
+test "either report alone tells any period, and gives one only if the month doesn't" (
+  month: time.YearMonth,
+  start: Bound,
+  end: Bound,
+) {
+  calendar = uptime.period_of(month)
+  (a, b) = (start.near(calendar.start), end.near(calendar.end))
+  if a == b { return }
+  period = Span { start: min(a, b), end: max(a, b) }
+  (page, line) = (as_text(acme(period), month), as_json(acme(period), month))
+  expect period_in_text(page) == period and period_in_json(line) == period
+  expect page.contains("Period") == (period != calendar)
+  expect line.contains("period") == (period != calendar)
+}
