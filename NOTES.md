@@ -33,6 +33,7 @@ all in long windows. For now, a provider gets that by sending a separate notice 
 14. An extension changes nothing in my timeline before the end that it replaces.
 15. Records with a tier whose `below` is 1 or less never yield a statement.
 16. Records in which a customer's id begins or ends with a blank never yield a statement.
+17. From either report alone, I can tell exactly which billing period it's for.
 
 ## Other rules
 

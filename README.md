@@ -98,6 +98,15 @@ For a billing month that isn't a calendar month in UTC, call `uptime.accounts(re
 a span of your own, and then each account's `statement()`. That span then stands for the month
 throughout. A customer whose contract covers none of it has no account.
 
+`report.as_text` and `report.as_json` take the month to print a statement under. Unless its billing
+period is exactly that calendar month, both give the whole period, however much the contract covers:
+
+    acme, 2026-06
+      Period        720h0m0s from 2026-06-14T02:30:00Z
+      Availability  99.97685%
+
+In JSON, it's a field `period` after `month`, with `start` and `seconds`.
+
 ## Time and memory
 
 Records from other months cost only their reading. The month's own are worked out once for each
@@ -173,7 +182,8 @@ From a statement to the output:
   in order, for the month and in the format that were asked for. It exits with 1 only for records
   that the library refuses, and has then printed no statement.
 - A line of JSON reads back as the statement's own figures, tier, incidents and timeline. It has the
-  parts too, unless there's just one and it's the whole month. The text report is only tested.
+  parts too, unless there's just one and it's the whole month. It has the billing period, unless
+  that's exactly the calendar month that it names. The text report is only tested.
 - In the command, no sum overflows and no index is out of range.
 
 ## What's checked at run time

@@ -12,6 +12,7 @@ import ./downtime { Downtime }
 import ./incidents { Cause }
 import ./parts { Part }
 import ./spans { Second, Span }
+import ./uptime
 
 table Kind       | label: Str {
   unplanned      | "down"
@@ -56,16 +57,25 @@ fn is_whole_month(statement: Statement) -> Bool {
   statement.parts.size == 1 and statement.parts[0].span == statement.period
 }
 
+// The billing period, unless the month's name already says what it is.
+fn unusual_period(statement: Statement, month: time.YearMonth) -> Span? {
+  if statement.period == uptime.period_of(month) { none } else { statement.period }
+}
+
 pub fn as_text(statement: Statement, month: time.YearMonth) -> Text {
   is_whole = is_whole_month(statement)
   tier = statement.tier.map(earned => "{promise(earned)} of {statement.fee}") else "none"
-  summary: List<List<Text>> = [
+  var summary: List<List<Text>> = [
     ["Availability", percent(statement.availability)],
     ["Downtime", length(statement.downtime_seconds)],
     ["Excused", length(statement.excused_seconds)],
     if is_whole { ["Tier", tier] } else { ["Fee", "{statement.fee}"] },
     ["Credit", "{statement.credit}"],
   ]
+  if unusual_period(statement, month) is some(span) {
+    summary.insert(0, ["Period", "{length(span.seconds())} from {timestamp(span.start)}"])
+  }
+
   contract: List<List<Text>> = if is_whole { [] } else { statement.parts.map(part_row) }
   causes = statement.incidents.map(cause => row([cause.incident, length(cause.seconds)]))
   timeline = entries(statement.timeline).map(entry => row([
@@ -179,10 +189,14 @@ pub fn as_json(statement: Statement, month: time.YearMonth) -> Text {
     and shows(record.timeline, entries(statement.timeline))
     and lists(record.parts, statement.parts, statement.period)
 
+  period = unusual_period(statement, month).map(span => {
+    PeriodRecord { start: timestamp(span.start), seconds: span.seconds() }
+  })
+
   json.encode(Record {
     customer: statement.customer,
     month,
-    period: none,
+    period,
     availability: statement.availability,
     downtime_seconds: statement.downtime_seconds,
     excused_seconds: statement.excused_seconds,

@@ -52,6 +52,7 @@ fn main() {
   cause: Cause = statement.incidents[0]
   timeline: Downtime = statement.timeline
   Console.print("{owed} for {cause.incident}, from {timeline.unplanned.spans[0].start}")
+  Console.print(report.as_text(statement, june).lines()[1])
 
   var changed = built_by_hand("basic")
   raise = Change { at: at(500), monthly_fee: 200 }
@@ -80,6 +81,7 @@ stet build --dev -o billing
 cat "$library/examples/june.txt" - <<'END' | diff - out
 
 20.00 for INC-9, from 10
+  Period        16m40s from 1970-01-01T00:00:00Z
 22.10 of 88.40
 250 s of basic at 200.00 pays 25.00000
 15 s excused
