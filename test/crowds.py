@@ -1,0 +1,76 @@
+#!/usr/bin/env python3
+"""Tens of thousands of customers who share what went down. Each run must take under 10 s."""
+import json
+import os
+import resource
+import subprocess
+from datetime import datetime, timedelta
+from decimal import Decimal
+
+HOUR, DAY = 3600, 86_400
+
+
+def at(second):
+    return (datetime(2026, 6, 1) + timedelta(seconds=second)).isoformat() + "Z"
+
+
+def span(start, length):
+    return {"start": at(start), "end": at(start + length)}
+
+
+def outage(incident, component, start, length):
+    return {"incident": incident, "component": component, **span(start, length)}
+
+
+def entries(kind, starts, length):
+    return [{"start": at(start), "seconds": length, "kind": kind} for start in starts]
+
+
+def printed(needs, **records):
+    """The lines for customers with these needs, whose fees are 100, 101 and so on."""
+    tiers = [{"below": 99.9, "percent_of_fee": 10}]
+    records["plans"] = {"p": {"min_notice": "72h", "monthly_allowance": "4h", "tiers": tiers}}
+    records["customers"] = [
+        {"id": f"c{n}", "plan": "p", "monthly_fee": 100 + n, "depends_on": own} for n, own in enumerate(needs)
+    ]
+    lines = subprocess.check_output(
+        [os.environ["PROGRAM"], "2026-06", "--json"],
+        input=json.dumps(records).encode(),
+        preexec_fn=lambda: resource.setrlimit(resource.RLIMIT_CPU, (10, 10)),
+    ).splitlines()
+    assert len(lines) == len(needs)
+    return lines
+
+
+def check(lines, percent_of_fee, **figures):
+    """The first line has these figures, and the rest differ from it only in id, fee and credit."""
+    first = json.loads(lines[0], parse_float=Decimal)
+    assert {name: first[name] for name in figures} == figures, lines[0]
+
+    def own_fields(n):
+        credit = Decimal(100 + n) * percent_of_fee / 100
+        return b'"c%d"' % n, f'"monthly_fee":{100 + n}.00,"credit":{credit:.2f},'.encode()
+
+    first_id, first_money = own_fields(0)
+    assert first_money in lines[0], lines[0]
+    for n, line in enumerate(lines):
+        own_id, own_money = own_fields(n)
+        assert line == lines[0].replace(first_id, own_id).replace(first_money, own_money), line
+
+
+# Each has a database that's paired with the one standby, and their own notice of four windows.
+databases = [f"db{n}" for n in range(50_000)]
+weeks = [(day - 1) * DAY + 2 * HOUR for day in (7, 14, 21, 28)]
+for naming in [{}, {"incident": "MNT"}]:
+    lines = printed(
+        [[f"pair-{name}"] for name in databases],
+        components=databases + ["standby"],
+        redundant_groups={f"pair-{name}": [name, "standby"] for name in databases},
+        outages=[outage("MNT", name, start, HOUR) for start in weeks for name in databases + ["standby"]],
+        notices=[
+            {"components": [name, "standby"], "sent": at(0), **span(start, HOUR), **naming}
+            for start in weeks
+            for name in databases
+        ],
+    )
+    check(lines, 0, downtime_seconds=0, excused_seconds=14_400, timeline=entries("excused", weeks, HOUR))
