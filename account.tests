@@ -7,7 +7,7 @@ fn plan(name: Str, tier: Tier, allowance: Size = 0) -> Frozen<phases.Plan> {
 
 test "the allowance decides whether announced maintenance earns a credit" {
   window = Span { start: 100, end: 130 }
-  api = Component([Outage { incident: "work", span: window }], [Notice { sent: 0, window }])
+  api = Component([Outage { incident: "work", span: window }], [Notice { sent: 0, window }], [100])
   period = Span { start: 0, end: 1000 }
   tier = Tier { below: 99, percent_of_fee: 25 }
   groups: List<Frozen<Group>> = [Frozen.of(Group([Frozen.of(api)], min_notice: 100))]
@@ -29,7 +29,7 @@ test "the allowance decides whether announced maintenance earns a credit" {
 }
 
 test "the statement's tier is the one that pays the highest percentage, and then the lower" {
-  api = Component([Outage { incident: "crash", span: Span { start: 0, end: 50 } }], [])
+  api = Component([Outage { incident: "crash", span: Span { start: 0, end: 50 } }], [], [0])
   groups: List<Frozen<Group>> = [Frozen.of(Group([Frozen.of(api)], min_notice: 0))]
   best = Tier { below: 98, percent_of_fee: 25 }
   other = each(Tier { below: 99, percent_of_fee: 25 }, Tier { below: 97, percent_of_fee: 24 })

@@ -11,19 +11,37 @@ pub data Notice { sent: Second, window: Span, incident: Frozen<Text>? = none }
 
 pub type SecondCount = Int where it >= 0
 
-// What happened to one component. `down` is worked out once, for all who depend on it.
+// What happened to one component, for plans that ask for any of `notice_periods`. The private
+// fields are worked out once, so that a group needn't go through all the records of a member that
+// it shares.
 pub type Component {
-  pub readonly outages: List<Outage>,
-  pub readonly notices: List<Notice>,
+  pub readonly outages: ProofOnly<List<Outage>>,
+  pub readonly notices: ProofOnly<List<Notice>>,
+  pub readonly notice_periods: ProofOnly<List<Int>>,
   down: SpanSet,
+  batches: List<Batch>,
+  windows: Windows,
 }
   claim every second: Int { @down.has(second) == is_out(@outages, second) }
+  claim every incident: Text, second: Int {
+    is_batched(@batches, incident, second) == has_down(@outages, incident, second)
+  }
 
-pub fn Component.new(take outages: List<Outage>, take notices: List<Notice>) -> Component {
-  claim result.outages == old outages and result.notices == old notices
+  claim every min_notice in @notice_periods { @windows.agree_with(@notices, @outages, min_notice) }
 
-  down = SpanSet.of(outages.map(outage => outage.span))
-  Component { outages, notices, down }
+pub fn Component.new(outages: [Outage], notices: [Notice], notice_periods: [Int]) -> Component {
+  proved require notice_periods.is_sorted()
+  claim result.outages == outages and result.notices == notices
+  claim result.notice_periods == notice_periods
+
+  Component {
+    outages: proof_only(outages),
+    notices: proof_only(notices),
+    notice_periods: proof_only(notice_periods),
+    down: SpanSet.of(outages.map(outage => outage.span)),
+    batches: batched(merged(outages)),
+    windows: Windows(notices, outages, notice_periods),
+  }
 }
 
 pub type Members = List<Frozen<Component>> where it.size > 0
@@ -56,6 +74,7 @@ pub type Group {
   }
 
 pub fn Group.new(take members: Members, min_notice: SecondCount) -> Group {
+  proved require every member in members { member.notice_periods.has(min_notice) }
   claim identical(result.members, old members) and result.min_notice == min_notice
 
   down = all_out(members)
@@ -231,6 +250,7 @@ data Findings { failed: SpanSet, named: List<Outage>, others: List<Outage> }
 
 // Only the seconds in `down` matter, so records that have none of those are passed over.
 fn Component.findings(self, down: SpanSet, min_notice: Int) -> Findings {
+  proved require @notice_periods.has(min_notice)
   claim every second: Int {
     if down.has(second) { result.failed.has(second) == @has_failed(min_notice, second) }
   }
@@ -243,10 +263,9 @@ fn Component.findings(self, down: SpanSet, min_notice: Int) -> Findings {
     }
   }
 
-  outages = @outages_during(down)
-  windows = @windows_during(down, min_notice)
-  (named, others) = split(outages, windows.by_name)
-  failed = SpanSet.of(others.map(outage => outage.span)).without(SpanSet.of(windows.for_any))
+  (named, others) = split(@outages_during(down), @windows.by_name, min_notice, down)
+  for_any = timely(@windows.for_any, min_notice, down)
+  failed = SpanSet.of(others.map(outage => outage.span)).without(for_any)
 
   // What's left in `others` was announced only if a notice for any incident covers it.
   prove every second: Int {
@@ -256,7 +275,7 @@ fn Component.findings(self, down: SpanSet, min_notice: Int) -> Findings {
       if outage.span.has(second) {
         has_down(others, outage.incident, second)
           and has_down(@outages, outage.incident, second)
-          and not is_inside(windows.by_name, outage.incident, second)
+          and not is_inside(@windows.by_name, min_notice, outage.incident, second)
       }
     }
   }
@@ -271,60 +290,117 @@ fn Component.outages_during(self, down: SpanSet) -> List<Outage> {
     }
   }
 
-  @outages.filter(outage => down.overlaps(outage.span))
-}
-
-// The windows that were announced in time, for any incident or for one by name.
-data Windows { for_any: List<Span>, by_name: Map<Text, List<Span>> }
-
-spec fn is_inside(windows: Map<Text, List<Span>>, incident: Str, second: Int) -> Bool {
-  windows.get(incident) is some(own) and spans.covers(own, second)
-}
-
-fn Component.windows_during(self, down: SpanSet, min_notice: Int) -> Windows {
-  claim every incident: Text, second: Int {
-    if down.has(second) {
-      is_announced(@notices, min_notice, incident, second)
-        == (spans.covers(result.for_any, second) or is_inside(result.by_name, incident, second))
+  var found = List<Outage>()
+  for batch in @batches {
+    if down.overlaps(batch.reach) {
+      found.append(batch.outages.filter(outage => down.overlaps(outage.span)))
     }
   }
 
-  var for_any = List<Span>(), by_name = Map<Text, List<Span>>()
-  for at, notice in @notices {
-    invariant every incident: Text, second: Int {
-      if down.has(second) {
-        is_announced(@notices[..at], min_notice, incident, second)
-          == (spans.covers(for_any, second) or is_inside(by_name, incident, second))
-      }
-    }
+  found
+}
 
-    if notice.window.start - notice.sent < min_notice or not down.overlaps(notice.window) {
-      continue
-    }
+// The windows that were announced for any incident, or for one by name.
+data Windows { for_any: List<Layer>, by_name: Map<Text, List<Layer>> }
 
-    if notice.incident is some(name) {
-      by_name.get_or_insert(name.value, []).push(notice.window)
-    } else {
-      for_any.push(notice.window)
+// Windows that are in time for the same notice periods, merged. One of them was sent `lead` seconds
+// before it started, and that stands for them all.
+data Layer { lead: Int, seconds: SpanSet }
+
+spec fn is_timely(layers: [Layer], min_notice: Int, second: Int) -> Bool {
+  any layer in layers { layer.lead >= min_notice and layer.seconds.has(second) }
+}
+
+spec fn is_inside(
+  windows: Map<Text, List<Layer>>,
+  min_notice: Int,
+  incident: Str,
+  second: Int,
+) -> Bool {
+  windows.get(incident) is some(own) and is_timely(own, min_notice, second)
+}
+
+// They announce just the outages that the notices do.
+spec fn Windows.agree_with(self, notices: [Notice], outages: [Outage], min_notice: Int) -> Bool {
+  every incident: Text, second: Int {
+    if has_down(outages, incident, second) {
+      is_announced(notices, min_notice, incident, second)
+        == (is_timely(@for_any, min_notice, second)
+          or is_inside(@by_name, min_notice, incident, second))
+    }
+  }
+}
+
+fn Windows.new(notices: [Notice], outages: [Outage], notice_periods: [Int]) -> Windows {
+  proved require notice_periods.is_sorted()
+  claim every min_notice in notice_periods { result.agree_with(notices, outages, min_notice) }
+
+  // A notice for an incident that has no outage here would only take up memory.
+  named = notices.group_by(notice => notice.incident?.value)
+  var by_name = Map<Text, List<Layer>>()
+  for outage in outages {
+    if not by_name.has(outage.incident) and named.get(some(outage.incident)) is some(own) {
+      by_name[outage.incident] = layered(own, notice_periods)
     }
   }
 
-  Windows { for_any, by_name }
+  Windows { for_any: layered(named.get(none) else [], notice_periods), by_name }
+}
+
+fn layered(notices: [Notice], notice_periods: [Int]) -> List<Layer> {
+  proved require notice_periods.is_sorted()
+  claim every min_notice in notice_periods {
+    every second: Int {
+      is_timely(result, min_notice, second)
+        == any notice in notices { notice.covers(min_notice, second) }
+    }
+  }
+
+  notices
+    .group_by(notice => notice_periods.partition_point(period => period <= notice.lead()))
+    .map((_, alike) => Layer {
+      lead: alike[0].lead(),
+      seconds: SpanSet.of(alike.map(notice => notice.window)),
+    })
+}
+
+fn Notice.lead(self) -> Int { @window.start - @sent }
+
+// What was announced in time, as far as the seconds in `down` go.
+fn timely(layers: [Layer], min_notice: Int, down: SpanSet) -> SpanSet {
+  claim every second: Int {
+    if down.has(second) { result.has(second) == is_timely(layers, min_notice, second) }
+  }
+
+  var found = List<Span>()
+  for layer in layers {
+    if layer.lead >= min_notice { found.append(layer.seconds.near(down)) }
+  }
+
+  SpanSet.of(found)
 }
 
 // The parts of the outages that are inside their own incident's windows, and the rest.
 fn split(
   take outages: List<Outage>,
-  windows: Map<Text, List<Span>>,
+  windows: Map<Text, List<Layer>>,
+  min_notice: Int,
+  down: SpanSet,
 ) -> (List<Outage>, List<Outage>) {
   claim every incident: Text, second: Int {
-    has_down(result.0, incident, second)
-      == (has_down(old outages, incident, second) and is_inside(windows, incident, second))
+    if down.has(second) {
+      has_down(result.0, incident, second)
+        == (has_down(old outages, incident, second)
+          and is_inside(windows, min_notice, incident, second))
+    }
   }
 
   claim every incident: Text, second: Int {
-    has_down(result.1, incident, second)
-      == (has_down(old outages, incident, second) and not is_inside(windows, incident, second))
+    if down.has(second) {
+      has_down(result.1, incident, second)
+        == (has_down(old outages, incident, second)
+          and not is_inside(windows, min_notice, incident, second))
+    }
   }
 
   if windows.is_empty() { return ([], outages) }
@@ -332,24 +408,28 @@ fn split(
   by_incident = outages.group_by(outage => outage.incident)
   for name, reports in by_incident {
     invariant every incident: Text, second: Int {
-      has_down(inside, incident, second)
-        == (has_down(outages, incident, second)
-          and is_inside(windows, incident, second)
-          and not _rest.has(incident))
+      if down.has(second) {
+        has_down(inside, incident, second)
+          == (has_down(outages, incident, second)
+            and is_inside(windows, min_notice, incident, second)
+            and not _rest.has(incident))
+      }
     }
 
     invariant every incident: Text, second: Int {
-      has_down(outside, incident, second)
-        == (has_down(outages, incident, second)
-          and not is_inside(windows, incident, second)
-          and not _rest.has(incident))
+      if down.has(second) {
+        has_down(outside, incident, second)
+          == (has_down(outages, incident, second)
+            and not is_inside(windows, min_notice, incident, second)
+            and not _rest.has(incident))
+      }
     }
 
-    down = SpanSet.of(reports.map(outage => outage.span))
-    prove every second: Int { down.has(second) == has_down(outages, name, second) }
-    announced = SpanSet.of(windows.get(name) else [])
-    inside.append(as_outages(name, down.intersection(announced).spans))
-    outside.append(as_outages(name, down.without(announced).spans))
+    out = SpanSet.of(reports.map(outage => outage.span))
+    prove every second: Int { out.has(second) == has_down(outages, name, second) }
+    announced = timely(windows.get(name) else [], min_notice, down)
+    inside.append(as_outages(name, out.intersection(announced).spans))
+    outside.append(as_outages(name, out.without(announced).spans))
   }
 
   (inside, outside)

@@ -9,7 +9,9 @@ fn notice(sent: Second, start: Second, end: Second) -> Notice {
 }
 
 fn out(times: [(Second, Second)], notices: [Notice] = []) -> Component {
-  Component(times.map(((start, end)) => Outage { incident: "", span: span(start, end) }), notices)
+  Component(times.map(((start, end)) => Outage { incident: "", span: span(start, end) }), notices, [
+    min_notice,
+  ])
 }
 
 fn group(members: [Component]) -> Frozen<Group> {
@@ -43,6 +45,20 @@ test "maintenance needs the whole notice period before its window starts" {
 
   late = assess([group([out([(30, 40)], [notice(each(21, 35, 99), 30, 40)])])], period, allowance)
   expect late.excused.seconds() == 0 and late.unplanned.spans == [span(30, 40)]
+}
+
+test "windows are merged only with those that are in time for the same plans" {
+  outages = [Outage { incident: "work", span: span(30, 70) }]
+  notices: List<Notice> = [
+    notice(10, 30, 40),
+    notice(21, 40, 50),
+    notice(40, 50, 60),
+    notice(51, 60, 70),
+  ]
+  api = Frozen.of(Component(outages, each(notices, notices.reversed()), [0, 10, 20]))
+  (period_asked, excused_until) = each((0, 70), (10, 60), (20, 40))
+  groups = [Frozen.of(Group([api], period_asked))]
+  expect assess(groups, period, 100).excused.spans == [span(30, excused_until)]
 }
 
 test "maintenance that starts early or overruns its window is downtime" {

@@ -8,7 +8,7 @@ const announced = [Notice { sent: 0, window: Span { start: 10, end: 60 } }]
 
 fn out(outages: [(Str, Second, Second)], notices: [Notice] = []) -> Frozen<Component> {
   list = outages.map(((incident, start, end)) => Outage { incident, span: Span { start, end } })
-  Frozen.of(Component(list, notices))
+  Frozen.of(Component(list, notices, [min_notice]))
 }
 
 fn group(members: Members) -> Frozen<Group> { Frozen.of(Group(members, min_notice)) }
@@ -71,7 +71,7 @@ test "jobs that overlap are each blamed beyond the allowance, but not for a flap
     Outage { incident: "crash", span: Span { start, end: start + 1 } }
   })
 
-  api = Frozen.of(Component(work + crashes, notices))
+  api = Frozen.of(Component(work + crashes, notices, [min_notice]))
   expect Group([api], min_notice).work.is_empty() == (jobs.size <= 3)
   expect blamed([group([api])]) == jobs.map(job => "{job}=25 ").join("") + "crash=5"
 
@@ -94,7 +94,7 @@ test "a short phase finds its incidents among many, and a long one that began we
   var outages =
     List.filled_by(1000, n => Outage { incident: "i{n}", span: Span { start: n, end: n + 1 } })
   outages.push(Outage { incident: "long", span: Span { start: 0, end: 1000 } })
-  api = group([Frozen.of(Component(outages.reversed(), []))])
+  api = group([Frozen.of(Component(outages.reversed(), [], [min_notice]))])
   for n in 0..1000 {
     expect blamed_in([phase(Span { start: n, end: n + 1 }, [api])]) == "i{n}=1 long=1"
   }

@@ -11,7 +11,11 @@ fn phase(
   min_notice: SecondCount = 10,
 ) -> Phase {
   window = span(10, 70)
-  api = Component([Outage { incident: "work", span: window }], [Notice { sent: 0, window }])
+  api = Component(
+    [Outage { incident: "work", span: window }],
+    [Notice { sent: 0, window }],
+    [min_notice],
+  )
   groups: List<Frozen<Group>> = [Frozen.of(Group([Frozen.of(api)], min_notice))]
   plan = Frozen.of(Plan { name: "basic", tiers: [], allowance })
   Phase { span: span(start, end), plan, monthly_fee: 80, groups }

@@ -114,6 +114,17 @@ pub fn SpanSet.overlaps(self, window: Span) -> Bool {
   first < min(next.end, window.end)
 }
 
+// Spans that hold the same of `other`'s seconds as this set does, and perhaps more of this set's
+// own. The time goes by the smaller set, and there are at most twice as many spans as this one has.
+pub fn SpanSet.near(self, other: SpanSet) -> List<Span> {
+  claim every second: Int {
+    if other.has(second) { covers(result, second) == @has(second) }
+  }
+
+  if other.spans.size < @spans.size { return other.intersection(self).spans }
+  @spans.filter(span => other.overlaps(span))
+}
+
 pub fn SpanSet.without(self, other: SpanSet) -> SpanSet {
   claim every second: Int {
     result.has(second) == (@has(second) and not other.has(second))

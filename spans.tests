@@ -25,6 +25,9 @@ test "each operation agrees with looking at every second" (
     expect set_of(a).union(set_of(b)).times_held(second) == Int(in_a or in_b)
     expect set_of(a).intersection(set_of(b)).times_held(second) == Int(in_a and in_b)
     expect set_of(a).without(set_of(b)).times_held(second) == Int(in_a and not in_b)
+    if in_b {
+      expect SpanSet.of(set_of(a).near(set_of(b))).times_held(second) == Int(in_a)
+    }
   }
 }
 

@@ -412,9 +412,10 @@ fn components_by_name(supplied: Records, period: Period) -> Map<Text, Frozen<Com
   declared = declared_names(supplied.components)
   outages = outages_by_component(supplied.outages, declared, period)
   notices = notices_by_component(supplied.notices, declared, period)
+  notice_periods = supplied.plans.map((_, plan) => plan.min_notice.seconds).sorted()
   var components = Map<Text, Frozen<Component>>()
   for name in supplied.components {
-    components[name] = Frozen.of(Component(outages[name], notices[name]))
+    components[name] = Frozen.of(Component(outages[name], notices[name], notice_periods))
   }
 
   components

@@ -1,5 +1,6 @@
 #!/usr/bin/env python3
 """Tens of thousands of customers who share what went down. Each run must take under 10 s."""
+import functools
 import json
 import os
 import resource
@@ -10,6 +11,7 @@ from decimal import Decimal
 HOUR, DAY = 3600, 86_400
 
 
+@functools.cache
 def at(second):
     return (datetime(2026, 6, 1) + timedelta(seconds=second)).isoformat() + "Z"
 

@@ -8,6 +8,7 @@ And notices that name their incident must cost about as much as notices that don
 extensions about as much as writing the notice out again.
 Groups that share a member must cost no more than groups that don't.
 """
+import functools
 import itertools
 import json
 import os
@@ -21,6 +22,7 @@ CUSTOMERS, EXTRA = 10_000, 40_000
 POOL = [f"node{n}" for n in range(1_000)]
 
 
+@functools.cache
 def at(second):
     return (datetime(2026, 6, 1) + timedelta(seconds=second)).isoformat() + "Z"
 
