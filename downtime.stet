@@ -291,7 +291,13 @@ fn Component.outages_during(self, down: SpanSet) -> List<Outage> {
   }
 
   var found = List<Outage>()
-  for batch in @batches {
+  for at, batch in @batches {
+    invariant every incident: Text, second: Int {
+      if down.has(second) {
+        has_down(found, incident, second) == is_batched(@batches[..at], incident, second)
+      }
+    }
+
     if down.overlaps(batch.reach) {
       found.append(batch.outages.filter(outage => down.overlaps(outage.span)))
     }
@@ -303,8 +309,8 @@ fn Component.outages_during(self, down: SpanSet) -> List<Outage> {
 // The windows that were announced for any incident, or for one by name.
 data Windows { for_any: List<Layer>, by_name: Map<Text, List<Layer>> }
 
-// Windows that are in time for the same notice periods, merged. One of them was sent `lead` seconds
-// before it started, and that stands for them all.
+// Windows that are in time for the notice period `lead`, but for no plan's that's longer. They can
+// be merged, since no customer tells them apart.
 data Layer { lead: Int, seconds: SpanSet }
 
 spec fn is_timely(layers: [Layer], min_notice: Int, second: Int) -> Bool {
@@ -338,7 +344,15 @@ fn Windows.new(notices: [Notice], outages: [Outage], notice_periods: [Int]) -> W
   // A notice for an incident that has no outage here would only take up memory.
   named = notices.group_by(notice => notice.incident?.value)
   var by_name = Map<Text, List<Layer>>()
-  for outage in outages {
+  for at, outage in outages {
+    invariant every done in outages[..at] {
+      by_name.has(done.incident) == named.has(some(done.incident))
+    }
+
+    invariant every name, layers in by_name {
+      named.get(some(name)) is some(own) and are_layers_of(layers, own, notice_periods)
+    }
+
     if not by_name.has(outage.incident) and named.get(some(outage.incident)) is some(own) {
       by_name[outage.incident] = layered(own, notice_periods)
     }
@@ -347,24 +361,55 @@ fn Windows.new(notices: [Notice], outages: [Outage], notice_periods: [Int]) -> W
   Windows { for_any: layered(named.get(none) else [], notice_periods), by_name }
 }
 
-fn layered(notices: [Notice], notice_periods: [Int]) -> List<Layer> {
-  proved require notice_periods.is_sorted()
-  claim every min_notice in notice_periods {
+spec fn are_layers_of(layers: [Layer], notices: [Notice], notice_periods: [Int]) -> Bool {
+  every min_notice in notice_periods {
     every second: Int {
-      is_timely(result, min_notice, second)
+      is_timely(layers, min_notice, second)
         == any notice in notices { notice.covers(min_notice, second) }
     }
   }
-
-  notices
-    .group_by(notice => notice_periods.partition_point(period => period <= notice.lead()))
-    .map((_, alike) => Layer {
-      lead: alike[0].lead(),
-      seconds: SpanSet.of(alike.map(notice => notice.window)),
-    })
 }
 
-fn Notice.lead(self) -> Int { @window.start - @sent }
+fn layered(notices: [Notice], notice_periods: [Int]) -> List<Layer> {
+  proved require notice_periods.is_sorted()
+  claim are_layers_of(result, notices, notice_periods)
+
+  by_period = notices.group_by(notice => notice.longest_met(notice_periods))
+  var layers = List<Layer>()
+  for period, alike in by_period {
+    invariant every min_notice: Int, second: Int {
+      is_timely(layers, min_notice, second) == any key, group in by_period {
+        not _rest.has(key)
+          and key is some(lead)
+          and lead >= min_notice
+          and has_window(group, second)
+      }
+    }
+
+    lead = period else continue
+    seconds = SpanSet.of(alike.map(notice => notice.window))
+    prove every second: Int { seconds.has(second) == has_window(alike, second) }
+    layers.push(Layer { lead, seconds })
+  }
+
+  layers
+}
+
+spec fn has_window(notices: [Notice], second: Int) -> Bool {
+  any notice in notices { notice.window.has(second) }
+}
+
+// The longest of the notice periods that it's in time for.
+fn Notice.longest_met(self, notice_periods: [Int]) -> Int? {
+  claim if notice_periods.is_sorted() {
+    every min_notice in notice_periods {
+      (result is some(longest) and longest >= min_notice) == (@sent + min_notice <= @window.start)
+    }
+  }
+
+  lead = @window.start - @sent
+  notice_periods.get(notice_periods.partition_point(period => period <= lead) - 1)
+}
 
 // What was announced in time, as far as the seconds in `down` go.
 fn timely(layers: [Layer], min_notice: Int, down: SpanSet) -> SpanSet {
@@ -373,7 +418,13 @@ fn timely(layers: [Layer], min_notice: Int, down: SpanSet) -> SpanSet {
   }
 
   var found = List<Span>()
-  for layer in layers {
+  for at, layer in layers {
+    invariant every second: Int {
+      if down.has(second) {
+        spans.covers(found, second) == is_timely(layers[..at], min_notice, second)
+      }
+    }
+
     if layer.lead >= min_notice { found.append(layer.seconds.near(down)) }
   }
 

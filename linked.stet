@@ -114,6 +114,7 @@ pub spec fn is_component(
   opaque
   are_outages_of(component.outages, name, supplied.outages, period)
     and are_notices_of(component.notices, name, supplied.notices, period)
+    and every _, plan in supplied.plans { component.notice_periods.has(plan.min_notice.seconds) }
 }
 
 pub spec fn are_members(
