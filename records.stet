@@ -97,8 +97,8 @@ fn explained(take e: json.Error, source: [u8]) -> json.Error {
 const in_numbers = ascii_set("0123456789+-.eE")
 
 fn number_at(source: [u8], offset: Size?) -> F64? {
-  start = try offset
-  (try source.slice(start, source.skip(start, in_numbers))).to_float()
+  rest = try source.slice(try offset, source.size)
+  rest[..rest.skip(0, in_numbers)].to_float()
 }
 
 // A blank at either end can't be seen, so the name would pass for another.
