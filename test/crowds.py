@@ -76,3 +76,35 @@ for naming in [{}, {"incident": "MNT"}]:
         ],
     )
     check(lines, 0, downtime_seconds=0, excused_seconds=14_400, timeline=entries("excused", weeks, HOUR))
+
+# 100 components that everyone needs go down together 100 times, in one incident or in 100.
+platform = [f"part{n}" for n in range(100)]
+minutes = [60 * n for n in range(100)]
+for incident_at, seconds in [(lambda _: "INC", 2000), (lambda start: f"INC-{start:04}", 20)]:
+    lines = printed(
+        [platform] * 50_000,
+        components=platform,
+        outages=[outage(incident_at(start), name, start, 20) for start in minutes for name in platform],
+    )
+    check(
+        lines,
+        0,
+        downtime_seconds=2000,
+        availability=Decimal("99.92283"),
+        timeline=entries("unplanned", minutes, 20),
+        incidents=[{"incident": name, "seconds": seconds} for name in sorted(set(map(incident_at, minutes)))],
+    )
+
+# One component flaps while another is down all month.
+lines = printed(
+    [["api", "search"]] * 20_000,
+    components=["api", "search"],
+    outages=[outage("LONG", "api", 0, 30 * DAY)] + [outage("FLAP", "search", 120 * n, 20) for n in range(20_000)],
+)
+check(
+    lines,
+    10,
+    availability=0,
+    timeline=entries("unplanned", [0], 30 * DAY),
+    incidents=[{"incident": "LONG", "seconds": 2_592_000}, {"incident": "FLAP", "seconds": 400_000}],
+)
