@@ -1,27 +1,9 @@
 #!/usr/bin/env python3
 """Tens of thousands of customers who share what went down. Each run must take under 10 s."""
-import functools
 import json
-import os
-import resource
-import subprocess
-from datetime import datetime, timedelta
 from decimal import Decimal
 
-HOUR, DAY = 3600, 86_400
-
-
-@functools.cache
-def at(second):
-    return (datetime(2026, 6, 1) + timedelta(seconds=second)).isoformat() + "Z"
-
-
-def span(start, length):
-    return {"start": at(start), "end": at(start + length)}
-
-
-def outage(incident, component, start, length):
-    return {"incident": incident, "component": component, **span(start, length)}
+from timed import DAY, HOUR, at, notice, outage, run
 
 
 def entries(kind, starts, length):
@@ -35,11 +17,9 @@ def printed(needs, **records):
     records["customers"] = [
         {"id": f"c{n}", "plan": "p", "monthly_fee": 100 + n, "depends_on": own} for n, own in enumerate(needs)
     ]
-    lines = subprocess.check_output(
-        [os.environ["PROGRAM"], "2026-06", "--json"],
-        input=json.dumps(records).encode(),
-        preexec_fn=lambda: resource.setrlimit(resource.RLIMIT_CPU, (10, 10)),
-    ).splitlines()
+    output, seconds = run(records, limit=10)
+    assert output and seconds < 10, f"no statements within 10 s, after {seconds:.1f} s"
+    lines = output.splitlines()
     assert len(lines) == len(needs)
     return lines
 
@@ -70,7 +50,7 @@ for naming in [{}, {"incident": "MNT"}]:
         redundant_groups={f"pair-{name}": [name, "standby"] for name in databases},
         outages=[outage("MNT", name, start, HOUR) for start in weeks for name in databases + ["standby"]],
         notices=[
-            {"components": [name, "standby"], "sent": at(0), **span(start, HOUR), **naming}
+            {**notice([name, "standby"], start, HOUR), "sent": at(0), **naming}
             for start in weeks
             for name in databases
         ],

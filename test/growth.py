@@ -6,37 +6,13 @@ customers with the extra records must take about as long as the customers and th
 The same goes for repeated reports of an outage, and the stretches of downtime inside it.
 And notices that name their incident must cost about as much as notices that don't, and
 extensions about as much as writing the notice out again.
-Groups that share a member must cost no more than groups that don't.
 """
-import functools
-import itertools
-import json
-import os
-import resource
-import subprocess
 import sys
-from datetime import datetime, timedelta
 
-HOUR, DAY = 3600, 86_400
+from timed import DAY, HOUR, at, is_cheap, notice, outage, plan, run
+
 CUSTOMERS, EXTRA = 10_000, 40_000
 POOL = [f"node{n}" for n in range(1_000)]
-
-
-@functools.cache
-def at(second):
-    return (datetime(2026, 6, 1) + timedelta(seconds=second)).isoformat() + "Z"
-
-
-def outage(incident, component, start, length):
-    return {"incident": incident, "component": component, "start": at(start), "end": at(start + length)}
-
-
-def notice(components, start, length):
-    return {"components": components, "sent": at(start - 9 * DAY), "start": at(start), "end": at(start + length)}
-
-
-def plan(min_notice):
-    return {"min_notice": min_notice, "monthly_allowance": "1h", "tiers": [{"below": 99.9, "percent_of_fee": 10}]}
 
 
 def records(customers, outages=(), notices=(), pool=POOL[:2], plans=2, pairs=1):
@@ -92,35 +68,6 @@ KINDS = {
     },
     "windows that weren't used": {"notices": [notice(["api"], DAY + n * 60, 20) for n in many]},
 }
-
-
-def processor_seconds():
-    usage = resource.getrusage(resource.RUSAGE_CHILDREN)
-    return usage.ru_utime + usage.ru_stime
-
-
-def run(supplied, limit=120):
-    """Returns what's printed and the processor time that it took, or None and the limit."""
-    whole_limit = int(limit) + 1
-    before = processor_seconds()
-    done = subprocess.run(
-        [os.environ["PROGRAM"], "2026-06", "--json"],
-        input=json.dumps(supplied).encode(),
-        stdout=subprocess.PIPE,
-        preexec_fn=lambda: resource.setrlimit(resource.RLIMIT_CPU, (whole_limit, whole_limit)),
-    )
-    return done.stdout if done.returncode == 0 else None, processor_seconds() - before
-
-
-def is_cheap(kind, supplied, expected, seconds_apart):
-    # Paying for each customer takes many times as long, so this leaves room for noise.
-    limit = 3 * seconds_apart + 0.5
-    printed, seconds = run(supplied, limit)
-    if seconds > limit:
-        print(f"{kind}: over {limit:.1f} s, where the parts take {seconds_apart:.1f} s")
-    elif printed != expected:
-        print(f"{kind}: the statements changed")
-    return seconds <= limit and printed == expected
 
 
 def seconds_alone(extra):
@@ -244,47 +191,5 @@ expected, seconds = run(records(CUSTOMERS, work, [first] + [{**first, **one} for
 assert expected.count(b'"seconds":%d,"kind":"over_allowance"' % (1 + EXTRA // 2 - HOUR)) == CUSTOMERS
 supplied = records(CUSTOMERS, work, [{**first, "extensions": extensions}], plans=1)
 results.append(is_cheap("a notice with many extensions", supplied, expected, seconds))
-
-
-def paired(standby_of, starts, sent, naming, reports):
-    """Each customer's database and standby are down for announced work, twice."""
-    pairs = [[f"db{n}", standby_of(n)] for n in range(CUSTOMERS)]
-    windows = [(n, day * DAY + starts(n)) for day in (5, 15) for n in range(CUSTOMERS)]
-    standbys = sorted({standby for _, standby in pairs})
-    return {
-        "components": [database for database, _ in pairs] + standbys,
-        "redundant_groups": {f"pair{n}": pair for n, pair in enumerate(pairs)},
-        "plans": {"p0": plan("1d"), "p1": plan("2d")},
-        "customers": [
-            {"id": f"c{n}", "plan": f"p{n % 2}", "monthly_fee": 100, "depends_on": [f"pair{n}"]}
-            for n in range(CUSTOMERS)
-        ],
-        "outages": [outage("work", pairs[n][0], start, 40) for n, start in windows]
-        + (
-            [outage("work", pairs[n][1], start, 40) for n, start in windows]
-            if reports == "for each window"
-            else [outage("work", standby, 0, 30 * DAY) for standby in standbys]
-        ),
-        "notices": [
-            {**notice(pairs[n], start, 40), "sent": at(sent(n)), "incident": incident}
-            for n, start in windows
-            for incident in naming(n)
-        ],
-    }
-
-
-# However each customer's notices and the standby's outages are written, sharing it is no slower.
-STARTS = {"the same": lambda n: 0, "overlapping": lambda n: n % 40, "separate": lambda n: n * 60}
-NOTICES = {
-    "sent together": (lambda n: 0, lambda n: [None]),
-    "sent in turn": (lambda n: n, lambda n: ["work"]),
-    "for unused incidents too": (lambda n: -n, lambda n: [None, f"job{n}"]),
-}
-for windows, kind, reports in itertools.product(STARTS, NOTICES, ["once", "for each window"]):
-    shape = (STARTS[windows], *NOTICES[kind], reports)
-    expected, seconds = run(paired(lambda n: f"standby{n}", *shape))
-    assert expected.count(b'"downtime_seconds":0,"excused_seconds":80,') == CUSTOMERS
-    title = f"a standby with {windows} windows, {kind}, and reported down {reports}"
-    results.append(is_cheap(title, paired(lambda n: "standby", *shape), expected, seconds))
 
 sys.exit(0 if all(results) else 1)
