@@ -2,11 +2,13 @@
 """What many customers share is paid for once. Each case is timed against other records that give
 the same statements."""
 import itertools
+import random
 import sys
 
 from timed import DAY, at, is_cheap, notice, outage, plan, run
 
 CUSTOMERS = 10_000
+PLATFORM = [f"part{n}" for n in range(100)]
 results = []
 
 
@@ -50,5 +52,64 @@ for windows, kind, reports in itertools.product(STARTS, NOTICES, ["once", "for e
     assert expected.count(b'"downtime_seconds":0,"excused_seconds":80,') == CUSTOMERS
     title = f"a standby with {windows} windows, {kind}, and reported down {reports}"
     results.append(is_cheap(title, paired(lambda n: "standby", *shape), expected, seconds))
+
+
+def crowd(needed, outages, notices=()):
+    """The customers differ in their fee, their plan's name, the order in which they list what they
+    need, and a component of their own that's never down. A tenth of them joined on June 2."""
+    own = [f"own{n}" for n in range(CUSTOMERS)]
+    return {
+        "components": PLATFORM + own,
+        "plans": {f"p{n}": plan("1d") for n in range(1_000)},
+        "customers": [
+            {
+                "id": name,
+                "plan": f"p{n % 1_000}",
+                "monthly_fee": n,
+                "depends_on": shuffler.sample(needed + [name], len(needed) + 1),
+                "start": None if n % 10 else at(DAY),
+            }
+            for n, name in enumerate(own)
+        ],
+        "outages": outages,
+        "notices": list(notices),
+    }
+
+
+# Each case has records that flap, and plain ones with the same statements.
+shuffler = random.Random(1)
+flaps = [2 * DAY + n * 120 for n in range(40)]
+minutes = [DAY + n * 60 for n in range(20_000)]
+long = [outage("long", PLATFORM[0], 0, 30 * DAY)]
+flapping = [outage("flap", PLATFORM[1], t, 20) for t in minutes]
+FLAPPING = {
+    f"{kind}{announced}": [
+        crowd(
+            needed,
+            [outage(incident(t), name, t + lag(n), 100 - lag(n)) for t in flaps for n, name in enumerate(needed)],
+            [notice(needed, t, 100) for t in flaps if announced],
+        )
+        for needed in [PLATFORM, PLATFORM[:1]]
+    ]
+    for kind, incident, lag in [
+        ("components that flap together", lambda t: "flap", lambda n: 0),
+        ("components that flap one after another", lambda t: "flap", lambda n: n % 50),
+        ("an incident for each flap", lambda t: f"flap{t}", lambda n: 0),
+    ]
+    for announced in ["", ", with notice"]
+}
+FLAPPING["flapping inside a longer outage"] = [
+    crowd(PLATFORM[:2], long + flapping),
+    crowd(PLATFORM[:2], long + [outage("flap", PLATFORM[1], DAY, 20 * len(minutes))]),
+]
+FLAPPING["work that flaps inside a longer outage"] = [
+    crowd(PLATFORM[:2], long + flapping, [notice(PLATFORM[1:2], t, 20) for t in minutes]),
+    crowd(PLATFORM[:2], long),
+]
+for kind, (supplied, plain) in FLAPPING.items():
+    expected, seconds = run(plain)
+    assert expected
+    reading_seconds = run({**supplied, "outages": []})[1]
+    results.append(is_cheap(kind, supplied, expected, seconds + reading_seconds))
 
 sys.exit(0 if all(results) else 1)
