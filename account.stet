@@ -2,6 +2,7 @@
 
 pub module
 
+import ./assessment { Assessment }
 import ./credit { Money, Percent, Tier }
 import ./downtime { Downtime }
 import ./incidents { Cause }
@@ -15,6 +16,7 @@ pub type Account {
   pub customer: Text,
   pub readonly period: Period,
   pub readonly contract: List<Phase>,
+  shared: Frozen<Assessment>? = none,  // worked out already, for many accounts that are alike
 }
   claim phases.fit_in(@contract, @period)
 
@@ -27,6 +29,8 @@ internal fn Account.new(
 
   Account { customer, period, contract }
 }
+
+internal fn Account.adopt(edit self, known: Frozen<Assessment>) { @shared = known }
 
 // `fee` is for the time that was covered, and `parts` divide that time, in order.
 pub data Statement {
@@ -41,6 +45,10 @@ pub data Statement {
   incidents: List<Cause>,
   timeline: Downtime,
   parts: List<Part>,
+}
+
+fn Account.assessment(self) -> Assessment {
+  if @shared is some(known) { known.value } else { assessment.of(@contract) }
 }
 
 pub fn Account.statement(self) -> Statement {
@@ -85,7 +93,7 @@ pub fn Account.statement(self) -> Statement {
     incidents.only_downtime_is_blamed(cause.incident, @contract, covered, result.timeline)
   }
 
-  timeline = phases.assess(@contract)
+  Assessment { timeline, causes } = take @assessment()
   downtime_seconds = timeline.seconds()
   availability = credit.availability(downtime_seconds, phases.extent(@contract).seconds())
   all = parts.of(@contract, availability)
@@ -107,7 +115,7 @@ pub fn Account.statement(self) -> Statement {
     availability,
     tier: parts.best_tier(all, availability),
     credit: parts.owed(all, @period),
-    incidents: incidents.causes(@contract, timeline),
+    incidents: causes,
     timeline,
     parts: all,
   }

@@ -51,6 +51,7 @@ pub type Members = List<Frozen<Component>> where it.size > 0
 pub type Group {
   pub readonly members: Members,
   pub readonly min_notice: SecondCount,
+  pub readonly number: Int,  // tells it from the other groups of the same records
   down: SpanSet,
   failed: SpanSet,
 
@@ -73,9 +74,10 @@ pub type Group {
     }
   }
 
-pub fn Group.new(take members: Members, min_notice: SecondCount) -> Group {
+pub fn Group.new(take members: Members, min_notice: SecondCount, number: Int = 0) -> Group {
   proved require every member in members { member.notice_periods.has(min_notice) }
   claim identical(result.members, old members) and result.min_notice == min_notice
+  claim result.number == number
 
   down = all_out(members)
   var failed = List<Span>(), outages = List<Outage>(), work = List<Work>()
@@ -105,6 +107,7 @@ pub fn Group.new(take members: Members, min_notice: SecondCount) -> Group {
   Group {
     members,
     min_notice,
+    number,
     down,
     failed: down.intersection(SpanSet.of(failed)),
     batches: batched(merged(outages)),
@@ -567,6 +570,14 @@ fn Batch.new(take outages: List<Outage>) -> Batch {
   }
 
   Batch { reach, outages }
+}
+
+pub fn Group.is_quiet(self) -> Bool {
+  claim if result {
+    every second: Int { not @is_down(second) }
+  }
+
+  @down.spans.is_empty()
 }
 
 pub fn Group.down_in(self, period: Span) -> SpanSet {

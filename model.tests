@@ -3,6 +3,7 @@
 // command prints with it too.
 import json
 import time
+import ./account { Statement }
 import ./downtime { Downtime }
 import ./records
 import ./report
@@ -551,6 +552,24 @@ test "statements agree with a model that looks at every tick" (world: World) {
     expect actual.incidents.sum(cause => cause.seconds) >= down
     expect actual.incidents.all(cause => 0 < cause.seconds <= down)
   }
+}
+
+// With 20 copies of each customer, their downtime is worked out once and shared.
+test "a crowd's statements agree with the model too" (world: World) {
+  month = time.YearMonth { year: world.year, month: world.month }
+  var supplied = records.from_json(world.to_json())
+  drawn = copy supplied.customers
+  for n in 1..20 {
+    for one in drawn {
+      supplied.customers.push(records.Customer { ..one, id: "{one.id}#{n}" })
+    }
+  }
+
+  printed = uptime.statements(supplied, month).map(one => {
+    report.as_json(Statement { ..one, customer: one.customer.cut('#').0 }, month) + "\n"
+  })
+
+  expect printed.join("") == world.printed_json().repeat(20)
 }
 
 // This doesn't use the model's answers, so it would notice a rule that's wrong in both.

@@ -4,6 +4,7 @@ pub module
 
 import time
 import ./account { Account, Statement }
+import ./alike
 import ./contracts { Stretch, second }
 import ./downtime { Component, Group, Members, Notice, Outage }
 import ./linked {
@@ -143,6 +144,7 @@ pub fn accounts(supplied: Records, period: Period) -> List<Account> fails Proble
     }
   }
 
+  alike.share_downtime(edit found)
   found
 }
 
@@ -311,8 +313,12 @@ fn phase_of(
   var needed = List<Frozen<Group>>()
   for name in terms.depends_on {
     components = members[name]
+    number = groups.size
     needed.push(
-      groups.get_or_insert_by((name, min_notice), () => Frozen.of(Group(components, min_notice)))
+      groups.get_or_insert_by(
+        (name, min_notice),
+        () => Frozen.of(Group(components, min_notice, number)),
+      )
     )
   }
 
