@@ -19,6 +19,7 @@ pub type Account {
   shared: Frozen<Assessment>? = none,  // worked out already, for many accounts that are alike
 }
   claim phases.fit_in(@contract, @period)
+  claim if @shared is some(known) { known.is_of(@contract) }
 
 internal fn Account.new(
   take customer: Text,
@@ -30,7 +31,17 @@ internal fn Account.new(
   Account { customer, period, contract }
 }
 
-internal fn Account.adopt(edit self, known: Frozen<Assessment>) { @shared = known }
+internal fn Account.adopt(edit self, known: Frozen<Assessment>) {
+  proved require known.is_of(@contract)
+  claim @is_like(old self)
+
+  @shared = known
+}
+
+// Whether or not they've adopted an assessment, they say the same.
+internal spec fn Account.is_like(self, other: Account) -> Bool {
+  @customer == other.customer and @period == other.period and identical(@contract, other.contract)
+}
 
 // `fee` is for the time that was covered, and `parts` divide that time, in order.
 pub data Statement {
@@ -48,6 +59,8 @@ pub data Statement {
 }
 
 fn Account.assessment(self) -> Assessment {
+  claim result.is_of(@contract)
+
   if @shared is some(known) { known.value } else { assessment.of(@contract) }
 }
 
@@ -56,7 +69,7 @@ pub fn Account.statement(self) -> Statement {
   spec length = covered.end - covered.start
   spec down = phases.downtime_seconds(@contract, covered)
   claim result.customer == @customer and result.period == @period
-  claim identical(result.timeline, phases.assess(@contract))
+  claim phases.is_timeline_of(result.timeline, @contract)
   claim result.downtime_seconds == down and 0 <= down <= length
   claim result.excused_seconds == phases.excused_seconds(@contract, covered.start, covered.end)
   claim result.availability.units == (length - down) * 10_000_000 / length
@@ -68,7 +81,7 @@ pub fn Account.statement(self) -> Statement {
   claim parts.is_best(result.tier, @contract, result.availability)
   claim result.fee == parts.fee(result.parts, @period)
   claim result.credit == parts.owed(result.parts, @period)
-  claim result.incidents == incidents.causes(@contract, result.timeline)
+  claim incidents.are_causes_of(result.incidents, @contract, result.timeline)
 
   // Whatever the rules above say, neither side can be harmed in these ways.
   claim result.credit <= result.fee

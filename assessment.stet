@@ -6,8 +6,15 @@ import ./phases { Phase }
 
 pub data Assessment { timeline: Downtime, causes: List<Cause> }
 
+pub spec fn Assessment.is_of(self, contract: [Phase]) -> Bool {
+  phases.are_unbroken(contract)
+    and phases.is_timeline_of(@timeline, contract)
+    and incidents.are_causes_of(@causes, contract, @timeline)
+}
+
 pub fn of(contract: [Phase]) -> Assessment {
   proved require phases.are_unbroken(contract)
+  claim result.is_of(contract)
 
   timeline = phases.assess(contract)
   Assessment { timeline, causes: incidents.causes(contract, timeline) }

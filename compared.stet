@@ -1,5 +1,6 @@
 // How the statements of two accounts compare. Only proofs use this module.
 import ./account { Account }
+import ./assessment { Assessment }
 import ./downtime { Downtime, Group }
 import ./incidents
 import ./parts
@@ -91,14 +92,15 @@ pub spec fn groups_agree(a: Group, b: Group, second: Int) -> Bool {
     and every incident: Text { a.blames(incident, second) == b.blames(incident, second) }
 }
 
+// A group that's up in this second has no bearing on it.
 pub spec fn phases_agree(a: Phase, b: Phase, second: Int) -> Bool {
   opaque
   a.plan.allowance == b.plan.allowance
     and (every x in a.groups {
-      any y in b.groups { groups_agree(x, y, second) }
+      not x.is_down(second) or any y in b.groups { groups_agree(x, y, second) }
     })
     and every y in b.groups {
-      any x in a.groups { groups_agree(x, y, second) }
+      not y.is_down(second) or any x in a.groups { groups_agree(x, y, second) }
     }
 }
 
@@ -130,6 +132,33 @@ pub proof fn same_seconds_have_same_statement(one: Account, other: Account) {
       one.contract, other.contract, a.timeline, a.incidents, b.incidents,
     )
   }
+}
+
+// Nor does an assessment depend on the customer, their fees or their tiers.
+pub proof fn assessment_carries_over(known: Assessment, a: [Phase], b: [Phase]) {
+  require known.is_of(a), phases.are_unbroken(b), phases.extent(a) == phases.extent(b)
+  require contracts_agree(a, b)
+  require every x in a {
+    any y in b { x.plan.allowance == y.plan.allowance }
+  }
+
+  claim known.is_of(b)
+
+  covered = phases.extent(a)
+  agree_on_downtime_and_blame(a, b, known.timeline)
+  prove every second: Int {
+    phases.is_excused(a, covered.start, second) == phases.is_excused(b, covered.start, second)
+  } by {
+    if covered.has(second) { total_is_the_same(a, b, covered.start, second) }
+  }
+
+  total_is_the_same(a, b, covered.start, covered.end)
+  count_same(
+    range_list(covered.start, covered.end),
+    t => phases.is_down(a, t),
+    t => phases.is_down(b, t),
+  )
+  incidents.causes_carry_over(a, b, known.timeline, known.causes)
 }
 
 spec fn have_same_downtime(a: [Phase], b: [Phase]) -> Bool {
@@ -197,9 +226,7 @@ proof fn agree_in_second(
 
 proof fn same_downtime_has_same_timeline(a: [Phase], b: [Phase], one: Downtime, other: Downtime) {
   require phases.are_unbroken(a), phases.are_unbroken(b), a[0].span.start == b[0].span.start
-  require have_same_downtime(a, b),
-    identical(one, phases.assess(a)),
-    identical(other, phases.assess(b))
+  require have_same_downtime(a, b), phases.is_timeline_of(one, a), phases.is_timeline_of(other, b)
   claim identical(one, other)
 
   prove every second: Int { one.excused.has(second) == other.excused.has(second) } by {

@@ -170,34 +170,43 @@ fn seconds_in(shares: [Share]) -> Int {
   union_of(shares).seconds()
 }
 
+// Just the incidents that answer for some of what was lost are named, with their seconds.
+pub spec fn are_causes_of(named: [Cause], contract: [Phase], lost: Downtime) -> Bool {
+  require phases.are_unbroken(contract)
+
+  period = Span { start: contract[0].span.start, end: contract[contract.size - 1].span.end }
+  seconds = range_list(period.start, period.end)
+  (every cause in named {
+    cause.seconds > 0
+      and cause.seconds
+        == seconds.count(second => answers_for(cause.incident, contract, lost, second))
+  })
+    and (every incident: Text, second: Int {
+      if period.has(second) and answers_for(incident, contract, lost, second) {
+        any cause in named { cause.incident == incident }
+      }
+    })
+    and are_in_order(named)
+}
+
+// Each is named once, longest first and then by name.
+spec fn are_in_order(named: [Cause]) -> Bool {
+  every j in 0..named.size {
+    every i in 0..j {
+      named[i].incident != named[j].incident
+        and (named[i].seconds > named[j].seconds
+          or (named[i].seconds == named[j].seconds and named[i].incident <= named[j].incident))
+    }
+  }
+}
+
 // `lost` is what `phases.assess` found for the contract.
 pub fn causes(contract: [Phase], lost: Downtime) -> List<Cause> {
   proved require phases.are_unbroken(contract)
+  claim are_causes_of(result, contract, lost)
+
   spec period = phases.extent(contract)
   spec seconds = range_list(period.start, period.end)
-  claim every cause in result {
-    cause.seconds == seconds.count(second => answers_for(cause.incident, contract, lost, second))
-  }
-
-  claim every cause in result { cause.seconds > 0 }
-  claim every incident: Text, second: Int {
-    if period.has(second) and answers_for(incident, contract, lost, second) {
-      any cause in result { cause.incident == incident }
-    }
-  }
-
-  // Each is named once, longest first and then by name.
-  claim every j in 0..result.size {
-    every i in 0..j { result[i].incident != result[j].incident }
-  }
-
-  claim every j in 0..result.size {
-    every i in 0..j {
-      result[i].seconds > result[j].seconds
-        or (result[i].seconds == result[j].seconds and result[i].incident <= result[j].incident)
-    }
-  }
-
   by_incident = shares_by_incident(contract, lost)
   prove every incident: Text, second: Int {
     if answers_for(incident, contract, lost, second) { period.has(second) }
@@ -250,7 +259,7 @@ proof fn count_shares(shares: [Share], period: Span, test: fn(Int) -> Bool) {
 }
 
 pub proof fn some_cause_is_named(contract: [Phase], lost: Downtime, named: [Cause], second: Int) {
-  require phases.are_unbroken(contract), named == causes(contract, lost)
+  require phases.are_unbroken(contract), are_causes_of(named, contract, lost)
   require phases.has_failure(contract, second)
     or (phases.is_down(contract, second) and lost.over_allowance.has(second))
   claim any cause in named { phases.is_hit_by(contract, cause.incident, second) }
@@ -320,11 +329,12 @@ pub proof fn same_blame_has_same_causes(
   other: [Cause],
 ) {
   require phases.are_unbroken(a), phases.are_unbroken(b), phases.extent(a) == phases.extent(b)
-  require first == causes(a, lost), other == causes(b, lost), have_same_blame(a, b, lost)
+  require are_causes_of(first, a, lost), are_causes_of(other, b, lost), have_same_blame(a, b, lost)
   claim first == other
 
-  prove every cause in first { other.has(cause) } by { is_named_too(a, b, lost, other, cause) }
-  prove every cause in other { first.has(cause) } by { is_named_too(b, a, lost, first, cause) }
+  causes_carry_over(a, b, lost, first)
+  prove every cause in first { other.has(cause) } by { is_named_too(b, lost, first, other, cause) }
+  prove every cause in other { first.has(cause) } by { is_named_too(b, lost, other, first, cause) }
 
   same_members_sorted(
     first,
@@ -339,15 +349,31 @@ pub spec fn have_same_blame(a: [Phase], b: [Phase], lost: Downtime) -> Bool {
   }
 }
 
-proof fn is_named_too(a: [Phase], b: [Phase], lost: Downtime, other: [Cause], cause: Cause) {
+pub proof fn causes_carry_over(a: [Phase], b: [Phase], lost: Downtime, named: [Cause]) {
   require phases.are_unbroken(a), phases.are_unbroken(b), phases.extent(a) == phases.extent(b)
-  require causes(a, lost).has(cause), other == causes(b, lost), have_same_blame(a, b, lost)
-  claim other.has(cause)
+  require are_causes_of(named, a, lost), have_same_blame(a, b, lost)
+  claim are_causes_of(named, b, lost)
 
   seconds = range_list(phases.extent(a).start, phases.extent(a).end)
-  count_same(
-    seconds,
-    t => answers_for(cause.incident, a, lost, t),
-    t => answers_for(cause.incident, b, lost, t),
-  )
+  prove every cause in named {
+    cause.seconds == seconds.count(t => answers_for(cause.incident, b, lost, t))
+  } by {
+    count_same(
+      seconds,
+      t => answers_for(cause.incident, a, lost, t),
+      t => answers_for(cause.incident, b, lost, t),
+    )
+  }
+}
+
+proof fn is_named_too(
+  contract: [Phase],
+  lost: Downtime,
+  first: [Cause],
+  other: [Cause],
+  cause: Cause,
+) {
+  require phases.are_unbroken(contract), first.has(cause)
+  require are_causes_of(first, contract, lost), are_causes_of(other, contract, lost)
+  claim other.has(cause)
 }

@@ -106,29 +106,36 @@ pub spec fn downtime_seconds(phases: [Phase], covered: Span) -> Int {
     - excused_seconds(phases, covered.start, covered.end)
 }
 
+// Each second is shown as the rules say, and the totals are theirs.
+pub spec fn is_timeline_of(timeline: Downtime, phases: [Phase]) -> Bool {
+  require are_unbroken(phases)
+
+  covered = Span { start: phases[0].span.start, end: phases[phases.size - 1].span.end }
+  excused = total_seconds(timeline.excused.spans)
+  (every second: Int {
+    timeline.unplanned.has(second) == has_failure(phases, second)
+  })
+    and (every second: Int {
+      timeline.excused.has(second) == is_excused(phases, covered.start, second)
+    })
+    and (every second: Int {
+      Int(timeline.unplanned.has(second))
+          + Int(timeline.excused.has(second))
+          + Int(timeline.over_allowance.has(second))
+        == Int(is_down(phases, second))
+    })
+    and excused == excused_seconds(phases, covered.start, covered.end)
+    and total_seconds(timeline.unplanned.spans) + total_seconds(timeline.over_allowance.spans)
+      == downtime_seconds(phases, covered)
+    // No change gives a fresh allowance.
+    and any phase in phases { excused <= phase.plan.allowance }
+}
+
 pub fn assess(phases: [Phase]) -> Downtime {
   proved require are_unbroken(phases)
+  claim is_timeline_of(result, phases)
+
   spec start = phases[0].span.start
-  spec end = phases[phases.size - 1].span.end
-  claim every second: Int { result.unplanned.has(second) == has_failure(phases, second) }
-  claim every second: Int {
-    result.excused.has(second) == is_excused(phases, start, second)
-  }
-
-  claim every second: Int {
-    Int(result.unplanned.has(second))
-        + Int(result.excused.has(second))
-        + Int(result.over_allowance.has(second))
-      == Int(is_down(phases, second))
-  }
-
-  claim total_seconds(result.excused.spans) == excused_seconds(phases, start, end)
-  claim total_seconds(result.unplanned.spans) + total_seconds(result.over_allowance.spans)
-    == downtime_seconds(phases, extent(phases))
-
-  // No change gives a fresh allowance.
-  claim any phase in phases { total_seconds(result.excused.spans) <= phase.plan.allowance }
-
   var unplanned = List<Span>(), excused = List<Span>(), over_allowance = List<Span>()
   var so_far = 0
   for at, phase in phases {

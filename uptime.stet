@@ -136,6 +136,10 @@ pub fn accounts(supplied: Records, period: Period) -> List<Account> fails Proble
       is_account_of(found[i], done, supplied) and found[i].period == period
     }
 
+    // A group's number means the same in every account.
+    invariant are_self_numbered(groups)
+      and every one in found { alike.is_numbered(one.contract, groups.values()) }
+
     if seen.has(customer.id) { fail Problem.repeated_customer(customer.id) }
     seen.add(customer.id)
     check_contract(customer, supplied, members)
@@ -144,7 +148,7 @@ pub fn accounts(supplied: Records, period: Period) -> List<Account> fails Proble
     }
   }
 
-  alike.share_downtime(edit found)
+  alike.share_downtime(edit found, proof_only(groups.values()))
   found
 }
 
@@ -253,6 +257,17 @@ fn check_needs(names: [Name], id: Str, members: Map<Text, Members>) {
 // a component's records aren't gone through again for each customer.
 type Groups = Map<(Text, Int), Frozen<Group>>
 
+// A group's number is its position.
+spec fn are_self_numbered(groups: Groups) -> Bool {
+  every at, group in groups.values() { group.number == at }
+}
+
+spec fn has_grown(after: Groups, before: Groups) -> Bool {
+  are_self_numbered(after)
+    and after.size >= before.size
+    and every at, group in before.values() { identical(after.values()[at], group) }
+}
+
 fn account_of(
   customer: Customer,
   supplied: Records,
@@ -264,7 +279,10 @@ fn account_of(
   proved require supplied.can_serve(customer), linked.are_plans_by_name(plans, supplied)
   proved require are_members_by_name(members, supplied, period),
     are_groups_of(groups, supplied, period)
+  proved require are_self_numbered(groups)
   claim are_groups_of(groups, supplied, period)
+  claim has_grown(groups, old groups)
+  claim if result is some(one) { alike.is_numbered(one.contract, groups.values()) }
   claim (result is not none) == linked.is_served(customer, period)
   claim if result is some(one) {
     is_account_of(one, customer, supplied) and one.period == period
@@ -277,6 +295,7 @@ fn account_of(
   var contract = List<Phase>()
   for at, stretch in stretches {
     invariant contract.size == at and are_groups_of(groups, supplied, period)
+    invariant has_grown(groups, old groups) and alike.is_numbered(contract, groups.values())
     invariant every i in 0..at {
       contract[i].span == stretches[i].span
         and linked.is_phase_of(contract[i], stretches[i].terms, supplied, period)
@@ -305,7 +324,9 @@ fn phase_of(
   proved require stretch.terms.are_known(supplied), linked.are_plans_by_name(plans, supplied)
   proved require are_members_by_name(members, supplied, period),
     are_groups_of(groups, supplied, period)
+  proved require are_self_numbered(groups)
   claim are_groups_of(groups, supplied, period)
+  claim has_grown(groups, old groups) and alike.are_numbered(result.groups, groups.values())
   claim result.span == stretch.span and linked.is_phase_of(result, stretch.terms, supplied, period)
 
   terms = stretch.terms
