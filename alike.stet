@@ -86,8 +86,6 @@ pub fn share_downtime(edit accounts: List<Account>, listed: ProofOnly<List<Froze
     spec model = accounts[positions[0]].contract
     known = Frozen.of(assessment.of(accounts[positions[0]].contract))
     for at in positions {
-      invariant are_unchanged(accounts, old accounts)
-
       proof same_outlines_share(known, key, model, accounts[at].contract, listed)
       accounts[at].adopt(known)
     }
@@ -113,10 +111,6 @@ proof fn same_outlines_share(
     every second: Int { compared.phases_agree(a[at], b[at], second) }
   } by {
     same_outline_agrees(key[at], a[at], b[at], listed, second)
-  }
-
-  prove every at in 0..a.size {
-    a[at].span == b[at].span and a[at].plan.allowance == b[at].plan.allowance
   }
 
   compared.assessment_carries_over(known, a, b)

@@ -146,6 +146,8 @@ pub proof fn assessment_carries_over(known: Assessment, a: [Phase], b: [Phase]) 
 
   covered = phases.extent(a)
   agree_on_downtime_and_blame(a, b, known.timeline)
+
+  // The running total of excused time is the same in each second, and so at the end.
   prove every second: Int {
     phases.is_excused(a, covered.start, second) == phases.is_excused(b, covered.start, second)
   } by {
@@ -229,6 +231,7 @@ proof fn same_downtime_has_same_timeline(a: [Phase], b: [Phase], one: Downtime, 
   require have_same_downtime(a, b), phases.is_timeline_of(one, a), phases.is_timeline_of(other, b)
   claim identical(one, other)
 
+  // Neither has excused more than the other so far.
   prove every second: Int { one.excused.has(second) == other.excused.has(second) } by {
     if phases.is_down(a, second) {
       total_is_no_more(a, b, a[0].span.start, second)

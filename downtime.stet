@@ -391,7 +391,6 @@ fn layered(notices: [Notice], notice_periods: [Int]) -> List<Layer> {
 
     lead = period else continue
     seconds = SpanSet.of(alike.map(notice => notice.window))
-    prove every second: Int { seconds.has(second) == has_window(alike, second) }
     layers.push(Layer { lead, seconds })
   }
 

@@ -332,10 +332,6 @@ pub proof fn same_blame_has_same_causes(
   require are_causes_of(first, a, lost), are_causes_of(other, b, lost), have_same_blame(a, b, lost)
   claim first == other
 
-  causes_carry_over(a, b, lost, first)
-  prove every cause in first { other.has(cause) } by { is_named_too(b, lost, first, other, cause) }
-  prove every cause in other { first.has(cause) } by { is_named_too(b, lost, other, first, cause) }
-
   same_members_sorted(
     first,
     other,
@@ -353,27 +349,4 @@ pub proof fn causes_carry_over(a: [Phase], b: [Phase], lost: Downtime, named: [C
   require phases.are_unbroken(a), phases.are_unbroken(b), phases.extent(a) == phases.extent(b)
   require are_causes_of(named, a, lost), have_same_blame(a, b, lost)
   claim are_causes_of(named, b, lost)
-
-  seconds = range_list(phases.extent(a).start, phases.extent(a).end)
-  prove every cause in named {
-    cause.seconds == seconds.count(t => answers_for(cause.incident, b, lost, t))
-  } by {
-    count_same(
-      seconds,
-      t => answers_for(cause.incident, a, lost, t),
-      t => answers_for(cause.incident, b, lost, t),
-    )
-  }
-}
-
-proof fn is_named_too(
-  contract: [Phase],
-  lost: Downtime,
-  first: [Cause],
-  other: [Cause],
-  cause: Cause,
-) {
-  require phases.are_unbroken(contract), first.has(cause)
-  require are_causes_of(first, contract, lost), are_causes_of(other, contract, lost)
-  claim other.has(cause)
 }

@@ -478,11 +478,4 @@ proof fn component_agrees(
 ) {
   require is_component(component, name, supplied, period), period.has(second)
   claim component.has_failed(min_notice, second) != is_announced(name, min_notice, supplied, second)
-
-  prove every outage in supplied.outages {
-    if outage.component == name {
-      downtime.is_announced(component.notices, min_notice, outage.incident, second)
-        == any listed in supplied.notices { announces(listed, outage, min_notice, second) }
-    }
-  }
 }
