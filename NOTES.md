@@ -2,11 +2,7 @@
 
 ## Open questions about the spec
 
-How early must an extension be sent? Its ticket doesn't say, and read alone would excuse an overrun
-that's announced during the work, or afterwards. Rule 3 forbids that. So an extension needs the
-plan's notice, measured as a notice's is, to the window's start. A late one is accepted, and excuses
-nothing. It could be measured to the end that it replaces instead, which would excuse more, above
-all in long windows. For now, a provider gets that by sending a separate notice for the added time.
+None.
 
 ## Rules that must always hold
 
@@ -95,5 +91,6 @@ all in long windows. For now, a provider gets that by sending a separate notice 
 - A refusal for a repeated name in a list gives the name, and the group, customer or notice that has
   it. One for a customer who depends on nothing says which.
 - Names are compared exactly, and a group can't contain a group.
-- Leap seconds aren't counted. A time of 23:59:60 is read as the midnight that follows it.
+- Leap seconds aren't counted. A time of 23:59:60 is accepted only on 30 June and 31 December in
+  UTC, and is read as the midnight that follows it.
 - An outage needs an end, so give one that's still going on the time that it's known to have reached.

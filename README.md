@@ -81,6 +81,10 @@ written as `90s`, `30m`, `72h` or `7d`. Money has up to two decimal places, and 
 A tier's `below` is a percentage, such as 99.9, so one of 1 or less, such as 0.999, is refused.
 [NOTES.md](NOTES.md) has what was decided where the spec is silent.
 
+**Two mistakes give no warning.** The records don't say what time they cover, so a month that they
+don't reach is reported as 100%. And an outage's end is taken as written, even in the future, so one
+with the wrong year counts as downtime in every month until then.
+
 ## The library
 
 Add it to your own project with `stet add DIR provider/uptime`, where DIR is this folder and

@@ -24,6 +24,15 @@ test "a leap second is read as the midnight that follows it" {
   expect from_json(leap).outages == from_json(midnight).outages
 }
 
+test "a leap second is accepted only at the end of June or December in UTC" {
+  end = "2026-06-20T02:20:00Z"
+  expect refusal(end, each("2026-12-31T23:59:60Z", "2026-07-01T01:59:60+02:00")) == "accepted"
+  expect refusal(
+    end,
+    each("2026-06-29T23:59:60Z", "2026-09-30T23:59:60Z", "2026-06-30T23:59:60+02:00"),
+  ).starts_with(`"outages[4].end": must be a date and time`)
+}
+
 test "a length is a whole number of seconds, and not negative" {
   expect Length.read("1h30m") == Length { seconds: 5400 }
   expect Length.read("7d") == Length { seconds: 604_800 }
