@@ -113,21 +113,48 @@ In JSON, it's a field `period` after `month`, with `start` and `seconds`.
 
 ## Time and memory
 
-Records from other months cost only their reading. The month's own are worked out once for each
-component or group and each notice period that customers use, and the results stay in memory. So
-20,000 customers with 100 incidents take 25 MB if they share a group, and 210 MB with a group each.
-Blame takes time for each incident and each separate stretch of downtime inside it:
-0.6 s for a customer with 5,000 incidents open at once, over 20,000 stretches.
-Naming incidents on notices adds little memory. It adds little time too, unless there are hundreds of
-groups or notice periods to work out, and then a run takes about twice as long.
-50,000 customers, each with a dozen earlier changes, one in the month and 100 incidents, take 2.5 s
-and 225 MB. An extension costs about as much as writing its notice out again.
+Records from other months cost only their reading. The month's own are merged once for each
+component. Then they're worked out once for each component or group and each notice period that
+customers use, and the results stay in memory. So 20,000 customers with 100 incidents take 25 MB if
+they share a group, and 250 MB with a group each.
+
+Customers are *alike* if their contracts cover the same part of the month and change at the same
+times in it, with the same notice period, allowance and needs. Their fees, their tiers, the order of
+their needs and those that were never down don't matter. Where 16 or more are alike, `accounts`
+works out their timeline and incidents once, and keeps that one copy in memory. Any other customer's
+are worked out for their own statement, and then dropped.
+
+| Records | Time | Memory |
+|-|-|-|
+| 50,000 customers, each with a dozen earlier changes, one in the month and 100 incidents | 3 s | 170 MB |
+| 50,000 databases paired with one standby, with a notice of four windows for each | 0.6 s | 240 MB |
+| The same with 200,000 | 2 s | 900 MB |
+| 50,000 customers who all need 100 components that go down together 100 times | 1.5 s | 390 MB |
+| 20,000 who all need one component that's down all month and one that flaps 20,000 times | 0.1 s | 25 MB |
+
+Naming incidents on notices adds little. With an incident for every outage, it can add half to the
+time and a third to the memory. An extension costs about as much as writing its notice out again.
+
+These shapes are still slow, since two sizes multiply:
+
+- **Flapping, for customers who aren't alike.** Each pays for every outage of everything that they
+  need. That's so if each joins, leaves or changes at their own time in the month, needs their own
+  mix of what went down, or has a component of their own that was down too. The table's last two
+  shapes then take 1.5 s and 3.5 s for every 1,000 such customers.
+- **Many groups or notice periods over the same busy components.** Each goes through its least busy
+  member's downtime: 6 s for 2,000 groups of the same two components, which each fail 20,000 times.
+- **Many incidents at once on a member that many groups share.** Each group keeps them all. If each
+  customer's work is an incident of its own, listed on the shared standby in the same four windows,
+  2,000 customers take 6 s and 1.5 GB, and both grow with the square of the customers.
+- **Many incidents at once, over many stretches of downtime.** Blame takes time for each incident
+  and each stretch inside it: 0.6 s for a customer with 5,000 incidents over 20,000 stretches.
 
 ## What's proved
 
 The proofs start from the `Records`, once they've been read, and end at the JSON that's printed. They
 take it that Stet's own libraries do what they say. An *account* is what the records say about one
-customer in one month, and their statement is worked out from it.
+customer in one month, and their statement is worked out from it. All of this holds whether or not
+they share a timeline with others who are alike. Time and memory aren't proved.
 
 From the records to an account:
 
@@ -207,7 +234,10 @@ model.tests has a model that looks at each tick of time in turn. A tick is from 
 long, at either end of a month in the years 1 to 9998, and fees, tiers, extensions and contracts
 that start, end and change are generated too. The library's statements are compared with it, and so
 is all that the command prints, as text and as JSON. The model has four components, three incidents
-and up to three customers, so test/large.sh runs 20,000 customers and 86,000 outages through the
-built command, and test/changes.py 50,000 customers with 13 changes each. test/growth.py checks that
-records which change no statement add little time, as do naming incidents on notices and extending
-them, and test/caller.sh uses the library from another project.
+and up to three customers, or 20 copies of each, so test/large.sh runs 20,000 customers and 86,000
+outages through the built command, and test/changes.py 50,000 customers with 13 changes each.
+test/growth.py checks that records which change no statement add little time, as do naming incidents
+on notices and extending them. test/sharing.py checks the same of sharing a standby, and of flapping
+for customers who are alike, and test/crowds.py that up to 50,000 such customers take under 10 s.
+test/caller.sh uses the library from another project. A drawn test reads the billing period back
+from both reports, and another tries every character as a blank.
