@@ -1,19 +1,12 @@
 // These crowds are large enough to share their downtime. model.tests draws more of them.
-import time
 import ./credit
+import ./example { june, on }
 import ./records { Change, Customer, Length, Records }
 import ./report
 import ./uptime
 
-const example: [u8] = embed "examples/june.json"
-const june = time.YearMonth { year: 2026, month: 6 }
-
-fn on(day: Str) -> records.Time {
-  time.Timestamp.of(time.parse("2026-06-{day}T00:00:00Z") else panic("{day}"))
-}
-
 test "in a crowd, each kind of customer gets the statement that they'd get alone" {
-  var supplied = records.from_json(example)
+  var supplied = example.unedited()
   business = copy supplied.plans["business"]
   supplied.components.push("idle")
   supplied.plans["stingy"] = records.Plan { ..business, tiers: [] }
@@ -31,10 +24,10 @@ test "in a crowd, each kind of customer gets the statement that they'd get alone
     Customer { ..acme, plan: "strict" },
     Customer { ..acme, depends_on: ["api"] },
     Customer { ..acme, depends_on: ["idle"] },
-    Customer { ..acme, start: on("10") },
-    Customer { ..acme, end: on("10") },
-    Customer { ..acme, changes: [Change { at: on("02"), depends_on: ["search"] }] },
-    Customer { ..acme, changes: [Change { at: on("10"), depends_on: ["search"] }] },
+    Customer { ..acme, start: on("06-10") },
+    Customer { ..acme, end: on("06-10") },
+    Customer { ..acme, changes: [Change { at: on("06-02"), depends_on: ["search"] }] },
+    Customer { ..acme, changes: [Change { at: on("06-10"), depends_on: ["search"] }] },
   ]
   supplied.customers = List.filled_by(kinds.size * enough_to_share, n => {
     Customer { ..kinds[n % kinds.size], id: "c{n}", monthly_fee: credit.Amount.units(n * 1000) }

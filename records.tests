@@ -1,33 +1,28 @@
-const june: [u8] = embed "examples/june.json"
-
-// What's said about the example once `from` has been changed to `to`.
-fn refusal(from: Str, to: Str) -> Text {
-  _ = from_json(june.replace(from, to)) catch e { return "{e}" }
-  "accepted"
-}
+import ./example { edited, refusal_of_edit, unedited }
 
 test "the example is read" {
-  records = from_json(june)
+  records = unedited()
   expect records.plans.get("business")?.min_notice == Length { seconds: 72 * 3600 }
   expect records.customers.map(customer => "{customer.monthly_fee}") == ["1200.00", "450.00"]
   expect records.outages.size == 5 and records.notices.size == 2
 }
 
 test "a time may have an offset, or a fraction that's zero" {
-  other = june.replace("2026-06-03T09:00:00Z", "2026-06-03T11:00:00.000+02:00")
-  expect from_json(other).outages == from_json(june).outages
+  other = edited("2026-06-03T09:00:00Z", "2026-06-03T11:00:00.000+02:00")
+  expect other.outages == unedited().outages
 }
 
 test "a leap second is read as the midnight that follows it" {
-  leap = june.replace("2026-06-20T02:20:00Z", "2026-06-30T23:59:60Z")
-  midnight = june.replace("2026-06-20T02:20:00Z", "2026-07-01T00:00:00Z")
-  expect from_json(leap).outages == from_json(midnight).outages
+  leap = edited("2026-06-20T02:20:00Z", "2026-06-30T23:59:60Z")
+  midnight = edited("2026-06-20T02:20:00Z", "2026-07-01T00:00:00Z")
+  expect leap.outages == midnight.outages
 }
 
 test "a leap second is accepted only at the end of June or December in UTC" {
   end = "2026-06-20T02:20:00Z"
-  expect refusal(end, each("2026-12-31T23:59:60Z", "2026-07-01T01:59:60+02:00")) == "accepted"
-  expect refusal(
+  expect refusal_of_edit(end, each("2026-12-31T23:59:60Z", "2026-07-01T01:59:60+02:00"))
+    == "accepted"
+  expect refusal_of_edit(
     end,
     each("2026-06-29T23:59:60Z", "2026-09-30T23:59:60Z", "2026-06-30T23:59:60+02:00"),
   ).starts_with(`"outages[4].end": must be a date and time`)
@@ -41,31 +36,33 @@ test "a length is a whole number of seconds, and not negative" {
 }
 
 test "a bad time is refused, with its place" {
-  expect refusal("09:00:00Z", "12:00:00Z") == `"outages[0]": ends before it starts`
-  expect refusal("03:30:00Z", "01:00:00Z") == `"notices[0]": ends before it starts`
-  expect refusal("09:00:00Z", "09:00:00.5Z") == `"outages[0].start": must be a whole second`
-  expect refusal("09:00:00Z", "09:00:00")
+  expect refusal_of_edit("09:00:00Z", "12:00:00Z") == `"outages[0]": ends before it starts`
+  expect refusal_of_edit("03:30:00Z", "01:00:00Z") == `"notices[0]": ends before it starts`
+  expect refusal_of_edit("09:00:00Z", "09:00:00.5Z") == `"outages[0].start": must be a whole second`
+  expect refusal_of_edit("09:00:00Z", "09:00:00")
     == `"outages[0].start": must be a date and time, such as 2026-01-02T03:04:05Z`
-  expect refusal(`"72h"`, `"72"`).starts_with(`"plans.*.min_notice, line 6": must be a length`)
+  expect refusal_of_edit(`"72h"`, `"72"`)
+    .starts_with(`"plans.*.min_notice, line 6": must be a length`)
 }
 
 test "a bad number is refused, with its place" {
-  expect refusal("1200.00", "-1") == `"customers[0].monthly_fee": can't be negative`
-  expect refusal("1200.00", "0.001")
+  expect refusal_of_edit("1200.00", "-1") == `"customers[0].monthly_fee": can't be negative`
+  expect refusal_of_edit("1200.00", "0.001")
     == `"customers[0].monthly_fee": must have at most 2 digits after the point`
-  expect refusal("99.9", "100.1")
+  expect refusal_of_edit("99.9", "100.1")
     == `"plans.*.tiers[0].below, line 9": must be a percentage from 0 to 100`
 }
 
 test "an empty group, an empty name, and a misspelled or repeated field are refused" {
-  expect refusal(`["db-east", "db-west"]`, "[]")
+  expect refusal_of_edit(`["db-east", "db-west"]`, "[]")
     == `"redundant_groups.*, line 3": needs at least one component`
-  expect refusal(`"INC-1"`, `""`) == `"outages[0].incident": can't be empty`
-  expect refusal(`["api"], "sent"`, `["api"], "incident": "", "sent"`)
+  expect refusal_of_edit(`"INC-1"`, `""`) == `"outages[0].incident": can't be empty`
+  expect refusal_of_edit(`["api"], "sent"`, `["api"], "incident": "", "sent"`)
     == `"notices[0].incident": can't be empty`
-  expect refusal(`"notices"`, `"notice"`)
+  expect refusal_of_edit(`"notices"`, `"notice"`)
     == "line 26: notice isn't allowed here. Did you mean notices?"
-  expect refusal(`{"db":`, `{"db": ["api"], "db":`) == `"redundant_groups.*, line 3": appears twice`
+  expect refusal_of_edit(`{"db":`, `{"db": ["api"], "db":`)
+    == `"redundant_groups.*, line 3": appears twice`
 }
 
 test "a bad value in a contract is refused, with its place" {
@@ -75,12 +72,13 @@ test "a bad value in a contract is refused, with its place" {
     (change + `"monthly_fee": -1}]`, `"customers[0].changes[0].monthly_fee": can't be negative`),
     (change + `"plan": ""}]`, `"customers[0].changes[0].plan": can't be empty`),
   )
-  expect refusal(`"acme",`, `"acme", ` + fields + ",") == reason
-  expect refusal(`"acme",`, `"acme", ` + change + `"fee": 1}],`).ends_with("mean monthly_fee?")
+  expect refusal_of_edit(`"acme",`, `"acme", ` + fields + ",") == reason
+  expect refusal_of_edit(`"acme",`, `"acme", ` + change + `"fee": 1}],`)
+    .ends_with("mean monthly_fee?")
 }
 
 test "a fraction that can't be read as a percentage is refused with its plan's name too" {
-  expect refusal("99.9", each("0.999999", "-1", "1e-9", "-0.5 "))
+  expect refusal_of_edit("99.9", each("0.999999", "-1", "1e-9", "-0.5 "))
     == `"plans.business.tiers[0].below": is a percentage, such as 99.9, and must be more than 1`
 }
 

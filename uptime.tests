@@ -1,26 +1,13 @@
 import ./credit
-
-const example: [u8] = embed "examples/june.json"
-
-fn month(year: time.Year, number: time.Month) -> time.YearMonth {
-  time.YearMonth { year, month: number }
-}
-
-// What's said about the example once `from` has been changed to `to`.
-fn refusal(from: Str, to: Str, month_number: time.Month = 6) -> Text {
-  supplied = records.from_json(example.replace(from, to))
-  _ = statements(supplied, month(2026, month_number)) catch e { return "{e}" }
-  "accepted"
-}
+import ./example { acme, blame, edited, june, month, on, refusal, refusal_of_edit, unedited }
 
 test "the example's statements" {
-  [acme, birch] = statements(records.from_json(example), month(2026, 6)) else panic("two customers")
+  [acme, birch] = statements(unedited(), june) else panic("two customers")
 
   // 30 minutes of failures, 30 beyond the allowance, and 10 beyond the window.
   expect (acme.downtime_seconds, acme.excused_seconds) == (70 * 60, 60 * 60)
   expect acme.availability == 99.83796 and acme.credit == 120
-  expect acme.incidents.map(cause => "{cause.incident}={cause.seconds / 60}")
-    == ["MNT-1=40", "INC-1=20", "INC-2=20", "INC-3=15"]
+  expect blame(acme.incidents) == "MNT-1=2400 INC-1=1200 INC-2=1200 INC-3=900"
 
   // The notice was late, but the promise was still kept.
   expect (birch.downtime_seconds, birch.excused_seconds) == (20 * 60, 0)
@@ -28,87 +15,80 @@ test "the example's statements" {
 }
 
 test "other months aren't affected" {
-  found = statements(records.from_json(example), month(2026, each(5, 7)))
+  found = statements(unedited(), month(each(5, 7)))
   expect found.map(one => one.downtime_seconds + one.excused_seconds) == [0, 0]
 }
 
 test "a month has its real length, and ends where the next begins" {
-  expect period_of(month(1970, 1)) == Span { start: 0, end: 31 * 86_400 }
-  expect period_of(month(2028, 2)).seconds() == 29 * 86_400
-  expect period_of(month(2100, 2)).seconds() == 28 * 86_400
-  expect period_of(month(2026, 12)).end == period_of(month(2027, 1)).start
-  expect period_of(month(0, 1)).start == -62_167_219_200
-  expect period_of(month(9999, 12)).end == 253_402_300_800
+  expect period_of(month(1, year: 1970)) == Span { start: 0, end: 31 * 86_400 }
+  expect period_of(month(2, year: 2028)).seconds() == 29 * 86_400
+  expect period_of(month(2, year: 2100)).seconds() == 28 * 86_400
+  expect period_of(month(12)).end == period_of(month(1, year: 2027)).start
+  expect period_of(month(1, year: 0)).start == -62_167_219_200
+  expect period_of(month(12, year: 9999)).end == 253_402_300_800
 }
 
 test "a name that refers to nothing is refused" {
-  expect refusal(`"component": "search"`, `"component": "db"`)
+  expect refusal_of_edit(`"component": "search"`, `"component": "db"`)
     == `outages[4]: there's no component "db"`
-  expect refusal(`["api"], "sent"`, `["api", "apj"], "sent"`)
+  expect refusal_of_edit(`["api"], "sent"`, `["api", "apj"], "sent"`)
     == `notices[0]: there's no component "apj"`
-  expect refusal(`"db": ["db-east"`, `"db": ["db"`) == `group db: there's no component "db"`
-  expect refusal(`["api", "db"]`, `["api", "DB"]`)
+  expect refusal_of_edit(`"db": ["db-east"`, `"db": ["db"`) == `group db: there's no component "db"`
+  expect refusal_of_edit(`["api", "db"]`, `["api", "DB"]`)
     == `customer acme: there's no component or group "DB"`
-  expect refusal(`"business":`, `"gold":`) == `customer acme: there's no plan "business"`
+  expect refusal_of_edit(`"business":`, `"gold":`) == `customer acme: there's no plan "business"`
 }
 
 test "a wrong name is refused even in a month that it has no part in" {
   (from, to) =
     each((`"component": "api"`, `"component": "apj"`), (`["api"], "sent"`, `["apj"], "sent"`))
-  expect statements(
-    records.from_json(example.replace(from, to)),
-    month(2026, 7),
-  ) fails :unknown_component("apj", _)
+  expect statements(edited(from, to), month(7)) fails :unknown_component("apj", _)
 }
 
 test "a name that's used twice is refused" {
-  expect refusal(`"birch"`, `"acme"`) == `more than one customer is called "acme"`
-  expect refusal(`["api", "search"`, `["api", "api"`)
+  expect refusal_of_edit(`"birch"`, `"acme"`) == `more than one customer is called "acme"`
+  expect refusal_of_edit(`["api", "search"`, `["api", "api"`)
     == `more than one component or group is called "api"`
-  expect refusal(`"db": [`, `"api": [`) == `more than one component or group is called "api"`
+  expect refusal_of_edit(`"db": [`, `"api": [`)
+    == `more than one component or group is called "api"`
 }
 
 test "a list that repeats a name is refused, in any month" {
   number: time.Month = each(6, 7)
-  expect refusal(`["db-east", "db-west"]`, `["db-east", "db-east"]`, number)
+  expect refusal_of_edit(`["db-east", "db-west"]`, `["db-east", "db-east"]`, number)
     == `group db: "db-east" is listed twice`
-  expect refusal(`["api", "db"]`, `["api", "db", "api"]`, number)
+  expect refusal_of_edit(`["api", "db"]`, `["api", "db", "api"]`, number)
     == `customer acme: "api" is listed twice`
-  expect refusal(`["api"], "sent"`, `["api", "api"], "sent"`, number)
+  expect refusal_of_edit(`["api"], "sent"`, `["api", "api"], "sent"`, number)
     == `notices[0]: "api" is listed twice`
-  expect refusal(`["search"], "sent"`, `["api", "search", "search"], "sent"`, number)
+  expect refusal_of_edit(`["search"], "sent"`, `["api", "search", "search"], "sent"`, number)
     == `notices[1]: "search" is listed twice`
 }
 
 test "a customer who depends on nothing is refused, in any month" {
-  expect refusal(`["api", "db"]`, "[]", each(6, 7)) == "customer acme: depends on nothing"
+  expect refusal_of_edit(`["api", "db"]`, "[]", each(6, 7)) == "customer acme: depends on nothing"
 }
 
 test "a group or a plan with an empty name is refused, in any month" {
   number: time.Month = each(6, 7)
-  expect refusal(`{"db":`, `{"": ["api"], "db":`, number) == "a group has an empty name"
+  expect refusal_of_edit(`{"db":`, `{"": ["api"], "db":`, number) == "a group has an empty name"
 
   plan = `{"min_notice": "1h", "monthly_allowance": "1h", "tiers": []}`
-  expect refusal(`"business":`, `"": ` + plan + `, "business":`, number)
+  expect refusal_of_edit(`"business":`, `"": ` + plan + `, "business":`, number)
     == "a plan has an empty name"
 }
 
-// acme's statement for June, once `from` has been changed to `to`.
-fn acme_with(from: Str, to: Str) -> Statement {
-  statements(records.from_json(example.replace(from, to)), month(2026, 6))[0]
-}
-
 test "a group may have one member, and a component may be needed in several ways" {
-  expect acme_with(`["db-east", "db-west"]`, `["db-east"]`).downtime_seconds == 9600
-  expect acme_with(`["api", "db"]`, `["db", "db-east"]`).downtime_seconds == 7200
-  expect acme_with(`{"db":`, `{"east": ["db-east", "api"], "db":`).downtime_seconds == 4200
+  expect acme(edited(`["db-east", "db-west"]`, `["db-east"]`)).downtime_seconds == 9600
+  expect acme(edited(`["api", "db"]`, `["db", "db-east"]`)).downtime_seconds == 7200
+  expect acme(edited(`{"db":`, `{"east": ["db-east", "api"], "db":`)).downtime_seconds == 4200
 }
 
 test "a plan may have no tiers" {
-  var supplied = records.from_json(example)
+  var supplied = unedited()
   supplied.plans["business"].tiers = []
-  acme = statements(supplied, month(2026, 6))[0]
-  expect acme.downtime_seconds == 4200 and acme.credit == 0
+  found = acme(supplied)
+  expect found.downtime_seconds == 4200 and found.credit == 0
 }
 
 const last_tier = `{"below": 95, "percent_of_fee": 100}`
@@ -119,27 +99,22 @@ fn too_low(plan: Str) -> Text {
 
 // The example, whose plan has just this tier.
 fn with_only_tier(below: credit.Percent, percent_of_fee: credit.Percent) -> Records {
-  var supplied = records.from_json(example)
+  var supplied = unedited()
   supplied.plans["business"].tiers = [credit.Tier { below, percent_of_fee }]
   supplied
 }
 
-fn verdict(supplied: Records, month_number: time.Month = 6) -> Text {
-  _ = statements(supplied, month(2026, month_number)) catch e { return "{e}" }
-  "accepted"
-}
-
 test "a tier that's written as a fraction is refused" {
-  expect verdict(with_only_tier(each(0.999, 1, 0), 10)) == too_low("business")
+  expect refusal(with_only_tier(each(0.999, 1, 0), 10)) == too_low("business")
 }
 
 test "such a tier is refused after others, and in a plan that nobody has, in any month" {
   number: time.Month = each(6, 1)
   tier = "\{\"below\": {each("0.999", "1", "0")}, \"percent_of_fee\": 10}"
-  expect refusal(last_tier, "{last_tier}, {tier}", number) == too_low("business")
+  expect refusal_of_edit(last_tier, "{last_tier}, {tier}", number) == too_low("business")
 
   spare = `"spare": {"min_notice": "1h", "monthly_allowance": "1h", "tiers": [` + tier + "]}"
-  expect refusal(`"business":`, spare + `, "business":`, number) == too_low("spare")
+  expect refusal_of_edit(`"business":`, spare + `, "business":`, number) == too_low("spare")
 }
 
 test "a tier may be just above 1, and pay less than 1" {
@@ -147,18 +122,18 @@ test "a tier may be just above 1, and pay less than 1" {
   supplied.outages.push(records.Outage {
     incident: "INC-4",
     component: "search",
-    start: time.Timestamp.of(month(2026, 6).first_day().start_of_day()),
-    end: time.Timestamp.of(month(2026, 7).first_day().start_of_day()),
+    start: on("06-01"),
+    end: on("07-01"),
   })
 
-  [acme, birch] = statements(supplied, month(2026, 6)) else panic("two customers")
+  [acme, birch] = statements(supplied, june) else panic("two customers")
   expect acme.tier is none and acme.credit == 0
   expect birch.availability == 0 and birch.credit == 2.25
 }
 
 // The example, with a third customer who is a copy of acme but for the id.
 fn with_copy_of_acme(id: Name) -> Records {
-  var supplied = records.from_json(example)
+  var supplied = unedited()
   supplied.customers.push(Customer { ..supplied.customers[0], id })
   supplied
 }
@@ -175,12 +150,12 @@ test "an id that begins or ends with a blank is refused by its position, in any 
     " ",
     "cedar ",
   )
-  expect verdict(with_copy_of_acme(id), each(6, 1))
+  expect refusal(with_copy_of_acme(id), each(6, 1))
     == "customers[2]: the id begins or ends with a blank, which may be invisible"
 }
 
 test "a blank inside an id is fine, and ids are compared exactly" {
   id: Name = each("acme east", "ACME", "ac\u{200B}me")
-  found = statements(with_copy_of_acme(id), month(2026, 6))
+  found = statements(with_copy_of_acme(id), june)
   expect found.size == 3 and found[2].customer == id and found[2].credit == 120
 }

@@ -1,12 +1,10 @@
 // These tests run the real main on a simulated machine.
 import server/scenarios { CommandResult, run_command, start_command }
+import /example { june, source, text_report }
 import /model { World }
 
-const example: Str = embed "../../examples/june.json"
-const example_report: Str = embed "../../examples/june.txt"
-
 fn with_tool(scene: fn()) {
-  scenarios.run(main, autostart: false, files: [("june.json", example)], scene)
+  scenarios.run(main, autostart: false, files: [("june.json", source)], scene)
 }
 
 fn refused(exit_code: u8, message: Str) -> CommandResult {
@@ -15,9 +13,9 @@ fn refused(exit_code: u8, message: Str) -> CommandResult {
 
 test "the example's report, from a file or standard input" with scenarios {
   with_tool(() => {
-    expect run_command("2026-06 june.json") == CommandResult { stdout: example_report }
-    expect run_command("2026-06", input: example) == CommandResult { stdout: example_report }
-    expect run_command("2026-06 -", input: example) == CommandResult { stdout: example_report }
+    expect run_command("2026-06 june.json") == CommandResult { stdout: text_report }
+    expect run_command("2026-06", input: source) == CommandResult { stdout: text_report }
+    expect run_command("2026-06 -", input: source) == CommandResult { stdout: text_report }
   })
 }
 
@@ -41,12 +39,12 @@ test "--json prints a line for each customer" with scenarios {
 }
 
 // The example, with these fields added to a customer.
-fn giving(source: Str, id: Str, fields: Str) -> Text {
-  source.replace("\"{id}\",", "\"{id}\", {fields},")
+fn giving(input: Str, id: Str, fields: Str) -> Text {
+  input.replace("\"{id}\",", "\"{id}\", {fields},")
 }
 
 test "a joiner's report has their fee and their part of the month" with scenarios {
-  input = giving(example, "acme", `"start": "2026-06-10T00:00:00Z"`)
+  input = giving(source, "acme", `"start": "2026-06-10T00:00:00Z"`)
   with_tool(() => {
     expect run_command("2026-06", input: input).stdout.starts_with("""
       acme, 2026-06
@@ -73,7 +71,7 @@ test "a joiner's report has their fee and their part of the month" with scenario
 
 test "if every customer has left, nothing is printed" with scenarios {
   end = `"end": "2026-06-01T00:00:00Z"`
-  input = giving(giving(example, "acme", end), "birch", end)
+  input = giving(giving(source, "acme", end), "birch", end)
   with_tool(() => {
     expect run_command(each("2026-06", "2026-06 --json"), input: input) == CommandResult {}
   })
@@ -126,9 +124,9 @@ test "with no customers, nothing is printed" with scenarios {
 
 test "refused records print no statement, even for the customers before the fault" with scenarios {
   with_tool(() => {
-    expect run_command("2026-06", input: example.replace(`["search"]}`, `["serch"]}`))
+    expect run_command("2026-06", input: source.replace(`["search"]}`, `["serch"]}`))
       == refused(1, `customer birch: there's no component or group "serch"`)
-    expect run_command("2026-06", input: example.replace("450.00", "-450"))
+    expect run_command("2026-06", input: source.replace("450.00", "-450"))
       == refused(1, `"customers[1].monthly_fee": can't be negative`)
   })
 }
@@ -136,9 +134,9 @@ test "refused records print no statement, even for the customers before the faul
 test "a slip in a list exits with 1, and prints no statement" with scenarios {
   month = each("2026-06", "2026-07")
   with_tool(() => {
-    expect run_command(month, input: example.replace(`"db-west"]}`, `"db-east"]}`))
+    expect run_command(month, input: source.replace(`"db-west"]}`, `"db-east"]}`))
       == refused(1, `group db: "db-east" is listed twice`)
-    expect run_command(month, input: example.replace(`["search"]}`, "[]}"))
+    expect run_command(month, input: source.replace(`["search"]}`, "[]}"))
       == refused(1, "customer birch: depends on nothing")
   })
 }
@@ -146,12 +144,12 @@ test "a slip in a list exits with 1, and prints no statement" with scenarios {
 test "a tier that's written as a fraction exits with 1, and prints no statement" with scenarios {
   message = "plan business: a tier's below is a percentage, such as 99.9, and must be more than 1"
   with_tool(() => {
-    expect run_command("2026-06", input: example.replace("99.9", "0.999")) == refused(1, message)
+    expect run_command("2026-06", input: source.replace("99.9", "0.999")) == refused(1, message)
   })
 }
 
 test "an id with a blank at one end exits with 1, and prints no statement" with scenarios {
-  input = example.replace("birch", each("acme ", `acme\u200b`, "\u{FEFF}acme"))
+  input = source.replace("birch", each("acme ", `acme\u200b`, "\u{FEFF}acme"))
   with_tool(() => {
     expect run_command(each("2026-06", "2026-01"), input: input)
       == refused(1, "customers[1]: the id begins or ends with a blank, which may be invisible")
@@ -167,14 +165,14 @@ test "a missing file or a wrong month exits with 2" with scenarios {
 }
 
 test "a name can't forge a line of the report" with scenarios {
-  forged = example.replace("acme", `a\nCredit 0`).replace("INC-1", `b\nCredit 0`)
+  forged = source.replace("acme", `a\nCredit 0`).replace("INC-1", `b\nCredit 0`)
   with_tool(() => {
-    expect run_command("2026-06", input: forged).stdout.lines().size == example_report.lines().size
+    expect run_command("2026-06", input: forged).stdout.lines().size == text_report.lines().size
   })
 }
 
 test "a plan's name can't forge a line of the report" with scenarios {
-  honest = giving(example, "acme", `"start": "2026-06-10T00:00:00Z"`)
+  honest = giving(source, "acme", `"start": "2026-06-10T00:00:00Z"`)
   forged = honest.replace("business", `p\nCredit 0`)
   with_tool(() => {
     expect run_command("2026-06", input: forged).stdout.lines().size
@@ -191,10 +189,9 @@ test "a reader that goes away ends the tool with 141" with scenarios {
 }
 
 test "damaged input is refused, or gives a credit within the fee" (position: u16, new_byte: u8?) {
-  var input = copy example.bytes
+  var input = copy source.bytes
   index = Int(position) % input.size
   if new_byte is some(byte) { input[index] = byte } else { input.truncate(index) }
-  june = time.YearMonth { year: 2026, month: 6 }
   for statement in uptime.statements(records.from_json(input), june) catch _ { return } {
     expect statement.credit <= statement.fee
     expect report.as_text(statement, june).contains("Credit")
