@@ -3,6 +3,7 @@ import time
 import ./account { Statement }
 import ./incidents { Cause }
 import ./records { Records, Time }
+import ./report
 import ./spans { Period, Span }
 import ./uptime
 
@@ -50,6 +51,11 @@ pub fn birch(supplied: Records, billed: time.YearMonth = june) -> Statement {
 // For a billing period of the caller's own.
 pub fn acme_during(period: Period, supplied: Records) -> Statement {
   uptime.accounts(supplied, period)[0].statement()
+}
+
+// Every customer's report for June, as the command prints them.
+pub fn as_text(supplied: Records) -> Text {
+  uptime.statements(supplied, june).map(one => report.as_text(one, june)).join("\n")
 }
 
 pub fn blame(causes: [Cause]) -> Text {

@@ -60,6 +60,17 @@ test "work that overruns an extension is downtime" {
   expect found.that_day() == ["02:00:00Z 2h0m0s maintenance, excused", "04:00:00Z 30m0s down"]
 }
 
+test "a window of no length excuses nothing, but may be extended" {
+  var supplied = example.unedited()
+  supplied.notices[0].end = on_14th("02:00:00")
+  found = acme(supplied)
+  expect figures(found) == "down 7800, excused 0, fee 1200.00, credit 120.00"
+  expect found.availability == 99.69907
+
+  supplied.notices[0].extensions = [extension("06-09", "03:30:00")]
+  expect example.as_text(supplied) == example.text_report
+}
+
 test "a notice may be extended again" {
   found = acme(extended([extension("06-09", "04:00:00"), extension("06-10", "04:20:00")]))
   expect figures(found) == "down 2400, excused 8400, fee 1200.00, credit 0.00"

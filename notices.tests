@@ -2,7 +2,6 @@
 import ./example { acme, blame, figures, june, on_14th }
 import ./records { Name, Names, Notice, Outage, Records }
 import ./report
-import ./uptime
 
 fn outage(incident: Name, component: Name, start: Str, end: Str) -> Outage {
   Outage { incident, component, start: on_14th(start), end: on_14th(end) }
@@ -84,8 +83,7 @@ fn example_naming(incident: Str) -> Records {
 }
 
 test "the example is the same if its notice names the work, or null" {
-  found = uptime.statements(example_naming(each(`"MNT-1"`, "null")), june)
-  expect found.map(one => report.as_text(one, june)).join("\n") == example.text_report
+  expect example.as_text(example_naming(each(`"MNT-1"`, "null"))) == example.text_report
 }
 
 test "a notice for an incident that has no outage excuses nothing" {

@@ -1,4 +1,4 @@
-// Billing periods in the example's reports. Times are in 2026, in UTC.
+// The example's reports, mostly for other billing periods. Times are in 2026, in UTC.
 import ./example { acme, acme_during, between, june, on, on_14th, unedited }
 import ./records { Records, Time }
 import ./spans { Period }
@@ -108,4 +108,14 @@ test "either report alone tells any period, and gives one only if the month does
   expect period_in_text(page) == period and period_in_json(line) == period
   expect page.contains("Period") == (period != calendar)
   expect line.contains("period") == (period != calendar)
+}
+
+test "a tier that pays nothing is still named" {
+  var supplied = unedited()
+  supplied.plans["business"].tiers = [Tier { below: 99.9, percent_of_fee: 0 }]
+  expect as_text(acme(supplied), june)
+    .contains("  Tier          below 99.9%, which pays 0% of 1200.00\n  Credit        0.00\n")
+  expect as_json(acme(supplied), june)
+    .contains(`"tier":{"below":99.90000,"percent_of_fee":0.00000},`)
+  expect as_json(example.birch(supplied), june).contains(`"tier":null,`)
 }

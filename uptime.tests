@@ -1,5 +1,7 @@
 import ./credit
-import ./example { acme, blame, edited, june, month, on, refusal, refusal_of_edit, unedited }
+import ./example {
+  acme, birch, blame, edited, figures, june, month, on, refusal, refusal_of_edit, unedited,
+}
 
 test "the example's statements" {
   [acme, birch] = statements(unedited(), june) else panic("two customers")
@@ -26,6 +28,43 @@ test "a month has its real length, and ends where the next begins" {
   expect period_of(month(12)).end == period_of(month(1, year: 2027)).start
   expect period_of(month(1, year: 0)).start == -62_167_219_200
   expect period_of(month(12, year: 9999)).end == 253_402_300_800
+}
+
+// The example, with one more outage for each of these incidents.
+fn with_search_down(incidents: [Str], start: Str, end: Str) -> Records {
+  added = incidents.map(name => """
+    \{"incident": "{name}", "component": "search", "start": "{start}", "end": "{end}"},
+    """)
+  edited(`"outages": [`, `"outages": [` + added.join(""))
+}
+
+test "an outage that crosses the end of a leap day is split there, to the second" {
+  (clock, down, availability, owed) = each(
+    ("23:18:15", 2505, credit.Figure(99.90002), "0.00"),
+    ("23:18:14", 2506, credit.Figure(99.89998), "45.00"),
+  )
+  supplied = with_search_down(["INC-4"], "2028-02-29T{clock}Z", "2028-03-01T00:10:00Z")
+  february = birch(supplied, month(2, year: 2028))
+  expect figures(february) == "down {down}, excused 0, fee 450.00, credit {owed}"
+  expect february.availability == availability
+
+  march = birch(supplied, month(3, year: 2028))
+  expect march.downtime_seconds == 600 and march.availability == 99.97759
+}
+
+test "times with offsets are compared, and put in their months, in UTC" {
+  supplied = with_search_down(["INC-4"], "2026-07-01T01:00:00+02:00", "2026-06-30T20:00:00-05:00")
+  (first, next) = (birch(supplied), birch(supplied, month(7)))
+  expect figures(first) == "down 4800, excused 0, fee 450.00, credit 45.00"
+  expect figures(next) == "down 3600, excused 0, fee 450.00, credit 45.00"
+  expect first.availability == 99.81481 and next.availability == 99.86559
+}
+
+test "incidents of the same length are in the order of their names' bytes" {
+  names: List<Str> = ["inc-1", "INC-9", "INC-10"]
+  found = birch(with_search_down(names, "2026-06-10T00:00:00Z", "2026-06-10T00:20:00Z"))
+  expect figures(found) == "down 2400, excused 0, fee 450.00, credit 0.00"
+  expect blame(found.incidents) == "INC-10=1200 INC-9=1200 MNT-2=1200 inc-1=1200"
 }
 
 test "a name that refers to nothing is refused" {
@@ -158,4 +197,37 @@ test "a blank inside an id is fine, and ids are compared exactly" {
   id: Name = each("acme east", "ACME", "ac\u{200B}me")
   found = statements(with_copy_of_acme(id), june)
   expect found.size == 3 and found[2].customer == id and found[2].credit == 120
+}
+
+// Each fault is added to those before it.
+test "of several faults, it's always the same one that's reported" {
+  var supplied = unedited()
+  supplied.customers[1].depends_on = ["cache"]
+  expect refusal(supplied) == `customer birch: there's no component or group "cache"`
+  supplied.customers[1].id = "acme"
+  expect refusal(supplied) == `more than one customer is called "acme"`
+  supplied.customers[0].changes = [records.Change { at: on("06-10") }]
+  expect refusal(supplied).starts_with("customer acme: a change must give")
+  supplied.customers[0].end = on("06-09")
+  expect refusal(supplied).starts_with("customer acme: start, changes and end")
+  supplied.redundant_groups["api"] = ["east"]
+  expect refusal(supplied) == `more than one component or group is called "api"`
+  supplied.redundant_groups["db"] = ["west"]
+  expect refusal(supplied) == `group db: there's no component "west"`
+  supplied.notices[1].components = ["db"]
+  expect refusal(supplied) == `notices[1]: there's no component "db"`
+  supplied.outages[4].component = "db"
+  expect refusal(supplied) == `outages[4]: there's no component "db"`
+  supplied.components.push("search")
+  expect refusal(supplied) == `more than one component or group is called "search"`
+  supplied.notices[1].components = ["db", "db"]
+  expect refusal(supplied) == `notices[1]: "db" is listed twice`
+  supplied.customers[1].depends_on = []
+  expect refusal(supplied) == "customer acme: depends on nothing"
+  supplied.redundant_groups["db"] = ["west", "west"]
+  expect refusal(supplied) == `group db: "west" is listed twice`
+  supplied.plans["business"].tiers[2].below = 1
+  expect refusal(supplied) == too_low("business")
+  supplied.plans[""] = supplied.plans["business"]
+  expect refusal(supplied) == "a plan has an empty name"
 }

@@ -156,6 +156,35 @@ test "an id with a blank at one end exits with 1, and prints no statement" with 
   })
 }
 
+test "as these mistakes are added, each run reports just the newest" with scenarios {
+  mistakes: List<(Str, Str, Str)> = [
+    (
+      `"acme", "plan": "business"`,
+      `"acme", "plan": "gold"`,
+      `customer acme: there's no plan "gold"`,
+    ),
+    (`["api"], "sent"`, `["db"], "sent"`, `notices[0]: there's no component "db"`),
+    (
+      `"INC-3", "component": "api"`,
+      `"INC-3", "component": "apj"`,
+      `outages[2]: there's no component "apj"`,
+    ),
+    ("birch", "birch ", "customers[1]: the id begins or ends with a blank, which may be invisible"),
+    (
+      "99.9",
+      "0.999",
+      "plan business: a tier's below is a percentage, such as 99.9, and must be more than 1",
+    ),
+  ]
+  with_tool(() => {
+    var input = Text(source)
+    for (from, to, message) in mistakes {
+      input = input.replace(from, to)
+      expect run_command("2026-06", input: input) == refused(1, message)
+    }
+  })
+}
+
 test "a missing file or a wrong month exits with 2" with scenarios {
   with_tool(() => {
     expect run_command("2026-06 x") == refused(2, `"x": no such file or folder`)
