@@ -1,27 +1,23 @@
+import ./handmade { phase, span }
 import ./spans { Second }
 
-const month = Span { start: 0, end: 30 }
+const month = span(0, 30)
 const small = Tier { below: 99.9, percent_of_fee: 10 }
 const large = Tier { below: 99, percent_of_fee: 25 }
 
-fn phase(start: Second, end: Second, name: Str, monthly_fee: Money) -> Phase {
-  tiers: List<Tier> = if name == "basic" { [large] } else { [small, large] }
-  plan = Frozen.of(phases.Plan { name, tiers, allowance: 0 })
-  Phase { span: Span { start, end }, plan, monthly_fee, groups: [] }
-}
-
 fn part(start: Second, end: Second, monthly_fee: Money, tier: Tier?, plan: Str = "basic") -> Part {
-  Part { span: Span { start, end }, plan, monthly_fee, tier }
+  Part { span: span(start, end), plan, monthly_fee, tier }
 }
 
 test "a part ends only where the plan's name or the fee changes, and has its own plan's tier" {
+  basic = handmade.plan("basic", [large])
   contract = [
-    phase(2, 5, "basic", 80),
-    phase(5, 10, "basic", 80),
-    phase(10, 15, "plus", 80),
-    phase(15, 20, "same as plus", 80),
-    phase(20, 25, "basic", 80),
-    phase(25, 28, "basic", 90),
+    phase(2, 5, [], basic, 80),
+    phase(5, 10, [], basic, 80),
+    phase(10, 15, [], handmade.plan("plus", [small, large]), 80),
+    phase(15, 20, [], handmade.plan("same as plus", [small, large]), 80),
+    phase(20, 25, [], basic, 80),
+    phase(25, 28, [], basic, 90),
   ]
   expect of(contract, 99.5) == [
     part(2, 10, 80, none),
