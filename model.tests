@@ -14,7 +14,7 @@ import ./uptime
 // often overlap, but a tick may be as long as a day.
 type Tick = Int where -3 <= it <= 16
 type Few = Int where 0 <= it <= 8
-type Part = a | b | c | d
+type Component = a | b | c | d
 type Incident = i | j | k
 type Edge = start | end
 
@@ -32,11 +32,11 @@ type Cents = Int where it >= 0
 // Percentages are in units of 0.00001.
 type Share = Int where 0 <= it <= 10_000_000
 
-data Outage { incident: Incident, part: Part, start: Tick, length: Few }
+data Outage { incident: Incident, component: Component, start: Tick, length: Few }
 
 data Notice {
-  part: Part,
-  other_parts: List<Part>,
+  component: Component,
+  other_components: List<Component>,
   incident: Incident?,
   lead: Tick,
   start: Tick,
@@ -47,7 +47,7 @@ data Notice {
 // It's sent `delay` after its notice, and ends `extra` after the notice's own end.
 data Extension { delay: Few, extra: Few }
 
-data Need { part: Part, stand_ins: List<Part> }
+data Need { component: Component, stand_ins: List<Component> }
 
 // The promise is the availability that `ticks` of downtime would leave, or just above that.
 data Tier { ticks: Few, is_raised: Bool, pays: Share }
@@ -121,9 +121,9 @@ fn World.promise(self, tier: Tier) -> Int {
 }
 
 // Records are refused if a list names something twice, or if a customer needs nothing.
-fn Notice.parts(self) -> List<Part> { Set.of([@part] + @other_parts).keys() }
+fn Notice.components(self) -> List<Component> { Set.of([@component] + @other_components).keys() }
 
-fn Need.parts(self) -> List<Part> { Set.of([@part] + @stand_ins).keys() }
+fn Need.components(self) -> List<Component> { Set.of([@component] + @stand_ins).keys() }
 
 fn Customer.needs(self) -> List<Need> { [@need] + @other_needs }
 
@@ -176,41 +176,43 @@ fn World.terms(self, id: Int, tick: Int) -> Terms {
 
 // The customers who get a statement.
 fn World.served(self) -> List<Int> {
-  List.filled_by(@customers().size, id => Int(id)).filter(id => not @pieces(id).is_empty())
+  List.filled_by(@customers().size, id => Int(id)).filter(id => not @parts(id).is_empty())
 }
 
 fn Outage.covers(self, tick: Int) -> Bool { @start <= tick < @start + @length }
 
-fn World.is_out(self, part: Part, tick: Int) -> Bool {
-  @outages.any(outage => outage.part == part and outage.covers(tick))
+fn World.is_out(self, component: Component, tick: Int) -> Bool {
+  @outages.any(outage => outage.component == component and outage.covers(tick))
 }
 
 fn World.is_announced(self, outage: Outage, tick: Int, min_notice: Int) -> Bool {
   @notices.any(notice => {
     is_for_it = notice.incident is none or notice.incident == outage.incident
-    is_named = is_for_it and notice.parts().has(outage.part)
+    is_named = is_for_it and notice.components().has(outage.component)
     is_named and notice.lead >= min_notice and notice.start <= tick < notice.end(min_notice)
   })
 }
 
-fn World.has_failed(self, part: Part, tick: Int, min_notice: Int) -> Bool {
-  @outages.any(o => o.part == part and o.covers(tick) and not @is_announced(o, tick, min_notice))
+fn World.has_failed(self, component: Component, tick: Int, min_notice: Int) -> Bool {
+  @outages.any(
+    o => o.component == component and o.covers(tick) and not @is_announced(o, tick, min_notice)
+  )
 }
 
 // A part of the month. A tier is what was promised, and what it pays.
-data Piece { start: Int, seconds: Int, plan: Int, fee: Int, tier: (Int, Int)? = none }
+data Part { start: Int, seconds: Int, plan: Int, fee: Int, tier: (Int, Int)? = none }
 
 // Nothing happens outside these ticks, so the first and the last stand for the rest of the month.
-fn World.pieces(self, id: Int) -> List<Piece> {
+fn World.parts(self, id: Int) -> List<Part> {
   customer = @customers()[id]
-  var all = List<Piece>()
+  var all = List<Part>()
   for tick in -4..=17 {
     if not @is_in_month(tick) or not customer.covers(tick) { continue }
     start = if tick == -4 { @month_start() } else { @second_of(tick) }
     end = if tick == 17 { @month_start() + @month_seconds() } else { @second_of(tick + 1) }
     terms = @terms(id, tick)
     if not (all.last() is some(last) and (last.plan, last.fee) == (terms.plan, terms.fee)) {
-      all.push(Piece { start, seconds: 0, plan: terms.plan, fee: terms.fee })
+      all.push(Part { start, seconds: 0, plan: terms.plan, fee: terms.fee })
     }
 
     all[all.size - 1].seconds += end - start
@@ -233,7 +235,7 @@ data Expected {
   excused_seconds: Int = 0,
   availability: Int = 0,
   tier: (Int, Int)? = none,
-  pieces: List<Piece> = [],
+  parts: List<Part> = [],
   fee: Int = 0,
   credit: Int = 0,
 }
@@ -245,10 +247,10 @@ fn World.expected(self, id: Int) -> Expected {
     if not @is_in_month(tick) or not customers[id].covers(tick) { continue }
     terms = @terms(id, tick)
     plan = customers[terms.plan]
-    down = terms.needs.filter(need => need.parts().all(part => @is_out(part, tick)))
+    down = terms.needs.filter(need => need.components().all(component => @is_out(component, tick)))
     if down.is_empty() { continue }
     failed = down.filter(need => {
-      need.parts().any(part => @has_failed(part, tick, plan.min_notice))
+      need.components().any(component => @has_failed(component, tick, plan.min_notice))
     })
 
     if failed.is_empty() and found.excused.size < plan.allowance {
@@ -257,11 +259,11 @@ fn World.expected(self, id: Int) -> Expected {
     }
 
     if failed.is_empty() { found.over_allowance.push(tick) } else { found.unplanned.push(tick) }
-    culprits = (if failed.is_empty() { down } else { failed }).flat_map(need => need.parts())
+    culprits = (if failed.is_empty() { down } else { failed }).flat_map(need => need.components())
     at_fault = @outages.filter(o => {
       is_spared =
-        @is_announced(o, tick, plan.min_notice) and @has_failed(o.part, tick, plan.min_notice)
-      culprits.has(o.part) and o.covers(tick) and not is_spared
+        @is_announced(o, tick, plan.min_notice) and @has_failed(o.component, tick, plan.min_notice)
+      culprits.has(o.component) and o.covers(tick) and not is_spared
     })
 
     for incident in Incident.all {
@@ -274,27 +276,27 @@ fn World.expected(self, id: Int) -> Expected {
   ticks_down = found.unplanned.size + found.over_allowance.size
   found.downtime_seconds = ticks_down * @unit.seconds
   found.excused_seconds = found.excused.size * @unit.seconds
-  found.pieces = @pieces(id)
-  covered = found.pieces.sum(piece => piece.seconds)
+  found.parts = @parts(id)
+  covered = found.parts.sum(part => part.seconds)
   up = covered - found.downtime_seconds
   found.availability = up * 10_000_000 / covered
   var fee: i128 = 0, credit: i128 = 0
-  for edit piece in found.pieces {
-    tiers = customers[piece.plan].tiers.map(tier => (@promise(tier), Int(tier.pays)))
-    piece.tier = best(tiers.filter(tier => up * 10_000_000 < tier.0 * covered))
-    fee += i128(piece.fee) * piece.seconds
-    if piece.tier is some((_, pays)) { credit += i128(piece.fee) * piece.seconds * pays }
+  for edit part in found.parts {
+    tiers = customers[part.plan].tiers.map(tier => (@promise(tier), Int(tier.pays)))
+    part.tier = best(tiers.filter(tier => up * 10_000_000 < tier.0 * covered))
+    fee += i128(part.fee) * part.seconds
+    if part.tier is some((_, pays)) { credit += i128(part.fee) * part.seconds * pays }
   }
 
   month = i128(@month_seconds())
   found.fee = Int((fee + month / 2) / month)
   found.credit = Int((credit + month * 5_000_000) / (month * 10_000_000))
-  found.tier = best(found.pieces.filter_map(piece => piece.tier))
+  found.tier = best(found.parts.filter_map(part => part.tier))
   found
 }
 
 fn World.is_whole(self, expected: Expected) -> Bool {
-  expected.pieces[0].seconds == @month_seconds()
+  expected.parts[0].seconds == @month_seconds()
 }
 
 fn money(cents: Int) -> Text { "{cents / 100}.{(cents % 100).zero_pad(2)}" }
@@ -311,15 +313,17 @@ fn World.times(self, start: Int, length: Int) -> Text {
   "\"start\": {@stamp(start)}, \"end\": {@stamp(start + length)}"
 }
 
-fn names(parts: [Part]) -> Text { json.encode(parts.map(part => Text(part.name))) }
+fn names(components: [Component]) -> Text {
+  json.encode(components.map(component => Text(component.name)))
+}
 
 // Returns the field for these needs, and declares the groups that it names.
 fn depends_on(needs: [Need], prefix: Str, edit groups: List<Text>) -> Text {
   var listed = List<Text>()
   for at, need in needs {
-    is_direct = need.stand_ins.is_empty() and not listed.has(need.part.name)
-    listed.push(if is_direct { Text(need.part.name) } else { "{prefix}-{at}" })
-    groups.push("\"{prefix}-{at}\": {names(need.parts())}")
+    is_direct = need.stand_ins.is_empty() and not listed.has(need.component.name)
+    listed.push(if is_direct { Text(need.component.name) } else { "{prefix}-{at}" })
+    groups.push("\"{prefix}-{at}\": {names(need.components())}")
   }
 
   "\"depends_on\": {json.encode(listed)}"
@@ -356,7 +360,8 @@ pub fn World.to_json(self) -> Text {
   }
 
   outages = @outages.map(o => """
-    \{"incident": "{o.incident.name}", "component": "{o.part.name}", {@times(o.start, o.length)}}
+    \{"incident": "{o.incident.name}", "component": "{o.component.name}",
+      {@times(o.start, o.length)}}
     """)
   notices = @notices.map(n => {
     incident = if n.incident is some(named) { "\"incident\": \"{named.name}\"," } else { "" }
@@ -366,13 +371,13 @@ pub fn World.to_json(self) -> Text {
       """)
     extensions = if listed.is_empty() { "" } else { "\"extensions\": [{listed.join(",")}]," }
     """
-      \{"components": {names(n.parts())}, "sent": {@stamp(n.start - n.lead)}, {incident}
+      \{"components": {names(n.components())}, "sent": {@stamp(n.start - n.lead)}, {incident}
         {extensions} {@times(n.start, n.length)}}
       """
   })
 
   """
-    \{"components": {names(Part.all)}, "redundant_groups": \{{groups.join(",")}},
+    \{"components": {names(Component.all)}, "redundant_groups": \{{groups.join(",")}},
       "plans": \{{plans.join(",")}}, "customers": [{customers.join(",")}],
       "outages": [{outages.join(",")}], "notices": [{notices.join(",")}]}
     """
@@ -412,9 +417,9 @@ fn earned_json(tier: (Int, Int)?) -> Text {
   if tier is some((below, pays)) { tier_json(below, pays) } else { "null" }
 }
 
-fn piece_json(piece: Piece) -> Text {
-  "\{\"start\":\"{utc(piece.start)}\",\"seconds\":{piece.seconds},\"plan\":\"p{piece.plan}\","
-    + "\"monthly_fee\":{money(piece.fee)},\"tier\":{earned_json(piece.tier)}}"
+fn part_json(part: Part) -> Text {
+  "\{\"start\":\"{utc(part.start)}\",\"seconds\":{part.seconds},\"plan\":\"p{part.plan}\","
+    + "\"monthly_fee\":{money(part.fee)},\"tier\":{earned_json(part.tier)}}"
 }
 
 // All that the command should print with --json.
@@ -441,7 +446,7 @@ pub fn World.printed_json(self) -> Text {
       ("timeline", "[{timeline.join(",")}]"),
     ]
     if not @is_whole(expected) {
-      fields.push(("parts", "[{expected.pieces.map(piece_json).join(",")}]"))
+      fields.push(("parts", "[{expected.parts.map(part_json).join(",")}]"))
     }
 
     lines.add("\{" + fields.map(((name, value)) => "\"{name}\":{value}").join(",") + "}\n")
@@ -464,14 +469,14 @@ fn clock(seconds: Int) -> Text {
   "{hours}{minutes}{seconds % 60}s"
 }
 
-fn contract_text(pieces: [Piece]) -> Text {
-  length_width = pieces.map(piece => clock(piece.seconds).size).max() else 0
-  fee_width = pieces.map(piece => money(piece.fee).size).max() else 0
+fn contract_text(parts: [Part]) -> Text {
+  length_width = parts.map(part => clock(part.seconds).size).max() else 0
+  fee_width = parts.map(part => money(part.fee).size).max() else 0
   var text = "Contract\n"
-  for piece in pieces {
-    tier = piece.tier.map(((below, pays)) => "below {percent(below)}, which pays {percent(pays)}")
-    text.add("  {utc(piece.start)}  {clock(piece.seconds).pad_end(length_width)}  p{piece.plan}")
-    text.add("  {money(piece.fee).pad_end(fee_width)}  {tier else "no tier"}\n")
+  for part in parts {
+    tier = part.tier.map(((below, pays)) => "below {percent(below)}, which pays {percent(pays)}")
+    text.add("  {utc(part.start)}  {clock(part.seconds).pad_end(length_width)}  p{part.plan}")
+    text.add("  {money(part.fee).pad_end(fee_width)}  {tier else "no tier"}\n")
   }
 
   text
@@ -500,7 +505,7 @@ fn World.page(self, id: Int) -> Text {
       Credit        {money(expected.credit)}
 
     """
-  if not @is_whole(expected) { text.add(contract_text(expected.pieces)) }
+  if not @is_whole(expected) { text.add(contract_text(expected.parts)) }
   if not expected.blamed.is_empty() { text.add("Incidents responsible\n") }
   for (name, seconds) in expected.causes() { text.add("  {name}  {clock(seconds)}\n") }
 
@@ -540,7 +545,7 @@ test "statements agree with a model that looks at every tick" (world: World) {
     expect actual.tier.map(tier => (tier.below.units, tier.percent_of_fee.units)) == expected.tier
     expect "{actual.credit}" == money(expected.credit)
     expect "{actual.fee}" == money(expected.fee)
-    expect expected.pieces == actual.parts.map(part => Piece {
+    expect expected.parts == actual.parts.map(part => Part {
       start: part.span.start,
       seconds: part.span.seconds(),
       plan: part.plan.trim_prefix("p").to_int() else panic("plans are numbered"),
@@ -613,7 +618,7 @@ test "adding an extension raises no downtime or credit, and alters nothing earli
   var short = world
   for start in [notice.start, min(notice.start + 8, 16)] {
     incident = notice.incident else :i
-    short.outages.push(Outage { incident, part: notice.part, start, length: 8 })
+    short.outages.push(Outage { incident, component: notice.component, start, length: 8 })
   }
 
   var long = copy short
@@ -664,10 +669,10 @@ test "what's down outside a contract, or while it isn't needed, alters no statem
 ) {
   var worse = world
   for tick in -3..=16 {
-    needed = world.terms(0, tick).needs.flat_map(need => need.parts())
-    for part in Part.all {
-      if world.first_customers.0.covers(tick) and needed.has(part) { continue }
-      worse.outages.push(Outage { incident, part, start: tick, length: 1 })
+    needed = world.terms(0, tick).needs.flat_map(need => need.components())
+    for component in Component.all {
+      if world.first_customers.0.covers(tick) and needed.has(component) { continue }
+      worse.outages.push(Outage { incident, component, start: tick, length: 1 })
     }
   }
 
