@@ -236,7 +236,8 @@ that start, end and change are generated too. The library's statements are compa
 is all that the command prints, as text and as JSON. The model has four components, three incidents
 and up to three customers, or 20 copies of each, so test/large.sh runs 20,000 customers and 86,000
 outages through the built command, and test/changes.py 50,000 customers with 13 changes each.
-test/growth.py checks that records which change no statement add little time, as do naming incidents
+test/unseen.py, repeats.py, naming.py and extending.py check that records which change no statement
+add little time, as do naming incidents
 on notices and extending them. test/sharing.py checks the same of sharing a standby, and of flapping
 for customers who are alike, and test/crowds.py that up to 50,000 such customers take under 10 s.
 test/caller.sh uses the library from another project. A drawn test reads the billing period back

@@ -3,24 +3,12 @@
 import json
 import os
 import subprocess
-from datetime import datetime, timedelta
 from decimal import Decimal
 
-DAY, MONTH = 86_400, 30 * 86_400
+from timed import DAY, at, outage, plan
+
+MONTH = 30 * DAY
 CUSTOMERS = 50_000
-
-
-def at(second):
-    return (datetime(2026, 6, 1) + timedelta(seconds=second)).isoformat() + "Z"
-
-
-def outage(incident, component, start, length):
-    return {"incident": incident, "component": component, "start": at(start), "end": at(start + length)}
-
-
-def plan(min_notice, percent):
-    tiers = [{"below": 99.9, "percent_of_fee": percent}]
-    return {"min_notice": min_notice, "monthly_allowance": "1h", "tiers": tiers}
 
 
 def upgrade_time(n):

@@ -3,7 +3,7 @@
 import json
 from decimal import Decimal
 
-from timed import DAY, HOUR, at, notice, outage, run
+from timed import DAY, HOUR, at, notice, outage, plan, run
 
 
 def entries(kind, starts, length):
@@ -12,8 +12,7 @@ def entries(kind, starts, length):
 
 def printed(needs, **records):
     """The lines for customers with these needs, whose fees are 100, 101 and so on."""
-    tiers = [{"below": 99.9, "percent_of_fee": 10}]
-    records["plans"] = {"p": {"min_notice": "72h", "monthly_allowance": "4h", "tiers": tiers}}
+    records["plans"] = {"p": plan("72h", allowance="4h")}
     records["customers"] = [
         {"id": f"c{n}", "plan": "p", "monthly_fee": 100 + n, "depends_on": own} for n, own in enumerate(needs)
     ]

@@ -5,7 +5,7 @@ import itertools
 import random
 import sys
 
-from timed import DAY, at, is_cheap, notice, outage, plan, run
+from timed import DAY, MINUTES, at, is_cheap, notice, outage, plan, run
 
 CUSTOMERS = 10_000
 PLATFORM = [f"part{n}" for n in range(100)]
@@ -79,9 +79,8 @@ def crowd(needed, outages, notices=()):
 # Each case has records that flap, and plain ones with the same statements.
 shuffler = random.Random(1)
 flaps = [2 * DAY + n * 120 for n in range(40)]
-minutes = [DAY + n * 60 for n in range(20_000)]
 long = [outage("long", PLATFORM[0], 0, 30 * DAY)]
-flapping = [outage("flap", PLATFORM[1], t, 20) for t in minutes]
+flapping = [outage("flap", PLATFORM[1], t, 20) for t in MINUTES]
 FLAPPING = {
     f"{kind}{announced}": [
         crowd(
@@ -100,10 +99,10 @@ FLAPPING = {
 }
 FLAPPING["flapping inside a longer outage"] = [
     crowd(PLATFORM[:2], long + flapping),
-    crowd(PLATFORM[:2], long + [outage("flap", PLATFORM[1], DAY, 20 * len(minutes))]),
+    crowd(PLATFORM[:2], long + [outage("flap", PLATFORM[1], DAY, 20 * len(MINUTES))]),
 ]
 FLAPPING["work that flaps inside a longer outage"] = [
-    crowd(PLATFORM[:2], long + flapping, [notice(PLATFORM[1:2], t, 20) for t in minutes]),
+    crowd(PLATFORM[:2], long + flapping, [notice(PLATFORM[1:2], t, 20) for t in MINUTES]),
     crowd(PLATFORM[:2], long),
 ]
 for kind, (supplied, plain) in FLAPPING.items():

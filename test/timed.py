@@ -7,6 +7,8 @@ import subprocess
 from datetime import datetime, timedelta
 
 HOUR, DAY = 3600, 86_400
+POOL = [f"node{n}" for n in range(1_000)]
+MINUTES = [DAY + n * 60 for n in range(20_000)]
 
 
 @functools.cache
@@ -22,8 +24,31 @@ def notice(components, start, length):
     return {"components": components, "sent": at(start - 9 * DAY), "start": at(start), "end": at(start + length)}
 
 
-def plan(min_notice):
-    return {"min_notice": min_notice, "monthly_allowance": "1h", "tiers": [{"below": 99.9, "percent_of_fee": 10}]}
+def plan(min_notice, percent_of_fee=10, allowance="1h"):
+    tiers = [{"below": 99.9, "percent_of_fee": percent_of_fee}]
+    return {"min_notice": min_notice, "monthly_allowance": allowance, "tiers": tiers}
+
+
+def storm(customers, outages=(), notices=(), pool=POOL[:2], plans=2, pairs=1):
+    """No two customers need the same things, and all that they share is down on June 1."""
+    own = [f"own{n}" for n in range(customers)]
+    shared = ["api", "east", "west"] + pool
+    return {
+        "components": shared + own,
+        "redundant_groups": {"pool": pool, **{f"pair{n}": ["east", "west"] for n in range(pairs)}},
+        "plans": {f"p{n}": plan(f"{DAY + n}s") for n in range(plans)},
+        "customers": [
+            {
+                "id": name,
+                "plan": f"p{n % plans}",
+                "monthly_fee": 100,
+                "depends_on": [name, "api", f"pair{n % pairs}", "pool"],
+            }
+            for n, name in enumerate(own)
+        ],
+        "outages": [outage("storm", name, 0, 12 * HOUR) for name in shared] + list(outages),
+        "notices": list(notices),
+    }
 
 
 def processor_seconds():
