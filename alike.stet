@@ -1,7 +1,7 @@
 // Finds the accounts that must have the same downtime, so that it's worked out once for them all.
 import ./account { Account }
 import ./assessment { Assessment }
-import ./compared
+import ./proofs/compared
 import ./downtime { Group, SecondCount }
 import ./phases { Phase }
 import ./spans { Period }

@@ -1,11 +1,11 @@
 // How the statements of two accounts compare. Only proofs use this module.
-import ./account { Account }
-import ./assessment { Assessment }
-import ./downtime { Downtime, Group }
-import ./incidents
-import ./parts
-import ./phases { Phase }
-import ./spans { Second }
+import ../account { Account }
+import ../assessment { Assessment }
+import ../downtime { Downtime, Group }
+import ../incidents
+import ../parts
+import ../phases { Phase }
+import ../spans { Second }
 
 pub proof fn excusing_less_pays_no_less(before: Account, after: Account) {
   require before.period == after.period, parts.have_same_prices(before.contract, after.contract)
