@@ -37,26 +37,11 @@ pub proof fn extending_never_pays_more(
   claim after.statement().downtime_seconds <= before.statement().downtime_seconds
   claim after.statement().credit <= before.statement().credit
 
-  prove every second: Int, so_far: Int {
-    if phases.excuses(before.contract, second, so_far) {
-      phases.excuses(after.contract, second, so_far)
-    }
-  } by {
-    account_agrees(before, customer, short, second, so_far)
-    account_agrees(after, customer, long, second, so_far)
+  prove every second: Int { warns_no_more(short, long, customer, second) } by {
     extending_warns_of_more(customer, short, long, which, added, second)
   }
 
-  prove every second: Int {
-    phases.is_down(before.contract, second) == phases.is_down(after.contract, second)
-  } by {
-    account_agrees(before, customer, short, second, 0)
-    account_agrees(after, customer, long, second, 0)
-    extending_warns_of_more(customer, short, long, which, added, second)
-  }
-
-  same_terms_have_same_prices(after, before, customer, customer, long, short)
-  compared.excusing_less_pays_no_less(after, before)
+  warning_less_pays_no_less(after, before, customer, long, short)
 }
 
 // An extension changes nothing in a timeline before the end that it replaces.
@@ -104,8 +89,7 @@ proof fn extending_warns_of_more(
   require is_extended(short, long, which, added)
 
   spec is_earlier = second < replaced_end(long.notices[which], added)
-  claim is_down(customer, long, second) == is_down(customer, short, second)
-  claim if was_warned(customer, short, second) { was_warned(customer, long, second) }
+  claim warns_no_more(short, long, customer, second)
   claim if is_earlier {
     was_warned(customer, long, second) == was_warned(customer, short, second)
   }

@@ -28,30 +28,14 @@ pub proof fn naming_never_pays_less(
   claim before.statement().downtime_seconds <= after.statement().downtime_seconds
   claim before.statement().credit <= after.statement().credit
 
-  prove every second: Int, so_far: Int {
-    if phases.excuses(after.contract, second, so_far) {
-      phases.excuses(before.contract, second, so_far)
-    }
-  } by {
-    account_agrees(before, customer, vague, second, so_far)
-    account_agrees(after, customer, exact, second, so_far)
+  prove every second: Int { warns_no_more(exact, vague, customer, second) } by {
     naming_announces_no_more(customer, vague, exact, second)
   }
 
-  prove every second: Int {
-    phases.is_down(before.contract, second) == phases.is_down(after.contract, second)
-  } by {
-    account_agrees(before, customer, vague, second, 0)
-    account_agrees(after, customer, exact, second, 0)
-    naming_announces_no_more(customer, vague, exact, second)
-  }
-
-  same_terms_have_same_prices(before, after, customer, customer, vague, exact)
-  compared.excusing_less_pays_no_less(before, after)
+  warning_less_pays_no_less(before, after, customer, vague, exact)
 }
 
 proof fn naming_announces_no_more(customer: Customer, vague: Records, exact: Records, second: Int) {
   require names_more(exact, vague)
-  claim is_down(customer, exact, second) == is_down(customer, vague, second)
-  claim if was_warned(customer, exact, second) { was_warned(customer, vague, second) }
+  claim warns_no_more(exact, vague, customer, second)
 }

@@ -42,3 +42,43 @@ proof fn same_terms_have_same_prices(
     prove is_phase_of(q, terms_at(b, at), second, one.period)
   }
 }
+
+// Both have the customer down in this second or neither does, and if `less` warned them, so did
+// `more`.
+spec fn warns_no_more(less: Records, more: Records, customer: Customer, second: Int) -> Bool {
+  is_down(customer, less, second) == is_down(customer, more, second)
+    and if was_warned(customer, less, second) { was_warned(customer, more, second) }
+}
+
+proof fn warning_less_pays_no_less(
+  before: Account,
+  after: Account,
+  customer: Customer,
+  more: Records,
+  less: Records,
+) {
+  require is_account_of(before, customer, more), is_account_of(after, customer, less)
+  require before.period == after.period, identical(more.plans, less.plans)
+  require every second: Int { warns_no_more(less, more, customer, second) }
+  claim before.statement().downtime_seconds <= after.statement().downtime_seconds
+  claim before.statement().credit <= after.statement().credit
+
+  prove every second: Int, so_far: Int {
+    if phases.excuses(after.contract, second, so_far) {
+      phases.excuses(before.contract, second, so_far)
+    }
+  } by {
+    account_agrees(before, customer, more, second, so_far)
+    account_agrees(after, customer, less, second, so_far)
+  }
+
+  prove every second: Int {
+    phases.is_down(before.contract, second) == phases.is_down(after.contract, second)
+  } by {
+    account_agrees(before, customer, more, second, 0)
+    account_agrees(after, customer, less, second, 0)
+  }
+
+  same_terms_have_same_prices(before, after, customer, customer, more, less)
+  compared.excusing_less_pays_no_less(before, after)
+}
