@@ -87,6 +87,7 @@ pub fn Account.statement(self) -> Statement {
   claim result.credit <= result.fee
   claim any phase in @contract { result.excused_seconds <= phase.plan.allowance }
   claim if every second: Int { not phases.is_down(@contract, second) } { result.credit == 0 }
+  claim if result.downtime_seconds == 0 { result.tier is none and result.credit == 0 }
   claim every second: Int {
     result.parts.count(part => part.span.has(second)) == Int(covered.has(second))
   } by {

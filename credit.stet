@@ -54,8 +54,3 @@ pub fn best_tier(tiers: [Tier], achieved: Percent) -> Tier? {
 
   tiers.filter(tier => achieved < tier.below).max_by(tier => (tier.percent_of_fee, -tier.below))
 }
-
-pub proof fn no_downtime_pays_nothing(tiers: [Tier], period: Int) {
-  require period > 0
-  claim best_tier(tiers, availability(0, period)) is none
-}
