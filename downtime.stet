@@ -135,7 +135,7 @@ pub data Downtime {
   over_allowance: SpanSet,  // announced maintenance, once the allowance was used up
 }
 
-spec fn is_out(outages: [Outage], second: Int) -> Bool {
+pub spec fn is_out(outages: [Outage], second: Int) -> Bool {
   any outage in outages { outage.span.has(second) }
 }
 
@@ -661,7 +661,12 @@ pub fn assess(groups: [Frozen<Group>], period: Span, allowance: SecondCount) -> 
   proof spans.each_second_counts_once(excused, period)
   proof spans.each_second_counts_once(over_allowance, period)
   proof count_same(seconds, t => maintenance.has(t), t => is_maintenance(groups, t))
-  proof counts_add(seconds, t => is_down(groups, t), t => unplanned.has(t), t => maintenance.has(t))
+  proof spans.counts_add(
+    seconds,
+    t => is_down(groups, t),
+    t => unplanned.has(t),
+    t => maintenance.has(t),
+  )
 
   Downtime { unplanned, excused, over_allowance }
 }
@@ -688,59 +693,6 @@ pub proof fn earliest_is_excused(
   } else if is_maintenance(groups, second) {
     prove rest.count(t => own.excused.has(t)) == 0
     prove rest.count(t => is_maintenance(groups, t)) > 0
-  }
-}
-
-pub proof fn counts_add(
-  seconds: [Int],
-  whole: fn(Int) -> Bool,
-  a: fn(Int) -> Bool,
-  b: fn(Int) -> Bool,
-) {
-  require every second in seconds { Int(whole(second)) == Int(a(second)) + Int(b(second)) }
-  claim seconds.count(whole) == seconds.count(a) + seconds.count(b)
-}
-
-// The same incidents have both down in this second, and they have the same notices.
-pub spec fn Component.is_like(self, other: Component, second: Int) -> Bool {
-  (every incident: Text {
-    has_down(@outages, incident, second) == has_down(other.outages, incident, second)
-  })
-    and (every notice in @notices { other.notices.has(notice) })
-    and every notice in other.notices { @notices.has(notice) }
-}
-
-pub proof fn like_members_make_like_groups(a: Group, b: Group, second: Int) {
-  require a.min_notice == b.min_notice, a.members.size == b.members.size
-  require every at in 0..a.members.size { a.members[at].is_like(b.members[at], second) }
-  claim a.is_down(second) == b.is_down(second) and a.has_failed(second) == b.has_failed(second)
-  claim every incident: Text { a.blames(incident, second) == b.blames(incident, second) }
-
-  prove every at in 0..a.members.size {
-    fare_alike(a.members[at], b.members[at], a.min_notice, second)
-  } by {
-    like_components_fare_alike(a.members[at], b.members[at], a.min_notice, second)
-  }
-}
-
-spec fn fare_alike(a: Component, b: Component, min_notice: Int, second: Int) -> Bool {
-  is_out(a.outages, second) == is_out(b.outages, second)
-    and a.has_failed(min_notice, second) == b.has_failed(min_notice, second)
-    and every incident: Text {
-      a.blames(min_notice, incident, second) == b.blames(min_notice, incident, second)
-    }
-}
-
-proof fn like_components_fare_alike(a: Component, b: Component, min_notice: Int, second: Int) {
-  require a.is_like(b, second)
-  claim fare_alike(a, b, min_notice, second)
-
-  prove every outage in a.outages {
-    if outage.span.has(second) { has_down(b.outages, outage.incident, second) }
-  }
-
-  prove every outage in b.outages {
-    if outage.span.has(second) { has_down(a.outages, outage.incident, second) }
   }
 }
 

@@ -278,13 +278,13 @@ proof fn adds_up(phases: [Phase], covered: Period, timeline: Downtime) {
   total_is_count(phases, covered.start, covered.end)
 
   // What counts is unplanned or over the allowance, and what's down either counts or is excused.
-  downtime.counts_add(
+  spans.counts_add(
     seconds,
     t => timeline.counts(t),
     t => timeline.unplanned.has(t),
     t => timeline.over_allowance.has(t),
   )
-  downtime.counts_add(
+  spans.counts_add(
     seconds,
     t => is_down(phases, t),
     t => timeline.counts(t),

@@ -229,6 +229,17 @@ proof fn total_is_count(spans: [Span], from: Int, to: Int) {
   }
 }
 
+// If each second of a whole is in just one of two halves, their counts add up to its count.
+pub proof fn counts_add(
+  seconds: [Int],
+  whole: fn(Int) -> Bool,
+  a: fn(Int) -> Bool,
+  b: fn(Int) -> Bool,
+) {
+  require every second in seconds { Int(whole(second)) == Int(a(second)) + Int(b(second)) }
+  claim seconds.count(whole) == seconds.count(a) + seconds.count(b)
+}
+
 // There's only one way to write a set of seconds.
 pub proof fn same_seconds_have_same_spans(a: SpanSet, b: SpanSet) {
   require every second: Int { a.has(second) == b.has(second) }

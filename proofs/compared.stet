@@ -1,7 +1,7 @@
 // How the statements of two accounts compare. Only proofs use this module.
 import ../account { Account }
 import ../assessment { Assessment }
-import ../downtime { Downtime, Group }
+import ../downtime { Component, Downtime, Group, has_down, is_out }
 import ../incidents
 import ../parts
 import ../phases { Phase }
@@ -90,6 +90,53 @@ pub spec fn groups_agree(a: Group, b: Group, second: Int) -> Bool {
   a.is_down(second) == b.is_down(second)
     and a.has_failed(second) == b.has_failed(second)
     and every incident: Text { a.blames(incident, second) == b.blames(incident, second) }
+}
+
+// The same incidents have both down in this second, and they have the same notices.
+pub spec fn have_same_records(a: Component, b: Component, second: Int) -> Bool {
+  (every incident: Text {
+    has_down(a.outages, incident, second) == has_down(b.outages, incident, second)
+  })
+    and (every notice in a.notices { b.notices.has(notice) })
+    and every notice in b.notices { a.notices.has(notice) }
+}
+
+pub proof fn same_records_make_groups_agree(a: Group, b: Group, second: Int) {
+  require a.min_notice == b.min_notice, a.members.size == b.members.size
+  require every at in 0..a.members.size { have_same_records(a.members[at], b.members[at], second) }
+  claim groups_agree(a, b, second)
+
+  prove every at in 0..a.members.size {
+    components_agree(a.members[at], b.members[at], a.min_notice, second)
+  } by {
+    same_records_make_components_agree(a.members[at], b.members[at], a.min_notice, second)
+  }
+}
+
+spec fn components_agree(a: Component, b: Component, min_notice: Int, second: Int) -> Bool {
+  is_out(a.outages, second) == is_out(b.outages, second)
+    and a.has_failed(min_notice, second) == b.has_failed(min_notice, second)
+    and every incident: Text {
+      a.blames(min_notice, incident, second) == b.blames(min_notice, incident, second)
+    }
+}
+
+proof fn same_records_make_components_agree(
+  a: Component,
+  b: Component,
+  min_notice: Int,
+  second: Int,
+) {
+  require have_same_records(a, b, second)
+  claim components_agree(a, b, min_notice, second)
+
+  prove every outage in a.outages {
+    if outage.span.has(second) { has_down(b.outages, outage.incident, second) }
+  }
+
+  prove every outage in b.outages {
+    if outage.span.has(second) { has_down(a.outages, outage.incident, second) }
+  }
 }
 
 // A group that's up in this second has no bearing on it.

@@ -163,11 +163,13 @@ proof fn groups_are_alike(
   require every name in names { is_hit_alike(name, first, other, second) }
   claim compared.groups_agree(x, y, second)
 
-  prove every at, name in names { x.members[at].is_like(y.members[at], second) } by {
+  prove every at, name in names {
+    compared.have_same_records(x.members[at], y.members[at], second)
+  } by {
     components_are_alike(x.members[at], y.members[at], name, first, other, period, second)
   }
 
-  downtime.like_members_make_like_groups(x, y, second)
+  compared.same_records_make_groups_agree(x, y, second)
 }
 
 proof fn components_are_alike(
@@ -183,5 +185,5 @@ proof fn components_are_alike(
   require period.has(second),
     identical(first.notices, other.notices),
     is_hit_alike(name, first, other, second)
-  claim x.is_like(y, second)
+  claim compared.have_same_records(x, y, second)
 }
