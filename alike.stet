@@ -2,9 +2,9 @@
 import ./account { Account }
 import ./assessment { Assessment }
 import ./proofs/compared
-import ./downtime { Group, SecondCount }
+import ./downtime { Group }
 import ./phases { Phase }
-import ./spans { Period }
+import ./spans { Period, SecondCount }
 
 // What's shared stays in memory, so fewer accounts than this each work out their own when asked.
 const enough_to_share = 16

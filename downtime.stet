@@ -2,14 +2,10 @@
 
 pub module
 
-import ./spans { Second, Span, SpanSet, total_seconds }
-
-pub data Outage { incident: Text, span: Span }
-
-// With no `incident`, it announces any outage. The name is shared by all the notice's components.
-pub data Notice { sent: Second, window: Span, incident: Frozen<Text>? = none }
-
-pub type SecondCount = Int where it >= 0
+import ./batches { Batch, as_outages, batched, is_batched, merged }
+import ./events { Notice, Outage, has_down, is_announced, is_out }
+import ./spans { SecondCount, Span, SpanSet, total_seconds }
+import ./windows { Windows, is_inside, split, timely }
 
 // What happened to one component, for plans that ask for any of `notice_periods`. The private
 // fields are worked out once, so that a group needn't go through all the records of a member that
@@ -58,7 +54,7 @@ pub type Group {
   // What's to blame while the group is down. `batches` has the outages, merged by incident, without
   // those that a stand-in wholly covered. `work` is whatever had too many pieces to be listed
   // there.
-  pub readonly batches: List<Batch>,
+  internal readonly batches: List<Batch>,
   pub readonly work: List<Work>,
 }
   claim every second: Int { @down.has(second) == are_all_out(@members, second) }
@@ -115,15 +111,6 @@ pub fn Group.new(take members: Members, min_notice: SecondCount, number: Int = 0
   }
 }
 
-// Outages that start near each other. A short phase of a contract skips the batches that are out of
-// its reach, and so doesn't pay for the whole month's outages.
-pub type Batch { pub readonly reach: Span, pub readonly outages: List<Outage> }
-  claim every outage in @outages {
-    @reach.start <= outage.span.start and outage.span.end <= @reach.end
-  }
-
-const batch_size = 128
-
 // A component's outages that were announced by name. They're only to blame in the seconds that are
 // `sound`, when it hadn't also failed.
 pub data Work { outages: List<Outage>, sound: SpanSet }
@@ -135,20 +122,12 @@ pub data Downtime {
   over_allowance: SpanSet,  // announced maintenance, once the allowance was used up
 }
 
-pub spec fn is_out(outages: [Outage], second: Int) -> Bool {
-  any outage in outages { outage.span.has(second) }
-}
-
 spec fn are_all_out(members: [Frozen<Component>], second: Int) -> Bool {
   every member in members { is_out(member.outages, second) }
 }
 
 // A redundant group is down only while all its members are down.
 pub spec fn Group.is_down(self, second: Int) -> Bool { are_all_out(@members, second) }
-
-pub spec fn has_down(outages: [Outage], incident: Str, second: Int) -> Bool {
-  any outage in outages { outage.incident == incident and outage.span.has(second) }
-}
 
 // The incident has one of the group's members down.
 pub spec fn Group.is_hit_by(self, incident: Str, second: Int) -> Bool {
@@ -158,17 +137,6 @@ pub spec fn Group.is_hit_by(self, incident: Str, second: Int) -> Bool {
 // A customer is down while any group that they depend on is.
 pub spec fn is_down(groups: [Frozen<Group>], second: Int) -> Bool {
   any group in groups { group.is_down(second) }
-}
-
-spec fn Notice.covers(self, min_notice: Int, second: Int) -> Bool {
-  @sent + min_notice <= @window.start and @window.has(second)
-}
-
-pub spec fn is_announced(notices: [Notice], min_notice: Int, incident: Str, second: Int) -> Bool {
-  any notice in notices {
-    notice.covers(min_notice, second)
-      and if notice.incident is some(named) { named.value == incident } else { true }
-  }
 }
 
 // Some outage that has the component down wasn't announced.
@@ -200,10 +168,6 @@ spec fn is_any_blamed(
 
 pub spec fn Group.blames(self, incident: Str, second: Int) -> Bool {
   is_any_blamed(@members, @min_notice, incident, second)
-}
-
-pub spec fn is_batched(batches: [Batch], incident: Str, second: Int) -> Bool {
-  any batch in batches { has_down(batch.outages, incident, second) }
 }
 
 pub spec fn is_at_work(all: [Work], incident: Str, second: Int) -> Bool {
@@ -309,185 +273,6 @@ fn Component.outages_during(self, down: SpanSet) -> List<Outage> {
   found
 }
 
-// The windows that were announced for any incident, or for one by name.
-data Windows { for_any: List<Layer>, by_name: Map<Text, List<Layer>> }
-
-// Windows that are in time for the notice period `lead`, but for no plan's that's longer. They can
-// be merged, since no customer tells them apart.
-data Layer { lead: Int, seconds: SpanSet }
-
-spec fn is_timely(layers: [Layer], min_notice: Int, second: Int) -> Bool {
-  any layer in layers { layer.lead >= min_notice and layer.seconds.has(second) }
-}
-
-spec fn is_inside(
-  windows: Map<Text, List<Layer>>,
-  min_notice: Int,
-  incident: Str,
-  second: Int,
-) -> Bool {
-  windows.get(incident) is some(own) and is_timely(own, min_notice, second)
-}
-
-// They announce just the outages that the notices do.
-spec fn Windows.agree_with(self, notices: [Notice], outages: [Outage], min_notice: Int) -> Bool {
-  every incident: Text, second: Int {
-    if has_down(outages, incident, second) {
-      is_announced(notices, min_notice, incident, second)
-        == (is_timely(@for_any, min_notice, second)
-          or is_inside(@by_name, min_notice, incident, second))
-    }
-  }
-}
-
-fn Windows.new(notices: [Notice], outages: [Outage], notice_periods: [Int]) -> Windows {
-  proved require notice_periods.is_sorted()
-  claim every min_notice in notice_periods { result.agree_with(notices, outages, min_notice) }
-
-  // A notice for an incident that has no outage here would only take up memory.
-  named = notices.group_by(notice => notice.incident?.value)
-  var by_name = Map<Text, List<Layer>>()
-  for at, outage in outages {
-    invariant every done in outages[..at] {
-      by_name.has(done.incident) == named.has(some(done.incident))
-    }
-
-    invariant every name, layers in by_name {
-      named.get(some(name)) is some(own) and are_layers_of(layers, own, notice_periods)
-    }
-
-    if not by_name.has(outage.incident) and named.get(some(outage.incident)) is some(own) {
-      by_name[outage.incident] = layered(own, notice_periods)
-    }
-  }
-
-  Windows { for_any: layered(named.get(none) else [], notice_periods), by_name }
-}
-
-spec fn are_layers_of(layers: [Layer], notices: [Notice], notice_periods: [Int]) -> Bool {
-  every min_notice in notice_periods {
-    every second: Int {
-      is_timely(layers, min_notice, second)
-        == any notice in notices { notice.covers(min_notice, second) }
-    }
-  }
-}
-
-fn layered(notices: [Notice], notice_periods: [Int]) -> List<Layer> {
-  proved require notice_periods.is_sorted()
-  claim are_layers_of(result, notices, notice_periods)
-
-  by_period = notices.group_by(notice => notice.longest_met(notice_periods))
-  var layers = List<Layer>()
-  for period, alike in by_period {
-    invariant every min_notice: Int, second: Int {
-      is_timely(layers, min_notice, second) == any key, group in by_period {
-        not _rest.has(key)
-          and key is some(lead)
-          and lead >= min_notice
-          and has_window(group, second)
-      }
-    }
-
-    lead = period else continue
-    seconds = SpanSet.of(alike.map(notice => notice.window))
-    layers.push(Layer { lead, seconds })
-  }
-
-  layers
-}
-
-spec fn has_window(notices: [Notice], second: Int) -> Bool {
-  any notice in notices { notice.window.has(second) }
-}
-
-// The longest of the notice periods that it's in time for.
-fn Notice.longest_met(self, notice_periods: [Int]) -> Int? {
-  claim if notice_periods.is_sorted() {
-    every min_notice in notice_periods {
-      (result is some(longest) and longest >= min_notice) == (@sent + min_notice <= @window.start)
-    }
-  }
-
-  lead = @window.start - @sent
-  notice_periods.get(notice_periods.partition_point(period => period <= lead) - 1)
-}
-
-// What was announced in time, as far as the seconds in `down` go.
-fn timely(layers: [Layer], min_notice: Int, down: SpanSet) -> SpanSet {
-  claim every second: Int {
-    if down.has(second) { result.has(second) == is_timely(layers, min_notice, second) }
-  }
-
-  var found = List<Span>()
-  for at, layer in layers {
-    invariant every second: Int {
-      if down.has(second) {
-        spans.covers(found, second) == is_timely(layers[..at], min_notice, second)
-      }
-    }
-
-    if layer.lead >= min_notice { found.append(layer.seconds.near(down)) }
-  }
-
-  SpanSet.of(found)
-}
-
-// The parts of the outages that are inside their own incident's windows, and the rest.
-fn split(
-  take outages: List<Outage>,
-  windows: Map<Text, List<Layer>>,
-  min_notice: Int,
-  down: SpanSet,
-) -> (List<Outage>, List<Outage>) {
-  claim every incident: Text, second: Int {
-    if down.has(second) {
-      has_down(result.0, incident, second)
-        == (has_down(old outages, incident, second)
-          and is_inside(windows, min_notice, incident, second))
-    }
-  }
-
-  claim every incident: Text, second: Int {
-    if down.has(second) {
-      has_down(result.1, incident, second)
-        == (has_down(old outages, incident, second)
-          and not is_inside(windows, min_notice, incident, second))
-    }
-  }
-
-  if windows.is_empty() { return ([], outages) }
-  var inside = List<Outage>(), outside = List<Outage>()
-  by_incident = outages.group_by(outage => outage.incident)
-  for name, reports in by_incident {
-    invariant every incident: Text, second: Int {
-      if down.has(second) {
-        has_down(inside, incident, second)
-          == (has_down(outages, incident, second)
-            and is_inside(windows, min_notice, incident, second)
-            and not _rest.has(incident))
-      }
-    }
-
-    invariant every incident: Text, second: Int {
-      if down.has(second) {
-        has_down(outside, incident, second)
-          == (has_down(outages, incident, second)
-            and not is_inside(windows, min_notice, incident, second)
-            and not _rest.has(incident))
-      }
-    }
-
-    out = SpanSet.of(reports.map(outage => outage.span))
-    prove every second: Int { out.has(second) == has_down(outages, name, second) }
-    announced = timely(windows.get(name) else [], min_notice, down)
-    inside.append(as_outages(name, out.intersection(announced).spans))
-    outside.append(as_outages(name, out.without(announced).spans))
-  }
-
-  (inside, outside)
-}
-
 // Cutting the outages once saves each customer from doing so. But if many overlap, and failures cut
 // each of them many times, the pieces could fill the memory, and then this returns none.
 fn Work.pieces(self) -> List<Outage>? {
@@ -505,70 +290,6 @@ fn Work.pieces(self) -> List<Outage>? {
   }
 
   pieces
-}
-
-fn as_outages(incident: Str, parts: [Span]) -> List<Outage> {
-  claim every other: Text, second: Int {
-    has_down(result, other, second) == (other == incident and spans.covers(parts, second))
-  }
-
-  parts.map(span => Outage { incident, span })
-}
-
-// Joins each incident's outages where they overlap, as when one is reported again at each update.
-fn merged(outages: [Outage]) -> List<Outage> {
-  claim every incident: Text, second: Int {
-    has_down(result, incident, second) == has_down(outages, incident, second)
-  }
-
-  by_incident = outages.group_by(outage => outage.incident)
-  var joined = List<Outage>()
-  for name, reports in by_incident {
-    invariant every incident: Text, second: Int {
-      has_down(joined, incident, second)
-        == (has_down(outages, incident, second) and not _rest.has(incident))
-    }
-
-    down = SpanSet.of(reports.map(outage => outage.span))
-    joined.append(as_outages(name, down.spans))
-  }
-
-  joined
-}
-
-fn batched(take outages: List<Outage>) -> List<Batch> {
-  claim every incident: Text, second: Int {
-    is_batched(result, incident, second) == has_down(old outages, incident, second)
-  }
-
-  outages.sort_by_int(outage => outage.span.start)
-  var batches = List<Batch>()
-  while outages.size > batch_size {
-    invariant every incident: Text, second: Int {
-      (is_batched(batches, incident, second) or has_down(outages, incident, second))
-        == has_down(old outages, incident, second)
-    }
-
-    batches.push(Batch(outages.split_off(outages.size - batch_size)))
-  }
-
-  if not outages.is_empty() { batches.push(Batch(outages)) }
-  batches
-}
-
-fn Batch.new(take outages: List<Outage>) -> Batch {
-  proved require outages.size > 0
-  claim result.outages == old outages
-
-  var reach = outages[0].span
-  for outage in outages {
-    reach = Span {
-      start: min(reach.start, outage.span.start),
-      end: max(reach.end, outage.span.end),
-    }
-  }
-
-  Batch { reach, outages }
 }
 
 pub fn Group.is_quiet(self) -> Bool {

@@ -1,9 +1,10 @@
 // Helpers for the tests that build components, groups and phases by hand, with no records. Times
 // are small numbers of seconds.
 import ./credit { Money, Tier }
-import ./downtime { Component, Group, Members, Notice, Outage, SecondCount }
+import ./downtime { Component, Group, Members }
+import ./events { Notice, Outage }
 import ./phases { Phase, Plan }
-import ./spans { Second, Span }
+import ./spans { Second, SecondCount, Span }
 
 // These are the terms unless a test gives its own.
 pub const min_notice = 10

@@ -2,7 +2,9 @@
 
 pub module
 
-import ./downtime { Batch, Downtime, Group, Outage, has_down }
+import ./batches { Batch, is_batched }
+import ./downtime { Downtime, Group }
+import ./events { Outage, has_down }
 import ./phases { Phase }
 import ./spans { Span, SpanSet }
 
@@ -97,7 +99,7 @@ fn blame_batches(
   claim every incident: Text, second: Int {
     is_blamed(by_incident, incident, second)
       == (is_blamed(old by_incident, incident, second)
-        or (charged.has(second) and downtime.is_batched(batches, incident, second)))
+        or (charged.has(second) and is_batched(batches, incident, second)))
   }
 
   for batch in batches {

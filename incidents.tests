@@ -1,4 +1,4 @@
-import ./downtime { Notice }
+import ./events { Notice }
 import ./example
 import ./handmade { alone, component, group, notice, outage, phase }
 

@@ -3,8 +3,8 @@
 pub module
 
 import ./credit { Money, Tier }
-import ./downtime { Downtime, Group, SecondCount }
-import ./spans { Period, Span, SpanSet, covers, total_seconds }
+import ./downtime { Downtime, Group }
+import ./spans { Period, SecondCount, Span, SpanSet, covers, total_seconds }
 
 // Its notice period isn't here, since each group was worked out for one.
 pub data Plan { name: Text, tiers: List<Tier>, allowance: SecondCount }

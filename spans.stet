@@ -9,6 +9,8 @@ pub type Second = Int where first_second <= it <= last_second
 const first_second = -62_167_219_200
 const last_second = 253_402_300_800
 
+pub type SecondCount = Int where it >= 0
+
 // The seconds from `start` up to, but not including, `end`.
 pub data Span { start: Second, end: Second } where start <= end
 

@@ -6,7 +6,8 @@ import time
 import ./account { Account, Statement }
 import ./alike
 import ./contracts { Stretch, second }
-import ./downtime { Component, Group, Members, Notice, Outage }
+import ./downtime { Component, Group, Members }
+import ./events { Notice, Outage }
 import ./proofs/linked {
   are_groups_of, are_members, are_members_by_name, are_notices_of, are_outages_of, is_account_of,
   is_component, is_group,

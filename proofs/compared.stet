@@ -1,7 +1,8 @@
 // How the statements of two accounts compare. Only proofs use this module.
 import ../account { Account }
 import ../assessment { Assessment }
-import ../downtime { Component, Downtime, Group, has_down, is_out }
+import ../downtime { Component, Downtime, Group }
+import ../events { has_down, is_out }
 import ../incidents
 import ../parts
 import ../phases { Phase }

@@ -5,7 +5,8 @@ part extended, fair, named, paid, unchanged
 import ../account { Account }
 import ./compared
 import ../contracts { Terms, terms_at }
-import ../downtime { Component, Downtime, Group, Members, Notice, Outage }
+import ../downtime { Component, Downtime, Group, Members }
+import ../events { Notice, Outage }
 import ../incidents
 import ../parts
 import ../phases { Phase, Plan }
