@@ -2,7 +2,7 @@
 import ./account { Account }
 import ./assessment { Assessment }
 import ./proofs/compared
-import ./downtime { Group }
+import ./groups { Group }
 import ./phases { Phase }
 import ./spans { Period, SecondCount }
 

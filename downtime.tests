@@ -1,3 +1,4 @@
+import ./events { Notice }
 import ./handmade { allowance, alone, component, group, notice, outage, span }
 
 const period = span(0, 100)

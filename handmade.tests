@@ -1,8 +1,9 @@
 // Helpers for the tests that build components, groups and phases by hand, with no records. Times
 // are small numbers of seconds.
+import ./components { Component }
 import ./credit { Money, Tier }
-import ./downtime { Component, Group, Members }
 import ./events { Notice, Outage }
+import ./groups { Group, Members }
 import ./phases { Phase, Plan }
 import ./spans { Second, SecondCount, Span }
 

@@ -3,10 +3,12 @@
 pub module
 
 import ./batches { Batch, is_batched }
-import ./downtime { Downtime, Group }
+import ./downtime { Downtime }
 import ./events { Outage, has_down }
+import ./groups { Group }
 import ./phases { Phase }
 import ./spans { Span, SpanSet }
+import ./work { is_at_work }
 
 // Incidents that overlap each answer for the seconds that they share, so their seconds can add up
 // to more than the downtime.
@@ -129,7 +131,7 @@ fn blame_groups(
       invariant every incident: Text, second: Int {
         is_blamed(by_incident, incident, second)
           == (is_blamed(before, incident, second)
-            or (charged.has(second) and downtime.is_at_work(group.work[..done], incident, second)))
+            or (charged.has(second) and is_at_work(group.work[..done], incident, second)))
       }
 
       blame(edit by_incident, work.outages, Frozen.of(charged.intersection(work.sound)))

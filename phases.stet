@@ -3,7 +3,8 @@
 pub module
 
 import ./credit { Money, Tier }
-import ./downtime { Downtime, Group }
+import ./downtime { Downtime }
+import ./groups { Group }
 import ./spans { Period, SecondCount, Span, SpanSet, covers, total_seconds }
 
 // Its notice period isn't here, since each group was worked out for one.

@@ -5,9 +5,10 @@ pub module
 import time
 import ./account { Account, Statement }
 import ./alike
+import ./components { Component }
 import ./contracts { Stretch, second }
-import ./downtime { Component, Group, Members }
 import ./events { Notice, Outage }
+import ./groups { Group, Members }
 import ./proofs/linked {
   are_groups_of, are_members, are_members_by_name, are_notices_of, are_outages_of, is_account_of,
   is_component, is_group,

@@ -1,8 +1,10 @@
 // How the statements of two accounts compare. Only proofs use this module.
 import ../account { Account }
 import ../assessment { Assessment }
-import ../downtime { Component, Downtime, Group }
+import ../components { Component }
+import ../downtime { Downtime }
 import ../events { has_down, is_out }
+import ../groups { Group }
 import ../incidents
 import ../parts
 import ../phases { Phase }

@@ -3,15 +3,17 @@
 part extended, fair, named, paid, unchanged
 
 import ../account { Account }
-import ./compared
+import ../components { Component }
 import ../contracts { Terms, terms_at }
-import ../downtime { Component, Downtime, Group, Members }
+import ../downtime { Downtime }
 import ../events { Notice, Outage }
+import ../groups { Group, Members }
 import ../incidents
 import ../parts
 import ../phases { Phase, Plan }
 import ../records { Customer, Extension, Records, Time, lists }
 import ../spans { Period, Second, Span }
+import ./compared
 
 spec fn is_same_outage(outage: Outage, listed: records.Outage) -> Bool {
   outage.incident == listed.incident
