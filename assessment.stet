@@ -12,10 +12,11 @@ pub spec fn Assessment.is_of(self, contract: [Phase]) -> Bool {
     and incidents.are_causes_of(@causes, contract, @timeline)
 }
 
+// The contract's timeline, and then the incidents that answer for it.
 pub fn of(contract: [Phase]) -> Assessment {
   proved require phases.are_unbroken(contract)
   claim result.is_of(contract)
 
-  timeline = phases.assess(contract)
+  timeline = phases.timeline_of(contract)
   Assessment { timeline, causes: incidents.causes(contract, timeline) }
 }

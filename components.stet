@@ -56,7 +56,10 @@ pub fn Component.new(outages: [Outage], notices: [Notice], notice_periods: [Int]
 }
 
 // When a component had failed, and its outages, split by whether a notice announced them by name.
-internal data Findings { failed: SpanSet, named: List<Outage>, others: List<Outage> }
+// The `unnamed` ones were unannounced, or announced by a notice for any incident. They're always to
+// blame, since such a notice covers all of a second's outages, and so leaves no failure beside
+// them.
+internal data Findings { failed: SpanSet, named: List<Outage>, unnamed: List<Outage> }
 
 // Only the seconds in `down` matter, so records that have none of those are passed over.
 internal fn Component.findings(self, down: SpanSet, min_notice: Int) -> Findings {
@@ -68,29 +71,29 @@ internal fn Component.findings(self, down: SpanSet, min_notice: Int) -> Findings
   claim every incident: Text, second: Int {
     if down.has(second) {
       @blames(min_notice, incident, second)
-        == (has_down(result.others, incident, second)
+        == (has_down(result.unnamed, incident, second)
           or (has_down(result.named, incident, second) and not result.failed.has(second)))
     }
   }
 
-  (named, others) = split(@outages_during(down), @windows.by_name, min_notice, down)
+  (named, unnamed) = split(@outages_during(down), @windows.by_name, min_notice, down)
   for_any = timely(@windows.for_any, min_notice, down)
-  failed = SpanSet.of(others.map(outage => outage.span)).without(for_any)
+  failed = SpanSet.of(unnamed.map(outage => outage.span)).without(for_any)
 
-  // What's left in `others` was announced only if a notice for any incident covers it.
+  // What's left in `unnamed` was announced only if a notice for any incident covers it.
   prove every second: Int {
     if down.has(second) { failed.has(second) == @has_failed(min_notice, second) }
   } by {
-    prove every outage in others {
+    prove every outage in unnamed {
       if outage.span.has(second) {
-        has_down(others, outage.incident, second)
+        has_down(unnamed, outage.incident, second)
           and has_down(@outages, outage.incident, second)
           and not is_inside(@windows.by_name, min_notice, outage.incident, second)
       }
     }
   }
 
-  Findings { failed, named, others }
+  Findings { failed, named, unnamed }
 }
 
 fn Component.outages_during(self, down: SpanSet) -> List<Outage> {

@@ -34,15 +34,19 @@ pub spec fn is_maintenance(groups: [Frozen<Group>], second: Int) -> Bool {
   is_down(groups, second) and not has_failure(groups, second)
 }
 
-pub spec fn excused_seconds(groups: [Frozen<Group>], period: Span, allowance: SecondCount) -> Int {
+pub spec fn excused_in_phase(groups: [Frozen<Group>], period: Span, allowance: SecondCount) -> Int {
   seconds = range_list(period.start, period.end)
   min(allowance, seconds.count(second => is_maintenance(groups, second)))
 }
 
-// The whole rule, second by second.
-pub spec fn downtime_seconds(groups: [Frozen<Group>], period: Span, allowance: SecondCount) -> Int {
+// The rule for one phase, second by second. `phases.downtime_seconds` has it for a whole contract.
+pub spec fn downtime_in_phase(
+  groups: [Frozen<Group>],
+  period: Span,
+  allowance: SecondCount,
+) -> Int {
   range_list(period.start, period.end).count(second => is_down(groups, second))
-    - excused_seconds(groups, period, allowance)
+    - excused_in_phase(groups, period, allowance)
 }
 
 fn down_in(groups: [Frozen<Group>], period: Span) -> SpanSet {
@@ -79,7 +83,12 @@ fn failed_in(groups: [Frozen<Group>], period: Span) -> SpanSet {
   SpanSet.of(failed)
 }
 
-pub fn assess(groups: [Frozen<Group>], period: Span, allowance: SecondCount) -> Downtime {
+// `allowance` is what's left of the month's when the phase begins.
+pub fn timeline_in_phase(
+  groups: [Frozen<Group>],
+  period: Span,
+  allowance: SecondCount,
+) -> Downtime {
   claim every second: Int {
     result.unplanned.has(second) == (period.has(second) and has_failure(groups, second))
   }
@@ -89,9 +98,9 @@ pub fn assess(groups: [Frozen<Group>], period: Span, allowance: SecondCount) -> 
       == Int(period.has(second) and is_maintenance(groups, second))
   }
 
-  claim total_seconds(result.excused.spans) == excused_seconds(groups, period, allowance)
+  claim total_seconds(result.excused.spans) == excused_in_phase(groups, period, allowance)
   claim total_seconds(result.unplanned.spans) + total_seconds(result.over_allowance.spans)
-    == downtime_seconds(groups, period, allowance)
+    == downtime_in_phase(groups, period, allowance)
 
   // The allowance is spent on the earliest maintenance.
   claim every second: Int {
@@ -129,7 +138,7 @@ pub proof fn earliest_is_excused(
   own: Downtime,
   second: Int,
 ) {
-  require identical(own, assess(groups, period, allowance)), period.has(second)
+  require identical(own, timeline_in_phase(groups, period, allowance)), period.has(second)
 
   spec before = range_list(period.start, second)
   claim own.excused.has(second)

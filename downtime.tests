@@ -30,10 +30,14 @@ test "only the part of an outage that's inside the period counts" {
 test "with no groups, there is no downtime" { expect down_in([], period).seconds() == 0 }
 
 test "maintenance needs the whole notice period before its window starts" {
-  on_time = assess([alone([outage(30, 40)], [notice(20, 30, 40)])], period, allowance)
+  on_time = timeline_in_phase([alone([outage(30, 40)], [notice(20, 30, 40)])], period, allowance)
   expect on_time.excused.spans == [span(30, 40)] and on_time.unplanned.seconds() == 0
 
-  late = assess([alone([outage(30, 40)], [notice(each(21, 35, 99), 30, 40)])], period, allowance)
+  late = timeline_in_phase(
+    [alone([outage(30, 40)], [notice(each(21, 35, 99), 30, 40)])],
+    period,
+    allowance,
+  )
   expect late.excused.seconds() == 0 and late.unplanned.spans == [span(30, 40)]
 }
 
@@ -47,30 +51,30 @@ test "windows are merged only with those that are in time for the same plans" {
   api = component([outage(30, 70)], each(notices, notices.reversed()), [0, 10, 20])
   (period_asked, excused_until) = each((0, 70), (10, 60), (20, 40))
   groups = [group([api], period_asked)]
-  expect assess(groups, period, 100).excused.spans == [span(30, excused_until)]
+  expect timeline_in_phase(groups, period, 100).excused.spans == [span(30, excused_until)]
 }
 
 test "maintenance that starts early or overruns its window is downtime" {
-  result = assess([alone([outage(25, 45)], [notice(0, 30, 40)])], period, allowance)
+  result = timeline_in_phase([alone([outage(25, 45)], [notice(0, 30, 40)])], period, allowance)
   expect result.excused.spans == [span(30, 40)]
   expect result.unplanned.spans == [span(25, 30), span(40, 45)]
 }
 
 test "only time really down uses the allowance, and what's beyond it is downtime" {
   api = alone([outage(10, 25), outage(60, 70)], [notice(0, 10, 90)])
-  result = assess([api], period, allowance)
+  result = timeline_in_phase([api], period, allowance)
   expect result.excused.spans == [span(10, 25), span(60, 65)]
   expect result.over_allowance.spans == [span(65, 70)]
 }
 
 test "last month's part of a window doesn't use this month's allowance" {
-  result = assess([alone([outage(-30, 15)], [notice(-90, -30, 15)])], period, allowance)
+  result = timeline_in_phase([alone([outage(-30, 15)], [notice(-90, -30, 15)])], period, allowance)
   expect result.excused.spans == [span(0, 15)]
 }
 
 test "maintenance doesn't hide a failure elsewhere, and that doesn't use the allowance" {
   groups = [alone([outage(10, 40)], [notice(0, 10, 40)]), alone([outage(20, 30)])]
-  result = assess(groups, period, allowance)
+  result = timeline_in_phase(groups, period, allowance)
   expect result.unplanned.spans == [span(20, 30)]
   expect result.excused.spans == [span(10, 20), span(30, 40)]
 }
@@ -80,7 +84,7 @@ test "a group's downtime is excused only while every member's is announced" {
     component([outage(10, 40)], [notice(0, 10, 40)]),
     component([outage(20, 30)], [notice(0, 25, 30)]),
   ])
-  result = assess([pair], period, allowance)
+  result = timeline_in_phase([pair], period, allowance)
   expect result.unplanned.spans == [span(20, 25)]
   expect result.excused.spans == [span(25, 30)]
 }
@@ -90,11 +94,11 @@ test "a failure that redundancy covers doesn't spoil maintenance elsewhere" {
     alone([outage(10, 20)], [notice(0, 10, 20)]),
     group([component([outage(0, 50)]), component([])]),
   ]
-  expect assess(groups, period, allowance).excused.spans == [span(10, 20)]
+  expect timeline_in_phase(groups, period, allowance).excused.spans == [span(10, 20)]
 }
 
 test "the total is failures, overruns and maintenance beyond the allowance" {
   groups = [alone([outage(10, 45)], [notice(0, 10, 40)]), alone([outage(42, 50)])]
-  expect assess(groups, period, allowance).seconds() == 20
-  expect assess(groups, period, 0).seconds() == 40
+  expect timeline_in_phase(groups, period, allowance).seconds() == 20
+  expect timeline_in_phase(groups, period, 0).seconds() == 40
 }

@@ -7,7 +7,7 @@ import ./batches { Batch, batched, is_batched, merged }
 import ./components { Component, Findings }
 import ./events { Outage, has_down, is_out }
 import ./spans { SecondCount, Span, SpanSet }
-import ./work { Work, is_at_work }
+import ./work { NamedWork, is_work_blamed }
 
 pub type Members = List<Frozen<Component>> where it.size > 0
 
@@ -22,9 +22,9 @@ pub type Group {
 
   // What's to blame while the group is down. `batches` has the outages, merged by incident, without
   // those that a stand-in wholly covered. `work` is whatever had too many pieces to be listed
-  // there.
+  // there, and is left uncut.
   internal readonly batches: List<Batch>,
-  internal readonly work: List<Work>,
+  internal readonly work: List<NamedWork>,
 }
   claim every second: Int { @down.has(second) == are_all_out(@members, second) }
   claim every second: Int {
@@ -34,7 +34,7 @@ pub type Group {
 
   claim every incident: Text, second: Int {
     if @down.has(second) {
-      (is_batched(@batches, incident, second) or is_at_work(@work, incident, second))
+      (is_batched(@batches, incident, second) or is_work_blamed(@work, incident, second))
         == is_any_blamed(@members, @min_notice, incident, second)
     }
   }
@@ -79,7 +79,7 @@ pub fn Group.new(take members: Members, min_notice: SecondCount, number: Int = 0
   claim result.number == number
 
   down = all_out(members)
-  var failed = List<Span>(), outages = List<Outage>(), work = List<Work>()
+  var failed = List<Span>(), outages = List<Outage>(), work = List<NamedWork>()
   for at, member in members {
     invariant every second: Int {
       if down.has(second) {
@@ -89,17 +89,17 @@ pub fn Group.new(take members: Members, min_notice: SecondCount, number: Int = 0
 
     invariant every incident: Text, second: Int {
       if down.has(second) {
-        (has_down(outages, incident, second) or is_at_work(work, incident, second))
+        (has_down(outages, incident, second) or is_work_blamed(work, incident, second))
           == is_any_blamed(members[..at], min_notice, incident, second)
       }
     }
 
-    Findings { failed: own, others, named } = take member.findings(down, min_notice)
+    Findings { failed: own, named, unnamed } = take member.findings(down, min_notice)
     failed.extend(own.spans)
-    outages.append(others)
+    outages.append(unnamed)
     if named.is_empty() { continue }
 
-    uncut = Work { outages: named, sound: own.complement() }
+    uncut = NamedWork { outages: named, not_failed: own.complement() }
     if uncut.pieces() is some(pieces) { outages.append(pieces) } else { work.push(uncut) }
   }
 

@@ -8,7 +8,7 @@ import ./events { Outage, has_down }
 import ./groups { Group }
 import ./phases { Phase }
 import ./spans { Span, SpanSet }
-import ./work { is_at_work }
+import ./work { is_work_blamed }
 
 // Incidents that overlap each answer for the seconds that they share, so their seconds can add up
 // to more than the downtime.
@@ -131,10 +131,10 @@ fn blame_groups(
       invariant every incident: Text, second: Int {
         is_blamed(by_incident, incident, second)
           == (is_blamed(before, incident, second)
-            or (charged.has(second) and is_at_work(group.work[..done], incident, second)))
+            or (charged.has(second) and is_work_blamed(group.work[..done], incident, second)))
       }
 
-      blame(edit by_incident, work.outages, Frozen.of(charged.intersection(work.sound)))
+      blame(edit by_incident, work.outages, Frozen.of(charged.intersection(work.not_failed)))
     }
   }
 }
@@ -204,7 +204,7 @@ spec fn are_in_order(named: [Cause]) -> Bool {
   }
 }
 
-// `lost` is what `phases.assess` found for the contract.
+// `lost` is what `phases.timeline_of` found for the contract.
 pub fn causes(contract: [Phase], lost: Downtime) -> List<Cause> {
   proved require phases.are_unbroken(contract)
   claim are_causes_of(result, contract, lost)

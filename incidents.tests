@@ -6,7 +6,9 @@ const announced = [notice(0, 10, 60)]
 
 fn blamed(groups: [Frozen<Group>]) -> Text { blamed_in([phase(0, 100, groups)]) }
 
-fn blamed_in(contract: [Phase]) -> Text { example.blame(causes(contract, phases.assess(contract))) }
+fn blamed_in(contract: [Phase]) -> Text {
+  example.blame(causes(contract, phases.timeline_of(contract)))
+}
 
 test "overlapping incidents each answer for their seconds, longest first and then by name" {
   expect blamed([alone([outage(0, 10, "b"), outage(5, 25, "c")]), alone([outage(0, 10, "a")])])

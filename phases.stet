@@ -101,7 +101,7 @@ spec fn is_over(phases: [Phase], from: Int, second: Int) -> Bool {
     and not is_excused(phases, from, second)
 }
 
-// The whole rule, second by second.
+// The rule for a whole contract, second by second.
 pub spec fn downtime_seconds(phases: [Phase], covered: Span) -> Int {
   range_list(covered.start, covered.end).count(second => is_down(phases, second))
     - excused_seconds(phases, covered.start, covered.end)
@@ -132,7 +132,8 @@ pub spec fn is_timeline_of(timeline: Downtime, phases: [Phase]) -> Bool {
     and any phase in phases { excused <= phase.plan.allowance }
 }
 
-pub fn assess(phases: [Phase]) -> Downtime {
+// Joins the phases' timelines, handing each what's left of the allowance.
+pub fn timeline_of(phases: [Phase]) -> Downtime {
   proved require are_unbroken(phases)
   claim is_timeline_of(result, phases)
 
@@ -158,7 +159,7 @@ pub fn assess(phases: [Phase]) -> Downtime {
 
     // An earlier plan may have excused more than this one allows.
     left = max(phase.plan.allowance - so_far, 0)
-    own = downtime.assess(phase.groups, phase.span, left)
+    own = downtime.timeline_in_phase(phase.groups, phase.span, left)
     proof continues_the_month(phases, at, left, own)
     so_far += own.excused.seconds()
     unplanned.extend(own.unplanned.spans)
@@ -216,7 +217,7 @@ proof fn continues_the_month(phases: [Phase], at: Int, left: SecondCount, own: D
   spec groups = phases[at].groups
 
   require left == max(phases[at].plan.allowance - excused_seconds(phases, start, span.start), 0)
-  require identical(own, downtime.assess(groups, span, left))
+  require identical(own, downtime.timeline_in_phase(groups, span, left))
 
   claim every second: Int {
     own.unplanned.has(second) == (span.has(second) and has_failure(phases, second))

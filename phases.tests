@@ -14,19 +14,19 @@ fn during_work(
 
 test "a change neither renews the allowance nor splits a span" {
   at: Second = each(5, 10, 20, 30, 50, 70)
-  found = assess([during_work(0, at, 20), during_work(at, 100, 20)])
+  found = timeline_of([during_work(0, at, 20), during_work(at, 100, 20)])
   expect found.excused.spans == [span(10, 30)]
   expect found.over_allowance.spans == [span(30, 70)]
 }
 
 test "what was excused stays excused under a smaller allowance" {
-  found = assess([during_work(0, 25, 20), during_work(25, 100, 5)])
+  found = timeline_of([during_work(0, 25, 20), during_work(25, 100, 5)])
   expect found.excused.spans == [span(10, 25)]
   expect found.over_allowance.spans == [span(25, 70)]
 }
 
 test "a larger allowance excuses only the difference, and only from then on" {
-  found = assess([
+  found = timeline_of([
     during_work(0, 25, 5),
     during_work(25, 45, 20),
     during_work(45, 50, 5),
@@ -37,7 +37,7 @@ test "a larger allowance excuses only the difference, and only from then on" {
 }
 
 test "each second is judged by the notice period in force then" {
-  found = assess([
+  found = timeline_of([
     during_work(0, 15, 99),
     during_work(15, 60, 99, notice_period: 11),
     during_work(60, 100, 99),
@@ -47,6 +47,6 @@ test "each second is judged by the notice period in force then" {
 }
 
 test "time outside the phases isn't counted, and uses no allowance" {
-  found = assess([during_work(40, 65, 20)])
+  found = timeline_of([during_work(40, 65, 20)])
   expect found.excused.spans == [span(40, 60)] and found.seconds() == 5
 }
