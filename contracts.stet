@@ -183,7 +183,7 @@ pub proof fn restating_keeps_terms(customer: Customer, longer: Customer, added: 
     same_changes_give_same_terms(customer, customer, long[..added], at, when)
   }
 
-  terms_stay_alike(customer, longer, short, long, added, at)
+  terms_keep_matching(customer, longer, short, long, added, at)
 }
 
 proof fn same_changes_give_same_terms(
@@ -206,7 +206,7 @@ proof fn same_changes_give_same_terms(
   }
 }
 
-proof fn terms_stay_alike(
+proof fn terms_keep_matching(
   a: Customer,
   b: Customer,
   short: [Change],
@@ -221,6 +221,6 @@ proof fn terms_stay_alike(
   decreases short.size
 
   if added < short.size {
-    terms_stay_alike(a, b, short[..short.size - 1], long[..long.size - 1], added, at)
+    terms_keep_matching(a, b, short[..short.size - 1], long[..long.size - 1], added, at)
   }
 }

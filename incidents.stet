@@ -52,7 +52,7 @@ spec fn is_blamed(by_incident: Map<Text, List<Share>>, incident: Str, second: In
 }
 
 // No incident is listed with nothing against it.
-spec fn has_no_blanks(by_incident: Map<Text, List<Share>>) -> Bool {
+spec fn each_has_seconds(by_incident: Map<Text, List<Share>>) -> Bool {
   every _, shares in by_incident {
     any second: Int { holds(shares, second) }
   }
@@ -70,8 +70,8 @@ fn charged_to(group: Group, period: Span, lost: Downtime) -> SpanSet {
 
 // Gives each outage's incident the seconds of that outage that are in `charged`.
 fn blame(edit by_incident: Map<Text, List<Share>>, outages: [Outage], charged: Frozen<SpanSet>) {
-  proved require has_no_blanks(by_incident)
-  claim has_no_blanks(by_incident)
+  proved require each_has_seconds(by_incident)
+  claim each_has_seconds(by_incident)
   claim every incident: Text, second: Int {
     is_blamed(by_incident, incident, second)
       == (is_blamed(old by_incident, incident, second)
@@ -96,8 +96,8 @@ fn blame_batches(
   batches: [Batch],
   charged: Frozen<SpanSet>,
 ) {
-  proved require has_no_blanks(by_incident)
-  claim has_no_blanks(by_incident)
+  proved require each_has_seconds(by_incident)
+  claim each_has_seconds(by_incident)
   claim every incident: Text, second: Int {
     is_blamed(by_incident, incident, second)
       == (is_blamed(old by_incident, incident, second)
@@ -115,8 +115,8 @@ fn blame_groups(
   period: Span,
   lost: Downtime,
 ) {
-  proved require has_no_blanks(by_incident)
-  claim has_no_blanks(by_incident)
+  proved require each_has_seconds(by_incident)
+  claim each_has_seconds(by_incident)
   claim every incident: Text, second: Int {
     is_blamed(by_incident, incident, second)
       == (is_blamed(old by_incident, incident, second)
@@ -140,7 +140,7 @@ fn blame_groups(
 }
 
 fn shares_by_incident(contract: [Phase], lost: Downtime) -> Map<Text, List<Share>> {
-  claim has_no_blanks(result)
+  claim each_has_seconds(result)
   claim every incident: Text, second: Int {
     is_blamed(result, incident, second) == answers_for(incident, contract, lost, second)
   }

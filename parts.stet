@@ -249,16 +249,16 @@ pub spec fn pay_no_less(a: [Part], b: [Part]) -> Bool {
 pub proof fn same_prices_line_up(
   a: [Part],
   b: [Part],
-  first: [Phase],
-  second: [Phase],
+  a_contract: [Phase],
+  b_contract: [Phase],
   high: Percent,
   low: Percent,
 ) {
-  require divide(a, first, high), divide(b, second, low), low <= high
-  require are_unbroken(first), are_unbroken(second)
-  require phases.agree_on_tiers(first),
-    phases.agree_on_tiers(second),
-    have_same_prices(first, second)
+  require divide(a, a_contract, high), divide(b, b_contract, low), low <= high
+  require are_unbroken(a_contract), are_unbroken(b_contract)
+  require phases.agree_on_tiers(a_contract),
+    phases.agree_on_tiers(b_contract),
+    have_same_prices(a_contract, b_contract)
   claim pay_no_less(a, b)
   claim if low == high { a == b }
 
@@ -273,8 +273,8 @@ pub proof fn same_prices_line_up(
     }
   } by {
     shared = max(x.span.start, y.span.start)
-    has_phase(a, first, high, x, shared)
-    has_phase(b, second, low, y, shared)
+    has_phase(a, a_contract, high, x, shared)
+    has_phase(b, b_contract, low, y, shared)
   }
 
   line_up(a, b, min(a.size, b.size))

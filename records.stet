@@ -1,5 +1,5 @@
-// What the provider supplies. Each value checks itself here, and uptime.stet checks the names
-// by which they refer to each other.
+// What the provider supplies. Each value checks itself here, and `are_acceptable`, at the end, says
+// what else must hold of the names, tiers, contracts and extensions. uptime.stet checks that.
 
 pub module
 
@@ -216,9 +216,9 @@ pub spec fn Records.can_serve(self, customer: Customer) -> Bool {
     and every change in customer.listed_changes() { @can_make(change) }
 }
 
-// Every name is declared once, everything that's referred to exists, no list has a slip, and every
-// contract is in order.
-pub spec fn Records.names_fit(self) -> Bool {
+// Every name is declared once, everything that's referred to exists, no list, id, tier or extension
+// has a slip, and every contract is in order.
+pub spec fn Records.are_acceptable(self) -> Bool {
   @has_no_slips()
     and @components_fit()
     and @groups_fit()

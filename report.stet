@@ -52,8 +52,8 @@ fn entries(timeline: Downtime) -> List<Entry> {
   all
 }
 
-// Any other statement lists its parts.
-fn is_whole_month(statement: Statement) -> Bool {
+// There's one part, and it lasts the whole billing period. Any other statement lists its parts.
+fn is_one_whole_part(statement: Statement) -> Bool {
   statement.parts.size == 1 and statement.parts[0].span == statement.period
 }
 
@@ -63,7 +63,7 @@ fn unusual_period(statement: Statement, month: time.YearMonth) -> Span? {
 }
 
 pub fn as_text(statement: Statement, month: time.YearMonth) -> Text {
-  is_whole = is_whole_month(statement)
+  is_whole = is_one_whole_part(statement)
   tier = statement.tier.map(earned => "{promise(earned)} of {statement.fee}") else "none"
   var summary: List<List<Text>> = [
     ["Availability", percent(statement.availability)],
@@ -209,7 +209,7 @@ pub fn as_json(statement: Statement, month: time.YearMonth) -> Text {
       seconds: entry.span.seconds(),
       kind: entry.kind,
     }),
-    parts: if is_whole_month(statement) { [] } else { statement.parts.map(part_record) },
+    parts: if is_one_whole_part(statement) { [] } else { statement.parts.map(part_record) },
   })
 }
 

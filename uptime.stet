@@ -61,7 +61,7 @@ pub Problem is Shown {
 // One statement for each customer whose contract covers any of the month, in the order they're
 // listed.
 pub fn statements(supplied: Records, month: time.YearMonth) -> List<Statement> fails Problem {
-  claim succeeds == supplied.names_fit()
+  claim succeeds == supplied.are_acceptable()
   claim if succeeds {
     accounts(supplied, period_of(month)) returns found
       and result.size == found.size
@@ -105,11 +105,11 @@ pub proof fn months_meet(month: time.YearMonth, next: time.YearMonth) {
   claim period_of(month).end == period_of(next).start
 }
 
-// Checks all the names, and links each customer to what happened to their components in the period.
-// A customer whose contract covers none of it has no account.
+// Checks all the records, and links each customer to what happened to their components in the
+// period. A customer whose contract covers none of it has no account.
 pub fn accounts(supplied: Records, period: Period) -> List<Account> fails Problem {
   spec served = linked.served(supplied.customers, period)
-  claim succeeds == supplied.names_fit()
+  claim succeeds == supplied.are_acceptable()
   claim if succeeds {
     result.size == served.size and every at, customer in served {
       is_account_of(result[at], customer, supplied) and result[at].period == period

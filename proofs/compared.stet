@@ -59,7 +59,7 @@ pub spec fn timelines_agree(a: Downtime, b: Downtime, second: Int) -> Bool {
     and a.over_allowance.has(second) == b.over_allowance.has(second)
 }
 
-spec fn excuse_alike_before(a: [Phase], b: [Phase], end: Int) -> Bool {
+spec fn excuse_the_same_before(a: [Phase], b: [Phase], end: Int) -> Bool {
   every second: Int, so_far: Int {
     if second < end {
       phases.excuses(a, second, so_far) == phases.excuses(b, second, so_far)
@@ -72,7 +72,7 @@ pub proof fn same_past_has_same_timeline(one: Account, other: Account, second: S
   spec a = one.contract
   spec b = other.contract
 
-  require phases.extent(a) == phases.extent(b), excuse_alike_before(a, b, second + 1)
+  require phases.extent(a) == phases.extent(b), excuse_the_same_before(a, b, second + 1)
   require phases.is_down(a, second) == phases.is_down(b, second)
   require phases.has_failure(a, second) == phases.has_failure(b, second)
 
@@ -82,7 +82,7 @@ pub proof fn same_past_has_same_timeline(one: Account, other: Account, second: S
 }
 
 proof fn total_is_the_same(a: [Phase], b: [Phase], from: Second, to: Second) {
-  require excuse_alike_before(a, b, to)
+  require excuse_the_same_before(a, b, to)
   claim phases.excused_seconds(a, from, to) == phases.excused_seconds(b, from, to)
   decreases to - from
 

@@ -17,11 +17,13 @@ proof fn same_terms_have_same_prices(
   other: Account,
   a: Customer,
   b: Customer,
-  first: Records,
-  second: Records,
+  a_records: Records,
+  b_records: Records,
 ) {
-  require is_account_of(one, a, first), is_account_of(other, b, second), one.period == other.period
-  require say_the_same(a, b, one.period), identical(first.plans, second.plans)
+  require is_account_of(one, a, a_records),
+    is_account_of(other, b, b_records),
+    one.period == other.period
+  require say_the_same(a, b, one.period), identical(a_records.plans, b_records.plans)
   claim parts.have_same_prices(one.contract, other.contract)
 
   (x, y) = (phases.extent(one.contract), phases.extent(other.contract))
@@ -36,10 +38,10 @@ proof fn same_terms_have_same_prices(
     }
   } by {
     at = max(p.span.start, q.span.start)
-    prove is_phase_of(p, terms_at(a, at), first, one.period)
+    prove is_phase_of(p, terms_at(a, at), a_records, one.period)
 
     // The other phase has its terms from the same second.
-    prove is_phase_of(q, terms_at(b, at), second, one.period)
+    prove is_phase_of(q, terms_at(b, at), b_records, one.period)
   }
 }
 

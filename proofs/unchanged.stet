@@ -69,7 +69,7 @@ spec fn has_all_that_matters(supplied: Records, source: Records, customer: Custo
   }
 }
 
-spec fn are_alike_for(customer: Customer, first: Records, other: Records) -> Bool {
+spec fn records_agree_for(customer: Customer, first: Records, other: Records) -> Bool {
   identical(first.plans, other.plans)
     and identical(first.redundant_groups, other.redundant_groups)
     and identical(first.notices, other.notices)
@@ -88,7 +88,7 @@ proof fn nothing_else_matters(
   require is_account_of(before, a, first),
     is_account_of(after, b, other),
     before.period == after.period
-  require say_the_same(a, b, before.period), are_alike_for(a, first, other)
+  require say_the_same(a, b, before.period), records_agree_for(a, first, other)
   claim identical(before.statement(), after.statement())
 
   same_terms_have_same_prices(before, after, a, b, first, other)
@@ -99,13 +99,13 @@ proof fn nothing_else_matters(
       }
     }
   } by {
-    phases_are_alike(x, y, a, terms_at(b, second), first, other, before.period, second)
+    linked_phases_agree(x, y, a, terms_at(b, second), first, other, before.period, second)
   }
 
   compared.same_seconds_have_same_statement(before, after)
 }
 
-proof fn phases_are_alike(
+proof fn linked_phases_agree(
   x: Phase,
   y: Phase,
   customer: Customer,
@@ -120,7 +120,7 @@ proof fn phases_are_alike(
   require period.has(second),
     customer.covers(second),
     own.are_like(terms),
-    are_alike_for(customer, first, other)
+    records_agree_for(customer, first, other)
   require is_phase_of(x, own, first, period), is_phase_of(y, terms, other, period)
 
   claim compared.phases_agree(x, y, second)
@@ -134,7 +134,15 @@ proof fn phases_are_alike(
       matters(name, customer, first, second) and matters(name, customer, other, second)
     }
 
-    groups_are_alike(x.groups[i], y.groups[j], first.members_of(need), first, other, period, second)
+    linked_groups_agree(
+      x.groups[i],
+      y.groups[j],
+      first.members_of(need),
+      first,
+      other,
+      period,
+      second,
+    )
   }
 
   prove every i, need in own.depends_on {
@@ -143,13 +151,13 @@ proof fn phases_are_alike(
   }
 }
 
-spec fn is_hit_alike(name: Str, first: Records, other: Records, second: Int) -> Bool {
+spec fn has_same_hits(name: Str, first: Records, other: Records, second: Int) -> Bool {
   every incident: Text {
     is_hit(name, incident, first, second) == is_hit(name, incident, other, second)
   }
 }
 
-proof fn groups_are_alike(
+proof fn linked_groups_agree(
   x: Group,
   y: Group,
   names: [Text],
@@ -160,19 +168,27 @@ proof fn groups_are_alike(
 ) {
   require are_members(x.members, names, first, period), are_members(y.members, names, other, period)
   require x.min_notice == y.min_notice, period.has(second), identical(first.notices, other.notices)
-  require every name in names { is_hit_alike(name, first, other, second) }
+  require every name in names { has_same_hits(name, first, other, second) }
   claim compared.groups_agree(x, y, second)
 
   prove every at, name in names {
     compared.have_same_records(x.members[at], y.members[at], second)
   } by {
-    components_are_alike(x.members[at], y.members[at], name, first, other, period, second)
+    linked_components_have_same_records(
+      x.members[at],
+      y.members[at],
+      name,
+      first,
+      other,
+      period,
+      second,
+    )
   }
 
   compared.same_records_make_groups_agree(x, y, second)
 }
 
-proof fn components_are_alike(
+proof fn linked_components_have_same_records(
   x: Component,
   y: Component,
   name: Str,
@@ -184,6 +200,6 @@ proof fn components_are_alike(
   require is_component(x, name, first, period), is_component(y, name, other, period)
   require period.has(second),
     identical(first.notices, other.notices),
-    is_hit_alike(name, first, other, second)
+    has_same_hits(name, first, other, second)
   claim compared.have_same_records(x, y, second)
 }

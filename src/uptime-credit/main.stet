@@ -75,7 +75,7 @@ fn main() -> u8 {
   // It refuses only records that the library does, and then prints no statement.
   claim if result == 1 {
     io.printed() is some(out) and out.is_empty() and any io.Reader.read_all(_) returned source {
-      not (records.from_json(source) returns supplied and supplied.names_fit())
+      not (records.from_json(source) returns supplied and supplied.are_acceptable())
     }
   }
 
