@@ -18,20 +18,6 @@ pub spec fn are_unbroken(all: [Stretch]) -> Bool {
 
 pub fn second(at: Time) -> Second { at.to_parts().0 }
 
-pub fn is_in_order(customer: Customer) -> Bool {
-  claim result == customer.is_in_order()
-
-  var latest = customer.start
-  for change in customer.changes else [] {
-    if not follows(change.at, latest) { return false }
-    latest = change.at
-  }
-
-  follows(customer.end else return true, latest)
-}
-
-fn follows(at: Time, earlier: Time?) -> Bool { second(at) > second(earlier else return true) }
-
 // The seconds of the period that the contract covers, if there are any.
 fn covered(customer: Customer, period: Period) -> Period? {
   claim every at: Int {

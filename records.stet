@@ -1,5 +1,5 @@
 // What the provider supplies. Each value checks itself here, and `are_acceptable`, at the end, says
-// what else must hold of the names, tiers, contracts and extensions. uptime.stet checks that.
+// what else must hold of the names, tiers, contracts and extensions. refusals.stet checks that.
 
 pub module
 
@@ -7,6 +7,7 @@ import json { Json }
 import time
 import unicode
 import ./credit { Money, Tier }
+import ./refusals
 
 pub data Records {
   components: List<Name>,
@@ -83,22 +84,7 @@ pub Records is Json
 
 // An unknown field is refused, since a misspelled "notices" would silently excuse nothing.
 pub fn from_json(source: [u8]) -> Records fails json.Error {
-  json.decode_strict<Records>(source) catch e { fail explained(e, source) }
-}
-
-// A `below` of 0.999999 or -1 isn't even a Percent, and json's own message hides the plan's name.
-fn explained(take e: json.Error, source: [u8]) -> json.Error {
-  is_below = e.path.contains(".tiers[") and e.path.ends_with("].below")
-  if not (is_below and number_at(source, e.offset) is some(n) and n <= 1.0) { return e }
-  reason: LogLine = "is a percentage, such as 99.9, and must be more than 1"
-  json.Error { ..e, reason }.with_logged_path("{e.path}")
-}
-
-const in_numbers = ascii_set("0123456789+-.eE")
-
-fn number_at(source: [u8], offset: Size?) -> F64? {
-  rest = try source.slice(try offset, source.size)
-  rest[..rest.skip(0, in_numbers)].to_float()
+  json.decode_strict<Records>(source) catch e { fail refusals.explained(e, source) }
 }
 
 // A blank at either end can't be seen, so the name would pass for another.
@@ -216,14 +202,14 @@ pub spec fn Records.can_serve(self, customer: Customer) -> Bool {
     and every change in customer.listed_changes() { @can_make(change) }
 }
 
+pub spec fn Records.customers_fit(self) -> Bool {
+  (every customer in @customers { @can_serve(customer) }) and every j in 0..@customers.size {
+    every i in 0..j { @customers[i].id != @customers[j].id }
+  }
+}
+
 // Every name is declared once, everything that's referred to exists, no list, id, tier or extension
 // has a slip, and every contract is in order.
 pub spec fn Records.are_acceptable(self) -> Bool {
-  @has_no_slips()
-    and @components_fit()
-    and @groups_fit()
-    and (every customer in @customers { @can_serve(customer) })
-    and every j in 0..@customers.size {
-      every i in 0..j { @customers[i].id != @customers[j].id }
-    }
+  @has_no_slips() and @components_fit() and @groups_fit() and @customers_fit()
 }

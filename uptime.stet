@@ -14,49 +14,12 @@ import ./proofs/linked {
   is_component, is_group,
 }
 import ./phases { Phase, Plan }
-import ./records { Customer, Extension, Name, Names, Records, Time, has_no_repeats, lists }
+import ./records { Customer, Name, Names, Records, Time, lists }
+import ./refusals
 import ./spans { Period, Span }
 
-// Names, times or tiers that can't be what was meant. A slip in one would change what's paid.
-pub type Problem =
-  | repeated_name(Text)
-  | repeated_customer(Text)
-  | padded_id(place: Text)
-  | unknown_component(name: Text, place: Text)
-  | unknown_dependency(name: Text, customer: Text)
-  | unknown_plan(name: Text, customer: Text)
-  | listed_twice(name: Text, place: Text)
-  | no_dependencies(customer: Text)
-  | unnamed_group
-  | unnamed_plan
-  | tier_too_low(plan: Text)
-  | out_of_order(customer: Text)
-  | empty_change(customer: Text)
-  | extension_not_later(place: Text)
-  | extension_sent_earlier(place: Text)
-
-pub Problem is Shown {
-  fn text(self) -> Text {
-    match self {
-      :repeated_name(name) => "more than one component or group is called \"{name}\""
-      :repeated_customer(id) => "more than one customer is called \"{id}\""
-      :padded_id(place) => "{place}: the id begins or ends with a blank, which may be invisible"
-      :unknown_component(name, place) => "{place}: there's no component \"{name}\""
-      :unknown_dependency(name, id) => "customer {id}: there's no component or group \"{name}\""
-      :unknown_plan(name, id) => "customer {id}: there's no plan \"{name}\""
-      :listed_twice(name, place) => "{place}: \"{name}\" is listed twice"
-      :no_dependencies(id) => "customer {id}: depends on nothing"
-      :unnamed_group => "a group has an empty name"
-      :unnamed_plan => "a plan has an empty name"
-      :tier_too_low(plan) =>
-        "plan {plan}: a tier's below is a percentage, such as 99.9, and must be more than 1"
-      :out_of_order(id) => "customer {id}: start, changes and end must be in strict time order"
-      :empty_change(id) => "customer {id}: a change must give a plan, monthly_fee or depends_on"
-      :extension_not_later(place) => "{place}: must end later than the end that it replaces"
-      :extension_sent_earlier(place) => "{place}: sent before the notice or an earlier extension"
-    }
-  }
-}
+// Why records were refused.
+pub type Problem = refusals.Problem
 
 // One statement for each customer whose contract covers any of the month, in the order they're
 // listed.
@@ -116,20 +79,12 @@ pub fn accounts(supplied: Records, period: Period) -> List<Account> fails Proble
     }
   }
 
-  refuse_slips(supplied)
+  refusals.check(supplied)
   members = members_by_name(supplied, period)
   plans = plans_by_name(supplied)
   var groups = Groups()
-  var seen = Set<Text>(), found = List<Account>()
+  var found = List<Account>()
   for at, customer in supplied.customers {
-    invariant every id: Text {
-      seen.has(id) == any done in supplied.customers[..at] { done.id == id }
-    }
-
-    invariant every j in 0..at {
-      every i in 0..j { supplied.customers[i].id != supplied.customers[j].id }
-    }
-
     // The accounts are in their customers' order.
     invariant found.size == linked.served(supplied.customers[..at], period).size
 
@@ -142,9 +97,6 @@ pub fn accounts(supplied: Records, period: Period) -> List<Account> fails Proble
     invariant are_self_numbered(groups)
       and every one in found { alike.is_numbered(one.contract, groups.values()) }
 
-    if seen.has(customer.id) { fail Problem.repeated_customer(customer.id) }
-    seen.add(customer.id)
-    check_contract(customer, supplied, members)
     if account_of(customer, supplied, period, plans, members, edit groups) is some(one) {
       found.push(one)
     }
@@ -152,107 +104,6 @@ pub fn accounts(supplied: Records, period: Period) -> List<Account> fails Proble
 
   alike.share_downtime(edit found, proof_only(groups.values()))
   found
-}
-
-// A repeated name, a padded id or an empty list most likely stands where another name was meant, an
-// extension that's out of order where another time was, and a promise of 0.999% where 99.9% was.
-fn refuse_slips(supplied: Records) {
-  claim succeeds == supplied.has_no_slips()
-
-  if supplied.plans.has("") { fail Problem.unnamed_plan }
-  for name, plan in supplied.plans {
-    if plan.tiers.any(tier => tier.below <= 1) { fail Problem.tier_too_low(name) }
-  }
-
-  for group, members in supplied.redundant_groups {
-    if group == "" { fail Problem.unnamed_group }
-    if first_repeat(members) is some(name) { fail Problem.listed_twice(name, "group {group}") }
-  }
-
-  for at, customer in supplied.customers {
-    if records.is_padded(customer.id) { fail Problem.padded_id("customers[{at}]") }
-    refuse_slip_in_needs(customer.depends_on, customer.id)
-    for change in customer.changes else [] {
-      if change.depends_on is some(names) { refuse_slip_in_needs(names, customer.id) }
-    }
-  }
-
-  for at, notice in supplied.notices {
-    if first_repeat(notice.components) is some(name) {
-      fail Problem.listed_twice(name, "notices[{at}]")
-    }
-
-    refuse_slip_in_extensions(notice, at)
-  }
-}
-
-fn refuse_slip_in_extensions(notice: records.Notice, position: Int) {
-  claim succeeds == notice.is_in_order()
-
-  var last = Extension { sent: notice.sent, end: notice.end }
-  for at, next in notice.extensions else [] {
-    if second(next.end) <= second(last.end) {
-      fail Problem.extension_not_later("notices[{position}].extensions[{at}]")
-    }
-
-    if second(next.sent) < second(last.sent) {
-      fail Problem.extension_sent_earlier("notices[{position}].extensions[{at}]")
-    }
-
-    last = next
-  }
-}
-
-fn refuse_slip_in_needs(names: [Name], id: Str) {
-  claim succeeds == (names.size > 0 and has_no_repeats(names))
-
-  if names.is_empty() { fail Problem.no_dependencies(id) }
-  if first_repeat(names) is some(name) { fail Problem.listed_twice(name, "customer {id}") }
-}
-
-fn first_repeat(names: [Name]) -> Name? {
-  claim (result is none) == has_no_repeats(names)
-
-  var seen = Set<Str>()
-  for at, name in names {
-    invariant every key: Text { seen.has(key) == lists(names[..at], key) }
-
-    if seen.has(name) { return name }
-    seen.add(name)
-  }
-
-  none
-}
-
-// All of it is checked, and not just what's in force in the period.
-fn check_contract(customer: Customer, supplied: Records, members: Map<Text, Members>) {
-  proved require every name: Text { members.has(name) == supplied.knows(name) }
-  claim succeeds == supplied.can_serve(customer)
-
-  id = customer.id
-  if not contracts.is_in_order(customer) { fail Problem.out_of_order(id) }
-  check_plan(customer.plan, id, supplied)
-  check_needs(customer.depends_on, id, members)
-  for change in customer.changes else [] {
-    if change.plan is none and change.monthly_fee is none and change.depends_on is none {
-      fail Problem.empty_change(id)
-    }
-
-    if change.plan is some(plan) { check_plan(plan, id, supplied) }
-    if change.depends_on is some(names) { check_needs(names, id, members) }
-  }
-}
-
-fn check_plan(name: Str, id: Str, supplied: Records) {
-  if not supplied.plans.has(name) { fail Problem.unknown_plan(name, id) }
-}
-
-fn check_needs(names: [Name], id: Str, members: Map<Text, Members>) {
-  claim succeeds == every name in names { members.has(name) }
-
-  for name in names {
-    if not members.has(name) { fail Problem.unknown_dependency(name, id) }
-  }
 }
 
 // The groups that have been needed so far, by name and notice period. Accounts share them, so that
@@ -368,9 +219,8 @@ fn plans_by_name(supplied: Records) -> Map<Text, Frozen<Plan>> {
 
 // All that a customer can depend on: each component alone, and each redundant group.
 fn members_by_name(supplied: Records, period: Period) -> Map<Text, Members> {
-  proved require every notice in supplied.notices { notice.is_in_order() }
-  claim succeeds == (supplied.components_fit() and supplied.groups_fit())
-  claim if succeeds { are_members_by_name(result, supplied, period) }
+  proved require supplied.are_acceptable()
+  claim are_members_by_name(result, supplied, period)
 
   components = components_by_name(supplied, period)
   var found = Map<Text, Members>()
@@ -392,11 +242,6 @@ fn members_by_name(supplied: Records, period: Period) -> Map<Text, Members> {
         == (components.has(key) or (supplied.redundant_groups.has(key) and not _rest.has(key)))
     }
 
-    invariant every key, members in supplied.redundant_groups {
-      _rest.has(key)
-        or (not components.has(key) and every member in members { components.has(member) })
-    }
-
     invariant every key, members in found {
       if components.has(key) {
         members.size == 1 and is_component(members[0], key, supplied, period)
@@ -405,42 +250,27 @@ fn members_by_name(supplied: Records, period: Period) -> Map<Text, Members> {
       }
     }
 
-    if found.has(name) { fail Problem.repeated_name(name) }
-    found[name] = members_of(name, member_names, components)
+    found[name] = members_of(member_names, components)
   }
 
   found
 }
 
-fn members_of(name: Str, member_names: Names, components: Map<Text, Frozen<Component>>) -> Members {
-  claim succeeds == every member in member_names { components.has(member) }
-  claim if succeeds {
-    result.size == member_names.size
-      and every at, member in member_names { identical(components.get(member), some(result[at])) }
-  }
+fn members_of(names: Names, components: Map<Text, Frozen<Component>>) -> Members {
+  proved require every name in names { components.has(name) }
+  claim result.size == names.size
+    and every at, name in names { identical(components.get(name), some(result[at])) }
 
-  var members = List<Frozen<Component>>()
-  for member in member_names {
-    members.push(components.get(member) else fail Problem.unknown_component(member, "group {name}"))
-  }
-
-  members
+  names.map(name => components[name])
 }
 
 fn components_by_name(supplied: Records, period: Period) -> Map<Text, Frozen<Component>> {
-  proved require every notice in supplied.notices { notice.is_in_order() }
-  claim succeeds == supplied.components_fit()
-  claim if succeeds {
-    every name: Text { result.has(name) == lists(supplied.components, name) }
-  }
+  proved require supplied.are_acceptable()
+  claim every name: Text { result.has(name) == lists(supplied.components, name) }
+  claim every name, component in result { is_component(component, name, supplied, period) }
 
-  claim if succeeds {
-    every name, component in result { is_component(component, name, supplied, period) }
-  }
-
-  declared = declared_names(supplied.components)
-  outages = outages_by_component(supplied.outages, declared, period)
-  notices = notices_by_component(supplied.notices, declared, period)
+  outages = outages_by_component(supplied.outages, supplied.components, period)
+  notices = notices_by_component(supplied.notices, supplied.components, period)
   notice_periods = supplied.plans.map((_, plan) => plan.min_notice.seconds).sorted()
   var components = Map<Text, Frozen<Component>>()
   for name in supplied.components {
@@ -450,40 +280,22 @@ fn components_by_name(supplied: Records, period: Period) -> Map<Text, Frozen<Com
   components
 }
 
-fn declared_names(names: [Name]) -> Set<Text> {
-  claim succeeds == has_no_repeats(names)
-  claim if succeeds {
-    every name: Text { result.has(name) == lists(names, name) }
-  }
-
-  if first_repeat(names) is some(name) { fail Problem.repeated_name(name) }
-  var declared = Set<Text>()
-  for name in names { declared.add(name) }
-
-  declared
-}
-
 fn outages_by_component(
   all: [records.Outage],
-  declared: Set<Text>,
+  declared: [Name],
   period: Period,
 ) -> Map<Text, List<Outage>> {
-  claim succeeds == every listed in all { declared.has(listed.component) }
-  claim if succeeds {
-    every name: Text { result.has(name) == declared.has(name) }
-  }
-
-  claim if succeeds {
-    every name, outages in result { are_outages_of(outages, name, all, period) }
-  }
+  proved require every listed in all { lists(declared, listed.component) }
+  claim every name: Text { result.has(name) == lists(declared, name) }
+  claim every name, outages in result { are_outages_of(outages, name, all, period) }
 
   var found = Map<Text, List<Outage>>()
   for name in declared { found[name] = [] }
-  for at, listed in all {
-    edit outages = found.get(listed.component)
-      else fail Problem.unknown_component(listed.component, "outages[{at}]")
-    outage = Outage { incident: listed.incident, span: span(listed.start, listed.end) }
-    if outage.span.reaches_into(period) { outages.push(outage) }
+  for listed in all {
+    during = span(listed.start, listed.end)
+    if during.reaches_into(period) {
+      found[listed.component].push(Outage { incident: listed.incident, span: during })
+    }
   }
 
   found
@@ -491,33 +303,27 @@ fn outages_by_component(
 
 fn notices_by_component(
   all: [records.Notice],
-  declared: Set<Text>,
+  declared: [Name],
   period: Period,
 ) -> Map<Text, List<Notice>> {
   proved require every listed in all { listed.is_in_order() }
-  claim succeeds == every listed in all {
-    every name in listed.components { declared.has(name) }
+  proved require every listed in all {
+    every name in listed.components { lists(declared, name) }
   }
 
-  claim if succeeds {
-    every name: Text { result.has(name) == declared.has(name) }
-  }
-
-  claim if succeeds {
-    every name, notices in result { are_notices_of(notices, name, all, period) }
-  }
+  claim every name: Text { result.has(name) == lists(declared, name) }
+  claim every name, notices in result { are_notices_of(notices, name, all, period) }
 
   var found = Map<Text, List<Notice>>()
   for name in declared { found[name] = [] }
   for at, listed in all {
-    invariant every name: Text { found.has(name) == declared.has(name) }
+    invariant every name: Text { found.has(name) == lists(declared, name) }
     invariant every name, notices in found { are_notices_of(notices, name, all[..at], period) }
 
     wanted = announcements(listed, period)
     spec before = found
     for done, name in listed.components {
-      invariant every key: Text { found.has(key) == declared.has(key) }
-      invariant every key in listed.components[..done] { declared.has(key) }
+      invariant every key: Text { found.has(key) == lists(declared, key) }
       invariant every key, notices in found {
         every one: Notice {
           notices.has(one)
@@ -525,8 +331,7 @@ fn notices_by_component(
         }
       }
 
-      edit notices = found.get(name) else fail Problem.unknown_component(name, "notices[{at}]")
-      notices.extend(wanted)
+      found[name].extend(wanted)
     }
 
     prove every name, notices in found { are_notices_of(notices, name, all[..at + 1], period) } by {
