@@ -2,6 +2,7 @@ import ./credit
 import ./example {
   acme, birch, blame, edited, figures, june, month, on, refusal, refusal_of_edit, unedited,
 }
+import ./records { Customer, Name }
 
 test "the example's statements" {
   [acme, birch] = statements(unedited(), june) else panic("two customers")
@@ -171,14 +172,14 @@ test "a tier may be just above 1, and pay less than 1" {
 }
 
 // The example, with a third customer who is a copy of acme but for the id.
-fn with_copy_of_acme(id: Name) -> Records {
+fn with_copy_of_acme(id: records.Name) -> Records {
   var supplied = unedited()
   supplied.customers.push(Customer { ..supplied.customers[0], id })
   supplied
 }
 
 test "an id that begins or ends with a blank is refused by its position, in any month" {
-  id: Name = each(
+  id: records.Name = each(
     "acme ",
     "acme\t",
     "acme\u{A0}",
@@ -194,7 +195,7 @@ test "an id that begins or ends with a blank is refused by its position, in any 
 }
 
 test "a blank inside an id is fine, and ids are compared exactly" {
-  id: Name = each("acme east", "ACME", "ac\u{200B}me")
+  id: records.Name = each("acme east", "ACME", "ac\u{200B}me")
   found = statements(with_copy_of_acme(id), june)
   expect found.size == 3 and found[2].customer == id and found[2].credit == 120
 }
