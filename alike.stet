@@ -2,7 +2,7 @@
 import ./account { Account }
 import ./assessment { Assessment }
 import ./proofs/compared
-import ./groups { Group }
+import ./groups { Catalog, Group }
 import ./phases { Phase }
 import ./spans { Period, SecondCount }
 
@@ -65,18 +65,14 @@ fn by_outline(accounts: [Account]) -> Map<List<Outline>, List<Int>> {
   found
 }
 
-// Each group is the one that's listed at its number.
-pub spec fn are_numbered(groups: [Frozen<Group>], listed: [Frozen<Group>]) -> Bool {
-  every group in groups { identical(listed.get(group.number), some(group)) }
+// Groups' numbers can be compared only if one catalog made them all.
+pub spec fn is_from(contract: [Phase], catalog: Catalog) -> Bool {
+  every phase in contract { catalog.has_made(phase.groups) }
 }
 
-pub spec fn is_numbered(contract: [Phase], listed: [Frozen<Group>]) -> Bool {
-  every phase in contract { are_numbered(phase.groups, listed) }
-}
-
-// Only the time that a statement takes is altered. `listed` has all the accounts' groups.
-pub fn share_downtime(edit accounts: List<Account>, listed: ProofOnly<List<Frozen<Group>>>) {
-  proved require every one in accounts { is_numbered(one.contract, listed) }
+// Only the time that a statement takes is altered.
+pub fn share_downtime(edit accounts: List<Account>, catalog: ProofOnly<Catalog>) {
+  proved require every one in accounts { is_from(one.contract, catalog) }
   claim are_unchanged(accounts, old accounts)
 
   for key, positions in by_outline(accounts) {
@@ -86,7 +82,7 @@ pub fn share_downtime(edit accounts: List<Account>, listed: ProofOnly<List<Froze
     spec model = accounts[positions[0]].contract
     known = Frozen.of(assessment.of(accounts[positions[0]].contract))
     for at in positions {
-      proof same_outlines_share(known, key, model, accounts[at].contract, listed)
+      proof same_outlines_share(known, key, model, accounts[at].contract, catalog)
       accounts[at].adopt(known)
     }
   }
@@ -101,28 +97,22 @@ proof fn same_outlines_share(
   key: [Outline],
   a: [Phase],
   b: [Phase],
-  listed: [Frozen<Group>],
+  catalog: Catalog,
 ) {
   require known.is_of(a), phases.are_unbroken(b), are_outlines_of(key, a), are_outlines_of(key, b)
-  require is_numbered(a, listed), is_numbered(b, listed), a.size <= Size.max_items()
+  require is_from(a, catalog), is_from(b, catalog), a.size <= Size.max_items()
   claim known.is_of(b)
 
   prove every at in 0..a.size {
     every second: Int { compared.phases_agree(a[at], b[at], second) }
   } by {
-    same_outline_agrees(key[at], a[at], b[at], listed, second)
+    same_outline_agrees(key[at], a[at], b[at], catalog, second)
   }
 
   compared.assessment_carries_over(known, a, b)
 }
 
-proof fn same_outline_agrees(
-  key: Outline,
-  a: Phase,
-  b: Phase,
-  listed: [Frozen<Group>],
-  second: Int,
-) {
-  require key.is_of(a), key.is_of(b), are_numbered(a.groups, listed), are_numbered(b.groups, listed)
+proof fn same_outline_agrees(key: Outline, a: Phase, b: Phase, catalog: Catalog, second: Int) {
+  require key.is_of(a), key.is_of(b), catalog.has_made(a.groups), catalog.has_made(b.groups)
   claim compared.phases_agree(a, b, second)
 }

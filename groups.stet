@@ -3,6 +3,8 @@
 
 pub module
 
+part catalog
+
 import ./batches { Batch, batched, is_batched, merged }
 import ./components { Component, Findings }
 import ./events { Outage, has_down, is_out }
@@ -16,7 +18,7 @@ pub type Members = List<Frozen<Component>> where it.size > 0
 pub type Group {
   pub readonly members: Members,
   pub readonly min_notice: SecondCount,
-  pub readonly number: Int,  // tells it from the other groups of the same records
+  internal readonly number: Int,  // tells it from the other groups that its Catalog made
   down: SpanSet,
   failed: SpanSet,
 
@@ -73,7 +75,7 @@ spec fn is_any_blamed(
   any member in members { member.blames(min_notice, incident, second) }
 }
 
-pub fn Group.new(take members: Members, min_notice: SecondCount, number: Int = 0) -> Group {
+fn Group.new(take members: Members, min_notice: SecondCount, number: Int) -> Group {
   proved require every member in members { member.notice_periods.has(min_notice) }
   claim identical(result.members, old members) and result.min_notice == min_notice
   claim result.number == number

@@ -3,7 +3,7 @@
 import ./components { Component }
 import ./credit { Money, Tier }
 import ./events { Notice, Outage }
-import ./groups { Group, Members }
+import ./groups { Catalog, Group, Members }
 import ./phases { Phase, Plan }
 import ./spans { Second, SecondCount, Span }
 
@@ -30,7 +30,8 @@ pub fn component(
 }
 
 pub fn group(members: Members, notice_period: SecondCount = min_notice) -> Frozen<Group> {
-  Frozen.of(Group(members, notice_period))
+  var catalog = Catalog(Map.of_pairs([(Text("group"), members)]))
+  catalog.group("group", notice_period)
 }
 
 // A component that has no stand-in.

@@ -5,11 +5,10 @@ import ./alike
 import ./components { Component }
 import ./contracts { Stretch, second }
 import ./events { Notice, Outage }
-import ./groups { Group, Members }
+import ./groups { Catalog, Group, Members }
 import ./phases { Phase, Plan }
 import ./proofs/linked {
-  are_groups_of, are_members, are_members_by_name, are_notices_of, are_outages_of, is_account_of,
-  is_component, is_group,
+  are_members, are_members_by_name, are_notices_of, are_outages_of, is_account_of, is_component,
 }
 import ./records { Customer, Name, Names, Records, Time, lists }
 import ./spans { Period, Span }
@@ -21,9 +20,7 @@ pub fn accounts(supplied: Records, period: Period) -> List<Account> {
     is_account_of(result[at], customer, supplied) and result[at].period == period
   }
 
-  members = members_by_name(supplied, period)
-  plans = plans_by_name(supplied)
-  var groups = Groups()
+  var linker = Linker(supplied, period)
   var found = List<Account>()
   for at, customer in supplied.customers {
     // The accounts are in their customers' order.
@@ -34,118 +31,96 @@ pub fn accounts(supplied: Records, period: Period) -> List<Account> {
       is_account_of(found[i], done, supplied) and found[i].period == period
     }
 
-    // A group's number means the same in every account.
-    invariant are_self_numbered(groups)
-      and every one in found { alike.is_numbered(one.contract, groups.values()) }
+    invariant linker.is_for(supplied, period)
+      and every one in found { alike.is_from(one.contract, linker.catalog) }
 
-    if account_of(customer, supplied, period, plans, members, edit groups) is some(one) {
-      found.push(one)
-    }
+    if linker.account_of(customer) is some(one) { found.push(one) }
   }
 
-  alike.share_downtime(edit found, proof_only(groups.values()))
+  alike.share_downtime(edit found, proof_only(linker.catalog))
   found
 }
 
-// The groups that have been needed so far, by name and notice period. Accounts share them, so that
-// a component's records aren't gone through again for each customer.
-type Groups = Map<(Text, Int), Frozen<Group>>
-
-// A group's number is its position.
-spec fn are_self_numbered(groups: Groups) -> Bool {
-  every at, group in groups.values() { group.number == at }
-}
-
-spec fn has_grown(after: Groups, before: Groups) -> Bool {
-  are_self_numbered(after)
-    and after.size >= before.size
-    and every at, group in before.values() { identical(after.values()[at], group) }
-}
-
-fn account_of(
-  customer: Customer,
-  supplied: Records,
+// The plans and groups that the period's accounts share.
+type Linker {
+  supplied: read Records,
   period: Period,
   plans: Map<Text, Frozen<Plan>>,
-  members: Map<Text, Members>,
-  edit groups: Groups,
-) -> Account? {
-  proved require supplied.can_serve(customer), linked.are_plans_by_name(plans, supplied)
-  proved require are_members_by_name(members, supplied, period),
-    are_groups_of(groups, supplied, period)
-  proved require are_self_numbered(groups)
-  claim are_groups_of(groups, supplied, period)
-  claim has_grown(groups, old groups)
-  claim if result is some(one) { alike.is_numbered(one.contract, groups.values()) }
-  claim (result is not none) == linked.is_served(customer, period)
+  catalog: Catalog,
+}
+  claim linked.are_plans_by_name(@plans, @supplied)
+  claim are_members_by_name(@catalog.members, @supplied, @period)
+
+fn Linker.new(supplied: Records, period: Period) -> Linker {
+  proved require supplied.are_acceptable()
+  claim result.is_for(supplied, period)
+
+  catalog = Catalog(members_by_name(supplied, period))
+  Linker { supplied, period, plans: plans_by_name(supplied), catalog }
+}
+
+spec fn Linker.is_for(self, supplied: Records, period: Period) -> Bool {
+  identical(@supplied, supplied) and @period == period
+}
+
+// It's `before`, perhaps with more groups.
+spec fn Linker.extends(self, before: Linker) -> Bool {
+  @is_for(before.supplied, before.period) and @catalog.extends(before.catalog)
+}
+
+fn Linker.account_of(edit self, customer: Customer) -> Account? {
+  proved require @supplied.can_serve(customer)
+  claim @extends(old self)
+  claim (result is not none) == linked.is_served(customer, @period)
   claim if result is some(one) {
-    is_account_of(one, customer, supplied) and one.period == period
+    is_account_of(one, customer, @supplied) and one.period == @period
   }
 
-  stretches = contracts.stretches(customer, period)
+  claim if result is some(one) { alike.is_from(one.contract, @catalog) }
+
+  stretches = contracts.stretches(customer, @period)
   if stretches.is_empty() { return none }
   spec (first, last) = (stretches[0].span, stretches[stretches.size - 1].span)
-  prove period.has(first.start) and customer.covers(first.start) and period.has(last.end - 1)
+  prove @period.has(first.start) and customer.covers(first.start) and @period.has(last.end - 1)
   var contract = List<Phase>()
   for at, stretch in stretches {
-    invariant contract.size == at and are_groups_of(groups, supplied, period)
-    invariant has_grown(groups, old groups) and alike.is_numbered(contract, groups.values())
+    invariant contract.size == at and @extends(old self) and alike.is_from(contract, @catalog)
     invariant every i in 0..at {
       contract[i].span == stretches[i].span
-        and linked.is_phase_of(contract[i], stretches[i].terms, supplied, period)
+        and linked.is_phase_of(contract[i], stretches[i].terms, @supplied, @period)
     }
 
     proof contracts.terms_are_known(
       customer,
       customer.listed_changes(),
-      supplied,
+      @supplied,
       stretch.span.start,
     )
-    contract.push(phase_of(stretch, supplied, period, plans, members, edit groups))
+    contract.push(@phase_of(stretch))
   }
 
-  Account(customer.id, period, contract)
+  Account(customer.id, @period, contract)
 }
 
-fn phase_of(
-  stretch: Stretch,
-  supplied: Records,
-  period: Period,
-  plans: Map<Text, Frozen<Plan>>,
-  members: Map<Text, Members>,
-  edit groups: Groups,
-) -> Phase {
-  proved require stretch.terms.are_known(supplied), linked.are_plans_by_name(plans, supplied)
-  proved require are_members_by_name(members, supplied, period),
-    are_groups_of(groups, supplied, period)
-  proved require are_self_numbered(groups)
-  claim are_groups_of(groups, supplied, period)
-  claim has_grown(groups, old groups) and alike.are_numbered(result.groups, groups.values())
-  claim result.span == stretch.span and linked.is_phase_of(result, stretch.terms, supplied, period)
+fn Linker.phase_of(edit self, stretch: Stretch) -> Phase {
+  proved require stretch.terms.are_known(@supplied)
+  claim @extends(old self) and @catalog.has_made(result.groups)
+  claim result.span == stretch.span
+    and linked.is_phase_of(result, stretch.terms, @supplied, @period)
 
   terms = stretch.terms
-  min_notice = supplied.plans[terms.plan].min_notice.seconds
+  min_notice = @supplied.plans[terms.plan].min_notice.seconds
   var needed = List<Frozen<Group>>()
-  for name in terms.depends_on {
-    components = members[name]
-    number = groups.size
-    needed.push(
-      groups.get_or_insert_by(
-        (name, min_notice),
-        () => Frozen.of(Group(components, min_notice, number)),
-      )
-    )
-  }
+  for name in terms.depends_on { needed.push(@catalog.group(name, min_notice)) }
 
   Phase {
     span: stretch.span,
-    plan: plans[terms.plan],
+    plan: @plans[terms.plan],
     monthly_fee: terms.monthly_fee,
     groups: needed,
   }
 }
 
-// Accounts share these too.
 fn plans_by_name(supplied: Records) -> Map<Text, Frozen<Plan>> {
   claim linked.are_plans_by_name(result, supplied)
 

@@ -198,11 +198,3 @@ pub spec fn are_members_by_name(
     are_members(members, supplied.members_of(name), supplied, period)
   }
 }
-
-pub spec fn are_groups_of(
-  groups: Map<(Text, Int), Frozen<Group>>,
-  supplied: Records,
-  period: Period,
-) -> Bool {
-  every key, group in groups { is_group(group, key.0, key.1, supplied, period) }
-}
