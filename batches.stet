@@ -30,7 +30,17 @@ pub fn merged(outages: [Outage]) -> List<Outage> {
     has_down(result, incident, second) == has_down(outages, incident, second)
   }
 
-  by_incident = outages.group_by(outage => outage.incident)
+  // `group_by` would copy each outage's name.
+  var by_incident = Map<Str, List<Span>>()
+  for at, outage in outages {
+    invariant every incident: Text, second: Int {
+      (by_incident.get(incident) is some(own) and spans.covers(own, second))
+        == has_down(outages[..at], incident, second)
+    }
+
+    by_incident.get_or_insert(outage.incident, []).push(outage.span)
+  }
+
   var joined = List<Outage>()
   for name, reports in by_incident {
     invariant every incident: Text, second: Int {
@@ -38,8 +48,7 @@ pub fn merged(outages: [Outage]) -> List<Outage> {
         == (has_down(outages, incident, second) and not _rest.has(incident))
     }
 
-    down = SpanSet.of(reports.map(outage => outage.span))
-    joined.append(as_outages(name, down.spans))
+    joined.append(as_outages(name, SpanSet.of(reports).spans))
   }
 
   joined

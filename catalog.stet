@@ -30,7 +30,8 @@ internal spec fn Catalog.extends(self, before: Catalog) -> Bool {
     and every at, group in before.made.values() { identical(@made.values()[at], group) }
 }
 
-internal fn Catalog.group(edit self, name: Str, min_notice: SecondCount) -> Frozen<Group> {
+// `name` is a Text, since a Str would be copied into the key at each call.
+internal fn Catalog.group(edit self, name: Text, min_notice: SecondCount) -> Frozen<Group> {
   proved require @members.get(name) is some(own)
     and every member in own { member.notice_periods.has(min_notice) }
   claim identical(@members.get(name), some(result.members)) and result.min_notice == min_notice

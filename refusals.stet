@@ -117,12 +117,13 @@ fn refuse_slip_in_needs(names: [Name], id: Str) {
 fn first_repeat(names: [Name]) -> Name? {
   claim (result is none) == has_no_repeats(names)
 
+  // Most lists have one name, and aren't worth making a set for.
+  if names.size < 2 { return none }
   var seen = Set<Str>()
   for at, name in names {
     invariant every key: Text { seen.has(key) == lists(names[..at], key) }
 
-    if seen.has(name) { return name }
-    seen.add(name)
+    if not seen.add(name) { return name }
   }
 
   none
@@ -140,8 +141,7 @@ fn declared_components(names: [Name]) -> Set<Str> {
   for at, name in names {
     invariant is_set_of(declared, names[..at])
 
-    if declared.has(name) { fail Problem.repeated_name(name) }
-    declared.add(name)
+    if not declared.add(name) { fail Problem.repeated_name(name) }
   }
 
   declared
@@ -190,8 +190,7 @@ fn check_customers(supplied: Records, components: Set<Str>) {
       every i in 0..j { supplied.customers[i].id != supplied.customers[j].id }
     }
 
-    if seen.has(customer.id) { fail Problem.repeated_customer(customer.id) }
-    seen.add(customer.id)
+    if not seen.add(customer.id) { fail Problem.repeated_customer(customer.id) }
     check_contract(customer, supplied, components)
   }
 }

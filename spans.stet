@@ -99,6 +99,7 @@ pub fn SpanSet.parts_inside(self, window: Span) -> List<Span> {
   from = @spans.partition_point(span => span.end <= window.start)
   to = @spans.partition_point(span => span.start < window.end)
   var parts = List<Span>()
+  parts.reserve(to - from)
   for at in from..to {
     span = @spans[at]
     parts.push(Span { start: max(span.start, window.start), end: min(span.end, window.end) })
