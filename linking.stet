@@ -208,6 +208,9 @@ fn outages_by_component(
   var found = Map<Text, List<Outage>>()
   for name in declared { found[name] = [] }
   for listed in all {
+    // Without this, the claims on `uptime.statements` and `main` have to assume that this returns.
+    invariant every name: Text { found.has(name) == lists(declared, name) }
+
     during = span(listed.start, listed.end)
     if during.reaches_into(period) {
       found[listed.component].push(Outage { incident: listed.incident, span: during })
