@@ -1,15 +1,18 @@
 # Uptime Credit Calculator
 
-A library, and a small command, that turn a provider's outages and maintenance notices into each
-customer's monthly downtime, availability and service credit, with the incidents responsible.
+When a hosted service misses its uptime promise, its customers are owed part of their fee back. This
+library works out how much. You give it the provider's records of outages, maintenance notices and
+customers. For each customer, it returns a statement of the month's downtime, availability and
+credit, with the incidents that were responsible. A small command does the same for a JSON file.
 
-## The command
+## Try it
+
+From this folder, build the command and ask it for June 2026 in the example's records:
 
     stet build src/uptime-credit/main.stet -o tmp/uptime-credit
     tmp/uptime-credit 2026-06 examples/june.json
-    tmp/uptime-credit 2026-06 --json < examples/june.json
 
-The first prints [examples/june.txt](examples/june.txt), which begins:
+It prints [examples/june.txt](examples/june.txt), which begins:
 
     acme, 2026-06
       Availability  99.83796%
@@ -20,8 +23,84 @@ The first prints [examples/june.txt](examples/june.txt), which begins:
     Incidents responsible
       MNT-1  40m0s
 
-A customer whose contract covers none of the month gets no statement. If one joined, left, or
-changed plan or fee during it, theirs has the fee for what was covered, and each part of the month:
+For a billing system, `--json` prints one line for each statement. With no file, the command reads
+its standard input:
+
+    tmp/uptime-credit 2026-06 --json < examples/june.json
+
+Customers are printed in the order that they're listed. The exit code is 1 if the records are
+refused, and 2 for a wrong command line or a file that can't be read. Then no statement is printed.
+If the output is cut short, the code is 141 for a closed pipe, and 101 for anything else, such as a
+full disk.
+
+## How a credit is worked out
+
+A service is made of *components*, and each customer depends on some of them. An *outage* is a time
+when one component was down, and it belongs to a named *incident*. Components that stand in for each
+other form a *redundant group*, which is down only while all its members are. A customer is down
+while any component or group that they depend on is, and each such second counts once.
+
+A *notice* announces a window of maintenance on some components. Each customer's *plan* says how
+long before the window a notice must be sent, and gives a monthly *allowance* of maintenance. A
+second is *excused* if every outage that had the customer down was announced in time, and some of
+the allowance is left. All other time down is *downtime*, including maintenance that overruns its
+window or the allowance.
+
+*Availability* is the percentage of the month that wasn't downtime, so excused time counts as time
+up. The month is the calendar month in UTC. A plan also has *tiers*, such as "below 99.9%, pay 10%
+of the fee". Exactly 99.9% doesn't earn that tier, and tiers don't add up: the *credit* is what the
+best one that was earned pays.
+
+In the example, acme was down for 2h10m. An hour of that was excused, and the rest left it below
+99.9%, so it's owed 10% of its fee.
+
+## The records
+
+The records are one JSON object, as in [examples/june.json](examples/june.json), and may cover many
+months.
+
+| Field | Holds |
+|-|-|
+| `components` | Every component's name. |
+| `redundant_groups` | Optional. For each group's name, the components that are its members. |
+| `plans` | For each plan's name, the `min_notice` that maintenance needs, the `monthly_allowance` of it, and `tiers`. Availability under a tier's `below` earns its `percent_of_fee`. |
+| `customers` | Each has an `id`, a `plan` and a `monthly_fee`. `depends_on` names the components and groups that they need. They may have a `start`, an `end` and `changes`. |
+| `outages` | Each has an `incident`, a `component`, a `start` and an `end`. List time down for maintenance here too. |
+| `notices` | Optional. Each has `components`, when it was `sent`, and its window's `start` and `end`. It may name the `incident` that it's for, and then announces only that one's outages. It may have `extensions`. |
+
+Times are RFC 3339, in whole seconds, and a span includes its start but not its end. Lengths are
+written as `90s`, `30m`, `72h` or `7d`. Money has up to two decimal places, and percentages five.
+A tier's `below` is a percentage, such as 99.9, so one of 1 or less, such as 0.999, is refused.
+
+A customer's `id` can't begin or end with a blank, even a zero-width one. Blanks inside it are fine.
+Ids are compared exactly, so other look-alikes, such as `ACME` and `acme`, are different customers.
+
+**Name the incident on each notice.** One that names none, or gives null, announces any outage of
+its components in its window. So an unrelated crash there is excused as maintenance, up to the
+allowance.
+
+**Two mistakes give no warning.** The records don't say what time they cover, so a month that they
+don't reach is reported as 100%. And an outage's end is taken as written, even in the future, so one
+with the wrong year counts as downtime in every month until then.
+
+[NOTES.md](NOTES.md) has the finer rules that were decided where the spec is silent.
+
+### Customers who join, leave or change their terms
+
+A customer's *contract* covers its `start` but not its `end`, and is open where one is absent or
+null. Each of its `changes` has a time `at`, and one or more of `plan`, `monthly_fee` and
+`depends_on`. From that second on, these replace the earlier values, and the rest carry on. The
+start, the changes as listed and the end must be in strict time order.
+
+    {"id": "acme", "plan": "business", "monthly_fee": 1200.00, "depends_on": ["api", "db"],
+     "start": "2026-06-10T00:00:00Z",
+     "changes": [{"at": "2026-08-21T00:00:00Z", "monthly_fee": 1500.00}]}
+
+A customer whose contract covers none of the month gets no statement. Otherwise their availability
+is a percentage of the time that it covers. That time is divided into *parts* wherever the plan or
+the fee changes, and each part earns its own plan's tier from the one availability. Unless there's
+one part that lasts the whole month, the statement has the fee for what was covered, and lists the
+parts. With the contract above, acme's statement for June has these lines:
 
       Fee           840.00
       Credit        84.00
@@ -31,69 +110,31 @@ changed plan or fee during it, theirs has the fee for what was covered, and each
 In JSON, that fee is `monthly_fee`, and a last field, `parts`, has each part's `start`, `seconds`,
 `plan`, full `monthly_fee`, and `tier` or null.
 
-`--json` prints one line for each statement. The exit code is 1 if the records are refused, and 2
-for a wrong command line or a file that can't be read. Then no statement is printed. If the output
-is cut short, the code is 141 for a closed pipe, and 101 for anything else, such as a full disk.
+### Maintenance that's extended
 
-## The records
-
-They're one JSON object, as in [examples/june.json](examples/june.json), and may cover many months.
-
-| Field | Holds |
-|-|-|
-| `components` | Every component's name. |
-| `redundant_groups` | Optional. For each group's name, the components that stand in for each other. |
-| `plans` | For each plan's name, the `min_notice` that maintenance needs, the `monthly_allowance` of it, and `tiers`. Availability under a tier's `below` earns its `percent_of_fee`. |
-| `customers` | Each has an `id`, a `plan` and a `monthly_fee`. `depends_on` names the components and groups that they need, and they're down while any of those is. They may have a `start`, an `end` and `changes`. |
-| `outages` | Each has an `incident`, a `component`, a `start` and an `end`. List time down for maintenance here too. |
-| `notices` | Optional. Each has `components`, when it was `sent`, and its window's `start` and `end`. It may name the `incident` that it's for, and then announces only that one's outages. It may have `extensions`. |
-
-A customer's `id` can't begin or end with a blank, even a zero-width one. Blanks inside it are fine.
-Ids are compared exactly, so other look-alikes, such as `ACME` and `acme`, are different customers.
-
-A contract covers its `start` but not its `end`, and is open where one is absent or null. Each
-change has a time `at`, and one or more of `plan`, `monthly_fee` and `depends_on`. From that second
-on, these replace the earlier values, and the rest carry on. The start, the changes as listed and
-the end must be in strict time order.
-
-    {"id": "acme", "plan": "business", "monthly_fee": 1200.00, "depends_on": ["api", "db"],
-     "start": "2026-06-10T00:00:00Z",
-     "changes": [{"at": "2026-08-21T00:00:00Z", "monthly_fee": 1500.00}]}
-
-A notice's `extensions` may be absent, null or empty. Each has the time that it was `sent` and a new
-`end`, to which it carries the window on. The start, the components and any incident stay as they
-were, and the added time draws on the same allowance. Each must end later than the end before it,
-and be sent no earlier than the notice or the extension before it.
+An *extension* carries a notice's window on to a new `end`, and has the time that it was `sent`. The
+start, the components and any incident stay as they were, and the added time draws on the same
+allowance. Each must end later than the end before it, and be sent no earlier than the notice or the
+extension before it. A notice's `extensions` may be absent, null or empty.
 
     {"components": ["api"], "sent": "2026-06-08T12:00:00Z",
      "start": "2026-06-14T02:00:00Z", "end": "2026-06-14T03:30:00Z",
      "extensions": [{"sent": "2026-06-09T00:00:00Z", "end": "2026-06-14T05:00:00Z"}]}
 
 **An extension needs notice too.** It counts only if it was sent the plan's `min_notice` before the
-window's start. A later one, such as one that's sent during the work, is accepted but excuses
-nothing, and what was announced before it still stands.
-
-**Name the incident on each notice.** One that names none announces any outage of its components in
-its window, so an unrelated crash there is excused as maintenance, up to the allowance.
-
-Times are RFC 3339, in whole seconds, and a span includes its start but not its end. Lengths are
-written as `90s`, `30m`, `72h` or `7d`. Money has up to two decimal places, and percentages five.
-A tier's `below` is a percentage, such as 99.9, so one of 1 or less, such as 0.999, is refused.
-[NOTES.md](NOTES.md) has what was decided where the spec is silent.
-
-**Two mistakes give no warning.** The records don't say what time they cover, so a month that they
-don't reach is reported as 100%. And an outage's end is taken as written, even in the future, so one
-with the wrong year counts as downtime in every month until then.
+window's start, so none makes a late notice count. A later one, such as one that's sent during the
+work, is accepted but excuses nothing, and what was announced before it still stands.
 
 ## The library
 
 Add it to your own project with `stet add DIR provider/uptime`, where DIR is this folder and
-`provider` is a scope of your choice. Then write `import provider/uptime`, and for its other modules,
-`import provider/uptime/records`.
+`provider` is a scope of your choice. Then write `import provider/uptime`, and for its other
+modules, `import provider/uptime/records`.
 
 `uptime.statements(records, month)` returns a `Statement` for each customer whose contract covers
 any of the month. Its `parts` each have a `span`, a `plan`, a `monthly_fee` and a `tier`. Build the
-`Records` yourself, or read them with `records.from_json`.
+`Records` yourself, or read them with `records.from_json`. Records that are refused as a whole fail
+with an `uptime.Problem`.
 [examples/credits.stet](examples/credits.stet) is a whole program that does this:
 
     stet build examples/credits.stet -o tmp/credits && tmp/credits
@@ -151,12 +192,12 @@ These shapes are still slow, since two sizes multiply:
 
 ## What's proved
 
-The proofs start from the `Records`, once they've been read, and end at the JSON that's printed. They
-take it that Stet's own libraries do what they say. An *account* is what the records say about one
-customer in one month, and their statement is worked out from it. All of this holds whether or not
-they share a timeline with others who are alike. Time and memory aren't proved.
+The proofs start from the `Records`, once they've been read, and end at the JSON that's printed.
+They take it that Stet's own libraries do what they say. An *account* is what the records say about
+one customer in one month, and their statement is worked out from it. All of this holds whether or
+not they share a timeline with others who are alike. Time and memory aren't proved.
 
-From the records to an account:
+This is proved of the step from the records to an account:
 
 - Records are accepted exactly when all of these hold:
   - No component or customer is declared twice, and no group has a component's name.
@@ -175,7 +216,7 @@ From the records to an account:
 - A month runs from midnight UTC on its first day to midnight after its last, so no second falls
   between two months or into both.
 
-From an account to a statement:
+This is proved of the step from an account to a statement:
 
 - Their downtime is the number of covered seconds in which something that they then needed was down,
   less what's excused. Each second counts once, and a redundant group is down only while all its
@@ -201,13 +242,13 @@ From an account to a statement:
 - A part's share is its monthly fee, in proportion to how much of the month it lasts. The fee is the
   sum of the shares, and the credit is the sum of what each part's tier pays of its share. Each sum
   is rounded once, with half a cent going up.
-- The credit is never more than the fee, it's nothing for a customer who was never down, and more
-  downtime never makes it smaller.
+- The credit is never more than the fee, and more downtime never makes it smaller. A customer with
+  no downtime earns no tier and no credit.
 - An incident is named exactly if it answers for some counted downtime, as NOTES.md defines that,
   and with the number of seconds that it answers for. Each is named once, longest first and then by
   name. All counted downtime has a named incident, and none is blamed for more than there was.
 
-From a statement to the output:
+This is proved of the step from a statement to the output:
 
 - Apart from `--help`, if the command exits with 0, it has printed each account's statement once,
   in order, for the month and in the format that were asked for. It exits with 1 only for records
@@ -219,26 +260,35 @@ From a statement to the output:
 
 ## What's checked at run time
 
-Each value is checked against its type when it's read, or when a caller builds it: a span doesn't end
-before it starts, a time is a whole second, a fee or a length isn't negative, a percentage is from 0
-to 100, a component, a customer or an incident has a name, and a group or a notice has a component.
-`from_json` then fails, and a caller's code panics, as it does if it gives `accounts` an empty period.
+Each value is checked against its type when it's read, or when a caller builds it: a span doesn't
+end before it starts, a time is a whole second, a fee or a length isn't negative, a percentage is
+from 0 to 100, a component, a customer or an incident has a name, and a group or a notice has a
+component. `from_json` then fails, and a caller's code panics, as it does if it gives `accounts` an
+empty period.
 
 ## What's only tested
 
-These are only tested: reading the command line and the file that it names, turning JSON into
-`Records` (which refuses a repeated group or field), the text report, the names of the JSON's fields,
-the wording of refusals, and which exit code a failure gets.
+Nothing is proved about reading the command line and the file that it names, or about turning JSON
+into `Records`, which refuses a repeated group or field. The text report, the names of the JSON's
+fields, the wording of refusals, which of several faults is reported and which exit code a failure
+gets are only tested too.
 
-model.tests has a model that looks at each tick of time in turn. A tick is from a second to a day
-long, at either end of a month in the years 1 to 9998, and fees, tiers, extensions and contracts
-that start, end and change are generated too. The library's statements are compared with it, and so
-is all that the command prints, as text and as JSON. The model has four components, three incidents
-and up to three customers, or 20 copies of each, so test/large.sh runs 20,000 customers and 86,000
-outages through the built command, and test/changes.py 50,000 customers with 13 changes each.
-test/unseen.py, repeats.py, naming.py and extending.py check that records which change no statement
-add little time, as do naming incidents
-on notices and extending them. test/sharing.py checks the same of sharing a standby, and of flapping
-for customers who are alike, and test/crowds.py that up to 50,000 such customers take under 10 s.
-test/caller.sh uses the library from another project. A drawn test reads the billing period back
-from both reports, and another tries every character as a blank.
+The main test compares the library with a slow model that looks at each tick of time in turn. A tick
+is from a second to a day long, at either end of a month in the years 1 to 9998. Outages, notices,
+extensions, fees, tiers and contracts are all generated. Each statement must match the model's, and
+so must all that the command prints, as text and as JSON. Other tests read generated billing periods
+back from both reports, and try every character as a blank.
+
+The model is small, with four components, three incidents and up to three customers, or 20 copies of
+each. So scripts also run large records through the built command, with up to 50,000 customers, and
+check the answers. They check that little time is added by records that change no statement, by
+naming incidents, by extensions, by a shared standby, or by flapping for customers who are alike. Up
+to 50,000 customers who share a standby or the same flapping must take under 10 s. One more script
+uses the library from another project.
+
+To run all the proofs and tests, which takes some minutes:
+
+    stet prove --thorough
+    stet test --thorough --scripts
+
+[AGENTS.md](AGENTS.md) says where to find each rule in the code.
