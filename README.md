@@ -132,9 +132,9 @@ Add it to your own project with `stet add DIR provider/uptime`, where DIR is thi
 modules, `import provider/uptime/records`.
 
 `uptime.statements(records, month)` returns a `Statement` for each customer whose contract covers
-any of the month. Its `parts` each have a `span`, a `plan`, a `monthly_fee` and a `tier`. Build the
-`Records` yourself, or read them with `records.from_json`. Records that are refused as a whole fail
-with an `uptime.Problem`.
+any of the month, or fails with an `uptime.Problem` if it refuses the records. A statement's `parts`
+each have a `span`, a `plan`, a `monthly_fee` and a `tier`. Build the `Records` yourself, or read
+them with `records.from_json`.
 [examples/credits.stet](examples/credits.stet) is a whole program that does this:
 
     stet build examples/credits.stet -o tmp/credits && tmp/credits
