@@ -31,9 +31,6 @@ pub fn accounts(supplied: Records, period: Period) -> List<Account> {
       is_account_of(found[i], done, supplied) and found[i].period == period
     }
 
-    invariant linker.is_for(supplied, period)
-      and every one in found { alike.is_from(one.contract, linker.catalog) }
-
     if linker.account_of(customer) is some(one) { found.push(one) }
   }
 

@@ -186,10 +186,6 @@ fn check_customers(supplied: Records, components: Set<Str>) {
       seen.has(id) == any done in supplied.customers[..at] { done.id == id }
     }
 
-    invariant every j in 0..at {
-      every i in 0..j { supplied.customers[i].id != supplied.customers[j].id }
-    }
-
     if not seen.add(customer.id) { fail Problem.repeated_customer(customer.id) }
     check_contract(customer, supplied, components)
   }

@@ -197,13 +197,15 @@ pub proof fn assessment_carries_over(known: Assessment, a: [Phase], b: [Phase]) 
   covered = phases.extent(a)
   agree_on_downtime_and_blame(a, b, known.timeline)
 
-  // The running total of excused time is the same in each second, and so at the end.
+  // The running total of excused time is the same in each second.
   prove every second: Int {
     phases.is_excused(a, covered.start, second) == phases.is_excused(b, covered.start, second)
   } by {
+    // That's by induction on the seconds before it.
     if covered.has(second) { total_is_the_same(a, b, covered.start, second) }
   }
 
+  // So it's the same at the end too.
   total_is_the_same(a, b, covered.start, covered.end)
   count_same(
     range_list(covered.start, covered.end),
@@ -285,6 +287,8 @@ proof fn same_downtime_has_same_timeline(a: [Phase], b: [Phase], one: Downtime, 
   prove every second: Int { one.excused.has(second) == other.excused.has(second) } by {
     if phases.is_down(a, second) {
       total_is_no_more(a, b, a[0].span.start, second)
+
+      // And the other way round.
       total_is_no_more(b, a, a[0].span.start, second)
     }
   }
